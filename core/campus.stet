@@ -1,0 +1,44 @@
+// What the booking service knows, and the callbacks through which the library asks for it.
+
+// Nanoseconds since 1970. It's this wide so that any time in Go fits with no rounding, which could
+// hide an overlap or make one up.
+pub type Time = i128
+
+// The time from `start` up to `end`. It leaves out `end`, so meetings can be back to back.
+pub data Span { start: Time, end: Time }
+
+pub fn Span.is_empty(self) -> Bool { @end <= @start }
+
+pub fn Span.has(self, time: Time) -> Bool { @start <= time < @end }
+
+pub fn Span.overlaps(self, other: Span) -> Bool { @start < other.end and other.start < @end }
+
+pub fn Span.covers(self, other: Span) -> Bool { @start <= other.start and other.end <= @end }
+
+// Returns the shortest span that covers both.
+pub fn Span.joined(self, other: Span) -> Span {
+  Span { start: min(@start, other.start), end: max(@end, other.end) }
+}
+
+pub data Room { id: Text, building: Text }
+
+pub data Meeting { id: Text, span: Span, is_pinned: Bool = false }
+
+// A room's meetings. The version is opaque, and has to differ whenever the meetings do.
+pub data Calendar { version: Text, meetings: List<Meeting> }
+
+// A number that the service chooses for a search. Each callback gets it back, so that searches can
+// run side by side.
+pub type Caller = u64
+
+pub port Campus {
+  // Returns the rooms that suit a meeting, busy or not, or none if the service can't say.
+  suitable_rooms(caller: Caller, meeting: Meeting) -> List<Room>?
+
+  // Returns at least the meetings in a room that overlap `window`, each with its whole span, or
+  // none if the calendar can't be read.
+  calendar(caller: Caller, room: Str, window: Span) -> Calendar?
+
+  // Returns true once the service no longer wants an answer.
+  is_canceled(caller: Caller) -> Bool
+}

@@ -1,0 +1,57 @@
+// A booking service for tests. A room's building is the first letter of its ID, and times are
+// hours.
+
+import ./campus { Calendar, Caller, Campus, Meeting, Room, Span }
+
+pub data Booking { room: Text, meeting: Meeting }
+
+pub data FakeCampus {
+  bookings: List<Booking> = [],
+  // The rooms that suit each meeting, by its ID. The service fails for one that isn't here.
+  suitable: Map<Text, List<Text>> = Map(),
+  unreadable: List<Text> = [],
+  // These rooms have a new version each time that they're read.
+  changing: List<Text> = [],
+  read_count: Int = 0,
+}
+
+pub fn span(start: Int, end: Int) -> Span { Span { start, end } }
+
+pub fn meeting(id: Str, start: Int, end: Int) -> Meeting { Meeting { id, span: span(start, end) } }
+
+pub fn pinned(id: Str, start: Int, end: Int) -> Meeting {
+  Meeting { id, span: span(start, end), is_pinned: true }
+}
+
+pub fn room(id: Str) -> Room { Room { id, building: id.first_bytes(1) } }
+
+// Says which rooms suit a meeting, as in "a1 b2".
+pub fn FakeCampus.suit(edit self, id: Str, rooms: Str) {
+  @suitable[id] = rooms.words().map(word => "{word}")
+}
+
+pub fn FakeCampus.book(edit self, room_id: Str, booked: Meeting, suits: Str = "") {
+  @bookings.push(Booking { room: room_id, meeting: booked })
+  @suit(booked.id, suits)
+}
+
+pub FakeCampus is Campus {
+  fn suitable_rooms(self, _caller: Caller, asked: Meeting) -> List<Room>? {
+    ids = try @suitable.get(asked.id)
+    ids.map(id => room(id))
+  }
+
+  fn calendar(edit self, _caller: Caller, room_id: Str, window: Span) -> Calendar? {
+    @read_count += 1
+    if @unreadable.any(id => id == room_id) { return none }
+
+    revision = if @changing.any(id => id == room_id) { @read_count } else { 0 }
+    meetings = @bookings
+      .filter(booking => booking.room == room_id)
+      .map(booking => booking.meeting)
+      .filter(booked => booked.span.start < window.end and window.start < booked.span.end)
+    Calendar { version: "{room_id}.{revision}", meetings }
+  }
+
+  fn is_canceled(self, _caller: Caller) -> Bool { false }
+}

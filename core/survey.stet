@@ -1,0 +1,92 @@
+// Asks the service about rooms and calendars as a search needs them, and remembers the answers.
+
+import ./campus { Calendar, Caller, Campus, Meeting, Room, Span }
+
+// Something that a search couldn't find out. It may have missed plans because of it.
+pub type Gap =
+  // The service couldn't read this room's calendar.
+  | unreadable_calendar(Text)
+  // This room's calendar has a meeting that doesn't end after it starts.
+  | malformed_calendar(Text)
+  // This room's calendar changed between two reads.
+  | changed_calendar(Text)
+  // The service couldn't say which rooms suit this meeting.
+  | unknown_rooms(Meeting)
+
+pub data Canceled {}
+
+// A room's calendar as it was read. It says nothing about the time outside `window`.
+pub data Reading { window: Span, version: Text, meetings: List<Meeting> }
+
+pub type Survey {
+  caller: Caller,
+  // Covers every span that the search has asked about. Calendars are read for all of it, which
+  // saves reading a room again for each meeting that might go there.
+  window: Span,
+  // The calendars that can be relied on, by room.
+  pub readonly readings: Map<Text, Reading> = Map(),
+  // The rooms whose calendars can't. They aren't asked about again.
+  set_aside: Set<Text> = Set(),
+  pub readonly suitable: Map<Meeting, List<Room>> = Map(),
+  pub readonly gaps: List<Gap> = [],
+}
+
+pub fn Survey.new(caller: Caller, window: Span) -> Survey { Survey { caller, window } }
+
+pub fn Survey.stop_if_canceled(self) {
+  if Campus.is_canceled(@caller) { fail Canceled {} }
+}
+
+// Returns the rooms that suit a meeting. There are none if the service couldn't say.
+pub fn Survey.suitable_rooms(edit self, meeting: Meeting) -> List<Room> {
+  if @suitable.get(meeting) is some(rooms) { return rooms }
+
+  @stop_if_canceled()
+  answer = Campus.suitable_rooms(@caller, meeting)
+  if answer is none { @gaps.push(:unknown_rooms(meeting)) }
+  @suitable[meeting] = answer else []
+  @suitable[meeting]
+}
+
+// Returns the meetings that are in a room during `span`, or none if that isn't known.
+pub fn Survey.occupants(edit self, room: Str, span: Span) -> List<Meeting>? {
+  if @set_aside.has(room) { return none }
+
+  is_known = @readings.get(room) is some(earlier) and earlier.window.covers(span)
+  if not is_known {
+    @stop_if_canceled()
+    @window = @window.joined(span)
+    @read_calendar(room)
+  }
+
+  reading = try @readings.get(room)
+  reading.meetings.filter(meeting => meeting.span.overlaps(span))
+}
+
+// Replaces a room's reading with one of the whole window, or else sets the room aside.
+fn Survey.read_calendar(edit self, room: Str) {
+  calendar = Campus.calendar(@caller, room, @window)
+    else return @set_room_aside(room, :unreadable_calendar(room))
+  if calendar.meetings.any(meeting => meeting.span.is_empty()) {
+    return @set_room_aside(room, :malformed_calendar(room))
+  }
+
+  if @readings.get(room) is some(earlier) and not earlier.agrees_with(calendar) {
+    return @set_room_aside(room, :changed_calendar(room))
+  }
+
+  meetings = calendar.meetings.filter(meeting => meeting.span.overlaps(@window))
+  @readings[room] = Reading { window: @window, version: calendar.version, meetings }
+}
+
+fn Survey.set_room_aside(edit self, room: Str, take why: Gap) {
+  @readings.swap_remove(room)
+  @set_aside.add(room)
+  @gaps.push(why)
+}
+
+// The meetings are compared too, in case the service changed one and not the version.
+fn Reading.agrees_with(self, later: Calendar) -> Bool {
+  in_window = later.meetings.filter(meeting => meeting.span.overlaps(@window))
+  later.version == @version and Set.of(in_window) == Set.of(@meetings)
+}

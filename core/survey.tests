@@ -1,0 +1,79 @@
+import ./fake_campus { FakeCampus, meeting, room, span }
+
+with Campus = FakeCampus {}
+
+test "a meeting that only touches the span isn't an occupant" {
+  Campus.book("a1", meeting("before", 8, 9))
+  Campus.book("a1", meeting("during", 9, 10))
+  Campus.book("a1", meeting("after", 10, 11))
+  var survey = Survey.new(0, span(0, 24))
+  expect survey.occupants("a1", span(9, 10)) == [meeting("during", 9, 10)]
+}
+
+test "a calendar is only read again for a time that it wasn't read for" {
+  Campus.book("a1", meeting("late", 11, 12))
+  var survey = Survey.new(0, span(9, 11))
+  expect survey.occupants("a1", span(9, 10)) == []
+  expect survey.occupants("a1", span(10, 11)) == []
+  expect Campus.read_count == 1
+
+  expect survey.occupants("a1", span(10, 12)) == [meeting("late", 11, 12)]
+  expect survey.occupants("a1", span(9, 12)) == [meeting("late", 11, 12)]
+  expect Campus.read_count == 2 and survey.gaps.is_empty()
+}
+
+test "an unreadable calendar isn't free, and is asked for once" {
+  Campus.unreadable.push("a1")
+  var survey = Survey.new(0, span(9, 10))
+  expect survey.occupants("a1", span(9, 10)) is none
+  expect survey.occupants("a1", span(9, 10)) is none
+  expect Campus.read_count == 1 and survey.gaps == [:unreadable_calendar("a1")]
+}
+
+test "a calendar with a meeting that doesn't end after it starts isn't free" {
+  Campus.calendar.answer_next(Calendar { version: "1", meetings: [meeting("x", 20, each(0, 20))] })
+  var survey = Survey.new(0, span(9, 10))
+  expect survey.occupants("a1", span(9, 10)) is none
+  expect survey.gaps == [:malformed_calendar("a1")]
+}
+
+type Upset = outage | new_version | silent_change
+
+test "a reading is withdrawn if the next one fails or disagrees" {
+  var survey = Survey.new(0, span(9, 10))
+  expect survey.occupants("a1", span(9, 10)) == []
+
+  upset = each(Upset.all)
+  match upset {
+    :outage => Campus.unreadable.push("a1")
+    :new_version => Campus.changing.push("a1")
+    :silent_change => Campus.book("a1", meeting("x", 9, 10))
+  }
+
+  expect survey.occupants("a1", span(9, 12)) is none
+  expect survey.occupants("a1", span(9, 10)) is none
+  expect survey.readings.is_empty()
+  gap: Gap = if upset is :outage { :unreadable_calendar("a1") } else { :changed_calendar("a1") }
+  expect survey.gaps == [gap]
+}
+
+test "suitability is asked once, and no room suits a meeting if the service can't say" {
+  Campus.suit("known", "a1 b1")
+  var survey = Survey.new(0, span(9, 10))
+  for _ in 0..2 {
+    expect survey.suitable_rooms(meeting("known", 9, 10)) == [room("a1"), room("b1")]
+    expect survey.suitable_rooms(meeting("unknown", 9, 10)) == []
+  }
+
+  expect Campus.suitable_rooms.calls.size == 2
+  expect survey.gaps == [:unknown_rooms(meeting("unknown", 9, 10))]
+}
+
+test "nothing is asked after a cancel" {
+  Campus.is_canceled.answer_next(true)
+  var survey = Survey.new(0, span(9, 10))
+  expect survey.occupants("a1", span(9, 10)) fails Canceled {}
+  Campus.is_canceled.answer_next(true)
+  expect survey.suitable_rooms(meeting("x", 9, 10)) fails Canceled {}
+  expect Campus.calendar never called and Campus.suitable_rooms never called
+}
