@@ -1,0 +1,107 @@
+import ./campus { Campus }
+import ./fake_campus { FakeCampus, meeting, pinned, room, span }
+
+const request = meeting("new", 9, 11)
+const talk = meeting("talk", 9, 10)
+const seminar = meeting("seminar", 9, 11)
+const exam = pinned("exam", 9, 11)
+const late = meeting("late", 11, 13)
+
+fn small_campus() -> FakeCampus {
+  var campus = FakeCampus { unreadable: ["x1"] }
+  campus.suit("new", "a1 a2 a3 a4 b1 x1")
+  campus.book("a1", talk, suits: "a1 a2 b1 b2 x1")
+  campus.book("a2", seminar, suits: "a1 b1 b2")
+  campus.book("a3", exam, suits: "b1")
+  campus.book("a4", late, suits: "b1")
+  campus
+}
+
+with Campus = small_campus()
+
+// Returns a survey of the whole campus from 9 to 12.
+fn morning() -> Survey {
+  var survey = Survey.new(0, span(9, 12))
+  for id in ["a1", "a2", "a3", "a4", "b1", "b2", "b3", "x1"] {
+    _ = survey.occupants(id, span(9, 12))
+  }
+
+  for each_meeting in [request, talk, seminar, exam, late] {
+    _ = survey.suitable_rooms(each_meeting)
+  }
+
+  survey
+}
+
+// Returns a plan that names the current version of each room that it touches.
+fn plan(target: Str, moves: [(Meeting, Str, Str)]) -> Plan {
+  var ids = Set<Text>()
+  ids.add(target)
+  for (_, from, to) in moves {
+    ids.add(from)
+    ids.add(to)
+  }
+
+  Plan {
+    room: room(target),
+    moves: moves.map(((moved, from, to)) => Move {
+      meeting: moved,
+      from: room(from),
+      to: room(to),
+    }),
+    versions: ids.map(id => CalendarVersion { room: id, version: "{id}.0" }),
+  }
+}
+
+fn passes(proposed: Plan) -> Bool { proposed.is_safe(request, morning()) }
+
+test "a free room, a move and a chain all pass" {
+  expect passes(plan("b1", []))
+  expect passes(plan("a1", [(talk, "a1", "b1")]))
+  expect passes(plan("a1", [(talk, "a1", "a2"), (seminar, "a2", "b1")]))
+}
+
+test "a changed time is refused" {
+  var survey = morning()
+  shifted = meeting("talk", 11, 12)
+  _ = survey.suitable_rooms(shifted)
+  expect not plan("b1", [(shifted, "a1", "b2")]).is_safe(request, survey)
+}
+
+test "moving a pinned meeting is refused" { expect not passes(plan("a3", [(exam, "a3", "b1")])) }
+
+test "a double booking is refused" {
+  expect not passes(plan("a1", []))
+  expect not passes(plan("a1", [(talk, "a1", "a2")]))
+  expect not passes(plan("a1", [(talk, "a1", "a1")]))
+  expect not passes(plan("a1", [(talk, "a1", "b1"), (seminar, "a2", "b1")]))
+}
+
+test "moving a meeting twice is refused" {
+  expect not passes(plan("a1", [(talk, "a1", "b1"), (talk, "a1", "b2")]))
+}
+
+test "an unsuitable room is refused" {
+  expect not passes(plan("b2", []))
+  expect not passes(plan("a1", [(talk, "a1", "b3")]))
+}
+
+test "a calendar that wasn't read, or not for long enough, is refused" {
+  expect not passes(plan("x1", []))
+  expect not passes(plan("a1", [(talk, "a1", "x1")]))
+  expect not passes(plan("a1", [(talk, "a1", "b2"), (late, "a4", "b1")]))
+}
+
+test "a missing or wrong version is refused" {
+  var proposed = plan("b1", [(talk, "a1", "b2")])
+  expect passes(proposed)
+
+  at = each(0..3)
+  if each(true, false) {
+    _ = proposed.versions.remove(at)
+  } else {
+    proposed.versions[at].version = "other"
+  }
+
+  expect not passes(proposed)
+}
