@@ -1,0 +1,39 @@
+import ./fake_campus { meeting, room }
+
+// Returns a plan with a move to each building in `buildings`, all from building a.
+fn plan(name: Str, buildings: Str) -> Plan {
+  moves = buildings.char_list().map(building => Move {
+    meeting: meeting("m", 9, 10),
+    from: room("a1"),
+    to: room("{building}2"),
+  })
+
+  Plan { room: room(name), moves, versions: [] }
+}
+
+fn best(capacity: PlanCount, plans: [Plan]) -> Text {
+  var shortlist = Shortlist.new(capacity)
+  for offered in plans { shortlist.offer(offered) }
+  shortlist.plans.map(kept => kept.room.id).join(" ")
+}
+
+test "fewer moves rank first, even if they change buildings" {
+  expect best(3, [plan("two", "aa"), plan("one", "b"), plan("zero", "")]) == "zero one two"
+}
+
+test "among as many moves, staying in the building ranks first" {
+  expect best(3, [plan("both", "bc"), plan("one", "ab"), plan("neither", "aa")])
+    == "neither one both"
+}
+
+test "ties keep their order, and the worst are dropped" {
+  expect best(2, [plan("far", "b"), plan("x", "a"), plan("y", "a"), plan("z", "a")]) == "x y"
+}
+
+test "a full list only has room for a plan that beats its last" {
+  var shortlist = Shortlist.new(1)
+  expect shortlist.has_room_for(Cost { moves: 9, building_changes: 9 })
+  shortlist.offer(plan("kept", "ab"))
+  expect shortlist.has_room_for(Cost { moves: 2, building_changes: 0 })
+  expect not shortlist.has_room_for(Cost { moves: 2, building_changes: 1 })
+}
