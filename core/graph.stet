@@ -1,0 +1,89 @@
+// Works out where each meeting could go and whom it would displace there, when that's first needed.
+// Rooms and bookings are numbered, so that a search doesn't compare text.
+
+import ./campus { Meeting, Room }
+import ./survey { Survey }
+
+pub type RoomId = index of Graph.rooms
+pub type BookingId = index of Graph.bookings
+
+// A meeting and its room. The new meeting has no room yet.
+pub data Booking { meeting: Meeting, home: RoomId? }
+
+// Another room that suits a booking, whose calendar was read and has nothing pinned in the way.
+pub data Destination { room: RoomId, changes_building: Bool, occupants: List<BookingId> }
+
+// A calendar that the graph was built on has changed or become unreadable.
+pub data Outdated {}
+
+pub type Graph {
+  pub readonly rooms: List<Room> = [],
+  pub readonly bookings: List<Booking> = [],
+  room_ids: Map<Text, RoomId> = Map(),
+  booking_ids: Map<Booking, BookingId> = Map(),
+  explored: Map<BookingId, Frozen<List<Destination>>> = Map(),
+}
+
+pub fn Graph.new() -> Graph { Graph {} }
+
+// Returns a booking's number, and gives it one if it's new.
+pub fn Graph.booking_id(edit self, booking: Booking) -> BookingId {
+  if @booking_ids.get(booking) is some(known) { return known }
+
+  @bookings.push(booking)
+  id = BookingId.at(@bookings, @bookings.size - 1)
+  @booking_ids[booking] = id
+  id
+}
+
+fn Graph.room_id(edit self, room: Room) -> RoomId {
+  if @room_ids.get(room.id) is some(known) { return known }
+
+  @rooms.push(room)
+  id = RoomId.at(@rooms, @rooms.size - 1)
+  @room_ids[room.id] = id
+  id
+}
+
+// Returns a booking's destinations, in the order that the service listed the rooms.
+pub fn Graph.destinations(
+  edit self,
+  id: BookingId,
+  edit survey: Survey,
+) -> Frozen<List<Destination>> {
+  if @explored.get(id) is some(known) { return known }
+
+  booking = @bookings[id]
+  var found = List<Destination>(), seen = Set<RoomId>()
+  for room in survey.suitable_rooms(booking.meeting) {
+    room_id = @room_id(room)
+    if room_id == booking.home or not seen.add(room_id) { continue }
+    if @destination(booking, room_id, edit survey) is some(destination) { found.push(destination) }
+  }
+
+  @explored[id] = Frozen.of(found)
+  @explored[id]
+}
+
+fn Graph.destination(
+  edit self,
+  booking: Booking,
+  room: RoomId,
+  edit survey: Survey,
+) -> Destination? {
+  was_read = survey.readings.has(@rooms[room].id)
+  meetings = survey.occupants(@rooms[room].id, booking.meeting.span) else {
+    if was_read { fail Outdated {} }
+    return none
+  }
+
+  if meetings.any(meeting => meeting.is_pinned) { return none }
+
+  var occupants = List<BookingId>()
+  for meeting in meetings {
+    occupants.push_unique(@booking_id(Booking { meeting, home: room }))
+  }
+
+  changes_building = booking.home is some(home) and @rooms[home].building != @rooms[room].building
+  Destination { room, changes_building, occupants }
+}
