@@ -1,1 +1,36 @@
 // Finds a short chain of room changes that frees space for a new meeting.
+
+import ./core/campus { Caller, Meeting }
+import ./core/plan { Plan }
+import ./core/search { Options }
+import ./core/survey { Canceled, Gap, Survey }
+
+pub data Outcome {
+  // The best plans, best first.
+  plans: List<Plan>,
+  // If there are any gaps, the plans are still safe, but others may have been missed.
+  gaps: List<Gap>,
+}
+
+pub type Problem =
+  // The new meeting doesn't end after it starts.
+  | empty_meeting
+  | canceled
+
+// Returns the best ways to give `request` a room. It books nothing and moves nothing.
+export fn find_plans(caller: Caller, request: Meeting, options: Options) -> Outcome fails Problem {
+  if request.span.is_empty() { fail :empty_meeting }
+
+  var survey = Survey.new(caller, request.span)
+  plans = checked_plans(request, options, edit survey) catch Canceled(_) { fail :canceled }
+  Outcome { plans, gaps: survey.gaps }
+}
+
+fn checked_plans(request: Meeting, options: Options, edit survey: Survey) -> List<Plan> {
+  plans = search.best_plans(request, options, edit survey).plans
+  if not plans.all(plan => plan.is_safe(request, survey)) {
+    panic("the search made an unsafe plan")
+  }
+
+  plans
+}

@@ -1,0 +1,104 @@
+// A plan that's being built. Placing a meeting displaces the ones in its way, which then wait for
+// rooms of their own. The draft is finished when none is waiting.
+
+import ./campus { Span }
+import ./graph { BookingId, Destination, Graph, RoomId }
+import ./plan { CalendarVersion, Move, Plan }
+import ./ranking { Cost }
+import ./survey { Survey }
+
+pub type Draft {
+  request: BookingId,
+  // The new meeting, and then each booking that has lost its room, in that order.
+  displaced: Set<BookingId>,
+  placed: Map<BookingId, Placement> = Map(),
+  // When each room is taken by meetings that were placed in it.
+  arrivals: Map<RoomId, List<Span>> = Map(),
+  building_changes: Int = 0,
+}
+
+// `displaced_before` is how many were displaced before this placement, so that it can be undone.
+type Placement { destination: Destination, displaced_before: Int }
+
+pub fn Draft.new(request: BookingId) -> Draft { Draft { request, displaced: Set.of([request]) } }
+
+// Returns the cost so far. A meeting that's waiting already counts as a move.
+pub fn Draft.cost(self) -> Cost {
+  Cost { moves: @displaced.size - 1, building_changes: @building_changes }
+}
+
+pub fn Draft.waiting(self) -> List<BookingId> {
+  @displaced.keys().filter(id => not @placed.has(id))
+}
+
+// Returns whether the draft has already put a meeting in a room during `span`.
+pub fn Draft.has_filled(self, room: RoomId, span: Span) -> Bool {
+  @arrivals.get(room) is some(spans) and spans.any(taken => taken.overlaps(span))
+}
+
+// Returns how many more meetings would have to move if one went to `destination`.
+pub fn Draft.extra_moves(self, destination: Destination) -> Int {
+  destination.occupants.count(id => not @displaced.has(id))
+}
+
+pub fn Draft.place(edit self, id: BookingId, span: Span, destination: Destination) {
+  @placed[id] = Placement { destination, displaced_before: @displaced.size }
+  @displaced.extend(destination.occupants)
+  @arrivals.get_or_insert(destination.room, []).push(span)
+  if destination.changes_building { @building_changes += 1 }
+}
+
+// Undoes the latest placement.
+pub fn Draft.undo(edit self) {
+  placement = @placed.swap_remove(@placed.key_at(@placed.size - 1)) else panic("it was just found")
+  while @displaced.size > placement.displaced_before {
+    @displaced.swap_remove(@displaced.key_at(@displaced.size - 1))
+  }
+
+  _ = @arrivals[placement.destination.room].pop()
+  if placement.destination.changes_building { @building_changes -= 1 }
+}
+
+// Returns the length of the longest chain that leads to each displaced meeting. A chain starts at
+// the new meeting, goes from a meeting to one that was in its new room, and visits none twice.
+// Further placements only lengthen chains, so a draft that's too deep can't recover.
+pub fn Draft.depths(self) -> Map<BookingId, Int> {
+  var depths = Map<BookingId, Int>(), chain = Set<BookingId>()
+  @follow_chains(@request, edit chain, edit depths)
+  depths
+}
+
+fn Draft.follow_chains(
+  self,
+  id: BookingId,
+  edit chain: Set<BookingId>,
+  edit depths: Map<BookingId, Int>,
+) {
+  depths[id] = max(depths.get(id) else 0, chain.size)
+  placement = @placed.get(id) else return
+
+  chain.add(id)
+  for occupant in placement.destination.occupants {
+    if not chain.has(occupant) { @follow_chains(occupant, edit chain, edit depths) }
+  }
+
+  chain.swap_remove(id)
+}
+
+// Returns a finished draft as a plan. The last meeting to be displaced comes first.
+pub fn Draft.plan(self, graph: Graph, survey: Survey) -> Plan {
+  room = graph.rooms[@placed[@request].destination.room]
+  var moves = List<Move>(), touched = Set.of([room.id])
+  for id in reverse @displaced.keys() {
+    booking = graph.bookings[id]
+    home = booking.home else continue
+    to = graph.rooms[@placed[id].destination.room]
+    moves.push(Move { meeting: booking.meeting, from: graph.rooms[home], to })
+
+    // A meeting only leaves a room that another enters, so this covers the rooms that are left too.
+    touched.add(to.id)
+  }
+
+  versions = touched.map(id => CalendarVersion { room: id, version: survey.readings[id].version })
+  Plan { room, moves, versions }
+}

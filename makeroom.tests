@@ -1,0 +1,91 @@
+import ./core/campus { Campus }
+import ./core/fake_campus { FakeCampus, meeting, pinned }
+
+with Campus = FakeCampus {}
+
+const request = meeting("new", 9, 10)
+
+// Describes each plan as the new meeting's room and then the moves, as in "a1 talk>b1".
+fn described(outcome: Outcome) -> List<Text> {
+  outcome.plans.map(
+    plan => plan.room.id + plan.moves.map(move => " {move.meeting.id}>{move.to.id}").join("")
+  )
+}
+
+fn plans(options: Options = Options {}) -> List<Text> { described(find_plans(0, request, options)) }
+
+test "a free room comes first, then a move in the building, and then a move out of it" {
+  Campus.suit("new", "a1 c1")
+  Campus.book("a1", meeting("talk", 9, 10), suits: "b1 a1 a2")
+  expect plans() == ["c1", "a1 talk>a2", "a1 talk>b1"]
+}
+
+test "nothing more is asked once there are enough plans" {
+  Campus.suit("new", "a1 c1")
+  Campus.book("a1", meeting("talk", 9, 10), suits: "a2")
+  expect plans(Options { max_plans: 1 }) == ["c1"]
+  expect Campus.suitable_rooms.calls.size == 1 and Campus.read_count == 2
+}
+
+test "a chain can be as long as the depth, and no longer" {
+  Campus.suit("new", "a1")
+  Campus.book("a1", meeting("x", 9, 10), suits: "a2")
+  Campus.book("a2", meeting("y", 9, 10), suits: "a3")
+  Campus.book("a3", meeting("z", 9, 10), suits: "a4")
+  expect plans(Options { max_depth: each(0..3) }) == []
+  expect Campus.calendar(room: "a4") never called
+  expect plans(Options { max_depth: each(3, Int.max_value()) }) == ["a1 z>a4 y>a3 x>a2"]
+}
+
+test "a long meeting displaces several short ones, even outside the new meeting's time" {
+  Campus.suit("new", "a1")
+  Campus.book("a1", meeting("long", 9, 12), suits: "a2")
+  for hour in 9..12 {
+    Campus.book("a2", meeting("at{hour}", hour, hour + 1), suits: "a3")
+  }
+
+  expect plans(Options { max_depth: 2 }) == ["a1 at11>a3 at10>a3 at9>a3 long>a2"]
+}
+
+test "two meetings can trade rooms" {
+  Campus.suit("new", "a1")
+  Campus.book("a1", meeting("long", 9, 12), suits: "a2")
+  Campus.book("a2", meeting("short", 11, 12), suits: "a1")
+  expect plans(Options { max_depth: 2 }) == ["a1 short>a1 long>a2"]
+}
+
+test "a pinned meeting stays, however deep in the chain it is" {
+  Campus.suit("new", "a1 a2")
+  Campus.book("a1", pinned("exam", 9, 10), suits: "b1")
+  Campus.book("a2", meeting("talk", 9, 10), suits: "a1")
+  expect find_plans(0, request, Options {}) == Outcome { plans: [], gaps: [] }
+}
+
+test "a plan names the versions of the rooms that it touches, and no others" {
+  Campus.suit("new", "a1")
+  Campus.book("a1", meeting("talk", 9, 10), suits: "a2 a3")
+  best = find_plans(0, request, Options {}).plans[0]
+  expect best.versions.map(named => "{named.room}={named.version}") == ["a1=a1.0", "a2=a2.0"]
+}
+
+test "an unreadable calendar is reported and not used" {
+  Campus.suit("new", "a1 x1")
+  Campus.book("a1", meeting("talk", 9, 10), suits: "x1 b1")
+  Campus.unreadable.push("x1")
+  outcome = find_plans(0, request, Options {})
+  expect described(outcome) == ["a1 talk>b1"] and outcome.gaps == [:unreadable_calendar("x1")]
+}
+
+test "a plan that was already found is dropped if its calendar then changes" {
+  Campus.suit("new", "a1 a2")
+  Campus.book("a1", meeting("long", 9, 12), suits: "a2 b1")
+  Campus.changing.push("a2")
+  outcome = find_plans(0, request, Options {})
+  expect described(outcome) == ["a1 long>b1"] and outcome.gaps == [:changed_calendar("a2")]
+}
+
+test "an empty meeting and a cancel are failures" {
+  expect find_plans(0, meeting("new", 9, each(8, 9)), Options {}) fails :empty_meeting
+  Campus.is_canceled.answer_next(true)
+  expect find_plans(0, request, Options {}) fails :canceled
+}
