@@ -1,0 +1,184 @@
+// Compares the search with a model that tries every way to put every meeting in a room. The model
+// looks straight at the fake's bookings, and calls nothing of the library's.
+
+import random
+import ../core/campus { Campus, Meeting }
+import ../core/fake_campus { FakeCampus, meeting }
+import ../core/plan { Plan }
+import ../core/search { Options }
+import ../makeroom { Outcome, find_plans }
+
+const room_ids: List<Text> = ["a1", "a2", "a3", "b1", "b2"]
+const hours = 5
+
+// The room of each of the campus's bookings, in order, and last the new meeting's.
+type Layout = List<Text>
+
+data World { campus: FakeCampus, request: Meeting }
+
+fn random_meeting(id: Str, start: Int, edit rng: random.Rng) -> Meeting {
+  meeting(id, start, min(start + 1 + rng.below(4), hours))
+}
+
+fn random_rooms(edit rng: random.Rng) -> Text {
+  var ids = room_ids
+  rng.shuffle(edit ids)
+  ids[..2 + rng.below(3)].join(" ")
+}
+
+// Returns a busy campus. Now and then it has a pinned meeting, a double booking or a failure.
+fn random_world(seed: u64) -> World {
+  var rng = random.new(seed), campus = FakeCampus {}
+  for room in room_ids {
+    if rng.below(20) == 0 { campus.unreadable.push(room) }
+
+    var hour = rng.below(2)
+    while hour < hours {
+      var booked = random_meeting("m{campus.bookings.size}", hour, edit rng)
+      booked.is_pinned = rng.below(15) == 0
+      campus.book(room, booked, suits: random_rooms(edit rng))
+      if rng.below(30) == 0 { campus.suitable.swap_remove(booked.id) }
+      if rng.below(30) > 0 {
+        hour = (Int.of(booked.span.end) else panic("it's an hour")) + rng.below(3)
+      }
+    }
+  }
+
+  campus.suit("new", random_rooms(edit rng))
+  World { campus, request: random_meeting("new", rng.below(hours), edit rng) }
+}
+
+fn World.meeting_at(self, at: Int) -> read Meeting {
+  if at < @campus.bookings.size { @campus.bookings[at].meeting } else { @request }
+}
+
+fn World.is_moved(self, layout: Layout, at: Int) -> Bool {
+  at == @campus.bookings.size or layout[at] != @campus.bookings[at].room
+}
+
+fn World.are_at_once(self, a: Int, b: Int) -> Bool {
+  max(@meeting_at(a).span.start, @meeting_at(b).span.start)
+    < min(@meeting_at(a).span.end, @meeting_at(b).span.end)
+}
+
+// Returns the rooms that a meeting may end up in.
+fn World.allowed_rooms(self, at: Int) -> List<Text> {
+  var rooms =
+    (@campus.suitable.get(@meeting_at(at).id) else []).filter(id => not @campus.unreadable.has(id))
+  booking = @campus.bookings.get(at) else return rooms
+  if booking.meeting.is_pinned or @campus.unreadable.has(booking.room) { rooms.clear() }
+  rooms.push_unique(booking.room)
+  rooms
+}
+
+// Returns every layout in which no meeting has been put in a room with another.
+fn World.layouts(self) -> List<Layout> {
+  var layouts: List<Layout> = [[]]
+  for at in 0..=@campus.bookings.size {
+    rooms = @allowed_rooms(at)
+    layouts = layouts
+      .flat_map(start => rooms.map(room => start + [room]))
+      .filter(layout => every other in 0..at {
+        layout[other] != layout[at]
+          or not @are_at_once(other, at)
+          or not (@is_moved(layout, other) or @is_moved(layout, at))
+      })
+  }
+
+  layouts
+}
+
+// Returns `chain` and every longer chain of displacements that starts with it.
+fn World.chains(self, layout: Layout, chain: List<Int>) -> List<List<Int>> {
+  last = chain[chain.size - 1]
+  var chains: List<List<Int>> = [chain]
+  for at, booking in @campus.bookings {
+    if booking.room == layout[last] and @are_at_once(at, last) and not chain.has(at) {
+      chains.append(@chains(layout, chain + [at]))
+    }
+  }
+
+  chains
+}
+
+// Returns whether no chain is too long, and no meeting moves without being displaced.
+fn World.is_plan(self, layout: Layout, depth: Int) -> Bool {
+  chains = @chains(layout, [@campus.bookings.size])
+  chains.all(chain => chain.size - 1 <= depth) and every at in 0..layout.size {
+    not @is_moved(layout, at) or chains.any(chain => chain.has(at))
+  }
+}
+
+// Returns the number of moves, and how many of them are to another building.
+fn World.rank(self, layout: Layout) -> (Int, Int) {
+  var moves = 0, far = 0
+  for at, booking in @campus.bookings {
+    if layout[at] != booking.room { moves += 1 }
+    if layout[at][0] != booking.room[0] { far += 1 }
+  }
+
+  (moves, far)
+}
+
+fn World.layout_after(self, found: Plan) -> Layout {
+  var layout = @campus.bookings.map(booking => booking.room) + [found.room.id]
+  for move in found.moves {
+    at = @campus.bookings.find_where(booking => booking.meeting == move.meeting)
+      else panic("a plan moves a meeting that isn't booked at that time")
+    expect layout[at] == move.from.id
+    layout[at] = move.to.id
+  }
+
+  layout
+}
+
+fn World.search(self, options: Options) -> Outcome {
+  var campus = copy @campus
+  with Campus = edit campus { find_plans(0, @request, options) }
+}
+
+// Expects the search to give the model's best plans, and returns the most moves that one has.
+fn compare(world: World) -> Int {
+  layouts = world.layouts()
+  var most_moves = 0
+  for max_depth in [0, 1, 2, 3, 20] {
+    expected = layouts.filter(layout => world.is_plan(layout, max_depth))
+    ranks = expected.map(layout => world.rank(layout)).sorted()
+    for max_plans in [1, 3, Int.max_value()] {
+      plans = world.search(Options { max_depth, max_plans }).plans
+      found = plans.map(each_plan => world.layout_after(each_plan))
+      expect Set.of(found).size == found.size and Set.of(expected).has_all(Set.of(found))
+      expect found.map(layout => world.rank(layout)) == ranks.first_items(max_plans)
+    }
+
+    most_moves = max(most_moves, ranks.last()?.0 else 0)
+  }
+
+  most_moves
+}
+
+test "the plans are the model's best, on any campus" (seed: u64) { _ = compare(random_world(seed)) }
+
+test "the plans are the model's best, on campuses that include long plans" {
+  set_time_limit(120s)
+  var long_count = 0
+  for seed in 0..1000 {
+    if compare(random_world(u64(seed))) >= 5 { long_count += 1 }
+  }
+
+  expect long_count >= 50
+}
+
+test "a calendar that changes is either set aside or read just once" (seed: u64, which: u8) {
+  var world = random_world(seed)
+  room = room_ids[Int(which) % room_ids.size]
+  world.campus.changing.push(room)
+  outcome = world.search(Options {})
+
+  if outcome.gaps.has(:changed_calendar(room)) { world.campus.unreadable.push(room) }
+  expected = world.layouts().filter(layout => world.is_plan(layout, 3))
+  found = outcome.plans.map(each_plan => world.layout_after(each_plan))
+  expect Set.of(expected).has_all(Set.of(found))
+  expect found.map(layout => world.rank(layout))
+    == expected.map(layout => world.rank(layout)).sorted().first_items(5)
+}
