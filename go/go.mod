@@ -1,0 +1,3 @@
+module makeroom
+
+go 1.23

@@ -1,0 +1,106 @@
+package makeroom
+
+import (
+	"context"
+	"errors"
+	"fmt"
+	"time"
+)
+
+// Campus is what the booking service knows. A search calls it one question at a time, on the
+// goroutine that called FindPlans. All strings have to be UTF-8.
+type Campus interface {
+	// SuitableRooms returns the rooms that suit a meeting, whether or not they're free.
+	SuitableRooms(ctx context.Context, meeting Meeting) ([]Room, error)
+
+	// Calendar returns at least the meetings in a room that overlap the time from start to end,
+	// each with its own whole time, and the version that they were read at.
+	Calendar(ctx context.Context, room string, start, end time.Time) (Calendar, error)
+}
+
+// Room is a room, whose ID is unique across the campus.
+type Room struct{ ID, Building string }
+
+// Meeting lasts from Start up to but not including End. No plan moves one that's Pinned.
+type Meeting struct {
+	ID         string
+	Start, End time.Time
+	Pinned     bool
+}
+
+// Calendar is a room's meetings. Version belongs to the room and not to the time that was asked
+// about, and has to change whenever a meeting in the room is added, removed, retimed or pinned.
+type Calendar struct {
+	Version  string
+	Meetings []Meeting
+}
+
+// Move takes a meeting to another room, at the same time.
+type Move struct {
+	Meeting  Meeting
+	From, To Room
+}
+
+// Plan frees Room for the new meeting. Carry it out in one transaction, which first checks that
+// each calendar in Versions still has that version. Meetings may trade rooms, so take them all out
+// of their old rooms before putting any in a new one.
+type Plan struct {
+	Room     Room
+	Moves    []Move
+	Versions map[string]string // By room ID.
+}
+
+// Result is what a search found.
+type Result struct {
+	// Plans are in order of fewest moves, and then of fewest moves between buildings.
+	Plans []Plan
+
+	// Gaps are what the search couldn't find out, each a *CalendarError or a *SuitabilityError.
+	// The plans are safe regardless, but better ones may have been missed.
+	Gaps []error
+}
+
+// Options limit a search. Start from DefaultOptions.
+type Options struct {
+	// MaxDepth is the longest chain of displacements. At 0 nothing moves, and at 1 meetings only
+	// move to rooms that are free.
+	MaxDepth int
+
+	// MaxPlans is the most plans to return, and at least 1.
+	MaxPlans int
+}
+
+var (
+	// ErrInvalid means that the new meeting or the options make no sense.
+	ErrInvalid = errors.New("makeroom: invalid request")
+
+	// ErrInconclusive means that no plan was found, but the search had gaps, so there may be one.
+	ErrInconclusive = errors.New("makeroom: found no plan, but couldn't search everything")
+
+	// ErrMalformed is the cause of a gap where an answer had a string that isn't UTF-8, or a
+	// meeting that doesn't end after it starts.
+	ErrMalformed = errors.New("the answer is malformed")
+
+	// ErrChanged is the cause of a gap where a calendar changed between two reads.
+	ErrChanged = errors.New("it changed during the search")
+)
+
+// CalendarError is a room that was left out of every plan.
+type CalendarError struct {
+	Room string
+	Err  error
+}
+
+func (e *CalendarError) Error() string { return fmt.Sprintf("calendar of %q: %v", e.Room, e.Err) }
+func (e *CalendarError) Unwrap() error { return e.Err }
+
+// SuitabilityError is a meeting that no plan could give a room to.
+type SuitabilityError struct {
+	Meeting Meeting
+	Err     error
+}
+
+func (e *SuitabilityError) Error() string {
+	return fmt.Sprintf("rooms for %q: %v", e.Meeting.ID, e.Err)
+}
+func (e *SuitabilityError) Unwrap() error { return e.Err }
