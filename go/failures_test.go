@@ -1,0 +1,196 @@
+package makeroom_test
+
+import (
+	"context"
+	"errors"
+	"fmt"
+	"reflect"
+	"runtime"
+	"sync"
+	"testing"
+	"time"
+
+	"makeroom"
+)
+
+var errDown = errors.New("the database is down")
+
+func expectUsualPlans(t *testing.T, campus makeroom.Campus) {
+	if got, err := find(campus); err != nil || len(got.Plans) != 2 || len(got.Gaps) != 0 {
+		t.Errorf("got %+v, %v", got, err)
+	}
+}
+
+func TestBadCalendarIsAGapAndIsNeverUsed(t *testing.T) {
+	reads := 0
+	cases := map[string]struct {
+		spoil func(*makeroom.Calendar) error
+		cause error
+	}{
+		"error":   {func(*makeroom.Calendar) error { return errDown }, errDown},
+		"version": {func(c *makeroom.Calendar) error { c.Version = "\xff"; return nil }, makeroom.ErrMalformed},
+		"ID": {func(c *makeroom.Calendar) error {
+			c.Meetings = []makeroom.Meeting{meeting("\xff", 1, 2)}
+			return nil
+		}, makeroom.ErrMalformed},
+		"no times": {func(c *makeroom.Calendar) error {
+			c.Meetings = []makeroom.Meeting{{ID: "x"}}
+			return nil
+		}, makeroom.ErrMalformed},
+		"changed": {func(c *makeroom.Calendar) error {
+			reads++
+			c.Version = fmt.Sprint(reads)
+			return nil
+		}, makeroom.ErrChanged},
+	}
+	for name, each := range cases {
+		campus := smallCampus()
+		campus.suitable["new"] = "a1 b1"
+		campus.onCalendar = func(room string, calendar *makeroom.Calendar) error {
+			if room == "b1" {
+				return each.spoil(calendar)
+			}
+			return nil
+		}
+
+		got, err := find(campus)
+		gaps := []error{&makeroom.CalendarError{Room: "b1", Err: each.cause}}
+		if err != nil || len(got.Plans) != 1 || len(got.Plans[0].Moves) != 2 || !reflect.DeepEqual(got.Gaps, gaps) {
+			t.Errorf("%s: got %+v, %v", name, got, err)
+		}
+	}
+}
+
+func TestNoPlanWithAGapIsInconclusive(t *testing.T) {
+	campus := smallCampus()
+	campus.onRooms = func(m makeroom.Meeting) error {
+		if m.ID == "long" {
+			return errDown
+		}
+		return nil
+	}
+	_, err := find(campus)
+	var gap *makeroom.SuitabilityError
+	if !errors.Is(err, makeroom.ErrInconclusive) || !errors.Is(err, errDown) ||
+		!errors.As(err, &gap) || gap.Meeting != meeting("long", 9, 12) {
+		t.Errorf("got %v", err)
+	}
+
+	campus = smallCampus()
+	campus.suitable["new"] = "a\xff"
+	if _, err := find(campus); !errors.Is(err, makeroom.ErrInconclusive) || !errors.Is(err, makeroom.ErrMalformed) {
+		t.Errorf("got %v", err)
+	}
+}
+
+func TestInvalidRequests(t *testing.T) {
+	refuse := func(m makeroom.Meeting, change func(*makeroom.Options)) {
+		options := makeroom.DefaultOptions()
+		change(&options)
+		if _, err := makeroom.FindPlans(context.Background(), smallCampus(), m, options); !errors.Is(err, makeroom.ErrInvalid) {
+			t.Errorf("%+v with %+v: got %v", m, options, err)
+		}
+	}
+	for _, m := range []makeroom.Meeting{meeting("new", 9, 9), meeting("new", 9, 8), meeting("\xff", 9, 10)} {
+		refuse(m, func(*makeroom.Options) {})
+	}
+	refuse(meeting("new", 9, 10), func(o *makeroom.Options) { o.MaxDepth = -1 })
+	refuse(meeting("new", 9, 10), func(o *makeroom.Options) { o.MaxPlans = 0 })
+}
+
+func TestTimesAreExact(t *testing.T) {
+	zone := time.FixedZone("campus", 3600)
+	for _, year := range []int{-5000, 1, 1969, 1970, 2027, 9999, 1_000_000} {
+		start := time.Date(year, 1, 1, 0, 59, 59, 999_999_999, zone)
+		booked := makeroom.Meeting{ID: "long", Start: start, End: start.Add(time.Hour)}
+		campus := smallCampus()
+		campus.meetings = map[string][]makeroom.Meeting{"a1": {booked}}
+
+		// The new meeting follows it at once, or overlaps it by a nanosecond.
+		for overlap := range 2 {
+			next := makeroom.Meeting{ID: "new", Start: booked.End.Add(-time.Duration(overlap)), End: booked.End.Add(time.Hour)}
+			got, err := makeroom.FindPlans(context.Background(), campus, next, makeroom.DefaultOptions())
+			if err != nil || len(got.Plans[0].Moves) != overlap || overlap == 1 && got.Plans[0].Moves[0].Meeting != booked {
+				t.Errorf("year %d: got %+v, %v", year, got, err)
+			}
+		}
+	}
+}
+
+func TestEmptyStringsAreOrdinary(t *testing.T) {
+	campus := &fakeCampus{suitable: map[string]string{"": "a1"}}
+	campus.onCalendar = func(_ string, c *makeroom.Calendar) error { c.Version = ""; return nil }
+	got, err := makeroom.FindPlans(context.Background(), campus, meeting("", 9, 10), makeroom.DefaultOptions())
+	if err != nil || !reflect.DeepEqual(got.Plans[0].Versions, map[string]string{"a1": ""}) {
+		t.Errorf("got %+v, %v", got, err)
+	}
+}
+
+func TestCancelStopsTheQuestions(t *testing.T) {
+	ctx, cancel := context.WithCancel(context.Background())
+	defer cancel()
+	campus, reads := smallCampus(), 0
+	campus.suitable["new"] = "a1 a2 a3"
+	campus.onCalendar = func(string, *makeroom.Calendar) error { reads++; cancel(); return ctx.Err() }
+	_, err := makeroom.FindPlans(ctx, campus, meeting("new", 9, 10), makeroom.DefaultOptions())
+	if err != context.Canceled || reads != 1 {
+		t.Errorf("got %v after %d reads", err, reads)
+	}
+}
+
+func TestCallbackPanicReachesTheCaller(t *testing.T) {
+	defer func() {
+		if value := recover(); value != errDown {
+			t.Errorf("recovered %v", value)
+		}
+		expectUsualPlans(t, smallCampus())
+	}()
+	campus := smallCampus()
+	campus.onCalendar = func(string, *makeroom.Calendar) error { panic(errDown) }
+	_, _ = find(campus)
+}
+
+func TestCallbackMayEndItsGoroutine(t *testing.T) {
+	for range 50 {
+		campus, done := smallCampus(), make(chan struct{})
+		campus.onCalendar = func(string, *makeroom.Calendar) error { runtime.Goexit(); return nil }
+		go func() {
+			defer close(done)
+			_, _ = find(campus)
+		}()
+		<-done
+		expectUsualPlans(t, smallCampus())
+	}
+}
+
+func TestCallbackMaySearchAndCollectGarbage(t *testing.T) {
+	campus := smallCampus()
+	campus.onCalendar = func(string, *makeroom.Calendar) error {
+		expectUsualPlans(t, smallCampus())
+		runtime.GC()
+		return nil
+	}
+	expectUsualPlans(t, campus)
+}
+
+func TestSearchesAtOnceEachSeeTheirOwnCampus(t *testing.T) {
+	var group sync.WaitGroup
+	for i := range 16 {
+		group.Add(1)
+		go func() {
+			defer group.Done()
+			campus, version := smallCampus(), fmt.Sprint(i)
+			campus.onCalendar = func(_ string, c *makeroom.Calendar) error {
+				c.Version = version
+				runtime.Gosched()
+				return nil
+			}
+			for range 100 {
+				if got, err := find(campus); err != nil || got.Plans[0].Versions["b1"] != version {
+					t.Errorf("got %+v, %v", got, err)
+				}
+			}
+		}()
+	}
+	group.Wait()
+}
