@@ -22,15 +22,17 @@ export fn find_plans(caller: Caller, request: Meeting, options: Options) -> Outc
   if request.span.is_empty() { fail :empty_meeting }
 
   var survey = Survey.new(caller, request.span)
-  plans = checked_plans(request, options, edit survey) catch Canceled(_) { fail :canceled }
-  Outcome { plans, gaps: survey.gaps }
+  checked_search(request, options, edit survey) catch Canceled(_) { fail :canceled }
 }
 
-fn checked_plans(request: Meeting, options: Options, edit survey: Survey) -> List<Plan> {
-  plans = search.best_plans(request, options, edit survey).plans
+fn checked_search(request: Meeting, options: Options, edit survey: Survey) -> Outcome {
+  found = search.best_plans(request, options, edit survey)
+  plans = found.shortlist.plans
   if not plans.all(plan => plan.is_safe(request, survey)) {
     panic("the search made an unsafe plan")
   }
 
-  plans
+  var gaps = survey.gaps
+  if found.ran_out_of_steps { gaps.push(:out_of_steps) }
+  Outcome { plans, gaps }
 }

@@ -5,6 +5,7 @@ import ./campus { Span }
 import ./graph { BookingId, Destination, Graph, RoomId }
 import ./plan { CalendarVersion, Move, Plan }
 import ./ranking { Cost }
+import ./steps { Steps }
 import ./survey { Survey }
 
 pub type Draft {
@@ -62,9 +63,9 @@ pub fn Draft.undo(edit self) {
 // Returns the length of the longest chain that leads to each displaced meeting. A chain starts at
 // the new meeting, goes from a meeting to one that was in its new room, and visits none twice.
 // Further placements only lengthen chains, so a draft that's too deep can't recover.
-pub fn Draft.depths(self) -> Map<BookingId, Int> {
+pub fn Draft.depths(self, edit steps: Steps) -> Map<BookingId, Int> {
   var depths = Map<BookingId, Int>(), chain = Set<BookingId>()
-  @follow_chains(@request, edit chain, edit depths)
+  @follow_chains(@request, edit chain, edit depths, edit steps)
   depths
 }
 
@@ -73,13 +74,17 @@ fn Draft.follow_chains(
   id: BookingId,
   edit chain: Set<BookingId>,
   edit depths: Map<BookingId, Int>,
+  edit steps: Steps,
 ) {
+  steps.spend(1)
   depths[id] = max(depths.get(id) else 0, chain.size)
   placement = @placed.get(id) else return
 
   chain.add(id)
   for occupant in placement.destination.occupants {
-    if not chain.has(occupant) { @follow_chains(occupant, edit chain, edit depths) }
+    if not chain.has(occupant) {
+      @follow_chains(occupant, edit chain, edit depths, edit steps)
+    }
   }
 
   chain.swap_remove(id)

@@ -3,9 +3,10 @@
 
 import ./campus { Meeting }
 import ./draft { Draft }
-import ./graph { Booking, Graph, Outdated }
+import ./graph { Booking, BookingId, Destination, Graph, Outdated }
 import ./ranking { PlanCount, Shortlist }
-import ./survey { Survey }
+import ./steps { OutOfSteps, StepCount, Steps }
+import ./survey { Canceled, Survey }
 
 pub type Depth = Int where it >= 0
 
@@ -15,35 +16,58 @@ pub data Options {
   max_depth: Depth = default_max_depth,
   // The most plans to return.
   max_plans: PlanCount = default_max_plans,
+  // The most work to do. A search that needs more returns the best plans that it has found.
+  max_steps: StepCount = default_max_steps,
 }
 
 export const default_max_depth = 3
 export const default_max_plans = 5
+export const default_max_steps = 50_000_000
 
 type Search {
   max_depth: Depth,
   graph: Graph,
   draft: Draft,
   shortlist: Shortlist,
+  steps: Steps,
   // How many moves the plans of this round have.
   move_limit: Int = 0,
   // The fewest moves that a draft needed, of those that were over this round's limit.
   next_move_limit: Int? = none,
 }
 
-pub fn best_plans(request: Meeting, options: Options, edit survey: Survey) -> Shortlist {
+pub data Found { shortlist: Shortlist, ran_out_of_steps: Bool }
+
+pub fn best_plans(request: Meeting, options: Options, edit survey: Survey) -> Found {
+  var search = Search.new(request, options, Steps.new(options.max_steps))
+
   // The survey sets a room aside when it outdates the graph, so each room causes one retry at most.
   loop {
-    var search = Search.new(request, options)
-    search.run(edit survey) catch Outdated(_) { continue }
-    return search.shortlist
+    search.run(edit survey) catch problem {
+      match problem {
+        Outdated(_) => {
+          search = Search.new(request, options, search.steps)
+          continue
+        }
+        OutOfSteps(_) => return Found { shortlist: search.shortlist, ran_out_of_steps: true }
+        Canceled(canceled) => fail canceled
+      }
+    }
+
+    return Found { shortlist: search.shortlist, ran_out_of_steps: false }
   }
 }
 
-fn Search.new(request: Meeting, options: Options) -> Search {
+fn Search.new(request: Meeting, options: Options, steps: Steps) -> Search {
   var graph = Graph.new()
   draft = Draft.new(graph.booking_id(Booking { meeting: request, home: none }))
-  Search { max_depth: options.max_depth, graph, draft, shortlist: Shortlist.new(options.max_plans) }
+  Search {
+    max_depth: options.max_depth,
+    graph,
+    draft,
+    shortlist: Shortlist.new(options.max_plans),
+    steps,
+  }
 }
 
 fn Search.run(edit self, edit survey: Survey) {
@@ -57,7 +81,7 @@ fn Search.run(edit self, edit survey: Survey) {
 // allow(may-not-terminate): each level places another of the bookings that the service has listed.
 fn Search.finish_draft(edit self, edit survey: Survey) {
   survey.stop_if_canceled()
-  if @draft.depths().any((_, depth) => depth > @max_depth) { return }
+  if @draft.depths(edit @steps).any((_, depth) => depth > @max_depth) { return }
 
   id = @draft.waiting().first() else {
     // A plan with fewer moves was offered in an earlier round.
@@ -66,7 +90,7 @@ fn Search.finish_draft(edit self, edit survey: Survey) {
   }
 
   span = @graph.bookings[id].meeting.span
-  for destination in @graph.destinations(id, edit survey) {
+  for destination in @destinations(id, edit survey) {
     if @draft.has_filled(destination.room, span) { continue }
     if not @can_afford(@draft.extra_moves(destination)) { continue }
 
@@ -74,6 +98,13 @@ fn Search.finish_draft(edit self, edit survey: Survey) {
     @finish_draft(edit survey)
     @draft.undo()
   }
+}
+
+// Returns a booking's destinations, and spends the steps that it takes to look through them.
+fn Search.destinations(edit self, id: BookingId, edit survey: Survey) -> Frozen<List<Destination>> {
+  destinations = @graph.destinations(id, edit survey)
+  @steps.spend(destinations.sum(destination => 1 + destination.occupants.size))
+  destinations
 }
 
 // Returns whether this round allows so many more moves. If not, a later round will.

@@ -12,6 +12,8 @@ pub type Gap =
   | changed_calendar(Text)
   // The service couldn't say which rooms suit this meeting.
   | unknown_rooms(Meeting)
+  // The search used up its `max_steps`.
+  | out_of_steps
 
 pub data Canceled {}
 

@@ -122,6 +122,8 @@ func (s *search) goGap(gap *C.makeroom_Gap) error {
 	case C.makeroom_Gap_unknown_rooms:
 		meeting := s.goMeeting(*(*C.makeroom_Meeting)(payload))
 		return &SuitabilityError{meeting, s.suitabilityErrors[meeting]}
+	case C.makeroom_Gap_out_of_steps:
+		return ErrOutOfSteps
 	default:
 		panic(fmt.Sprintf("makeroom: unknown gap %d", gap.kind))
 	}

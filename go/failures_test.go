@@ -96,6 +96,16 @@ func TestInvalidRequests(t *testing.T) {
 	}
 	refuse(meeting("new", 9, 10), func(o *makeroom.Options) { o.MaxDepth = -1 })
 	refuse(meeting("new", 9, 10), func(o *makeroom.Options) { o.MaxPlans = 0 })
+	refuse(meeting("new", 9, 10), func(o *makeroom.Options) { o.MaxSteps = 0 })
+}
+
+func TestRunningOutOfStepsIsInconclusive(t *testing.T) {
+	options := makeroom.DefaultOptions()
+	options.MaxSteps = 1
+	_, err := makeroom.FindPlans(context.Background(), smallCampus(), meeting("new", 9, 10), options)
+	if !errors.Is(err, makeroom.ErrInconclusive) || !errors.Is(err, makeroom.ErrOutOfSteps) {
+		t.Errorf("got %v", err)
+	}
 }
 
 func TestTimesAreExact(t *testing.T) {

@@ -24,7 +24,11 @@ var _ string
 
 // DefaultOptions returns limits that suit a person who's waiting for an answer.
 func DefaultOptions() Options {
-	return Options{MaxDepth: C.makeroom_default_max_depth, MaxPlans: C.makeroom_default_max_plans}
+	return Options{
+		MaxDepth: C.makeroom_default_max_depth,
+		MaxPlans: C.makeroom_default_max_plans,
+		MaxSteps: C.makeroom_default_max_steps,
+	}
 }
 
 // FindPlans returns the best ways to give a new meeting a room. It books nothing and moves nothing.
@@ -36,7 +40,7 @@ func DefaultOptions() Options {
 // Times in the callbacks and the plans are in meeting.Start's location. Any number of goroutines
 // may search at once.
 func FindPlans(ctx context.Context, campus Campus, meeting Meeting, options Options) (Result, error) {
-	if options.MaxDepth < 0 || options.MaxPlans < 1 {
+	if options.MaxDepth < 0 || options.MaxPlans < 1 || options.MaxSteps < 1 {
 		return Result{}, fmt.Errorf("%w: %+v is out of range", ErrInvalid, options)
 	}
 	if !utf8.ValidString(meeting.ID) {
@@ -73,6 +77,7 @@ func (s *search) run(meeting Meeting, options Options) (Result, error) {
 	limits := C.makeroom_Options{
 		max_depth: C.int64_t(options.MaxDepth),
 		max_plans: C.int64_t(options.MaxPlans),
+		max_steps: C.int64_t(options.MaxSteps),
 	}
 
 	// The reason for a stop is kept by thread. The unlock isn't deferred, so that if a callback

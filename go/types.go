@@ -55,8 +55,8 @@ type Result struct {
 	// Plans are in order of fewest moves, and then of fewest moves between buildings.
 	Plans []Plan
 
-	// Gaps are what the search couldn't find out, each a *CalendarError or a *SuitabilityError.
-	// The plans are safe regardless, but better ones may have been missed.
+	// Gaps are what the search couldn't find out, each a *CalendarError, a *SuitabilityError or
+	// ErrOutOfSteps. The plans are safe regardless, but better ones may have been missed.
 	Gaps []error
 }
 
@@ -68,6 +68,10 @@ type Options struct {
 
 	// MaxPlans is the most plans to return, and at least 1.
 	MaxPlans int
+
+	// MaxSteps is the most work to do, and at least 1. A step is one look at a room or a booking.
+	// A search that needs more returns the best plans that it has found.
+	MaxSteps int
 }
 
 var (
@@ -76,6 +80,9 @@ var (
 
 	// ErrInconclusive means that no plan was found, but the search had gaps, so there may be one.
 	ErrInconclusive = errors.New("makeroom: found no plan, but couldn't search everything")
+
+	// ErrOutOfSteps is the gap that's left when a search stops at Options.MaxSteps.
+	ErrOutOfSteps = errors.New("the search used up its MaxSteps")
 
 	// ErrMalformed is the cause of a gap where an answer had a string that isn't UTF-8, or a
 	// meeting that doesn't end after it starts.

@@ -182,3 +182,17 @@ test "a calendar that changes is either set aside or read just once" (seed: u64,
   expect found.map(layout => world.rank(layout))
     == expected.map(layout => world.rank(layout)).sorted().first_items(5)
 }
+
+test "a search that runs out of steps says so, and skips no plan with fewer moves" (seed: u64) {
+  world = random_world(seed)
+  best = world.search(Options {}).plans
+  for max_steps in [1, 10, 30, 100, 300, 1000] {
+    outcome = world.search(Options { max_steps })
+    if outcome.gaps.has(:out_of_steps) {
+      expect outcome.plans.map(found => found.moves.size)
+        == best.first_items(outcome.plans.size).map(found => found.moves.size)
+    } else {
+      expect outcome.plans == best
+    }
+  }
+}
