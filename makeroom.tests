@@ -14,6 +14,11 @@ fn described(outcome: Outcome) -> List<Text> {
 
 fn plans(options: Options = Options {}) -> List<Text> { described(find_plans(0, request, options)) }
 
+// Returns IDs such as "b0 b1 b2".
+fn numbered_rooms(building: Str, count: Size) -> Text {
+  List.filled_by(count, number => "{building}{number}").join(" ")
+}
+
 test "a free room comes first, then a move in the building, and then a move out of it" {
   Campus.suit("new", "a1 c1")
   Campus.book("a1", meeting("talk", 9, 10), suits: "b1 a1 a2")
@@ -88,4 +93,30 @@ test "an empty meeting and a cancel are failures" {
   expect find_plans(0, meeting("new", 9, each(8, 9)), Options {}) fails :empty_meeting
   Campus.is_canceled.answer_next(true)
   expect find_plans(0, request, Options {}) fails :canceled
+}
+
+test "one meeting that's stuck is noticed before the ways to place the others are tried" {
+  many_rooms = numbered_rooms("b", 50)
+  Campus.suit("new", "a1")
+  for hour in 0..11 {
+    Campus.book("a1", meeting("at{hour}", hour, hour + 1), suits: many_rooms)
+  }
+
+  Campus.book("a1", meeting("last", 11, 12), suits: "a2")
+  Campus.book("a2", meeting("stuck", 11, 12), suits: "a1")
+  outcome = find_plans(0, meeting("new", 0, 12), Options { max_steps: 10_000 })
+  expect outcome == Outcome { plans: [], gaps: [] }
+}
+
+test "the best of trillions of plans are found without listing them" {
+  Campus.suit("new", "a1")
+  for hour in 0..12 {
+    suits = numbered_rooms("b", 50) + if hour == 5 { "" } else { " a2" }
+    Campus.book("a1", meeting("at{hour}", hour, hour + 1), suits)
+  }
+
+  outcome = find_plans(0, meeting("new", 0, 12), Options { max_steps: 100_000 })
+  expect outcome.gaps.is_empty()
+  expect outcome.plans.map(plan => plan.moves.count(move => move.to.building == "b"))
+    == [1, 1, 1, 1, 1]
 }

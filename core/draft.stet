@@ -32,6 +32,8 @@ pub fn Draft.waiting(self) -> List<BookingId> {
   @displaced.keys().filter(id => not @placed.has(id))
 }
 
+pub fn Draft.has_displaced(self, id: BookingId) -> Bool { @displaced.has(id) }
+
 // Returns whether the draft has already put a meeting in a room during `span`.
 pub fn Draft.has_filled(self, room: RoomId, span: Span) -> Bool {
   @arrivals.get(room) is some(spans) and spans.any(taken => taken.overlaps(span))

@@ -1,10 +1,12 @@
 // Finds the best plans by iterative deepening. It looks for plans with no moves, then for those
 // with one, and so on, so it only reads the calendars that short plans could use.
 
+part bounds
+
 import ./campus { Meeting }
 import ./draft { Draft }
 import ./graph { Booking, BookingId, Destination, Graph, Outdated }
-import ./ranking { PlanCount, Shortlist }
+import ./ranking { Cost, PlanCount, Shortlist }
 import ./steps { OutOfSteps, StepCount, Steps }
 import ./survey { Canceled, Survey }
 
@@ -81,23 +83,39 @@ fn Search.run(edit self, edit survey: Survey) {
 // allow(may-not-terminate): each level places another of the bookings that the service has listed.
 fn Search.finish_draft(edit self, edit survey: Survey) {
   survey.stop_if_canceled()
-  if @draft.depths(edit @steps).any((_, depth) => depth > @max_depth) { return }
+  needs = @promising_needs(edit survey) else return
 
-  id = @draft.waiting().first() else {
+  // The meeting with the fewest free rooms goes first, so that a dead end shows early.
+  need = needs.min_by(each_need => (each_need.free_room_count(), each_need.choices.size)) else {
     // A plan with fewer moves was offered in an earlier round.
-    if @draft.cost().moves == @move_limit { @shortlist.offer(@draft.plan(@graph, survey)) }
+    if @spare_moves() == 0 { @shortlist.offer(@draft.plan(@graph, survey)) }
     return
   }
 
-  span = @graph.bookings[id].meeting.span
-  for destination in @destinations(id, edit survey) {
-    if @draft.has_filled(destination.room, span) { continue }
-    if not @can_afford(@draft.extra_moves(destination)) { continue }
+  span = @graph.bookings[need.id].meeting.span
+  for choice in need.choices {
+    if not @can_afford(choice.extra_moves) { return }
+    if not @could_rank(if choice.changes_building { 1 } else { 0 }) { continue }
 
-    @draft.place(id, span, destination)
+    @draft.place(need.id, span, need.destinations[choice.at])
     @finish_draft(edit survey)
     @draft.undo()
   }
+}
+
+// Returns the waiting meetings, or none if the draft can't lead to a plan that this round wants.
+fn Search.promising_needs(edit self, edit survey: Survey) -> List<Need>? {
+  depths = @draft.depths(edit @steps)
+  if depths.any((_, depth) => depth > @max_depth) { return none }
+
+  var needs = List<Need>()
+  for id in @draft.waiting() {
+    needs.push(try @need(id, @max_depth - depths[id], edit survey))
+  }
+
+  if not @can_afford(@fewest_displaced(needs)) { return none }
+  if not @could_rank(fewest_building_changes(needs, @spare_moves())) { return none }
+  needs
 }
 
 // Returns a booking's destinations, and spends the steps that it takes to look through them.
@@ -112,4 +130,12 @@ fn Search.can_afford(edit self, extra_moves: Int) -> Bool {
   moves = @draft.cost().moves + extra_moves
   if moves > @move_limit { @next_move_limit = min(@next_move_limit else moves, moves) }
   moves <= @move_limit
+}
+
+fn Search.spare_moves(self) -> Int { @move_limit - @draft.cost().moves }
+
+// Returns whether a plan of this round would make the shortlist with so many more building changes.
+fn Search.could_rank(self, extra_changes: Int) -> Bool {
+  building_changes = @draft.cost().building_changes + extra_changes
+  @shortlist.has_room_for(Cost { moves: @move_limit, building_changes })
 }
