@@ -120,3 +120,11 @@ test "the best of trillions of plans are found without listing them" {
   expect outcome.plans.map(plan => plan.moves.count(move => move.to.building == "b"))
     == [1, 1, 1, 1, 1]
 }
+
+test "a campus that's full for one hour of the meeting has no plan, at any depth" {
+  rooms = numbered_rooms("a", 40)
+  Campus.suit("new", rooms)
+  for id in rooms.words() { Campus.book(id, meeting("in {id}", 10, 11), suits: rooms) }
+  options = Options { max_depth: each(3, Int.max_value()), max_steps: 100_000 }
+  expect find_plans(0, meeting("new", 9, 12), options) == Outcome { plans: [], gaps: [] }
+}

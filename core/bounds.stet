@@ -60,3 +60,65 @@ fn fewest_building_changes(needs: [Need], spare_moves: Int) -> Int {
     need => need.choices.all(choice => choice.changes_building or choice.extra_moves > spare_moves)
   )
 }
+
+// Returns how many more meetings a need will displace, at least, or none if it can't be met within
+// `depth_left`. At every instant of the meeting, some chain has to end in a room that's free then.
+// This is what tells a full campus from a tight one without trying every shuffle.
+fn Search.longest_way_out(edit self, need: Need, depth_left: Int, edit survey: Survey) -> Int? {
+  if need.free_room_count() > 0 { return 0 }
+
+  // Rooms are only scarcer when a meeting starts, so those are the instants to try.
+  span = @graph.bookings[need.id].meeting.span
+  var instants = Set<Time>()
+  for choice in need.choices {
+    for id in need.destinations[choice.at].occupants {
+      instants.add(max(span.start, @graph.bookings[id].meeting.span.start))
+    }
+  }
+
+  var longest = 0
+  for instant in instants {
+    longest = max(longest, try @way_out(need.id, instant, depth_left, edit survey))
+    if longest > @spare_moves() { break }
+  }
+
+  longest
+}
+
+// Returns how many meetings are displaced by the shortest chain from `start` to a room that's free
+// at `instant`. It ignores clashes at other times, so a real chain is never shorter. To save
+// reading calendars, it stops counting once this round couldn't afford the chain.
+fn Search.way_out(
+  edit self,
+  start: BookingId,
+  instant: Time,
+  depth_left: Int,
+  edit survey: Survey,
+) -> Int? {
+  var movers: List<BookingId> = [start], reached = Set<BookingId>()
+  for length in 0..=depth_left {
+    if length > @spare_moves() { return length }
+
+    var blockers = List<BookingId>()
+    for mover in movers {
+      span = @graph.bookings[mover].meeting.span
+      for destination in @destinations(mover, edit survey) {
+        if @draft.has_filled(destination.room, span) { continue }
+        blocker = @blocker(destination, instant) else return length
+        if reached.add(blocker) { blockers.push(blocker) }
+      }
+    }
+
+    if blockers.is_empty() { return none }
+    movers = blockers
+  }
+
+  none
+}
+
+// Returns a meeting that's still in a destination at `instant`.
+fn Search.blocker(self, destination: Destination, instant: Time) -> BookingId? {
+  destination.occupants.first_where(
+    id => @graph.bookings[id].meeting.span.has(instant) and not @draft.has_displaced(id)
+  )
+}

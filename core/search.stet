@@ -3,7 +3,7 @@
 
 part bounds
 
-import ./campus { Meeting }
+import ./campus { Meeting, Time }
 import ./draft { Draft }
 import ./graph { Booking, BookingId, Destination, Graph, Outdated }
 import ./ranking { Cost, PlanCount, Shortlist }
@@ -115,6 +115,11 @@ fn Search.promising_needs(edit self, edit survey: Survey) -> List<Need>? {
 
   if not @can_afford(@fewest_displaced(needs)) { return none }
   if not @could_rank(fewest_building_changes(needs, @spare_moves())) { return none }
+  for need in needs {
+    way_out = try @longest_way_out(need, @max_depth - depths[need.id], edit survey)
+    if not @can_afford(way_out) { return none }
+  }
+
   needs
 }
 
