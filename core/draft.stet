@@ -13,13 +13,17 @@ pub type Draft {
   // The new meeting, and then each booking that has lost its room, in that order.
   displaced: Set<BookingId>,
   placed: Map<BookingId, Placement> = Map(),
-  // When each room is taken by meetings that were placed in it.
+  // When each room is taken by meetings that were placed in it, in order. They never overlap.
   arrivals: Map<RoomId, List<Span>> = Map(),
   building_changes: Int = 0,
 }
 
-// `displaced_before` is how many were displaced before this placement, so that it can be undone.
-type Placement { destination: Destination, displaced_before: Int }
+type Placement {
+  destination: Destination,
+  // For undoing it: how many were displaced before it, and its position in the room's arrivals.
+  displaced_before: Int,
+  arrival_at: Int,
+}
 
 pub fn Draft.new(request: BookingId) -> Draft { Draft { request, displaced: Set.of([request]) } }
 
@@ -36,7 +40,13 @@ pub fn Draft.has_displaced(self, id: BookingId) -> Bool { @displaced.has(id) }
 
 // Returns whether the draft has already put a meeting in a room during `span`.
 pub fn Draft.has_filled(self, room: RoomId, span: Span) -> Bool {
-  @arrivals.get(room) is some(spans) and spans.any(taken => taken.overlaps(span))
+  spans = @arrivals.get(room) else return false
+  spans.get(count_before(spans, span)) is some(next) and next.overlaps(span)
+}
+
+// Returns how many of a room's arrivals are over when `span` starts.
+fn count_before(spans: [Span], span: Span) -> Int {
+  spans.partition_point(taken => taken.end <= span.start)
 }
 
 // Returns how many more meetings would have to move if one went to `destination`.
@@ -45,9 +55,12 @@ pub fn Draft.extra_moves(self, destination: Destination) -> Int {
 }
 
 pub fn Draft.place(edit self, id: BookingId, span: Span, destination: Destination) {
-  @placed[id] = Placement { destination, displaced_before: @displaced.size }
+  edit spans = @arrivals.get_or_insert(destination.room, [])
+  arrival_at = count_before(spans, span)
+  spans.insert(arrival_at, span)
+
+  @placed[id] = Placement { destination, displaced_before: @displaced.size, arrival_at }
   @displaced.extend(destination.occupants)
-  @arrivals.get_or_insert(destination.room, []).push(span)
   if destination.changes_building { @building_changes += 1 }
 }
 
@@ -58,7 +71,7 @@ pub fn Draft.undo(edit self) {
     @displaced.swap_remove(@displaced.key_at(@displaced.size - 1))
   }
 
-  _ = @arrivals[placement.destination.room].pop()
+  _ = @arrivals[placement.destination.room].remove(placement.arrival_at)
   if placement.destination.changes_building { @building_changes -= 1 }
 }
 
