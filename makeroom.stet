@@ -1,9 +1,9 @@
 // Finds a short chain of room changes that frees space for a new meeting.
 
-import ./core/campus { Caller, Meeting }
+import ./core/campus { Caller, Canceled, Meeting }
 import ./core/plan { Plan }
 import ./core/search { Options }
-import ./core/survey { Canceled, Gap, Survey }
+import ./core/survey { Gap, Survey }
 
 pub data Outcome {
   // The best plans, best first.

@@ -42,3 +42,9 @@ pub port Campus {
   // Returns true once the service no longer wants an answer.
   is_canceled(caller: Caller) -> Bool
 }
+
+pub data Canceled {}
+
+pub fn stop_if_canceled(caller: Caller) {
+  if Campus.is_canceled(caller) { fail Canceled {} }
+}

@@ -3,12 +3,12 @@
 
 part bounds
 
-import ./campus { Meeting, Time }
+import ./campus { Canceled, Meeting, Time }
 import ./draft { Draft }
 import ./graph { Booking, BookingId, Destination, Graph, Outdated }
 import ./ranking { Cost, PlanCount, Shortlist }
 import ./steps { OutOfSteps, StepCount, Steps }
-import ./survey { Canceled, Survey }
+import ./survey { Survey }
 
 pub type Depth = Int where it >= 0
 
@@ -41,7 +41,7 @@ type Search {
 pub data Found { shortlist: Shortlist, ran_out_of_steps: Bool }
 
 pub fn best_plans(request: Meeting, options: Options, edit survey: Survey) -> Found {
-  var search = Search.new(request, options, Steps.new(options.max_steps))
+  var search = Search.new(request, options, Steps.new(survey.caller, options.max_steps))
 
   // The survey sets a room aside when it outdates the graph, so each room causes one retry at most.
   loop {
@@ -82,7 +82,6 @@ fn Search.run(edit self, edit survey: Survey) {
 // Tries each way to finish the draft within this round's limit, and leaves the draft as it was.
 // allow(may-not-terminate): each level places another of the bookings that the service has listed.
 fn Search.finish_draft(edit self, edit survey: Survey) {
-  survey.stop_if_canceled()
   needs = @promising_needs(edit survey) else return
 
   // The meeting with the fewest free rooms goes first, so that a dead end shows early.

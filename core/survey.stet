@@ -1,6 +1,6 @@
 // Asks the service about rooms and calendars as a search needs them, and remembers the answers.
 
-import ./campus { Calendar, Caller, Campus, Meeting, Room, Span }
+import ./campus { Calendar, Caller, Campus, Meeting, Room, Span, stop_if_canceled }
 
 // Something that a search couldn't find out. It may have missed plans because of it.
 pub type Gap =
@@ -15,13 +15,11 @@ pub type Gap =
   // The search used up its `max_steps`.
   | out_of_steps
 
-pub data Canceled {}
-
 // A room's calendar as it was read. It says nothing about the time outside `window`.
 pub data Reading { window: Span, version: Text, meetings: List<Meeting> }
 
 pub type Survey {
-  caller: Caller,
+  pub readonly caller: Caller,
   // Covers every span that the search has asked about. Calendars are read for all of it, which
   // saves reading a room again for each meeting that might go there.
   window: Span,
@@ -35,15 +33,11 @@ pub type Survey {
 
 pub fn Survey.new(caller: Caller, window: Span) -> Survey { Survey { caller, window } }
 
-pub fn Survey.stop_if_canceled(self) {
-  if Campus.is_canceled(@caller) { fail Canceled {} }
-}
-
 // Returns the rooms that suit a meeting. There are none if the service couldn't say.
 pub fn Survey.suitable_rooms(edit self, meeting: Meeting) -> List<Room> {
   if @suitable.get(meeting) is some(rooms) { return rooms }
 
-  @stop_if_canceled()
+  stop_if_canceled(@caller)
   answer = Campus.suitable_rooms(@caller, meeting)
   if answer is none { @gaps.push(:unknown_rooms(meeting)) }
   @suitable[meeting] = answer else []
@@ -56,7 +50,7 @@ pub fn Survey.occupants(edit self, room: Str, span: Span) -> List<Meeting>? {
 
   is_known = @readings.get(room) is some(earlier) and earlier.window.covers(span)
   if not is_known {
-    @stop_if_canceled()
+    stop_if_canceled(@caller)
     @window = @window.joined(span)
     @read_calendar(room)
   }

@@ -1,3 +1,4 @@
+import ./campus { Canceled }
 import ./fake_campus { FakeCampus, meeting, room, span }
 
 with Campus = FakeCampus {}
