@@ -2,6 +2,7 @@
 
 import ./core/campus { Caller, Canceled, Meeting }
 import ./core/plan { Plan }
+import ./core/ranking
 import ./core/search { Options }
 import ./core/survey { Gap, Survey }
 
@@ -19,6 +20,9 @@ pub type Problem =
 
 // Returns the best ways to give `request` a room. It books nothing and moves nothing.
 export fn find_plans(caller: Caller, request: Meeting, options: Options) -> Outcome fails Problem {
+  // A plan that moves fewer meetings always ranks first, and then one that changes fewer buildings.
+  claim if succeeds { ranking.is_ranked(result.plans) }
+
   if request.span.is_empty() { fail :empty_meeting }
 
   var survey = Survey.new(caller, request.span)
