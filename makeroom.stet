@@ -3,6 +3,7 @@
 import ./core/campus { Caller, Canceled, Meeting }
 import ./core/plan { Plan }
 import ./core/ranking
+import ./core/rules { keeps_every_rule }
 import ./core/search { Options }
 import ./core/survey { Gap, Survey }
 
@@ -22,6 +23,11 @@ pub type Problem =
 export fn find_plans(caller: Caller, request: Meeting, options: Options) -> Outcome fails Problem {
   // A plan that moves fewer meetings always ranks first, and then one that changes fewer buildings.
   claim if succeeds { ranking.is_ranked(result.plans) }
+  claim if succeeds {
+    every plan in result.plans { rules.leaves_pinned_meetings(plan) }
+  }
+
+  claim (fails :empty_meeting) == (request.span.end <= request.span.start)
 
   if request.span.is_empty() { fail :empty_meeting }
 
@@ -30,6 +36,10 @@ export fn find_plans(caller: Caller, request: Meeting, options: Options) -> Outc
 }
 
 fn checked_search(request: Meeting, options: Options, edit survey: Survey) -> Outcome {
+  claim if succeeds {
+    every plan in result.plans { keeps_every_rule(plan, request, survey) }
+  }
+
   found = search.best_plans(request, options, edit survey)
   plans = found.shortlist.plans
   if not plans.all(plan => plan.is_safe(request, survey)) {

@@ -2,6 +2,7 @@
 // be clever, since it's this check that keeps the rules.
 
 import ./campus { Meeting, Room }
+import ./rules { keeps_every_rule }
 import ./survey { Survey }
 
 // The meeting is exactly as its calendar gave it, so only its room changes.
@@ -19,6 +20,8 @@ pub data Plan {
 
 // Returns whether a plan for `request` keeps every rule, going by what the survey has read.
 pub fn Plan.is_safe(self, request: Meeting, survey: Survey) -> Bool {
+  claim if result { keeps_every_rule(self, request, survey) }
+
   @can_enter(request, @room.id, survey)
     and @moves.all(move => @can_leave(move.meeting, move.from.id, survey))
     and @moves.all(move => @can_enter(move.meeting, move.to.id, survey))

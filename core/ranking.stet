@@ -25,7 +25,9 @@ pub spec fn may_precede(a: Plan, b: Plan) -> Bool {
 }
 
 pub spec fn is_ranked(plans: [Plan]) -> Bool {
-  every i in 0..plans.size { every j in i..plans.size { may_precede(plans[i], plans[j]) } }
+  every i in 0..plans.size {
+    every j in i..plans.size { may_precede(plans[i], plans[j]) }
+  }
 }
 
 pub type PlanCount = Int where it >= 1

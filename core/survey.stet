@@ -35,6 +35,14 @@ pub fn Survey.new(caller: Caller, window: Span) -> Survey { Survey { caller, win
 
 // Returns the rooms that suit a meeting. There are none if the service couldn't say.
 pub fn Survey.suitable_rooms(edit self, meeting: Meeting) -> List<Room> {
+  // A room only comes to suit a meeting because the service said so.
+  claim every other: Meeting {
+    @suitable.get(other) == (old @suitable).get(other)
+      or (last Campus.suitable_rooms(_, asked) returned said
+        and asked == other
+        and @suitable.get(other) == (said else []))
+  }
+
   if @suitable.get(meeting) is some(rooms) { return rooms }
 
   stop_if_canceled(@caller)
@@ -61,6 +69,21 @@ pub fn Survey.occupants(edit self, room: Str, span: Span) -> List<Meeting>? {
 
 // Replaces a room's reading with one of the whole window, or else sets the room aside.
 fn Survey.read_calendar(edit self, room: Str) {
+  // A reading is only ever what the service has just said of that room, with nothing left out.
+  claim if @readings.get(room) is some(reading) {
+    last Campus.calendar(_, asked, window) returned some(answer)
+      and asked == room
+      and window == reading.window
+      and answer.version == reading.version
+      and reading.meetings == answer.meetings.filter(
+        meeting => meeting.span.start < window.end and window.start < meeting.span.end
+      )
+  }
+
+  claim every other: Text {
+    other == room or @readings.get(other) == (old @readings).get(other)
+  }
+
   calendar = Campus.calendar(@caller, room, @window)
     else return @set_room_aside(room, :unreadable_calendar(room))
   if calendar.meetings.any(meeting => meeting.span.is_empty()) {
