@@ -20,3 +20,20 @@
 5. A calendar that couldn't be read is never assumed to be free.
 6. A plan names the version of every calendar that it depends on.
 7. A plan that moves fewer meetings always ranks first.
+
+## Other rules that a user would notice
+- Back-to-back meetings don't overlap, and no time is left between them for changing over.
+- Every meeting that a plan moves is in the way of the new one, or of another that moves.
+- Plans that tie on moves and on changes of building come in the order that they were found, which
+  is the same each time for the same answers. Several may give the new meeting the same room.
+- Only a move can change building. The new meeting has no building that it prefers.
+- A meeting that has started or is over can move like any other, unless the service pins it.
+- The new meeting is always an extra one, even if a booking has its ID. Its own pin is ignored.
+- A double booking that's already in a calendar is left alone, unless it's in the way.
+- A room is read for a stretch of time that covers every meeting that the search has tried to
+  place so far. It's read again if that later proves too short.
+- If any read of a room fails, is malformed, or disagrees with an earlier one, the room is in no
+  plan, and isn't asked about again in that search.
+- A meeting doesn't move if the service can't say which rooms suit it.
+- If the service gives one room two buildings, the first counts.
+- A callback's panic ends the search, and `FindPlans` panics with the same value.

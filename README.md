@@ -1,3 +1,81 @@
 # makeroom
 Finds a short chain of room changes that frees space for a new meeting. It's a library written in
-Stet, for a booking service in Go. SPEC.md has the brief, and NOTES.md has the rules.
+Stet, for a booking service in Go. The service keeps the calendars and answers two questions: which
+rooms suit a meeting, and who is in a room. The library returns the best few plans, each with the
+calendar versions that it depends on. Plans with fewer moves come first, and then those with fewer
+moves between buildings.
+
+## Build it and run the demo
+You need Stet, Go 1.23 or later, and a C compiler for cgo.
+
+    stet release makeroom.stet --lib c -o go/lib
+    cd go
+    go run ./demo
+    go test ./...
+
+go/demo is a small booking service, which also shows how to apply a plan.
+
+## Call it
+Add the go/ folder to your module, once you've built the library:
+
+    go mod edit -require makeroom@v0.0.0 -replace makeroom=PATH/TO/go
+
+Give your service these two methods, and return an error from either if it can't answer:
+
+```go
+SuitableRooms(ctx context.Context, meeting makeroom.Meeting) ([]makeroom.Room, error)
+Calendar(ctx context.Context, room string, start, end time.Time) (makeroom.Calendar, error)
+```
+
+Then ask for plans:
+
+```go
+meeting := makeroom.Meeting{ID: "Guest lecture", Start: start, End: start.Add(time.Hour)}
+result, err := makeroom.FindPlans(ctx, service, meeting, makeroom.DefaultOptions())
+if err != nil {
+	return err // ErrInconclusive means "couldn't tell", and not "no room".
+}
+for _, plan := range result.Plans { // There are none if no room can be freed within the depth.
+	fmt.Println(plan.Room.ID, plan.Moves, plan.Versions)
+}
+```
+
+**Apply a plan in one transaction,** which first checks that each room in `plan.Versions` still has
+that version. If one doesn't, try the next plan or search again. A room's version has to change
+whenever a meeting in it is added, removed, retimed or pinned.
+
+`result.Gaps` lists what the search couldn't find out, such as a calendar that couldn't be read.
+The plans are still safe, but better ones may have been missed.
+
+| Option | Default | What it limits |
+|-|-|-|
+| `MaxDepth` | 3 | The longest chain in which each meeting displaces the next. One meeting may displace several. |
+| `MaxPlans` | 5 | How many plans are returned. |
+| `MaxSteps` | 50 million | The work, which at the default is a second or two, apart from the callbacks. |
+
+A search that runs out of steps says so in its gaps. It has skipped no plan with fewer moves than
+one that it returns, but may have missed one that stays in the building.
+
+On generated campuses of 300 or 1,000 rooms that are 90% booked, a search takes about 1 to 10 ms
+and makes a few hundred callbacks. The hard case is a long meeting on a campus that's nearly full:
+with 300 rooms 97% booked, about one in ten searches for an 8-hour meeting runs out of steps with no
+plan. `go test -bench . -benchtime 30x` measures these.
+
+## What's proved, and what isn't
+**Proved:** no plan is listed before one that moves fewer meetings, or that moves as many with fewer
+changes of building.
+
+**Checked on every call:** each plan has to pass a check, or the call returns an error. It's proved
+that no plan skips the check, and that one which passes, going by the answers that the library kept:
+- changes no meeting's time, moves no pinned meeting, and moves no booking twice
+- puts no meeting in a room while another is there
+- only uses rooms that suit their meetings, at times for which their calendars were read
+- names the version that was read of every room that it touches.
+
+It's also proved that the two functions which keep those answers keep what the service said, with
+no meeting in the time asked about left out.
+
+**Only tested:** that the search finds the best plans there are, keeps to the depth, reports its
+gaps and never trips the check. It's compared with a model that tries every layout of small
+campuses. The Go package and the demo are only tested too, which includes failing callbacks and
+many bookers at once.
