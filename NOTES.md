@@ -30,8 +30,8 @@
 - A meeting that has started or is over can move like any other, unless the service pins it.
 - The new meeting is always an extra one, even if a booking has its ID. Its own pin is ignored.
 - A double booking that's already in a calendar is left alone, unless it's in the way.
-- A room is read for a stretch of time that covers every meeting that the search has tried to
-  place so far. It's read again if that later proves too short.
+- A room is read for a stretch of time that covers every meeting that the search has thought of
+  placing so far. It's read again if that later proves too short.
 - If any read of a room fails, is malformed, or disagrees with an earlier one, the room is in no
   plan, and isn't asked about again in that search.
 - A meeting doesn't move if the service can't say which rooms suit it.

@@ -51,7 +51,7 @@ The plans are still safe, but better ones may have been missed.
 |-|-|-|
 | `MaxDepth` | 3 | The longest chain in which each meeting displaces the next. One meeting may displace several. |
 | `MaxPlans` | 5 | How many plans are returned. |
-| `MaxSteps` | 50 million | The work, which at the default is a second or two, apart from the callbacks. |
+| `MaxSteps` | 50 million | The work, which at the default is at most a few seconds, apart from the callbacks. |
 
 A search that runs out of steps says so in its gaps. It has skipped no plan with fewer moves than
 one that it returns, but may have missed one that stays in the building.
@@ -66,7 +66,7 @@ plan. `go test -bench . -benchtime 30x` measures these.
 changes of building.
 
 **Checked on every call:** each plan has to pass a check, or the call returns an error. It's proved
-that no plan skips the check, and that one which passes, going by the answers that the library kept:
+that a plan which passes, going by the answers that the library kept:
 - changes no meeting's time, moves no pinned meeting, and moves no booking twice
 - puts no meeting in a room while another is there
 - only uses rooms that suit their meetings, at times for which their calendars were read
