@@ -66,6 +66,27 @@ test "a pinned meeting stays, however deep in the chain it is" {
   expect find_plans(0, request, Options {}) == Outcome { plans: [], gaps: [] }
 }
 
+test "the new meeting's own pin is ignored" {
+  Campus.suit("new", "a1 c1")
+  Campus.book("a1", meeting("talk", 9, 10), suits: "a2")
+  expect described(find_plans(0, pinned("new", 9, 10), Options {})) == ["c1", "a1 talk>a2"]
+}
+
+test "the new meeting is an extra one, even if a booking is just like it" {
+  Campus.book("a1", request, suits: "a1 a2")
+  expect plans() == ["a2", "a1 new>a2"]
+}
+
+test "the first building that's given for a room counts" {
+  Campus.suit("new", "a1 a1@b")
+  Campus.book("a1", meeting("talk", 9, 10), suits: "a1@b b1 a2 a2@c")
+  outcome = find_plans(0, request, Options {})
+  expect described(outcome) == ["a1 talk>a2", "a1 talk>b1"]
+
+  best = outcome.plans[0]
+  expect [best.room, best.moves[0].from, best.moves[0].to].all(room => room.building == "a")
+}
+
 test "a plan names the versions of the rooms that it touches, and no others" {
   Campus.suit("new", "a1")
   Campus.book("a1", meeting("talk", 9, 10), suits: "a2 a3")

@@ -23,7 +23,11 @@ pub fn pinned(id: Str, start: Int, end: Int) -> Meeting {
   Meeting { id, span: span(start, end), is_pinned: true }
 }
 
-pub fn room(id: Str) -> Room { Room { id, building: id.first_bytes(1) } }
+// "a1" is in building a, and "a1@b" is the same room, said to be in building b.
+pub fn room(name: Str) -> Room {
+  (id, building) = name.cut('@')
+  Room { id, building: building else id.first_bytes(1) }
+}
 
 // Says which rooms suit a meeting, as in "a1 b2".
 pub fn FakeCampus.suit(edit self, id: Str, rooms: Str) {

@@ -58,6 +58,47 @@ test "a reading is withdrawn if the next one fails or disagrees" {
   expect survey.gaps == [gap]
 }
 
+type Edit = canceled | retimed | pinned
+
+test "a reading is withdrawn if one of its meetings changes, though the version doesn't" {
+  Campus.book("a1", meeting("x", 9, 10))
+  var survey = Survey.new(0, span(9, 10))
+  expect survey.occupants("a1", span(9, 10)) == [meeting("x", 9, 10)]
+
+  match each(Edit.all) {
+    :canceled => Campus.bookings.clear()
+    :retimed => Campus.bookings[0].meeting.span = span(9, 11)
+    :pinned => Campus.bookings[0].meeting.is_pinned = true
+  }
+
+  expect survey.occupants("a1", span(9, 12)) is none
+  expect survey.gaps == [:changed_calendar("a1")]
+}
+
+test "a second read may list the same meetings in another order, or one of them twice" {
+  first = meeting("first", 9, 10)
+  second = meeting("second", 10, 11)
+  Campus.book("a1", first)
+  Campus.book("a1", second)
+  var survey = Survey.new(0, span(9, 11))
+  expect survey.occupants("a1", span(9, 11)) == [first, second]
+
+  var meetings: List<Meeting> = [second, first]
+  if each(false, true) { meetings.push(second) }
+  Campus.calendar.answer_next(Calendar { version: "a1.0", meetings })
+  expect survey.occupants("a1", span(9, 12)) == meetings and survey.gaps.is_empty()
+}
+
+test "a room is read for all the time that has been asked about, in any room" {
+  var survey = Survey.new(0, span(9, 10))
+  for (id, hour) in [("a1", 14), ("a2", 7), ("a3", 9)] {
+    _ = survey.occupants(id, span(hour, hour + 1))
+  }
+
+  expect Campus.calendar.calls.map(call => call.args.window)
+    == [span(9, 15), span(7, 15), span(7, 15)]
+}
+
 test "suitability is asked once, and no room suits a meeting if the service can't say" {
   Campus.suit("known", "a1 b1")
   var survey = Survey.new(0, span(9, 10))
