@@ -87,6 +87,18 @@ test "the first building that's given for a room counts" {
   expect [best.room, best.moves[0].from, best.moves[0].to].all(room => room.building == "a")
 }
 
+test "the first building still counts after a changed calendar makes the search start over" {
+  Campus.suit("new", "x1 a1")
+  Campus.changing.push("x1")
+
+  // The search hears of a2 from this meeting, which it has no reason to look at once x1 changes.
+  Campus.book("x1", meeting("early", 9, 10), suits: "a1 a2")
+  Campus.book("a1", meeting("long", 9, 12), suits: "x1 b1 a2@c")
+  outcome = find_plans(0, request, Options {})
+  expect outcome.gaps == [:changed_calendar("x1")]
+  expect described(outcome) == ["a1 long>a2", "a1 long>b1"]
+}
+
 test "a plan names the versions of the rooms that it touches, and no others" {
   Campus.suit("new", "a1")
   Campus.book("a1", meeting("talk", 9, 10), suits: "a2 a3")

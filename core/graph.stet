@@ -26,6 +26,9 @@ pub type Graph {
 
 pub fn Graph.new() -> Graph { Graph {} }
 
+// Drops all that came from calendars, once they're outdated. Rooms keep their first buildings.
+pub fn Graph.forget_destinations(edit self) { @explored.clear() }
+
 // Returns a booking's number, and gives it one if it's new.
 pub fn Graph.booking_id(edit self, booking: Booking) -> BookingId {
   if @booking_ids.get(booking) is some(known) { return known }
@@ -53,10 +56,12 @@ pub fn Graph.destinations(
 ) -> Frozen<List<Destination>> {
   if @explored.get(id) is some(known) { return known }
 
+  // Every room is numbered first, so that its building is kept even if a read outdates the graph.
   booking = @bookings[id]
+  room_ids = survey.suitable_rooms(booking.meeting).map(room => @room_id(room))
+
   var found = List<Destination>(), seen = Set<RoomId>()
-  for room in survey.suitable_rooms(booking.meeting) {
-    room_id = @room_id(room)
+  for room_id in room_ids {
     if room_id == booking.home or not seen.add(room_id) { continue }
     if @destination(booking, room_id, edit survey) is some(destination) { found.push(destination) }
   }

@@ -43,3 +43,18 @@ test "the graph is outdated once a calendar in it changes" {
   expect destinations_from_a1(edit graph, edit survey, meeting("early", 9, 10)) == ["a2: "]
   expect destinations_from_a1(edit graph, edit survey, meeting("late", 10, 11)) fails Outdated {}
 }
+
+test "a room's building is kept, even if the graph is outdated before the room is read" {
+  Campus.suit("early", "a2")
+  Campus.suit("late", "a2 a3")
+  Campus.suit("other", "a3@b")
+  Campus.changing.push("a2")
+
+  var graph = Graph.new(), survey = Survey.new(0, span(9, 10))
+  _ = destinations_from_a1(edit graph, edit survey, meeting("early", 9, 10))
+  expect destinations_from_a1(edit graph, edit survey, meeting("late", 10, 11)) fails Outdated {}
+
+  graph.forget_destinations()
+  expect destinations_from_a1(edit graph, edit survey, meeting("early", 9, 10)) == []
+  expect destinations_from_a1(edit graph, edit survey, meeting("other", 9, 10)) == ["a3: "]
+}

@@ -41,14 +41,16 @@ type Search {
 pub data Found { shortlist: Shortlist, ran_out_of_steps: Bool }
 
 pub fn best_plans(request: Meeting, options: Options, edit survey: Survey) -> Found {
-  var search = Search.new(request, options, Steps.new(survey.caller, options.max_steps))
+  steps = Steps.new(survey.caller, options.max_steps)
+  var search = Search.new(request, options, Graph.new(), steps)
 
   // The survey sets a room aside when it outdates the graph, so each room causes one retry at most.
   loop {
     search.run(edit survey) catch problem {
       match problem {
         Outdated(_) => {
-          search = Search.new(request, options, search.steps)
+          search.graph.forget_destinations()
+          search = Search.new(request, options, search.graph, search.steps)
           continue
         }
         OutOfSteps(_) => return Found { shortlist: search.shortlist, ran_out_of_steps: true }
@@ -60,8 +62,7 @@ pub fn best_plans(request: Meeting, options: Options, edit survey: Survey) -> Fo
   }
 }
 
-fn Search.new(request: Meeting, options: Options, steps: Steps) -> Search {
-  var graph = Graph.new()
+fn Search.new(request: Meeting, options: Options, take graph: Graph, steps: Steps) -> Search {
   draft = Draft.new(graph.booking_id(Booking { meeting: request, home: none }))
   Search {
     max_depth: options.max_depth,
