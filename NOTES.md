@@ -29,6 +29,7 @@
 - Only a move can change building. The new meeting has no building that it prefers.
 - A meeting that has started or is over can move like any other, unless the service pins it.
 - The new meeting is always an extra one, even if a booking has its ID. Its own pin is ignored.
+- A meeting that a calendar lists twice, with the same ID, times and pin, is one booking.
 - A double booking that's already in a calendar is left alone, unless it's in the way.
 - A room is read for a stretch of time that covers every meeting that the search has thought of
   placing so far. It's read again if that later proves too short.

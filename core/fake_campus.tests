@@ -9,9 +9,15 @@ pub data FakeCampus {
   bookings: List<Booking> = [],
   // The rooms that suit each meeting, by its ID. The service fails for one that isn't here.
   suitable: Map<Text, List<Text>> = Map(),
+  // These come first, so that meetings which share an ID can need different rooms.
+  suitable_by_meeting: Map<Meeting, List<Text>> = Map(),
   unreadable: List<Text> = [],
   // These rooms have a new version each time that they're read.
   changing: List<Text> = [],
+  // A read also returns the meetings that are within this many hours of what was asked for.
+  extra_hours: Int = 0,
+  // If this is set, every other read lists the meetings backward, and each of them twice.
+  is_untidy: Bool = false,
   read_count: Int = 0,
 }
 
@@ -39,9 +45,13 @@ pub fn FakeCampus.book(edit self, room_id: Str, booked: Meeting, suits: Str = ""
   @suit(booked.id, suits)
 }
 
+pub fn FakeCampus.rooms_for(self, asked: Meeting) -> List<Text>? {
+  @suitable_by_meeting.get(asked) else @suitable.get(asked.id)
+}
+
 pub FakeCampus is Campus {
   fn suitable_rooms(self, _caller: Caller, asked: Meeting) -> List<Room>? {
-    ids = try @suitable.get(asked.id)
+    ids = try @rooms_for(asked)
     ids.map(id => room(id))
   }
 
@@ -50,10 +60,12 @@ pub FakeCampus is Campus {
     if @unreadable.any(id => id == room_id) { return none }
 
     revision = if @changing.any(id => id == room_id) { @read_count } else { 0 }
-    meetings = @bookings
+    (start, end) = (window.start - @extra_hours, window.end + @extra_hours)
+    var meetings = @bookings
       .filter(booking => booking.room == room_id)
       .map(booking => booking.meeting)
-      .filter(booked => booked.span.start < window.end and window.start < booked.span.end)
+      .filter(booked => booked.span.start < end and start < booked.span.end)
+    if @is_untidy and @read_count % 2 == 0 { meetings = (meetings + meetings).reversed() }
     Calendar { version: "{room_id}.{revision}", meetings }
   }
 

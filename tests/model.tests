@@ -3,7 +3,7 @@
 
 import random
 import ../core/campus { Campus, Meeting }
-import ../core/fake_campus { FakeCampus, meeting }
+import ../core/fake_campus { Booking, FakeCampus, meeting }
 import ../core/plan { Plan }
 import ../core/search { Options }
 import ../makeroom { Outcome, find_plans }
@@ -20,32 +20,48 @@ fn random_meeting(id: Str, start: Int, edit rng: random.Rng) -> Meeting {
   meeting(id, start, min(start + 1 + rng.below(4), hours))
 }
 
-fn random_rooms(edit rng: random.Rng) -> Text {
+fn random_rooms(edit rng: random.Rng) -> List<Text> {
   var ids = room_ids
   rng.shuffle(edit ids)
-  ids[..2 + rng.below(3)].join(" ")
+  ids[..2 + rng.below(3)]
+}
+
+// Returns a meeting that may share its ID with a booked one, as if it recurs or has two rooms.
+fn next_meeting(campus: FakeCampus, start: Int, edit rng: random.Rng) -> Meeting {
+  var next = random_meeting("m{campus.bookings.size}", start, edit rng)
+  next.is_pinned = rng.below(15) == 0
+
+  booked = campus.bookings.map(booking => booking.meeting)
+  match rng.below(5) {
+    0 => if rng.choice(booked) is some(other) { next.id = other.id }
+    1 => if booked.last_where(other => other.span.start == start) is some(twin) { next = twin }
+    else => {}
+  }
+
+  next
 }
 
 // Returns a busy campus. Now and then it has a pinned meeting, a double booking or a failure.
 fn random_world(seed: u64) -> World {
-  var rng = random.new(seed), campus = FakeCampus {}
+  var rng = random.new(seed)
+  var campus = FakeCampus { extra_hours: [0, 1, hours][rng.below(3)], is_untidy: rng.below(3) == 0 }
   for room in room_ids {
     if rng.below(20) == 0 { campus.unreadable.push(room) }
 
     var hour = rng.below(2)
     while hour < hours {
-      var booked = random_meeting("m{campus.bookings.size}", hour, edit rng)
-      booked.is_pinned = rng.below(15) == 0
-      campus.book(room, booked, suits: random_rooms(edit rng))
-      if rng.below(30) == 0 { campus.suitable.swap_remove(booked.id) }
+      booked = next_meeting(campus, hour, edit rng)
+      campus.bookings.push_unique(Booking { room, meeting: booked })
+      if rng.below(30) > 0 { campus.suitable_by_meeting[booked] = random_rooms(edit rng) }
       if rng.below(30) > 0 {
         hour = (Int.of(booked.span.end) else panic("it's an hour")) + rng.below(3)
       }
     }
   }
 
-  campus.suit("new", random_rooms(edit rng))
-  World { campus, request: random_meeting("new", rng.below(hours), edit rng) }
+  request = next_meeting(campus, rng.below(hours), edit rng)
+  campus.suitable_by_meeting[request] = random_rooms(edit rng)
+  World { campus, request }
 }
 
 fn World.meeting_at(self, at: Int) -> read Meeting {
@@ -64,7 +80,7 @@ fn World.are_at_once(self, a: Int, b: Int) -> Bool {
 // Returns the rooms that a meeting may end up in.
 fn World.allowed_rooms(self, at: Int) -> List<Text> {
   var rooms =
-    (@campus.suitable.get(@meeting_at(at).id) else []).filter(id => not @campus.unreadable.has(id))
+    (@campus.rooms_for(@meeting_at(at)) else []).filter(id => not @campus.unreadable.has(id))
   booking = @campus.bookings.get(at) else return rooms
   if booking.meeting.is_pinned or @campus.unreadable.has(booking.room) { rooms.clear() }
   rooms.push_unique(booking.room)
@@ -123,9 +139,9 @@ fn World.rank(self, layout: Layout) -> (Int, Int) {
 fn World.layout_after(self, found: Plan) -> Layout {
   var layout = @campus.bookings.map(booking => booking.room) + [found.room.id]
   for move in found.moves {
-    at = @campus.bookings.find_where(booking => booking.meeting == move.meeting)
-      else panic("a plan moves a meeting that isn't booked at that time")
-    expect layout[at] == move.from.id
+    at = @campus.bookings.find(Booking { room: move.from.id, meeting: move.meeting })
+      else panic("a plan moves a meeting that isn't booked in that room at that time")
+    expect layout[at] == move.from.id and move.to.id != move.from.id
     layout[at] = move.to.id
   }
 
@@ -167,6 +183,21 @@ test "the plans are the model's best, on campuses that include long plans" {
   }
 
   expect long_count >= 50
+}
+
+test "the campuses include plans that move two bookings with one ID, or with the same meeting" {
+  var shared_id_count = 0, twin_count = 0
+  for seed in 0..1000 {
+    for found in random_world(u64(seed)).search(Options {}).plans {
+      moved = Set.of(found.moves.map(move => move.meeting))
+      if moved.size < found.moves.size { twin_count += 1 }
+      if Set.of(moved.map(each_meeting => each_meeting.id)).size < moved.size {
+        shared_id_count += 1
+      }
+    }
+  }
+
+  expect shared_id_count >= 20 and twin_count >= 20
 }
 
 test "a calendar that changes is either set aside or read just once" (seed: u64, which: u8) {
