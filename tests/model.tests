@@ -6,6 +6,7 @@ import ../core/campus { Campus, Meeting }
 import ../core/fake_campus { Booking, FakeCampus, meeting }
 import ../core/plan { Plan }
 import ../core/search { Options }
+import ../core/survey { Gap }
 import ../makeroom { Outcome, find_plans }
 
 const room_ids: List<Text> = ["a1", "a2", "a3", "b1", "b2"]
@@ -198,6 +199,43 @@ test "the campuses include plans that move two bookings with one ID, or with the
   }
 
   expect shared_id_count >= 20 and twin_count >= 20
+}
+
+test "each question that fails is one gap, and isn't asked again" (seed: u64) {
+  world = random_world(seed)
+  with Campus = copy world.campus {
+    gaps = find_plans(0, world.request, Options {}).gaps
+    var expected = List<Gap>()
+    for call in Campus.calendar.calls {
+      if call.result is some(none) { expected.push(:unreadable_calendar(call.args.room)) }
+    }
+
+    for call in Campus.suitable_rooms.calls {
+      if call.result is some(none) { expected.push(:unknown_rooms(call.args.meeting)) }
+    }
+
+    expect Set.of(gaps) == Set.of(expected)
+    expect gaps.size == expected.size and Set.of(gaps).size == gaps.size
+  }
+}
+
+test "a plan names the rooms that it touches, once each, with their buildings" (seed: u64) {
+  for found in random_world(seed).search(Options { max_plans: Int.max_value() }).plans {
+    touched = Set.of([found.room] + found.moves.flat_map(move => [move.from, move.to]))
+    expect touched.all(room => room.building == room.id.first_bytes(1))
+    expect found.versions.map(named => "{named.room}={named.version}").sorted()
+      == touched.map(room => "{room.id}={room.id}.0").sorted()
+  }
+}
+
+test "the same answers give the same plans, in the same order" (seed: u64) {
+  world = random_world(seed)
+  options = Options { max_plans: Int.max_value() }
+  all_plans = world.search(options).plans
+  expect world.search(options).plans == all_plans
+  for max_plans in [1, 2, 5] {
+    expect world.search(Options { max_plans }).plans == all_plans.first_items(max_plans)
+  }
 }
 
 test "a calendar that changes is either set aside or read just once" (seed: u64, which: u8) {
