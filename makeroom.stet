@@ -41,7 +41,7 @@ fn checked_search(request: Meeting, options: Options, edit survey: Survey) -> Ou
   }
 
   found = search.best_plans(request, options, edit survey)
-  plans = found.shortlist.plans
+  plans = found.plans
   if not plans.all(plan => plan.is_safe(request, survey)) {
     panic("the search made an unsafe plan")
   }

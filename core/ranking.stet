@@ -32,24 +32,50 @@ pub spec fn is_ranked(plans: [Plan]) -> Bool {
 
 pub type PlanCount = Int where it >= 1
 
-// The best plans so far, best first. Those that tie are in the order that they were offered.
-pub type Shortlist { capacity: PlanCount, pub readonly plans: List<Plan> = [] }
-  claim is_ranked(@plans) and @plans.size <= @capacity
+// The best plans so far. Of those that tie, the one that was offered first is better.
+pub type Shortlist {
+  capacity: PlanCount,
+  // The worst is on top, so an offer is quick however many plans are wanted.
+  entries: Heap<Entry> = Heap(),
+  offer_count: Int = 0,
+}
+  claim @entries.size <= @capacity
+  claim every entry in @entries.items() {
+    entry.cost.moves == entry.plan.moves.size
+      and entry.cost.building_changes == building_changes(entry.plan)
+  }
+
+type Entry { plan: Plan, cost: Cost, offer_number: Int }
+
+fn Entry.rank(self) -> (Int, Int, Int) { (@cost.moves, @cost.building_changes, @offer_number) }
+
+fn is_worse(a: Entry, b: Entry) -> Bool { b.rank() < a.rank() }
 
 pub fn Shortlist.new(capacity: PlanCount) -> Shortlist { Shortlist { capacity } }
 
-pub fn Shortlist.is_full(self) -> Bool { @plans.size >= @capacity }
+pub fn Shortlist.is_full(self) -> Bool { @entries.size >= @capacity }
 
 // Returns whether a plan with this cost would get on the list.
 pub fn Shortlist.has_room_for(self, cost: Cost) -> Bool {
-  not @is_full() or cost.is_below(cost_of(@plans[@plans.size - 1]))
+  not @is_full() or (@entries.peek() is some(worst) and cost.is_below(worst.cost))
 }
 
 pub fn Shortlist.offer(edit self, take plan: Plan) {
-  claim @plans.size == min((old @plans).size + 1, @capacity)
+  claim @entries.size == min((old @entries).size + 1, @capacity)
 
   cost = cost_of(plan)
-  at = @plans.find_where(kept => cost.is_below(cost_of(kept))) else @plans.size
-  @plans.insert(at, plan)
-  @plans.truncate(@capacity)
+  @entries.push(Entry { plan, cost, offer_number: @offer_count }, is_worse)
+  @offer_count += 1
+  if @entries.size > @capacity { @entries.pop(is_worse) }
+}
+
+pub fn Shortlist.best_first(take self) -> List<Plan> {
+  claim is_ranked(result)
+
+  var entries = (take @entries).into_list()
+  entries.sort_by(entry => entry.rank())
+
+  var plans = List<Plan>()
+  for entry in take entries { plans.push(entry.plan) }
+  plans
 }

@@ -14,7 +14,7 @@ fn plan(name: Str, buildings: Str) -> Plan {
 fn best(capacity: PlanCount, plans: [Plan]) -> Text {
   var shortlist = Shortlist.new(capacity)
   for offered in plans { shortlist.offer(offered) }
-  shortlist.plans.map(kept => kept.room.id).join(" ")
+  shortlist.best_first().map(kept => kept.room.id).join(" ")
 }
 
 test "fewer moves rank first, even if they change buildings" {
@@ -36,4 +36,17 @@ test "a full list only has room for a plan that beats its last" {
   shortlist.offer(plan("kept", "ab"))
   expect shortlist.has_room_for(Cost { moves: 2, building_changes: 0 })
   expect not shortlist.has_room_for(Cost { moves: 2, building_changes: 1 })
+}
+
+test "a shortlist is the start of a stable sort" (costs: List<(u8, u8)>, spare: u8) {
+  ranks = costs.map(((near, far)) => (Int(near % 3 + far % 3), Int(far % 3)))
+  numbers = List.filled_by(ranks.size, number => number)
+  plans = numbers.map(number => {
+    (moves, far) = ranks[number]
+    plan("{number}", "a".repeat(moves - far) + "b".repeat(far))
+  })
+
+  capacity = 1 + Int(spare % 8)
+  expected = numbers.sorted_by(number => ranks[number]).map(number => "{number}")
+  expect best(capacity, plans) == expected.first_items(capacity).join(" ")
 }

@@ -6,6 +6,7 @@ part bounds
 import ./campus { Canceled, Meeting, Time }
 import ./draft { Draft }
 import ./graph { Booking, BookingId, Destination, Graph, Outdated }
+import ./plan { Plan }
 import ./ranking { Cost, PlanCount, Shortlist }
 import ./steps { OutOfSteps, StepCount, Steps }
 import ./survey { Survey }
@@ -38,7 +39,7 @@ type Search {
   next_move_limit: Int? = none,
 }
 
-pub data Found { shortlist: Shortlist, ran_out_of_steps: Bool }
+pub data Found { plans: List<Plan>, ran_out_of_steps: Bool }
 
 pub fn best_plans(request: Meeting, options: Options, edit survey: Survey) -> Found {
   steps = Steps.new(survey.caller, options.max_steps)
@@ -53,12 +54,15 @@ pub fn best_plans(request: Meeting, options: Options, edit survey: Survey) -> Fo
           search = Search.new(request, options, search.graph, search.steps)
           continue
         }
-        OutOfSteps(_) => return Found { shortlist: search.shortlist, ran_out_of_steps: true }
+        OutOfSteps(_) => return Found {
+          plans: search.shortlist.best_first(),
+          ran_out_of_steps: true,
+        }
         Canceled(canceled) => fail canceled
       }
     }
 
-    return Found { shortlist: search.shortlist, ran_out_of_steps: false }
+    return Found { plans: search.shortlist.best_first(), ran_out_of_steps: false }
   }
 }
 

@@ -1,0 +1,68 @@
+package makeroom_test
+
+import (
+	"context"
+	"fmt"
+	"strings"
+	"testing"
+	"time"
+
+	"makeroom"
+)
+
+// These searches take a few seconds at most. Work that the steps don't count makes them take minutes.
+const patience = 30 * time.Second
+
+func findInTime(t *testing.T, campus makeroom.Campus, request makeroom.Meeting, options makeroom.Options) (makeroom.Result, error) {
+	t.Helper()
+	ctx, cancel := context.WithTimeout(context.Background(), patience)
+	defer cancel()
+	result, err := makeroom.FindPlans(ctx, campus, request, options)
+	if err == context.DeadlineExceeded {
+		t.Fatalf("the search took over %v", patience)
+	}
+	return result, err
+}
+
+// numberedRooms returns IDs such as "b1 b2 b3 ".
+func numberedRooms(building string, count int) string {
+	var ids strings.Builder
+	for i := range count {
+		fmt.Fprint(&ids, building, i+1, " ")
+	}
+	return ids.String()
+}
+
+// backToBack fills a0, the only room for the new meeting, with hour-long meetings that suit rooms.
+func backToBack(count int, rooms string) *fakeCampus {
+	campus := &fakeCampus{suitable: map[string]string{"new": "a0"}, meetings: map[string][]makeroom.Meeting{}}
+	for i := range count {
+		id := fmt.Sprint("m", i)
+		campus.suitable[id] = rooms
+		campus.meetings["a0"] = append(campus.meetings["a0"], meeting(id, i, i+1))
+	}
+	return campus
+}
+
+// Half of the 20 rooms are in another building, so later plans keep pushing earlier ones out.
+func TestTensOfThousandsOfPlans(t *testing.T) {
+	campus := backToBack(4, numberedRooms("b", 10)+numberedRooms("a", 10))
+	options := makeroom.DefaultOptions()
+	options.MaxPlans = 40_000
+	result, err := findInTime(t, campus, meeting("new", 0, 4), options)
+	if err != nil || len(result.Plans) != options.MaxPlans || len(result.Gaps) > 0 {
+		t.Fatalf("got %d plans, %v, %v", len(result.Plans), result.Gaps, err)
+	}
+
+	for i, plan := range result.Plans {
+		farMoves := 0
+		for _, move := range plan.Moves {
+			if move.To.Building == "b" {
+				farMoves++
+			}
+		}
+		if farMoves != min(i/10_000, 1) {
+			t.Fatalf("plan %d is %+v", i, plan)
+		}
+	}
+}
