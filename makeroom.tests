@@ -161,3 +161,15 @@ test "a campus that's full for one hour of the meeting has no plan, at any depth
   options = Options { max_depth: each(3, Int.max_value()), max_steps: 100_000 }
   expect find_plans(0, meeting("new", 9, 12), options) == Outcome { plans: [], gaps: [] }
 }
+
+test "steps limit how many plans are made, however many are wanted" {
+  Campus.suit("new", "a0")
+  for hour in 0..3 {
+    Campus.book("a0", meeting("at{hour}", hour, hour + 1), suits: numbered_rooms("b", 10))
+  }
+
+  // There are a thousand plans, and each gives four meetings a room.
+  options = Options { max_plans: Int.max_value(), max_steps: 40_000 }
+  outcome = find_plans(0, meeting("new", 0, 3), options)
+  expect outcome.gaps == [:out_of_steps] and 50 <= outcome.plans.size <= 100
+}

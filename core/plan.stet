@@ -31,6 +31,19 @@ pub fn Plan.is_safe(self, request: Meeting, survey: Survey) -> Bool {
     }
 }
 
+// Returns about how many rooms and bookings `is_safe` looks at, for a plan that the search made.
+pub fn Plan.steps_to_check(self, request: Meeting, survey: Survey) -> Int {
+  move_steps = @moves.sum(
+    move => survey.readings[move.from.id].meetings.size
+      + steps_to_enter(move.meeting, move.to.id, survey)
+  )
+  steps_to_enter(request, @room.id, survey) + move_steps + @moves.size * @moves.size
+}
+
+fn steps_to_enter(meeting: Meeting, room: Text, survey: Survey) -> Int {
+  survey.suitable[meeting].size + survey.readings[room].meetings.size
+}
+
 fn Plan.can_leave(self, meeting: Meeting, room: Text, survey: Survey) -> Bool {
   reading = survey.readings.get(room) else return false
   reading.meetings.has(meeting) and not meeting.is_pinned and @depends_on(room, reading.version)

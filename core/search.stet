@@ -27,7 +27,12 @@ export const default_max_depth = 3
 export const default_max_plans = 5
 export const default_max_steps = 50_000_000
 
+// What it costs to put one meeting in a plan and hand it to the service. This is what limits the
+// memory of a search that's asked for any number of plans.
+const steps_per_placement = 100
+
 type Search {
+  request: Meeting,
   max_depth: Depth,
   graph: Graph,
   draft: Draft,
@@ -69,6 +74,7 @@ pub fn best_plans(request: Meeting, options: Options, edit survey: Survey) -> Fo
 fn Search.new(request: Meeting, options: Options, take graph: Graph, steps: Steps) -> Search {
   draft = Draft.new(graph.booking_id(Booking { meeting: request, home: none }))
   Search {
+    request,
     max_depth: options.max_depth,
     graph,
     draft,
@@ -92,7 +98,7 @@ fn Search.finish_draft(edit self, edit survey: Survey) {
   // The meeting with the fewest free rooms goes first, so that a dead end shows early.
   need = needs.min_by(each_need => (each_need.free_room_count(), each_need.choices.size)) else {
     // A plan with fewer moves was offered in an earlier round.
-    if @spare_moves() == 0 { @shortlist.offer(@draft.plan(@graph, survey)) }
+    if @spare_moves() == 0 { @offer_draft(survey) }
     return
   }
 
@@ -105,6 +111,14 @@ fn Search.finish_draft(edit self, edit survey: Survey) {
     @finish_draft(edit survey)
     @draft.undo()
   }
+}
+
+// The steps are spent last, so that a search which runs out here still returns this plan.
+fn Search.offer_draft(edit self, survey: Survey) {
+  found = @draft.plan(@graph, survey)
+  step_count = steps_per_placement * (1 + found.moves.size) + found.steps_to_check(@request, survey)
+  @shortlist.offer(found)
+  @steps.spend(step_count)
 }
 
 // Returns the waiting meetings, or none if the draft can't lead to a plan that this round wants.

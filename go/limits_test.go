@@ -3,6 +3,8 @@ package makeroom_test
 import (
 	"context"
 	"fmt"
+	"math"
+	"slices"
 	"strings"
 	"testing"
 	"time"
@@ -63,6 +65,20 @@ func TestTensOfThousandsOfPlans(t *testing.T) {
 		}
 		if farMoves != min(i/10_000, 1) {
 			t.Fatalf("plan %d is %+v", i, plan)
+		}
+	}
+}
+
+// Each of these campuses has more plans than would fit in memory.
+func TestStepsLimitThePlans(t *testing.T) {
+	options := makeroom.DefaultOptions()
+	options.MaxPlans = math.MaxInt
+	for _, size := range []struct{ meetings, rooms int }{{8, 20}, {3, 1000}, {300, 2}, {2000, 2}} {
+		campus := backToBack(size.meetings, numberedRooms("a", size.rooms))
+		result, err := findInTime(t, campus, meeting("new", 0, size.meetings), options)
+		moves := len(result.Plans) * size.meetings
+		if err != nil || moves > 500_000 || !slices.Equal(result.Gaps, []error{makeroom.ErrOutOfSteps}) {
+			t.Errorf("%+v: got %d plans, %v, %v", size, len(result.Plans), result.Gaps, err)
 		}
 	}
 }

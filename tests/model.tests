@@ -255,7 +255,7 @@ test "a calendar that changes is either set aside or read just once" (seed: u64,
 test "a search that runs out of steps says so, and skips no plan with fewer moves" (seed: u64) {
   world = random_world(seed)
   best = world.search(Options {}).plans
-  for max_steps in [1, 10, 30, 100, 300, 1000] {
+  for max_steps in [1, 10, 30, 100, 300, 1000, 3000, 10_000] {
     outcome = world.search(Options { max_steps })
     if outcome.gaps.has(:out_of_steps) {
       expect outcome.plans.map(found => found.moves.size)
