@@ -173,3 +173,27 @@ test "steps limit how many plans are made, however many are wanted" {
   outcome = find_plans(0, meeting("new", 0, 3), options)
   expect outcome.gaps == [:out_of_steps] and 50 <= outcome.plans.size <= 100
 }
+
+test "rooms and meetings that are of no use still cost steps" {
+  (room_count, meeting_count) = each((100, 1), (1, 1000))
+  rooms = numbered_rooms("a", room_count)
+  Campus.suit("new", rooms)
+  for id in rooms.words() {
+    for hour in 0..meeting_count { Campus.book(id, pinned("exam", hour, hour + 1)) }
+  }
+
+  long = meeting("new", 0, meeting_count)
+  expect find_plans(0, long, Options { max_steps: 500 }).gaps == [:out_of_steps]
+  expect find_plans(0, long, Options { max_steps: 5000 }).gaps == []
+}
+
+test "a plan whose calendar has changed is dropped, whenever the steps run out" {
+  Campus.suit("new", "a1 a2")
+  Campus.book("a1", meeting("long", 9, 12), suits: "a2 b1")
+  Campus.changing.push("a2")
+  for max_steps in 1..500 {
+    outcome = find_plans(0, request, Options { max_steps })
+    expect not (outcome.gaps.has(:changed_calendar("a2")) and described(outcome).has("a2"))
+    if max_steps == 499 { expect outcome.gaps == [:changed_calendar("a2")] }
+  }
+}

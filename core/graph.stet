@@ -2,7 +2,11 @@
 // Rooms and bookings are numbered, so that a search doesn't compare text.
 
 import ./campus { Meeting, Room }
+import ./steps { Steps }
 import ./survey { Survey }
+
+// What it costs to look up a room and its calendar by the room's ID.
+const steps_per_new_destination = 10
 
 pub type RoomId = index of Graph.rooms
 pub type BookingId = index of Graph.bookings
@@ -53,17 +57,21 @@ pub fn Graph.destinations(
   edit self,
   id: BookingId,
   edit survey: Survey,
+  edit steps: Steps,
 ) -> Frozen<List<Destination>> {
   if @explored.get(id) is some(known) { return known }
 
   // Every room is numbered first, so that its building is kept even if a read outdates the graph.
   booking = @bookings[id]
   room_ids = survey.suitable_rooms(booking.meeting).map(room => @room_id(room))
+  steps.spend(steps_per_new_destination * room_ids.size)
 
   var found = List<Destination>(), seen = Set<RoomId>()
   for room_id in room_ids {
     if room_id == booking.home or not seen.add(room_id) { continue }
-    if @destination(booking, room_id, edit survey) is some(destination) { found.push(destination) }
+    if @destination(booking, room_id, edit survey, edit steps) is some(destination) {
+      found.push(destination)
+    }
   }
 
   @explored[id] = Frozen.of(found)
@@ -75,6 +83,7 @@ fn Graph.destination(
   booking: Booking,
   room: RoomId,
   edit survey: Survey,
+  edit steps: Steps,
 ) -> Destination? {
   was_read = survey.readings.has(@rooms[room].id)
   meetings = survey.occupants(@rooms[room].id, booking.meeting.span) else {
@@ -82,13 +91,13 @@ fn Graph.destination(
     return none
   }
 
+  // If steps ran out before the graph was found to be outdated, outdated plans would be returned.
+  steps.spend(survey.readings[@rooms[room].id].meetings.size)
   if meetings.any(meeting => meeting.is_pinned) { return none }
 
-  var occupants = List<BookingId>()
-  for meeting in meetings {
-    occupants.push_unique(@booking_id(Booking { meeting, home: room }))
-  }
+  var occupants = Set<BookingId>()
+  for meeting in meetings { occupants.add(@booking_id(Booking { meeting, home: room })) }
 
   changes_building = booking.home is some(home) and @rooms[home].building != @rooms[room].building
-  Destination { room, changes_building, occupants }
+  Destination { room, changes_building, occupants: occupants.keys() }
 }

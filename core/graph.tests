@@ -6,7 +6,9 @@ with Campus = FakeCampus {}
 // Describes where a meeting in a1 could go, as in "a2: x y".
 fn destinations_from_a1(edit graph: Graph, edit survey: Survey, moved: Meeting) -> List<Text> {
   home = graph.room_id(Room { id: "a1", building: "a" })
-  found = graph.destinations(graph.booking_id(Booking { meeting: moved, home }), edit survey)
+  booking = graph.booking_id(Booking { meeting: moved, home })
+  var steps = Steps.new(0, Int.max_value())
+  found = graph.destinations(booking, edit survey, edit steps)
   found.map(destination => {
     names = destination.occupants.map(id => graph.bookings[id].meeting.id).join(" ")
     far = if destination.changes_building { " (far)" } else { "" }

@@ -143,7 +143,7 @@ fn Search.promising_needs(edit self, edit survey: Survey) -> List<Need>? {
 
 // Returns a booking's destinations, and spends the steps that it takes to look through them.
 fn Search.destinations(edit self, id: BookingId, edit survey: Survey) -> Frozen<List<Destination>> {
-  destinations = @graph.destinations(id, edit survey)
+  destinations = @graph.destinations(id, edit survey, edit @steps)
   @steps.spend(destinations.sum(destination => 1 + destination.occupants.size))
   destinations
 }

@@ -2,6 +2,7 @@ package makeroom_test
 
 import (
 	"context"
+	"errors"
 	"fmt"
 	"math"
 	"slices"
@@ -80,5 +81,24 @@ func TestStepsLimitThePlans(t *testing.T) {
 		if err != nil || moves > 500_000 || !slices.Equal(result.Gaps, []error{makeroom.ErrOutOfSteps}) {
 			t.Errorf("%+v: got %d plans, %v, %v", size, len(result.Plans), result.Gaps, err)
 		}
+	}
+}
+
+// No meeting can go to any of the 500 rooms, but each has to look through their calendars.
+func TestStepsLimitTheLooksAtUselessRooms(t *testing.T) {
+	const hours = 4000
+	rooms := numberedRooms("b", 500)
+	campus := backToBack(hours, rooms+"a1")
+	exams := slices.Clone(campus.meetings["a0"])
+	for i := range exams {
+		exams[i].Pinned = true
+	}
+	for _, id := range strings.Fields(rooms) {
+		campus.meetings[id] = exams
+	}
+
+	_, err := findInTime(t, campus, meeting("new", 0, hours), makeroom.DefaultOptions())
+	if !errors.Is(err, makeroom.ErrOutOfSteps) {
+		t.Errorf("got %v", err)
 	}
 }
