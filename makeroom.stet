@@ -27,6 +27,13 @@ export fn find_plans(caller: Caller, request: Meeting, options: Options) -> Outc
     every plan in result.plans { rules.leaves_pinned_meetings(plan) }
   }
 
+  // Each plan keeps every rule, for this meeting.
+  claim if succeeds {
+    any checked_search(_, _, survey) returned _ {
+      every plan in result.plans { keeps_every_rule(plan, request, survey) }
+    }
+  }
+
   claim (fails :empty_meeting) == (request.span.end <= request.span.start)
 
   if request.span.is_empty() { fail :empty_meeting }
