@@ -1,5 +1,6 @@
 // Finds a short chain of room changes that frees space for a new meeting.
 
+import ./core/answers { follows_answers, holds_only_answers }
 import ./core/campus { Caller, Canceled, Meeting }
 import ./core/plan { Plan }
 import ./core/ranking
@@ -27,10 +28,11 @@ export fn find_plans(caller: Caller, request: Meeting, options: Options) -> Outc
     every plan in result.plans { rules.leaves_pinned_meetings(plan) }
   }
 
-  // Each plan keeps every rule, for this meeting.
+  // Each plan keeps every rule, for this meeting, going by what the service said in this call.
   claim if succeeds {
     any checked_search(_, _, survey) returned _ {
-      every plan in result.plans { keeps_every_rule(plan, request, survey) }
+      holds_only_answers(survey, caller)
+        and every plan in result.plans { keeps_every_rule(plan, request, survey) }
     }
   }
 
@@ -43,6 +45,7 @@ export fn find_plans(caller: Caller, request: Meeting, options: Options) -> Outc
 }
 
 fn checked_search(request: Meeting, options: Options, edit survey: Survey) -> Outcome {
+  claim follows_answers(old survey, survey)
   claim if succeeds {
     every plan in result.plans { keeps_every_rule(plan, request, survey) }
   }

@@ -14,6 +14,8 @@ fn Need.free_room_count(self) -> Int { @choices.partition_point(choice => choice
 
 // Returns none if the meeting has nowhere to go. `depth_left` is how far its chain may go on.
 fn Search.need(edit self, id: BookingId, depth_left: Int, edit survey: Survey) -> Need? {
+  claim follows_answers(old survey, survey)
+
   span = @graph.bookings[id].meeting.span
   destinations = @destinations(id, edit survey)
   var choices = List<Choice>()
@@ -65,6 +67,8 @@ fn fewest_building_changes(needs: [Need], spare_moves: Int) -> Int {
 // `depth_left`. At every instant of the meeting, some chain has to end in a room that's free then.
 // This is what tells a full campus from a tight one without trying every shuffle.
 fn Search.longest_way_out(edit self, need: Need, depth_left: Int, edit survey: Survey) -> Int? {
+  claim follows_answers(old survey, survey)
+
   if need.free_room_count() > 0 { return 0 }
 
   // Rooms are only scarcer when a meeting starts, so those are the instants to try.
@@ -95,6 +99,8 @@ fn Search.way_out(
   depth_left: Int,
   edit survey: Survey,
 ) -> Int? {
+  claim follows_answers(old survey, survey)
+
   var movers: List<BookingId> = [start], reached = Set<BookingId>()
   for length in 0..=depth_left {
     if length > @spare_moves() { return length }

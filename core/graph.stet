@@ -1,6 +1,7 @@
 // Works out where each meeting could go and whom it would displace there, when that's first needed.
 // Rooms and bookings are numbered, so that a search doesn't compare text.
 
+import ./answers { follows_answers }
 import ./campus { Meeting, Room }
 import ./steps { Steps }
 import ./survey { Survey }
@@ -59,6 +60,8 @@ pub fn Graph.destinations(
   edit survey: Survey,
   edit steps: Steps,
 ) -> Frozen<List<Destination>> {
+  claim follows_answers(old survey, survey)
+
   if @explored.get(id) is some(known) { return known }
 
   // Every room is numbered first, so that its building is kept even if a read outdates the graph.
@@ -85,6 +88,8 @@ fn Graph.destination(
   edit survey: Survey,
   edit steps: Steps,
 ) -> Destination? {
+  claim follows_answers(old survey, survey)
+
   was_read = survey.readings.has(@rooms[room].id)
   meetings = survey.occupants(@rooms[room].id, booking.meeting.span) else {
     if was_read { fail Outdated {} }

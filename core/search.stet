@@ -3,6 +3,7 @@
 
 part bounds
 
+import ./answers { follows_answers }
 import ./campus { Canceled, Meeting, Time }
 import ./draft { Draft }
 import ./graph { Booking, BookingId, Destination, Graph, Outdated }
@@ -47,6 +48,8 @@ type Search {
 pub data Found { plans: List<Plan>, ran_out_of_steps: Bool }
 
 pub fn best_plans(request: Meeting, options: Options, edit survey: Survey) -> Found {
+  claim follows_answers(old survey, survey)
+
   steps = Steps.new(survey.caller, options.max_steps)
   var search = Search.new(request, options, Graph.new(), steps)
 
@@ -84,6 +87,8 @@ fn Search.new(request: Meeting, options: Options, take graph: Graph, steps: Step
 }
 
 fn Search.run(edit self, edit survey: Survey) {
+  claim follows_answers(old survey, survey)
+
   while not @shortlist.is_full() {
     @finish_draft(edit survey)
     @move_limit = @next_move_limit.take() else return
@@ -93,6 +98,8 @@ fn Search.run(edit self, edit survey: Survey) {
 // Tries each way to finish the draft within this round's limit, and leaves the draft as it was.
 // allow(may-not-terminate): each level places another of the bookings that the service has listed.
 fn Search.finish_draft(edit self, edit survey: Survey) {
+  claim follows_answers(old survey, survey)
+
   needs = @promising_needs(edit survey) else return
 
   // The meeting with the fewest free rooms goes first, so that a dead end shows early.
@@ -123,6 +130,8 @@ fn Search.offer_draft(edit self, survey: Survey) {
 
 // Returns the waiting meetings, or none if the draft can't lead to a plan that this round wants.
 fn Search.promising_needs(edit self, edit survey: Survey) -> List<Need>? {
+  claim follows_answers(old survey, survey)
+
   depths = @draft.depths(edit @steps)
   if depths.any((_, depth) => depth > @max_depth) { return none }
 
@@ -143,6 +152,8 @@ fn Search.promising_needs(edit self, edit survey: Survey) -> List<Need>? {
 
 // Returns a booking's destinations, and spends the steps that it takes to look through them.
 fn Search.destinations(edit self, id: BookingId, edit survey: Survey) -> Frozen<List<Destination>> {
+  claim follows_answers(old survey, survey)
+
   destinations = @graph.destinations(id, edit survey, edit @steps)
   @steps.spend(destinations.sum(destination => 1 + destination.occupants.size))
   destinations

@@ -1,5 +1,6 @@
 // Asks the service about rooms and calendars as a search needs them, and remembers the answers.
 
+import ./answers { follows_answers }
 import ./campus { Calendar, Caller, Campus, Meeting, Room, Span, stop_if_canceled }
 
 // Something that a search couldn't find out. It may have missed plans because of it.
@@ -26,10 +27,12 @@ pub type Survey {
   // The calendars that can be relied on, by room.
   pub readonly readings: Map<Text, Reading> = Map(),
   // The rooms whose calendars can't. They aren't asked about again.
-  set_aside: Set<Text> = Set(),
+  pub readonly set_aside: Set<Text> = Set(),
   pub readonly suitable: Map<Meeting, List<Room>> = Map(),
   pub readonly gaps: List<Gap> = [],
 }
+  claim every room in @set_aside { not @readings.has(room) }
+  claim every pub method { follows_answers(old self, self) }
 
 pub fn Survey.new(caller: Caller, window: Span) -> Survey { Survey { caller, window } }
 
@@ -69,6 +72,8 @@ pub fn Survey.occupants(edit self, room: Str, span: Span) -> List<Meeting>? {
 
 // Replaces a room's reading with one of the whole window, or else sets the room aside.
 fn Survey.read_calendar(edit self, room: Str) {
+  proved require not @set_aside.has(room)
+
   // A reading is only ever what the service has just said of that room, with nothing left out.
   claim if @readings.get(room) is some(reading) {
     last Campus.calendar(_, asked, window) returned some(answer)

@@ -1,0 +1,68 @@
+// Terms for claiming that a survey holds what the service said. Each is about the callbacks that
+// were made during one call of the function whose claim uses it.
+
+import ./campus { Caller, Campus, Meeting, Room }
+import ./survey { Reading, Survey }
+
+// All that the survey holds is an answer of the service's, and it holds nothing of a room for which
+// any read failed or gave another version.
+pub spec fn holds_only_answers(survey: Survey, caller: Caller) -> Bool {
+  (every room, reading in survey.readings { was_given_calendar(caller, room, reading) })
+    and (every meeting, rooms in survey.suitable { was_given_rooms(caller, meeting, rooms) })
+    and every Campus.calendar(_, room, _) returned answer {
+      if survey.readings.get(room) is some(reading) {
+        answer is some(calendar) and calendar.version == reading.version
+      }
+    }
+}
+
+// The same, for one part of a search. Each function that can change the survey claims this, which
+// is how `find_plans` comes to know `holds_only_answers`.
+pub spec fn follows_answers(before: Survey, now: Survey) -> Bool {
+  now.caller == before.caller and adds_only_answers(before, now) and doubts_bad_reads(before, now)
+}
+
+spec fn adds_only_answers(before: Survey, now: Survey) -> Bool {
+  (every room, reading in now.readings {
+    before.readings.get(room) == reading or was_given_calendar(now.caller, room, reading)
+  })
+    and every meeting, rooms in now.suitable {
+      before.suitable.get(meeting) == rooms or was_given_rooms(now.caller, meeting, rooms)
+    }
+}
+
+// A room is set aside for good, unless every read of it has given the same version.
+spec fn doubts_bad_reads(before: Survey, now: Survey) -> Bool {
+  (every room in before.set_aside { now.set_aside.has(room) })
+    and (every room, earlier in before.readings {
+      now.set_aside.has(room) or has_version(now, room, earlier.version)
+    })
+    and every Campus.calendar(_, room, _) returned answer {
+      now.set_aside.has(room)
+        or (answer is some(calendar) and has_version(now, room, calendar.version))
+    }
+}
+
+spec fn has_version(survey: Survey, room: Str, version: Text) -> Bool {
+  survey.readings.get(room) is some(reading) and reading.version == version
+}
+
+// The reading is one answer about this room, with no meeting in the time asked about left out.
+spec fn was_given_calendar(caller: Caller, room: Text, reading: Reading) -> Bool {
+  any Campus.calendar(asker, asked, window) returned some(answer) {
+    asker == caller
+      and asked == room
+      and window == reading.window
+      and answer.version == reading.version
+      and reading.meetings == answer.meetings.filter(
+        meeting => meeting.span.start < window.end and window.start < meeting.span.end
+      )
+  }
+}
+
+// These are the rooms that the service listed for this meeting, or none if it couldn't say.
+spec fn was_given_rooms(caller: Caller, meeting: Meeting, rooms: List<Room>) -> Bool {
+  any Campus.suitable_rooms(asker, asked) returned answer {
+    asker == caller and asked == meeting and rooms == (answer else [])
+  }
+}
