@@ -1,6 +1,6 @@
 // Finds a short chain of room changes that frees space for a new meeting.
 
-import ./core/answers { follows_answers, holds_only_answers }
+import ./core/answers { follows_answers, holds_only_answers, reports_failures }
 import ./core/campus { Caller, Canceled, Meeting }
 import ./core/plan { Plan }
 import ./core/ranking
@@ -36,6 +36,14 @@ export fn find_plans(caller: Caller, request: Meeting, options: Options) -> Outc
     }
   }
 
+  // Nobody is sent to a room on the strength of a read that failed, and nobody is told that there's
+  // no room without being told of it.
+  claim if succeeds {
+    every plan in result.plans { rules.rests_on_good_reads(plan) }
+  }
+
+  claim if succeeds { reports_failures(result.gaps) }
+
   claim (fails :empty_meeting) == (request.span.end <= request.span.start)
 
   if request.span.is_empty() { fail :empty_meeting }
@@ -46,6 +54,7 @@ export fn find_plans(caller: Caller, request: Meeting, options: Options) -> Outc
 
 fn checked_search(request: Meeting, options: Options, edit survey: Survey) -> Outcome {
   claim follows_answers(old survey, survey)
+  claim if succeeds { reports_failures(result.gaps) }
   claim if succeeds {
     every plan in result.plans { keeps_every_rule(plan, request, survey) }
   }

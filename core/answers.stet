@@ -2,7 +2,7 @@
 // were made during one call of the function whose claim uses it.
 
 import ./campus { Caller, Campus, Meeting, Room }
-import ./survey { Reading, Survey }
+import ./survey { Gap, Reading, Survey }
 
 // All that the survey holds is an answer of the service's, and it holds nothing of a room for which
 // any read failed or gave another version.
@@ -19,7 +19,11 @@ pub spec fn holds_only_answers(survey: Survey, caller: Caller) -> Bool {
 // The same, for one part of a search. Each function that can change the survey claims this, which
 // is how `find_plans` comes to know `holds_only_answers`.
 pub spec fn follows_answers(before: Survey, now: Survey) -> Bool {
-  now.caller == before.caller and adds_only_answers(before, now) and doubts_bad_reads(before, now)
+  now.caller == before.caller
+    and adds_only_answers(before, now)
+    and doubts_bad_reads(before, now)
+    and before.gaps.is_prefix_of(now.gaps)
+    and reports_failures(now.gaps)
 }
 
 spec fn adds_only_answers(before: Survey, now: Survey) -> Bool {
@@ -65,4 +69,15 @@ spec fn was_given_rooms(caller: Caller, meeting: Meeting, rooms: List<Room>) -> 
   any Campus.suitable_rooms(asker, asked) returned answer {
     asker == caller and asked == meeting and rooms == (answer else [])
   }
+}
+
+// Each question that the service couldn't answer is among the gaps.
+pub spec fn reports_failures(gaps: [Gap]) -> Bool {
+  (every Campus.calendar(_, room, _) returned answer {
+    answer is not none or any gap in gaps { gap is :unreadable_calendar(unread) and unread == room }
+  })
+    and every Campus.suitable_rooms(_, meeting) returned answer {
+      answer is not none
+        or any gap in gaps { gap is :unknown_rooms(unknown) and unknown == meeting }
+    }
 }

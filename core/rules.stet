@@ -1,7 +1,7 @@
 // The rules of NOTES.md, as terms for claims. They're written apart from the check in plan.stet,
 // and share no helper with it, so that one slip can't change both.
 
-import ./campus { Meeting, Span, Time }
+import ./campus { Campus, Meeting, Span, Time }
 import ./plan { Plan }
 import ./survey { Survey }
 
@@ -88,4 +88,23 @@ spec fn names_its_versions(plan: Plan, survey: Survey) -> Bool {
 spec fn names_version(plan: Plan, room: Text, survey: Survey) -> Bool {
   survey.readings.get(room) is some(reading)
     and any named in plan.versions { named.room == room and named.version == reading.version }
+}
+
+// This one leaves the survey out. Each room that a plan touches was read, and every read of it
+// worked and gave the version that the plan names.
+pub spec fn rests_on_good_reads(plan: Plan) -> Bool {
+  had_only_good_reads(plan, plan.room.id) and every move in plan.moves {
+    had_only_good_reads(plan, move.from.id) and had_only_good_reads(plan, move.to.id)
+  }
+}
+
+spec fn had_only_good_reads(plan: Plan, room: Text) -> Bool {
+  (any Campus.calendar(_, asked, _) returned _ { asked == room })
+    and every Campus.calendar(_, asked, _) returned answer {
+      if asked == room {
+        answer is some(calendar) and any named in plan.versions {
+          named.room == room and named.version == calendar.version
+        }
+      }
+    }
 }
