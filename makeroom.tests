@@ -197,3 +197,41 @@ test "a plan whose calendar has changed is dropped, whenever the steps run out" 
     if max_steps == 499 { expect outcome.gaps == [:changed_calendar("a2")] }
   }
 }
+
+test "checking a plan costs steps, if its meetings suit many rooms" {
+  Campus.suit("new", numbered_rooms("a", 500))
+  outcome = find_plans(0, request, Options { max_plans: Int.max_value(), max_steps: 100_000 })
+  expect outcome.gaps == [:out_of_steps] and 100 <= outcome.plans.size <= 200
+}
+
+test "the plan that uses up the steps is still returned" {
+  Campus.suit("new", "a1 a2")
+  outcome = find_plans(0, request, Options { max_steps: 50 })
+  expect described(outcome) == ["a1"] and outcome.gaps == [:out_of_steps]
+}
+
+test "starting over doesn't give a search more steps" {
+  rooms = numbered_rooms("x", 20)
+  Campus.suit("new", "a1 " + rooms)
+  Campus.book("a1", meeting("long", 9, 12), suits: rooms)
+  for id in rooms.words() {
+    Campus.book(id, pinned("exam", 9, 10))
+    Campus.changing.push(id)
+  }
+
+  // It starts over twenty times, and no one try needs more than 1,000 steps.
+  expect find_plans(0, request, Options {}).gaps.size == 20
+  expect find_plans(0, request, Options { max_steps: 2000 }).gaps.has(:out_of_steps)
+}
+
+test "a cancel is a failure, even once there are plans" {
+  Campus.suit("new", "c1 a1")
+  Campus.book("a1", meeting("talk", 9, 10), suits: "a2")
+
+  // With so few steps, the search only looks for a cancel before each of its five questions.
+  question_count = each(0..5)
+  for _ in 0..question_count { Campus.is_canceled.answer_next(false) }
+  Campus.is_canceled.answer_next(true)
+  expect find_plans(0, request, Options { max_steps: 4000 }) fails :canceled
+  expect Campus.read_count + Campus.suitable_rooms.calls.size == question_count
+}
