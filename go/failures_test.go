@@ -128,6 +128,34 @@ func TestTimesAreExact(t *testing.T) {
 	}
 }
 
+func TestOverlapOfANanosecondAtTheEndIsSeen(t *testing.T) {
+	for overlap := range 2 {
+		request := meeting("new", 8, 9)
+		request.End = request.End.Add(time.Duration(overlap))
+		got, err := makeroom.FindPlans(context.Background(), smallCampus(), request, makeroom.DefaultOptions())
+		if err != nil || len(got.Plans[0].Moves) != overlap {
+			t.Errorf("overlap %d: got %+v, %v", overlap, got, err)
+		}
+	}
+}
+
+// oneRoom says that the same room suits every meeting.
+type oneRoom struct {
+	*fakeCampus
+	room makeroom.Room
+}
+
+func (c oneRoom) SuitableRooms(context.Context, makeroom.Meeting) ([]makeroom.Room, error) {
+	return []makeroom.Room{c.room}, nil
+}
+
+func TestBuildingThatIsNotUTF8IsAGap(t *testing.T) {
+	_, err := find(oneRoom{smallCampus(), makeroom.Room{ID: "c1", Building: "\xff"}})
+	if !errors.Is(err, makeroom.ErrInconclusive) || !errors.Is(err, makeroom.ErrMalformed) {
+		t.Errorf("got %v", err)
+	}
+}
+
 func TestEmptyStringsAreOrdinary(t *testing.T) {
 	campus := &fakeCampus{suitable: map[string]string{"": "a1"}}
 	campus.onCalendar = func(_ string, c *makeroom.Calendar) error { c.Version = ""; return nil }

@@ -92,3 +92,26 @@ func TestPinnedMeetingMeansNoPlanAndNoError(t *testing.T) {
 		t.Fatalf("got %+v, %v", got, err)
 	}
 }
+
+func TestDepthAndPlanCountArriveExactly(t *testing.T) {
+	for _, each := range []struct{ depth, most, want int }{{0, 5, 0}, {1, 5, 1}, {2, 5, 2}, {2, 1, 1}} {
+		options := makeroom.DefaultOptions()
+		options.MaxDepth, options.MaxPlans = each.depth, each.most
+		got, err := makeroom.FindPlans(context.Background(), smallCampus(), meeting("new", 9, 10), options)
+		if err != nil || len(got.Plans) != each.want {
+			t.Errorf("%+v: got %+v, %v", each, got, err)
+		}
+	}
+}
+
+func TestServiceIsAskedAboutTheNewMeetingAsItWasGiven(t *testing.T) {
+	request := meeting("new", 9, 10)
+	request.Pinned = true
+	var asked []makeroom.Meeting
+	campus := smallCampus()
+	campus.onRooms = func(m makeroom.Meeting) error { asked = append(asked, m); return nil }
+	got, err := makeroom.FindPlans(context.Background(), campus, request, makeroom.DefaultOptions())
+	if err != nil || len(got.Plans) != 2 || asked[0] != request {
+		t.Fatalf("got %+v, %v after being asked about %+v", got, err, asked)
+	}
+}
