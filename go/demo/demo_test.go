@@ -6,6 +6,7 @@ import (
 	"fmt"
 	"math/rand"
 	"runtime"
+	"slices"
 	"sync"
 	"testing"
 	"time"
@@ -43,6 +44,22 @@ func TestStalePlanIsRefused(t *testing.T) {
 	}
 	if err := campus.apply(lecture, result.Plans[1]); err != nil {
 		t.Errorf("a plan that doesn't use the Lab got %v", err)
+	}
+}
+
+func TestBookingsThatShareAnIDWithAMovedOneStay(t *testing.T) {
+	shorter, later := meeting("Workshop", 9, 10), meeting("Workshop", 11, 12)
+	campus, lecture := sampleCampus(), meeting("Guest lecture", 10, 11)
+	campus.room("Theater").add(shorter)
+	campus.room("Theater").add(later)
+	result, err := makeroom.FindPlans(context.Background(), campus, lecture, makeroom.DefaultOptions())
+	if err != nil {
+		t.Fatal(err)
+	}
+
+	err = campus.apply(lecture, result.Plans[0])
+	if got := campus.room("Theater").meetings; err != nil || !slices.Equal(got, []makeroom.Meeting{shorter, later, lecture}) {
+		t.Errorf("got %+v, %v", got, err)
 	}
 }
 

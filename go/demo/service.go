@@ -80,7 +80,7 @@ func (s *service) apply(meeting makeroom.Meeting, plan makeroom.Plan) error {
 	for _, move := range plan.Moves {
 		from := s.room(move.From.ID)
 		from.meetings = slices.DeleteFunc(from.meetings, func(m makeroom.Meeting) bool {
-			return m.ID == move.Meeting.ID && m.Start.Equal(move.Meeting.Start)
+			return m.ID == move.Meeting.ID && m.Start.Equal(move.Meeting.Start) && m.End.Equal(move.Meeting.End)
 		})
 		from.version++
 	}
