@@ -37,4 +37,6 @@
   plan, and isn't asked about again in that search.
 - A meeting doesn't move if the service can't say which rooms suit it.
 - If the service gives one room two buildings, the first counts.
+- Each plan costs steps, so a search with a very large `MaxPlans` may run out of steps, even if
+  plans are easy to find. The plan that uses up the last of them is still returned.
 - A callback's panic ends the search, and `FindPlans` panics with the same value.

@@ -51,10 +51,14 @@ The plans are still safe, but better ones may have been missed.
 |-|-|-|
 | `MaxDepth` | 3 | The longest chain in which each meeting displaces the next. One meeting may displace several. |
 | `MaxPlans` | 5 | How many plans are returned. |
-| `MaxSteps` | 50 million | The work, which at the default is at most a few seconds, apart from the callbacks. |
+| `MaxSteps` | 50 million | The work, which includes making and checking the plans, but not the callbacks or copying their answers. |
 
 A search that runs out of steps says so in its gaps. It has skipped no plan with fewer moves than
 one that it returns, but may have missed one that stays in the building.
+
+On campuses that were built to be slow, the default steps ran out within about 2 s. However large
+`MaxPlans` is, they pay for at most about half a million moves in all, and the largest results took
+about 250 MB. Steps only estimate time, so for a firm limit, give `ctx` a deadline too.
 
 On generated campuses of 300 or 1,000 rooms that are 90% booked, a search takes about 1 to 10 ms
 and makes a few hundred callbacks. The hard case is a long meeting on a campus that's nearly full:
@@ -62,20 +66,34 @@ with 300 rooms 97% booked, about one in ten searches for an 8-hour meeting runs 
 plan. `go test -bench . -benchtime 30x` measures these.
 
 ## What's proved, and what isn't
-**Proved:** no plan is listed before one that moves fewer meetings, or that moves as many with fewer
-changes of building.
+The proofs are about `find_plans` in makeroom.stet, which is the function that the Go package calls.
+
+**Proved,** whatever the service answers:
+- No plan is listed before one that moves fewer meetings, or that moves as many with fewer changes
+  of building, going by the buildings that the plans name.
+- Each calendar that the library relies on is an answer that the service gave about that room during
+  the call, with no meeting in the time asked about left out. Each list of suitable rooms is its
+  answer about that meeting, or is empty if it couldn't say.
+- It doesn't rely on a room's calendar if any read of it failed, or two gave different versions.
+- Each question that the service failed to answer is among the result's gaps.
 
 **Checked on every call:** each plan has to pass a check, or the call returns an error. It's proved
-that a plan which passes, going by the answers that the library kept:
+that no plan is returned without passing, and that going by those answers, a plan which passes:
 - changes no meeting's time, moves no pinned meeting, and moves no booking twice
-- puts no meeting in a room while another is there
+- puts no meeting in a room while another is there, and that includes the meeting that was asked for
 - only uses rooms that suit their meetings, at times for which their calendars were read
-- names the version that was read of every room that it touches.
+- names, for every room that it touches, the version that every read of that room gave.
 
-It's also proved that the two functions which keep those answers keep what the service said, with
-no meeting in the time asked about left out.
+**Where the proofs stop.** They take the service at its word, and can't tell whether a calendar is
+complete, or whether its version changes when it should. They don't rule out a panic or a search
+that never ends, and a search that found nothing would satisfy them.
 
-**Only tested:** that the search finds the best plans there are, keeps to the depth, reports its
-gaps and never trips the check. It's compared with a model that tries every layout of small
-campuses. The Go package and the demo are only tested too, which includes failing callbacks and
-many bookers at once.
+**Only tested:**
+- That the search finds the best plans there are, keeps to the depth and never trips the check. It's
+  compared with a model that tries every layout of small campuses.
+- That plans name the right buildings, and each room's version only once.
+- That a room is left out if its calendar is malformed, or its meetings change under the same
+  version, and that malformed or changed calendars and running out of steps are reported as gaps.
+- That `MaxSteps` limits the work and the plans, and that a cancel stops a search.
+- The Go package and the demo, which includes converting times, failing callbacks and many bookers
+  at once.
