@@ -86,7 +86,8 @@ that no plan is returned without passing, and that going by those answers, a pla
 
 **Where the proofs stop.** They take the service at its word, and can't tell whether a calendar is
 complete, or whether its version changes when it should. They don't rule out a panic or a search
-that never ends, and a search that found nothing would satisfy them.
+that never ends, and a search that found nothing would satisfy them. A callback that starts another
+search is only tested.
 
 **Only tested:**
 - That the search finds the best plans there are, keeps to the depth and never trips the check. It's

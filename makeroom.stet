@@ -36,12 +36,12 @@ export fn find_plans(caller: Caller, request: Meeting, options: Options) -> Outc
     }
   }
 
-  // Nobody is sent to a room on the strength of a read that failed, and nobody is told that there's
-  // no room without being told of it.
+  // Nobody is sent to a room whose calendar couldn't be read.
   claim if succeeds {
     every plan in result.plans { rules.rests_on_good_reads(plan) }
   }
 
+  // A callback's failure never passes for a full campus.
   claim if succeeds { reports_failures(result.gaps) }
 
   claim (fails :empty_meeting) == (request.span.end <= request.span.start)

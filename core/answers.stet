@@ -16,8 +16,8 @@ pub spec fn holds_only_answers(survey: Survey, caller: Caller) -> Bool {
     }
 }
 
-// The same, for one part of a search. Each function that can change the survey claims this, which
-// is how `find_plans` comes to know `holds_only_answers`.
+// The same for one part of a search, which also keeps its gaps. Each function that can change the
+// survey claims this, which is how `find_plans` comes to know `holds_only_answers`.
 pub spec fn follows_answers(before: Survey, now: Survey) -> Bool {
   now.caller == before.caller
     and adds_only_answers(before, now)
