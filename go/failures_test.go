@@ -139,6 +139,31 @@ func TestOverlapOfANanosecondAtTheEndIsSeen(t *testing.T) {
 	}
 }
 
+// This time looks like "forever", but it overflows, and Go sorts it before every ordinary one.
+func TestEndThatOverflowsFreesNoRoom(t *testing.T) {
+	forever := time.Unix(math.MaxInt64, 0)
+	campus := smallCampus()
+	campus.meetings["a1"][0].Pinned = true
+	request := meeting("new", 9, 10)
+	request.End = forever
+	got, err := makeroom.FindPlans(context.Background(), campus, request, makeroom.DefaultOptions())
+	if !errors.Is(err, makeroom.ErrInvalid) {
+		t.Errorf("as the new meeting's end: got %+v, %v", got, err)
+	}
+
+	campus = smallCampus()
+	campus.meetings["b1"] = []makeroom.Meeting{meeting("talk", 9, 10)}
+	campus.onCalendar = func(room string, calendar *makeroom.Calendar) error {
+		if room == "a1" {
+			calendar.Meetings[0].End = forever
+		}
+		return nil
+	}
+	if got, err := find(campus); !errors.Is(err, makeroom.ErrMalformed) {
+		t.Errorf("as a booking's end: got %+v, %v", got, err)
+	}
+}
+
 // oneRoom says that the same room suits every meeting.
 type oneRoom struct {
 	*fakeCampus
