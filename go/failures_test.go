@@ -164,6 +164,45 @@ func TestEndThatOverflowsFreesNoRoom(t *testing.T) {
 	}
 }
 
+// windowSpy remembers the last time that it was asked about.
+type windowSpy struct {
+	*fakeCampus
+	start, end time.Time
+}
+
+func (c *windowSpy) Calendar(_ context.Context, _ string, start, end time.Time) (makeroom.Calendar, error) {
+	c.start, c.end = start, end
+	return makeroom.Calendar{}, nil
+}
+
+// The service compares times with Go's methods, so the library has to agree with those.
+func TestAnyTwoTimesAreInGoOrderAndComeBackUnchanged(t *testing.T) {
+	// These are the times at which a count from 1970, or from Go's zero time, needs another bit.
+	var times []time.Time
+	for _, epoch := range []int64{0, time.Time{}.Unix()} {
+		for _, power := range []int{0, 31, 32, 34, 62, 63} {
+			for _, seconds := range []int64{epoch + 1<<power, epoch - 1<<power} {
+				times = append(times, time.Unix(seconds-1, 999_999_999), time.Unix(seconds, 0), time.Unix(seconds, 1))
+			}
+		}
+	}
+
+	for _, start := range times {
+		for _, end := range times {
+			campus := &windowSpy{fakeCampus: smallCampus()}
+			request := makeroom.Meeting{ID: "new", Start: start, End: end}
+			_, err := makeroom.FindPlans(context.Background(), campus, request, makeroom.DefaultOptions())
+			isRight := errors.Is(err, makeroom.ErrInvalid)
+			if start.Before(end) {
+				isRight = err == nil && campus.start.Equal(start) && campus.end.Equal(end)
+			}
+			if !isRight {
+				t.Fatalf("%+v: got %v after a read from %v to %v", request, err, campus.start, campus.end)
+			}
+		}
+	}
+}
+
 // oneRoom says that the same room suits every meeting.
 type oneRoom struct {
 	*fakeCampus
