@@ -1,7 +1,7 @@
 // What the booking service knows, and the callbacks through which the library asks for it.
 
-// Nanoseconds since 1970. It's this wide so that any time in Go fits with no rounding, which could
-// hide an overlap or make one up.
+// Nanoseconds since Go's zero time. It's this wide so that any time in Go fits with no rounding,
+// which could hide an overlap or make one up.
 pub type Time = i128
 
 // The time from `start` up to `end`. It leaves out `end`, so meetings can be back to back.

@@ -19,15 +19,19 @@ const (
 	highWordShift  = nanosPerSecond / 2
 )
 
+// The count starts at Go's zero time, as Go's own does. One from 1970 would wrap around at another
+// place, and so would put some times in a different order than the service does.
+var epoch = time.Time{}.Unix()
+
 func cTime(t time.Time) C.makeroom_I128 {
-	high, low := bits.Mul64(uint64(t.Unix())+secondsShift, nanosPerSecond)
+	high, low := bits.Mul64(uint64(t.Unix()-epoch)+secondsShift, nanosPerSecond)
 	low, carry := bits.Add64(low, uint64(t.Nanosecond()), 0)
 	return C.makeroom_I128{low: C.uint64_t(low), high: C.uint64_t(high + carry - highWordShift)}
 }
 
 func (s *search) goTime(t C.makeroom_I128) time.Time {
 	seconds, nanos := bits.Div64(uint64(t.high)+highWordShift, uint64(t.low), nanosPerSecond)
-	return time.Unix(int64(seconds-secondsShift), int64(nanos)).In(s.location)
+	return time.Unix(int64(seconds-secondsShift)+epoch, int64(nanos)).In(s.location)
 }
 
 // The values that go to the library point at Go's memory, which pins keeps in place.
