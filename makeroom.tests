@@ -204,6 +204,23 @@ test "checking a plan costs steps, if its meetings suit many rooms" {
   expect outcome.gaps == [:out_of_steps] and 100 <= outcome.plans.size <= 200
 }
 
+test "checking a plan costs steps, if a calendar has grown since the plan was made" {
+  Campus.suit("new", "a0 c0")
+  for hour in 0..2 {
+    Campus.book("a0", meeting("at{hour}", hour, hour + 1), suits: numbered_rooms("b", 20))
+    Campus.book("c0", meeting("other{hour}", hour, hour + 1), suits: "d{hour}")
+  }
+
+  // This is only looked at after the 400 plans with two moves, and has a0 read for all its time.
+  Campus.book("d1", meeting("long", 1, 2002), suits: "a0")
+  for hour in 2..2002 { Campus.book("a0", pinned("exam", hour, hour + 1)) }
+
+  // To check a plan is to look through a0's 2,000 meetings three times.
+  options = Options { max_plans: Int.max_value(), max_steps: 600_000 }
+  outcome = find_plans(0, meeting("new", 0, 2), options)
+  expect outcome.gaps == [:out_of_steps] and 50 <= outcome.plans.size <= 100
+}
+
 test "the plan that uses up the steps is still returned" {
   Campus.suit("new", "a1 a2")
   outcome = find_plans(0, request, Options { max_steps: 50 })
