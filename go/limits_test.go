@@ -102,3 +102,56 @@ func TestStepsLimitTheLooksAtUselessRooms(t *testing.T) {
 		t.Errorf("got %v", err)
 	}
 }
+
+// stopwatch is a context that times the longest wait between two looks at it.
+type stopwatch struct {
+	context.Context
+	last    time.Time
+	longest time.Duration
+}
+
+func (s *stopwatch) Err() error {
+	s.longest, s.last = max(s.longest, time.Since(s.last)), time.Now()
+	return s.Context.Err()
+}
+
+// growLate has a room read again once all of backToBack's plans are made, and it's then very long.
+func growLate(campus *fakeCampus, room string) {
+	const hours = 100_000
+	count := len(campus.meetings["a0"])
+	campus.suitable["new"] += " c0"
+	for i := range count {
+		id := fmt.Sprint("other", i)
+		campus.suitable[id] = fmt.Sprint("d", i)
+		campus.meetings["c0"] = append(campus.meetings["c0"], meeting(id, i, i+1))
+	}
+
+	campus.suitable["long"] = room
+	campus.meetings["d0"] = []makeroom.Meeting{meeting("long", 0, hours)}
+	for hour := count; hour < hours; hour++ {
+		exam := meeting("exam", hour, hour+1)
+		exam.Pinned = true
+		campus.meetings[room] = append(campus.meetings[room], exam)
+	}
+}
+
+// The library looks at ctx as it spends steps, so a long wait is work that no limit could stop.
+func TestNoPartOfASearchOutlastsADeadline(t *testing.T) {
+	options := makeroom.Options{MaxDepth: 3, MaxPlans: 50_000, MaxSteps: math.MaxInt}
+	for _, size := range []struct{ meetings, rooms int }{{2, 200}, {4, 14}, {13, 2}, {1000, 1}} {
+		for _, grown := range []string{"", "a0", "b1"} {
+			campus := backToBack(size.meetings, numberedRooms("b", size.rooms))
+			if grown != "" {
+				growLate(campus, grown)
+			}
+
+			ctx, cancel := context.WithTimeout(context.Background(), time.Second)
+			watch := &stopwatch{Context: ctx, last: time.Now()}
+			_, err := makeroom.FindPlans(watch, campus, meeting("new", 0, size.meetings), options)
+			cancel()
+			if err != nil && err != context.DeadlineExceeded || watch.longest > 5*time.Second {
+				t.Errorf("%+v, growing %q: got %v, with a wait of %v", size, grown, err, watch.longest)
+			}
+		}
+	}
+}
