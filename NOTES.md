@@ -39,4 +39,6 @@
 - If the service gives one room two buildings, the first counts.
 - Each plan costs steps, so a search with a very large `MaxPlans` may run out of steps, even if
   plans are easy to find. The plan that uses up the last of them is still returned.
+- Checking the plans has another `MaxSteps`, and goes best first. If those run out, the rest of the
+  plans are left out, and there's an out-of-steps gap.
 - A callback's panic ends the search, and `FindPlans` panics with the same value.

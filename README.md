@@ -51,7 +51,7 @@ The plans are still safe, but better ones may have been missed.
 |-|-|-|
 | `MaxDepth` | 3 | The longest chain in which each meeting displaces the next. One meeting may displace several. |
 | `MaxPlans` | 5 | How many plans are returned. |
-| `MaxSteps` | 50 million | The work, which includes making and checking the plans, but not the callbacks or copying their answers. |
+| `MaxSteps` | 50 million | The work of finding plans, and separately that of checking them. It leaves out the callbacks and copying their answers. |
 
 A search that runs out of steps says so in its gaps. It has skipped no plan with fewer moves than
 one that it returns, but may have missed one that stays in the building.

@@ -6,6 +6,7 @@ import ./core/plan { Plan }
 import ./core/ranking
 import ./core/rules { keeps_every_rule }
 import ./core/search { Options }
+import ./core/steps { OutOfSteps, StepCount, Steps }
 import ./core/survey { Gap, Survey }
 
 pub data Outcome {
@@ -60,12 +61,25 @@ fn checked_search(request: Meeting, options: Options, edit survey: Survey) -> Ou
   }
 
   found = search.best_plans(request, options, edit survey)
-  plans = found.plans
-  if not plans.all(plan => plan.is_safe(request, survey)) {
-    panic("the search made an unsafe plan")
+  var plans = found.plans, gaps = survey.gaps
+  checked_count = check_plans(plans, request, survey, options.max_steps)
+  if found.ran_out_of_steps or checked_count < plans.size { gaps.push(:out_of_steps) }
+  plans.truncate(checked_count)
+  Outcome { plans, gaps }
+}
+
+// Checks plans in order until the steps run out, and returns how many it checked. It has steps of
+// its own, since the search may have left none.
+fn check_plans(plans: [Plan], request: Meeting, survey: Survey, max_steps: StepCount) -> Size {
+  claim if succeeds {
+    result <= plans.size and every at in 0..result { keeps_every_rule(plans[at], request, survey) }
   }
 
-  var gaps = survey.gaps
-  if found.ran_out_of_steps { gaps.push(:out_of_steps) }
-  Outcome { plans, gaps }
+  var steps = Steps.new(survey.caller, max_steps)
+  for at, plan in plans {
+    is_safe = plan.is_safe(request, survey, edit steps) catch OutOfSteps(_) { return at }
+    if not is_safe { panic("the search made an unsafe plan") }
+  }
+
+  plans.size
 }

@@ -2,7 +2,8 @@
 // be clever, since it's this check that keeps the rules.
 
 import ./campus { Meeting, Room }
-import ./rules { keeps_every_rule }
+import ./rules { enters_safely, keeps_every_rule, leaves_safely }
+import ./steps { Steps }
 import ./survey { Survey }
 
 // The meeting is exactly as its calendar gave it, so only its room changes.
@@ -19,42 +20,62 @@ pub data Plan {
 }
 
 // Returns whether a plan for `request` keeps every rule, going by what the survey has read.
-pub fn Plan.is_safe(self, request: Meeting, survey: Survey) -> Bool {
-  claim if result { keeps_every_rule(self, request, survey) }
+pub fn Plan.is_safe(self, request: Meeting, survey: Survey, edit steps: Steps) -> Bool {
+  claim if succeeds and result { keeps_every_rule(self, request, survey) }
 
-  @can_enter(request, @room.id, survey)
-    and @moves.all(move => @can_leave(move.meeting, move.from.id, survey))
-    and @moves.all(move => @can_enter(move.meeting, move.to.id, survey))
-    and @moves.all(move => move.to.id != @room.id or not move.meeting.span.overlaps(request.span))
-    and every i in 0..@moves.size {
-      every j in 0..i { not @moves[i].clashes_with(@moves[j]) }
+  if not @can_enter(request, @room.id, survey, edit steps) { return false }
+
+  for at, move in @moves {
+    invariant every done in 0..at {
+      leaves_safely(self, @moves[done].meeting, @moves[done].from.id, survey)
+        and enters_safely(self, @moves[done].meeting, @moves[done].to.id, survey)
+        and @is_clear(done, request)
     }
+
+    steps.spend(at)
+    is_allowed = @can_leave(move.meeting, move.from.id, survey, edit steps)
+      and @can_enter(move.meeting, move.to.id, survey, edit steps)
+      and @is_clear(at, request)
+    if not is_allowed { return false }
+  }
+
+  true
 }
 
-// Returns about how many rooms and bookings `is_safe` looks at, for a plan that the search made.
-pub fn Plan.steps_to_check(self, request: Meeting, survey: Survey) -> Int {
-  move_steps = @moves.sum(
-    move => survey.readings[move.from.id].meetings.size
-      + steps_to_enter(move.meeting, move.to.id, survey)
-  )
-  steps_to_enter(request, @room.id, survey) + move_steps + @moves.size * @moves.size
+// Returns whether a move keeps clear of the new meeting, and of the moves that are listed before
+// it.
+fn Plan.is_clear(self, at: Int, request: Meeting) -> Bool {
+  move = @moves[at]
+  (move.to.id != @room.id or not move.meeting.span.overlaps(request.span))
+    and every earlier in 0..at { not move.clashes_with(@moves[earlier]) }
 }
 
-fn steps_to_enter(meeting: Meeting, room: Text, survey: Survey) -> Int {
-  survey.suitable[meeting].size + survey.readings[room].meetings.size
-}
+fn Plan.can_leave(self, meeting: Meeting, room: Text, survey: Survey, edit steps: Steps) -> Bool {
+  claim if succeeds and result { leaves_safely(self, meeting, room, survey) }
 
-fn Plan.can_leave(self, meeting: Meeting, room: Text, survey: Survey) -> Bool {
   reading = survey.readings.get(room) else return false
+  steps.spend(reading.meetings.size)
   reading.meetings.has(meeting) and not meeting.is_pinned and @depends_on(room, reading.version)
 }
 
-fn Plan.can_enter(self, meeting: Meeting, room: Text, survey: Survey) -> Bool {
+fn Plan.can_enter(self, meeting: Meeting, room: Text, survey: Survey, edit steps: Steps) -> Bool {
+  claim if succeeds and result { enters_safely(self, meeting, room, survey) }
+
   suitable = survey.suitable.get(meeting) else return false
   reading = survey.readings.get(room) else return false
+  steps.spend(suitable.size + reading.meetings.size)
+  for at, other in reading.meetings {
+    invariant every done in 0..at {
+      not reading.meetings[done].span.overlaps(meeting.span) or @takes(reading.meetings[done], room)
+    }
+
+    if not other.span.overlaps(meeting.span) { continue }
+    steps.spend(@moves.size)
+    if not @takes(other, room) { return false }
+  }
+
   suitable.any(each_room => each_room.id == room)
     and reading.window.covers(meeting.span)
-    and reading.meetings.all(other => not other.span.overlaps(meeting.span) or @takes(other, room))
     and @depends_on(room, reading.version)
 }
 

@@ -1,5 +1,6 @@
 import ./campus { Campus }
 import ./fake_campus { FakeCampus, meeting, pinned, room, span }
+import ./steps { OutOfSteps }
 
 const request = meeting("new", 9, 11)
 const talk = meeting("talk", 9, 10)
@@ -53,7 +54,10 @@ fn plan(target: Str, moves: [(Meeting, Str, Str)]) -> Plan {
   }
 }
 
-fn passes(proposed: Plan) -> Bool { proposed.is_safe(request, morning()) }
+fn passes(proposed: Plan, max_steps: Int = 1000) -> Bool {
+  var steps = Steps.new(0, max_steps)
+  proposed.is_safe(request, morning(), edit steps)
+}
 
 test "a free room, a move and a chain all pass" {
   expect passes(plan("b1", []))
@@ -62,10 +66,10 @@ test "a free room, a move and a chain all pass" {
 }
 
 test "a changed time is refused" {
-  var survey = morning()
+  var survey = morning(), steps = Steps.new(0, 1000)
   shifted = meeting("talk", 11, 12)
   _ = survey.suitable_rooms(shifted)
-  expect not plan("b1", [(shifted, "a1", "b2")]).is_safe(request, survey)
+  expect not plan("b1", [(shifted, "a1", "b2")]).is_safe(request, survey, edit steps)
 }
 
 test "moving a pinned meeting is refused" { expect not passes(plan("a3", [(exam, "a3", "b1")])) }
@@ -104,4 +108,13 @@ test "a missing or wrong version is refused" {
   }
 
   expect not passes(proposed)
+}
+
+test "a meeting that's listed many times costs steps each time that it's looked for" {
+  for _ in 0..1000 { Campus.book("a1", talk, suits: "a2") }
+
+  // The calendar is looked through twice, and both moves are looked at for each entry.
+  chain = plan("a1", [(seminar, "a2", "b1"), (talk, "a1", "a2")])
+  expect passes(chain, 4000) fails OutOfSteps {}
+  expect passes(chain, 4100)
 }

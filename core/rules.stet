@@ -90,6 +90,23 @@ spec fn names_version(plan: Plan, room: Text, survey: Survey) -> Bool {
     and any named in plan.versions { named.room == room and named.version == reading.version }
 }
 
+// These two are what the rules ask of one move's two ends. They're only steps in the check's proof.
+pub spec fn leaves_safely(plan: Plan, meeting: Meeting, room: Text, survey: Survey) -> Bool {
+  survey.readings.get(room) is some(reading)
+    and reading.meetings.has(meeting)
+    and not meeting.is_pinned
+    and names_version(plan, room, survey)
+}
+
+pub spec fn enters_safely(plan: Plan, meeting: Meeting, room: Text, survey: Survey) -> Bool {
+  suits(room, meeting, survey)
+    and was_read(room, meeting.span, survey)
+    and names_version(plan, room, survey)
+    and every time: Time {
+      if is_during(time, meeting.span) { is_vacated(plan, room, time, survey) }
+    }
+}
+
 // This one leaves the survey out. Each room that a plan touches was read, and every read of it
 // worked and gave the version that the plan names.
 pub spec fn rests_on_good_reads(plan: Plan) -> Bool {

@@ -20,7 +20,8 @@ pub data Options {
   max_depth: Depth = default_max_depth,
   // The most plans to return.
   max_plans: PlanCount = default_max_plans,
-  // The most work to do. A search that needs more returns the best plans that it has found.
+  // The most work to do in finding plans, and again in checking them. A search that needs more
+  // returns the best plans that it has found and checked.
   max_steps: StepCount = default_max_steps,
 }
 
@@ -33,7 +34,6 @@ export const default_max_steps = 50_000_000
 const steps_per_placement = 100
 
 type Search {
-  request: Meeting,
   max_depth: Depth,
   graph: Graph,
   draft: Draft,
@@ -77,7 +77,6 @@ pub fn best_plans(request: Meeting, options: Options, edit survey: Survey) -> Fo
 fn Search.new(request: Meeting, options: Options, take graph: Graph, steps: Steps) -> Search {
   draft = Draft.new(graph.booking_id(Booking { meeting: request, home: none }))
   Search {
-    request,
     max_depth: options.max_depth,
     graph,
     draft,
@@ -122,10 +121,8 @@ fn Search.finish_draft(edit self, edit survey: Survey) {
 
 // The steps are spent last, so that a search which runs out here still returns this plan.
 fn Search.offer_draft(edit self, survey: Survey) {
-  found = @draft.plan(@graph, survey)
-  step_count = steps_per_placement * (1 + found.moves.size) + found.steps_to_check(@request, survey)
-  @shortlist.offer(found)
-  @steps.spend(step_count)
+  @shortlist.offer(@draft.plan(@graph, survey))
+  @steps.spend(steps_per_placement * (1 + @draft.cost().moves))
 }
 
 // Returns the waiting meetings, or none if the draft can't lead to a plan that this round wants.

@@ -69,9 +69,10 @@ type Options struct {
 	// MaxPlans is the most plans to return, and at least 1.
 	MaxPlans int
 
-	// MaxSteps is the most work to do, and at least 1. A step is one look at a room or a booking,
-	// and each plan costs at least a hundred for each meeting that it gives a room. A search that
-	// needs more returns the best plans that it has found, which may be fewer than MaxPlans.
+	// MaxSteps is the most work to do in finding plans, and again in checking them. It's at least
+	// 1. A step is one look at a room or a booking, and each plan costs a hundred for each meeting
+	// that it gives a room. A search that needs more returns the best plans that it has found and
+	// checked, which may be fewer than MaxPlans.
 	MaxSteps int
 }
 
