@@ -25,3 +25,25 @@ test "a meeting that displaces a thousand others needs only a few megabytes" {
 
   expect moves_within(8 << 20, campus, meeting("new", 0, 1000)) == 1000
 }
+
+test "memory follows the size of the answers, whatever shape the plan has" {
+  set_time_limit(120s)
+  (width, room_count) = each((1, 2000), (20, 500), (200, 50), (700, 1))
+  length = each(1, 150)
+
+  // The new meeting displaces `width` meetings that have many free rooms, and the start of a chain.
+  var campus = FakeCampus {}
+  campus.suit("new", "a0")
+  free_rooms = List.filled_by(room_count, number => "b{number}").join(" ")
+  for hour in 1..=width {
+    campus.book("a0", meeting("at{hour}", hour, hour + 1), suits: free_rooms)
+  }
+
+  for link in 0..length {
+    campus.book("a{link}", meeting("link{link}", 0, 1), suits: "a{link + 1}")
+  }
+
+  meeting_count = width + length
+  memory = 4000 * (meeting_count + room_count) + 400 * width * room_count
+  expect moves_within(memory, campus, meeting("new", 0, width + 1)) == meeting_count
+}
