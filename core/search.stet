@@ -100,9 +100,7 @@ fn Search.finish_draft(edit self, edit survey: Survey) {
   claim follows_answers(old survey, survey)
 
   needs = @promising_needs(edit survey) else return
-
-  // The meeting with the fewest free rooms goes first, so that a dead end shows early.
-  need = needs.min_by(each_need => (each_need.free_room_count(), each_need.choices.size)) else {
+  need = hardest(take needs) else {
     // A plan with fewer moves was offered in an earlier round.
     if @spare_moves() == 0 { @offer_draft(survey) }
     return
@@ -117,6 +115,13 @@ fn Search.finish_draft(edit self, edit survey: Survey) {
     @finish_draft(edit survey)
     @draft.undo()
   }
+}
+
+// Returns the meeting with the fewest free rooms, so that a dead end shows early. The others are
+// dropped, or each level of the search would hold its own list of them.
+fn hardest(take needs: List<Need>) -> Need? {
+  at = try needs.find_min_by(need => (need.free_room_count(), need.choices.size))
+  needs.swap_remove(at)
 }
 
 // The steps are spent last, so that a search which runs out here still returns this plan.

@@ -10,7 +10,7 @@ import ../makeroom { find_plans }
 fn moves_within(memory: Int, campus: FakeCampus, request: Meeting) -> Int {
   tasks.isolated(limits: tasks.Limits { memory }, () => {
     with Campus = copy campus {
-      options = Options { max_depth: Int.max_value(), max_plans: 1 }
+      options = Options { max_depth: Int.max_value(), max_plans: 1, max_steps: Int.max_value() }
       find_plans(0, request, options).plans[0].moves.size
     }
   })
