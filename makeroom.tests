@@ -198,6 +198,16 @@ test "a plan whose calendar has changed is dropped, whenever the steps run out" 
   }
 }
 
+test "a free room isn't lost if the steps run out just after another room's calendar changes" {
+  Campus.suit("new", "c1 a1 x1")
+  Campus.book("a1", meeting("long", 9, 12), suits: "x1")
+  Campus.book("x1", pinned("exam", 9, 10))
+  Campus.changing.push("x1")
+  outcome = find_plans(0, request, Options { max_steps: 180 })
+  expect outcome.gaps == [:changed_calendar("x1"), :out_of_steps]
+  expect described(outcome) == ["c1"]
+}
+
 test "checking a plan costs steps, if its meetings suit many rooms" {
   Campus.suit("new", numbered_rooms("a", 500))
   outcome = find_plans(0, request, Options { max_plans: Int.max_value(), max_steps: 100_000 })
