@@ -265,3 +265,26 @@ test "a search that runs out of steps says so, and skips no plan with fewer move
     }
   }
 }
+
+test "more steps only lose a plan whose calendar has changed, and never repeat one" {
+  set_time_limit(120s)
+  for seed in 0..100 {
+    var world = random_world(u64(seed))
+    world.campus.changing = [room_ids[seed % 5], room_ids[seed / 5 % 5]]
+
+    var earlier = List<Plan>()
+    for max_steps in 1..3000 by 20 {
+      outcome = world.search(Options { max_plans: Int.max_value(), max_steps })
+      found = Set.of(outcome.plans.map(each_plan => world.layout_after(each_plan)))
+      expect found.size == outcome.plans.size
+      for each_plan in earlier {
+        is_outdated =
+          each_plan.versions.any(named => outcome.gaps.has(:changed_calendar(named.room)))
+        expect found.has(world.layout_after(each_plan)) == not is_outdated
+      }
+
+      expect world.search(Options { max_plans: 2, max_steps }).plans.size <= 2
+      earlier = outcome.plans
+    }
+  }
+}
