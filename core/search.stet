@@ -7,7 +7,7 @@ import ./answers { follows_answers }
 import ./campus { Canceled, Meeting, Time }
 import ./draft { Draft }
 import ./graph { Booking, BookingId, Destination, Graph, Outdated }
-import ./plan { Plan }
+import ./plan { Move, Plan }
 import ./ranking { Cost, PlanCount, Shortlist }
 import ./steps { OutOfSteps, StepCount, Steps }
 import ./survey { Survey }
@@ -53,18 +53,26 @@ pub fn best_plans(request: Meeting, options: Options, edit survey: Survey) -> Fo
   steps = Steps.new(survey.caller, options.max_steps)
   var search = Search.new(request, options, Graph.new(), steps)
 
+  // The plans of earlier tries, in case the steps run out before they're found again.
+  var earlier = List<Plan>()
+
   // The survey sets a room aside when it outdates the graph, so each room causes one retry at most.
   loop {
     search.run(edit survey) catch problem {
       match problem {
         Outdated(_) => {
+          earlier.append(search.shortlist.best_first())
           search.graph.forget_destinations()
           search = Search.new(request, options, search.graph, search.steps)
           continue
         }
-        OutOfSteps(_) => return Found {
-          plans: search.shortlist.best_first(),
-          ran_out_of_steps: true,
+        OutOfSteps(_) => {
+          latest = search.shortlist.best_first()
+          if earlier.is_empty() { return Found { plans: latest, ran_out_of_steps: true } }
+
+          earlier.append(latest)
+          plans = best_of_tries(earlier, options.max_plans, survey)
+          return Found { plans, ran_out_of_steps: true }
         }
         Canceled(canceled) => fail canceled
       }
@@ -72,6 +80,22 @@ pub fn best_plans(request: Meeting, options: Options, edit survey: Survey) -> Fo
 
     return Found { plans: search.shortlist.best_first(), ran_out_of_steps: false }
   }
+}
+
+// Returns the best of several tries' plans, once each, leaving out those that are outdated.
+fn best_of_tries(take plans: List<Plan>, max_plans: PlanCount, survey: Survey) -> List<Plan> {
+  var shortlist = Shortlist.new(max_plans), seen = Set<(Text, List<Move>)>()
+  for found in take plans {
+    if found.versions.any(named => survey.set_aside.has(named.room)) { continue }
+
+    // Two tries may list the same moves in different orders.
+    moves = found.moves.sorted_by(
+      move => (move.from.id, move.meeting.id, move.meeting.span.start, move.meeting.span.end)
+    )
+    if seen.add((found.room.id, moves)) { shortlist.offer(found) }
+  }
+
+  shortlist.best_first()
 }
 
 fn Search.new(request: Meeting, options: Options, take graph: Graph, steps: Steps) -> Search {
