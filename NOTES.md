@@ -11,6 +11,12 @@
 - **Is a meeting that has two rooms, or that recurs, one meeting?** We took each booking, with its
   room and its time, to be a meeting that moves, counts and is pinned on its own, even if several
   have the same ID.
+- **Should a second read cost a room its first?** A room is read again to see if a longer meeting
+  fits. If that read fails or has a new version, we leave the room out of every plan, even one that
+  only needed the first read. So a service that refuses long stretches of time can lose a free room.
+  We could keep those plans, and let their versions show whether they're stale.
+- **Is a calendar unreadable if one meeting has no length?** We took it to be, even if that meeting
+  is far from the time that was asked about. We could ignore it.
 
 ## Rules that must always hold
 1. No plan changes the time of a meeting.
@@ -41,4 +47,8 @@
   plans are easy to find. The plan that uses up the last of them is still returned.
 - Checking the plans has another `MaxSteps`, and goes best first. If those run out, the rest of the
   plans are left out, and there's an out-of-steps gap.
+- Times are in the order that Go's `Before` gives. So `time.Unix(math.MaxInt64, 0)`, which
+  overflows, is before every ordinary time, and a meeting can't end there.
+- Only the stack limits how many moves a plan has, if `MaxSteps` allows. A chain of 5,000 works, and
+  one of 20,000 returns an error.
 - A callback's panic ends the search, and `FindPlans` panics with the same value.

@@ -56,9 +56,9 @@ The plans are still safe, but better ones may have been missed.
 A search that runs out of steps says so in its gaps. It has skipped no plan with fewer moves than
 one that it returns, but may have missed one that stays in the building.
 
-On campuses that were built to be slow, the default steps ran out within about 2 s. However large
-`MaxPlans` is, they pay for at most about half a million moves in all, and the largest results took
-about 250 MB. Steps only estimate time, so for a firm limit, give `ctx` a deadline too.
+On campuses that were built to be slow or large, the default steps ran out within 2 to 3 s, and a
+search took up to about 400 MB. However large `MaxPlans` is, they pay for at most about half a
+million moves in all. Steps only estimate time, so for a firm limit, give `ctx` a deadline too.
 
 On generated campuses of 300 or 1,000 rooms that are 90% booked, a search takes about 1 to 10 ms
 and makes a few hundred callbacks. The hard case is a long meeting on a campus that's nearly full:
@@ -86,8 +86,8 @@ that no plan is returned without passing, and that going by those answers, a pla
 
 **Where the proofs stop.** They take the service at its word, and can't tell whether a calendar is
 complete, or whether its version changes when it should. They don't rule out a panic or a search
-that never ends, and a search that found nothing would satisfy them. A callback that starts another
-search is only tested.
+that never ends, and a search that found nothing, or always said that it was canceled, would satisfy
+them. A callback that starts another search is only tested.
 
 **Only tested:**
 - That the search finds the best plans there are, keeps to the depth and never trips the check. It's
@@ -95,6 +95,8 @@ search is only tested.
 - That plans name the right buildings, and each room's version only once.
 - That a room is left out if its calendar is malformed, or its meetings change under the same
   version, and that malformed or changed calendars and running out of steps are reported as gaps.
-- That `MaxSteps` limits the work and the plans, and that a cancel stops a search.
+- That `MaxPlans` and `MaxSteps` are kept to, that memory follows the size of the service's answers,
+  and that a cancel stops a search.
+- That a search which runs out of steps keeps the plans that it found, and skips no shorter one.
 - The Go package and the demo, which includes converting times, failing callbacks and many bookers
   at once.
