@@ -49,6 +49,6 @@
   plans are left out, and there's an out-of-steps gap.
 - Times are in the order that Go's `Before` gives. So `time.Unix(math.MaxInt64, 0)`, which
   overflows, is before every ordinary time, and a meeting can't end there.
-- Only the stack limits how many moves a plan has, if `MaxSteps` allows. A chain of 5,000 works, and
-  one of 20,000 returns an error.
+- Only the stack limits how many moves a plan has, if `MaxSteps` allows. With 8 MB, a chain of
+  5,000 works, and one of 20,000 returns an error.
 - A callback's panic ends the search, and `FindPlans` panics with the same value.

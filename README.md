@@ -97,6 +97,7 @@ them. A callback that starts another search is only tested.
   version, and that malformed or changed calendars and running out of steps are reported as gaps.
 - That `MaxPlans` and `MaxSteps` are kept to, that memory follows the size of the service's answers,
   and that a cancel stops a search.
-- That a search which runs out of steps keeps the plans that it found, and skips no shorter one.
+- That a search which runs out of steps keeps the good plans that it found and checked, and skips no
+  shorter one.
 - The Go package and the demo, which includes converting times, failing callbacks and many bookers
   at once.

@@ -42,8 +42,7 @@ pub fn Plan.is_safe(self, request: Meeting, survey: Survey, edit steps: Steps) -
   true
 }
 
-// Returns whether a move keeps clear of the new meeting, and of the moves that are listed before
-// it.
+// Returns whether a move keeps clear of the new meeting, and of the moves before it.
 fn Plan.is_clear(self, at: Int, request: Meeting) -> Bool {
   move = @moves[at]
   (move.to.id != @room.id or not move.meeting.span.overlaps(request.span))
