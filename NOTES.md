@@ -1,22 +1,10 @@
 # Notes
 
 ## Open questions
-- **What does depth count?** We took it to be the length of a chain, in which each meeting moves
-  into the way of the next. It isn't the number of moves: a long meeting that displaces five short
-  ones into free rooms has depth 1.
-- **Can a plan be carried out one move at a time?** Not always. Two meetings may trade rooms, so
-  the service has to apply all of a plan's moves in one transaction.
-- **Does suitability have a version?** The spec only gives calendars one. If a room stops suiting a
-  meeting after the search, the plan's versions don't show it.
-- **Is a meeting that has two rooms, or that recurs, one meeting?** We took each booking, with its
-  room and its time, to be a meeting that moves, counts and is pinned on its own, even if several
-  have the same ID.
 - **Should a second read cost a room its first?** A room is read again to see if a longer meeting
   fits. If that read fails or has a new version, we leave the room out of every plan, even one that
   only needed the first read. So a service that refuses long stretches of time can lose a free room.
   We could keep those plans, and let their versions show whether they're stale.
-- **Is a calendar unreadable if one meeting has no length?** We took it to be, even if that meeting
-  is far from the time that was asked about. We could ignore it.
 
 ## Rules that must always hold
 1. No plan changes the time of a meeting.
@@ -28,6 +16,13 @@
 7. A plan that moves fewer meetings always ranks first.
 
 ## Other rules that a user would notice
+- Depth is the length of a chain, in which each meeting moves into the way of the next. A long
+  meeting that displaces five short ones into free rooms has depth 1.
+- Meetings may trade rooms, so a plan can't always be carried out one move at a time.
+- Each booking, with its room and its time, is a meeting that moves, counts and is pinned on its
+  own, even if several have the same ID.
+- A meeting with no length makes its calendar malformed, however far it is from the time that was
+  asked about, since it may be a booking whose times were lost.
 - Back-to-back meetings don't overlap, and no time is left between them for changing over.
 - Every meeting that a plan moves is in the way of the new one, or of another that moves.
 - Plans that tie on moves and on changes of building come in the order that they were found, which

@@ -27,6 +27,9 @@ SuitableRooms(ctx context.Context, meeting makeroom.Meeting) ([]makeroom.Room, e
 Calendar(ctx context.Context, room string, start, end time.Time) (makeroom.Calendar, error)
 ```
 
+Leave reminders with no length out of your calendars. A meeting that doesn't end after it starts
+makes its calendar malformed, and the room is then in no plan.
+
 Then ask for plans:
 
 ```go
@@ -42,7 +45,8 @@ for _, plan := range result.Plans { // There are none if no room can be freed wi
 
 **Apply a plan in one transaction,** which first checks that each room in `plan.Versions` still has
 that version. If one doesn't, try the next plan or search again. A room's version has to change
-whenever a meeting in it is added, removed, retimed or pinned.
+whenever a meeting in it is added, removed, retimed or pinned. Suitability has no version, so have
+the transaction check again that each room still suits the meeting that the plan puts there.
 
 `result.Gaps` lists what the search couldn't find out, such as a calendar that couldn't be read.
 The plans are still safe, but better ones may have been missed.
