@@ -3,6 +3,8 @@
 
 import ./campus { Calendar, Caller, Campus, Meeting, Room, Span }
 
+pub const nanos_per_hour = 3_600_000_000_000
+
 pub data Booking { room: Text, meeting: Meeting }
 
 pub data FakeCampus {
@@ -21,7 +23,9 @@ pub data FakeCampus {
   read_count: Int = 0,
 }
 
-pub fn span(start: Int, end: Int) -> Span { Span { start, end } }
+pub fn span(start: Int, end: Int) -> Span {
+  Span { start: start * nanos_per_hour, end: end * nanos_per_hour }
+}
 
 pub fn meeting(id: Str, start: Int, end: Int) -> Meeting { Meeting { id, span: span(start, end) } }
 
@@ -60,7 +64,8 @@ pub FakeCampus is Campus {
     if @unreadable.any(id => id == room_id) { return none }
 
     revision = if @changing.any(id => id == room_id) { @read_count } else { 0 }
-    (start, end) = (window.start - @extra_hours, window.end + @extra_hours)
+    extra = @extra_hours * nanos_per_hour
+    (start, end) = (window.start - extra, window.end + extra)
     var meetings = @bookings
       .filter(booking => booking.room == room_id)
       .map(booking => booking.meeting)

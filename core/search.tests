@@ -10,8 +10,8 @@ test "a plan that two tries found is kept once, in whichever order they list its
   match each(0..4) {
     0 => second.from = room("a2")
     1 => second.meeting.id = "other"
-    2 => second.meeting.span.start = 10
-    else => second.meeting.span.end = 10
+    2 => second.meeting.span = span(10, 11)
+    else => second.meeting.span = span(9, 10)
   }
 
   earlier = Plan { room: room("a1"), moves: [first, second], versions: [] }

@@ -3,7 +3,7 @@
 
 import random
 import ../core/campus { Campus, Meeting }
-import ../core/fake_campus { Booking, FakeCampus, meeting }
+import ../core/fake_campus { Booking, FakeCampus, meeting, nanos_per_hour }
 import ../core/plan { Plan }
 import ../core/search { Options }
 import ../core/survey { Gap }
@@ -35,7 +35,9 @@ fn next_meeting(campus: FakeCampus, start: Int, edit rng: random.Rng) -> Meeting
   booked = campus.bookings.map(booking => booking.meeting)
   match rng.below(5) {
     0 => if rng.choice(booked) is some(other) { next.id = other.id }
-    1 => if booked.last_where(other => other.span.start == start) is some(twin) { next = twin }
+    1 => if booked.last_where(other => other.span.start == next.span.start) is some(twin) {
+      next = twin
+    }
     else => {}
   }
 
@@ -55,7 +57,7 @@ fn random_world(seed: u64) -> World {
       campus.bookings.push_unique(Booking { room, meeting: booked })
       if rng.below(30) > 0 { campus.suitable_by_meeting[booked] = random_rooms(edit rng) }
       if rng.below(30) > 0 {
-        hour = (Int.of(booked.span.end) else panic("it's an hour")) + rng.below(3)
+        hour = (Int.of(booked.span.end / nanos_per_hour) else panic("it's an hour")) + rng.below(3)
       }
     }
   }
