@@ -5,13 +5,13 @@ import ./campus { Caller, Campus, Meeting, Room }
 import ./survey { Gap, Reading, Survey }
 
 // All that the survey holds is an answer of the service's, and it holds nothing of a room for which
-// any read failed or gave another version.
+// any read failed, was garbled or gave another version.
 pub spec fn holds_only_answers(survey: Survey, caller: Caller) -> Bool {
   (every room, reading in survey.readings { was_given_calendar(caller, room, reading) })
     and (every meeting, rooms in survey.suitable { was_given_rooms(caller, meeting, rooms) })
     and every Campus.calendar(_, room, _) returned answer {
       if survey.readings.get(room) is some(reading) {
-        answer is some(calendar) and calendar.version == reading.version
+        answer is some(calendar) and not calendar.is_garbled and calendar.version == reading.version
       }
     }
 }
@@ -43,7 +43,9 @@ spec fn doubts_bad_reads(before: Survey, now: Survey) -> Bool {
     })
     and every Campus.calendar(_, room, _) returned answer {
       now.set_aside.has(room)
-        or (answer is some(calendar) and has_version(now, room, calendar.version))
+        or (answer is some(calendar)
+          and not calendar.is_garbled
+          and has_version(now, room, calendar.version))
     }
 }
 

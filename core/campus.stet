@@ -25,7 +25,12 @@ pub data Room { id: Text, building: Text }
 pub data Meeting { id: Text, span: Span, is_pinned: Bool = false }
 
 // A room's meetings. The version is opaque, and has to differ whenever the meetings do.
-pub data Calendar { version: Text, meetings: List<Meeting> }
+pub data Calendar {
+  version: Text,
+  meetings: List<Meeting>,
+  // The service answered, but with text that isn't UTF-8, so the other fields say nothing.
+  is_garbled: Bool = false,
+}
 
 // A number that the service chooses for a search. Each callback gets it back, so that searches can
 // run side by side.

@@ -119,7 +119,7 @@ spec fn had_only_good_reads(plan: Plan, room: Text) -> Bool {
   (any Campus.calendar(_, asked, _) returned _ { asked == room })
     and every Campus.calendar(_, asked, _) returned answer {
       if asked == room {
-        answer is some(calendar) and any named in plan.versions {
+        answer is some(calendar) and not calendar.is_garbled and any named in plan.versions {
           named.room == room and named.version == calendar.version
         }
       }

@@ -7,7 +7,7 @@ import ./campus { Calendar, Caller, Campus, Meeting, Room, Span, stop_if_cancele
 pub type Gap =
   // The service couldn't read this room's calendar.
   | unreadable_calendar(Text)
-  // This room's calendar has a meeting that doesn't end after it starts.
+  // This room's calendar is garbled, or has a meeting that doesn't end after it starts.
   | malformed_calendar(Text)
   // This room's calendar changed between two reads.
   | changed_calendar(Text)
@@ -91,7 +91,7 @@ fn Survey.read_calendar(edit self, room: Str) {
 
   calendar = Campus.calendar(@caller, room, @window)
     else return @set_room_aside(room, :unreadable_calendar(room))
-  if calendar.meetings.any(meeting => meeting.span.is_empty()) {
+  if calendar.is_garbled or calendar.meetings.any(meeting => meeting.span.is_empty()) {
     return @set_room_aside(room, :malformed_calendar(room))
   }
 

@@ -38,6 +38,15 @@ test "a calendar with a meeting that doesn't end after it starts isn't free" {
   expect survey.gaps == [:malformed_calendar("a1")]
 }
 
+test "a garbled calendar isn't free, and takes an earlier reading with it" {
+  var survey = Survey.new(0, span(9, 10))
+  if each(false, true) { expect survey.occupants("a1", span(9, 10)) == [] }
+  Campus.calendar.answer_next(Calendar { version: "a1.0", meetings: [], is_garbled: true })
+  expect survey.occupants("a1", span(9, 12)) is none
+  expect survey.occupants("a1", span(9, 10)) is none
+  expect survey.gaps == [:malformed_calendar("a1")]
+}
+
 type Upset = outage | new_version | silent_change
 
 test "a reading is withdrawn if the next one fails or disagrees" {

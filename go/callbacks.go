@@ -74,12 +74,12 @@ func makeroomCalendar(caller C.uint64_t, asked C.makeroom_Str, window C.makeroom
 
 	room := goString(asked.data, asked.size)
 	calendar, err := s.campus.Calendar(s.ctx, room, s.goTime(window.start), s.goTime(window.end))
-	if err == nil && calendar.hasInvalidText() {
-		err = ErrMalformed
-	}
 	if err != nil {
 		s.calendarErrors[room] = err
 		return answer
+	}
+	if calendar.hasInvalidText() {
+		return C.makeroom_CalendarOrNone{is_some: true, value: C.makeroom_Calendar{is_garbled: true}}
 	}
 	return C.makeroom_CalendarOrNone{is_some: true, value: cCalendar(&s.answerPins, calendar)}
 }

@@ -62,6 +62,24 @@ func TestBadCalendarIsAGapAndIsNeverUsed(t *testing.T) {
 	}
 }
 
+func TestTextThatIsNotUTF8CostsARoomItsEarlierRead(t *testing.T) {
+	campus, reads := smallCampus(), 0
+	campus.suitable["new"] = "b1 a1"
+	campus.onCalendar = func(room string, calendar *makeroom.Calendar) error {
+		if room == "b1" {
+			if reads++; reads > 1 {
+				calendar.Meetings = []makeroom.Meeting{meeting("\xff", 11, 12)}
+			}
+		}
+		return nil
+	}
+	got, err := find(campus)
+	gaps := []error{&makeroom.CalendarError{Room: "b1", Err: makeroom.ErrMalformed}}
+	if err != nil || len(got.Plans) != 1 || len(got.Plans[0].Moves) != 2 || !reflect.DeepEqual(got.Gaps, gaps) {
+		t.Errorf("got %+v, %v", got, err)
+	}
+}
+
 func TestNoPlanWithAGapIsInconclusive(t *testing.T) {
 	campus := smallCampus()
 	campus.onRooms = func(m makeroom.Meeting) error {
