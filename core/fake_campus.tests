@@ -7,6 +7,9 @@ pub const nanos_per_hour = 3_600_000_000_000
 
 pub data Booking { room: Text, meeting: Meeting }
 
+// A question about a calendar.
+pub data Read { room: Text, window: Span, is_good: Bool }
+
 pub data FakeCampus {
   bookings: List<Booking> = [],
   // The rooms that suit each meeting, by its ID. The service fails for one that isn't here.
@@ -14,6 +17,8 @@ pub data FakeCampus {
   // These come first, so that meetings which share an ID can need different rooms.
   suitable_by_meeting: Map<Meeting, List<Text>> = Map(),
   unreadable: List<Text> = [],
+  // These reads fail too, whichever room they're of. The first read is 1.
+  failing_reads: List<Int> = [],
   // These rooms have a new version each time that they're read.
   changing: List<Text> = [],
   // A read also returns the meetings that are within this many hours of what was asked for.
@@ -21,6 +26,7 @@ pub data FakeCampus {
   // If this is set, every other read lists the meetings backward, and each of them twice.
   is_untidy: Bool = false,
   read_count: Int = 0,
+  reads: List<Read> = [],
 }
 
 pub fn span(start: Int, end: Int) -> Span {
@@ -61,7 +67,9 @@ pub FakeCampus is Campus {
 
   fn calendar(edit self, _caller: Caller, room_id: Str, window: Span) -> Calendar? {
     @read_count += 1
-    if @unreadable.any(id => id == room_id) { return none }
+    is_good = not @unreadable.any(id => id == room_id) and not @failing_reads.has(@read_count)
+    @reads.push(Read { room: room_id, window, is_good })
+    if not is_good { return none }
 
     revision = if @changing.any(id => id == room_id) { @read_count } else { 0 }
     extra = @extra_hours * nanos_per_hour

@@ -2,8 +2,8 @@
 // looks straight at the fake's bookings, and calls nothing of the library's.
 
 import random
-import ../core/campus { Campus, Meeting }
-import ../core/fake_campus { Booking, FakeCampus, meeting, nanos_per_hour }
+import ../core/campus { Campus, Meeting, Span }
+import ../core/fake_campus { Booking, FakeCampus, Read, meeting, nanos_per_hour }
 import ../core/plan { Plan }
 import ../core/search { Options }
 import ../core/survey { Gap }
@@ -15,7 +15,12 @@ const hours = 5
 // The room of each of the campus's bookings, in order, and last the new meeting's.
 type Layout = List<Text>
 
-data World { campus: FakeCampus, request: Meeting }
+data World {
+  campus: FakeCampus,
+  request: Meeting,
+  // No meeting with just this time may be put in this room.
+  off_limits: Set<(Text, Span)> = Set(),
+}
 
 fn random_meeting(id: Str, start: Int, edit rng: random.Rng) -> Meeting {
   meeting(id, start, min(start + 1 + rng.below(4), hours))
@@ -84,6 +89,7 @@ fn World.are_at_once(self, a: Int, b: Int) -> Bool {
 fn World.allowed_rooms(self, at: Int) -> List<Text> {
   var rooms =
     (@campus.rooms_for(@meeting_at(at)) else []).filter(id => not @campus.unreadable.has(id))
+  rooms.retain(id => not @off_limits.has((id, @meeting_at(at).span)))
   booking = @campus.bookings.get(at) else return rooms
   if booking.meeting.is_pinned or @campus.unreadable.has(booking.room) { rooms.clear() }
   rooms.push_unique(booking.room)
@@ -176,6 +182,15 @@ fn compare(world: World) -> Int {
   most_moves
 }
 
+// Expects these to be the model's best plans, at the default depth.
+fn World.expect_best(self, plans: [Plan], max_plans: Int) {
+  expected = @layouts().filter(layout => @is_plan(layout, 3))
+  found = plans.map(each_plan => @layout_after(each_plan))
+  expect Set.of(found).size == found.size and Set.of(expected).has_all(Set.of(found))
+  expect found.map(layout => @rank(layout))
+    == expected.map(layout => @rank(layout)).sorted().first_items(max_plans)
+}
+
 test "the plans are the model's best, on any campus" (seed: u64) { _ = compare(random_world(seed)) }
 
 test "the plans are the model's best, on campuses that include long plans" {
@@ -247,11 +262,7 @@ test "a calendar that changes is either set aside or read just once" (seed: u64,
   outcome = world.search(Options {})
 
   if outcome.gaps.has(:changed_calendar(room)) { world.campus.unreadable.push(room) }
-  expected = world.layouts().filter(layout => world.is_plan(layout, 3))
-  found = outcome.plans.map(each_plan => world.layout_after(each_plan))
-  expect Set.of(expected).has_all(Set.of(found))
-  expect found.map(layout => world.rank(layout))
-    == expected.map(layout => world.rank(layout)).sorted().first_items(5)
+  world.expect_best(outcome.plans, 5)
 }
 
 test "a search that runs out of steps says so, and skips no plan with fewer moves" (seed: u64) {
@@ -287,6 +298,49 @@ test "more steps only lose a plan whose calendar has changed, and never repeat o
 
       expect world.search(Options { max_plans: 2, max_steps }).plans.size <= 2
       earlier = outcome.plans
+    }
+  }
+}
+
+fn Read.covers(self, room: Str, time: Span) -> Bool {
+  @is_good and @room == room and @window.start <= time.start and time.end <= @window.end
+}
+
+fn World.search_and_list_reads(self, options: Options) -> (Outcome, List<Read>) {
+  var campus = copy @campus
+  outcome = with Campus = edit campus { find_plans(0, @request, options) }
+  (outcome, campus.reads)
+}
+
+// Keeps each meeting out of the rooms that `is_off_limits` names for its time.
+fn World.rule_out(edit self, is_off_limits: fn(Text, Span) -> Bool) {
+  for at in 0..=@campus.bookings.size {
+    time = @meeting_at(at).span
+    for room in room_ids {
+      if is_off_limits(room, time) { @off_limits.add((room, time)) }
+    }
+  }
+}
+
+// Returns a campus whose service fails up to half of its reads, for no reason.
+fn flaky_world(seed: u64) -> World {
+  var world = random_world(seed), rng = random.new(~seed)
+  odds = 2 + rng.below(6)
+  for number in 1..100 {
+    if rng.below(odds) == 0 { world.campus.failing_reads.push(number) }
+  }
+
+  world
+}
+
+test "whichever reads fail, the plans are the best of those that need only the good ones" {
+  set_time_limit(120s)
+  for seed in 0..2000 {
+    for max_plans in [1, 5, Int.max_value()] {
+      var world = flaky_world(u64(seed))
+      (outcome, reads) = world.search_and_list_reads(Options { max_plans })
+      world.rule_out((room, time) => not reads.any(each_read => each_read.covers(room, time)))
+      world.expect_best(outcome.plans, max_plans)
     }
   }
 }
