@@ -1,19 +1,18 @@
 # Notes
 
 ## Open questions
-- **Should a second read cost a room its first?** A room is read again to see if a longer meeting
-  fits. If that read fails or has a new version, we leave the room out of every plan, even one that
-  only needed the first read. So a service that refuses long stretches of time can lose a free room.
-  We could keep those plans, and let their versions show whether they're stale.
+None.
 
 ## Rules that must always hold
 1. No plan changes the time of a meeting.
 2. No plan moves a pinned meeting.
 3. No plan double-books a room.
 4. No plan puts a meeting in a room that doesn't suit it.
-5. A calendar that couldn't be read is never assumed to be free.
-6. A plan names the version of every calendar that it depends on.
+5. No plan puts a meeting in a room for any time that wasn't successfully read in that room. One
+   good read has to cover all of the meeting's time.
+6. For each room that it touches, a plan names the version that every good read of that room gave.
 7. A plan that moves fewer meetings always ranks first.
+8. A failed read never takes away a plan that needs only what was successfully read.
 
 ## Other rules that a user would notice
 - Depth is the length of a chain, in which each meeting moves into the way of the next. A long
@@ -34,8 +33,9 @@
 - A double booking that's already in a calendar is left alone, unless it's in the way.
 - A room is read for a stretch of time that covers every meeting that the search has thought of
   placing so far. It's read again if that later proves too short.
-- If any read of a room fails, is malformed, or disagrees with an earlier one, the room is in no
-  plan, and isn't asked about again in that search.
+- If any read of a room is malformed, or disagrees with an earlier one, the room is in no plan, and
+  isn't asked about again in that search.
+- If a read returns an error, the room is down, and isn't asked about again in that search.
 - A meeting doesn't move if the service can't say which rooms suit it.
 - If the service gives one room two buildings, the first counts.
 - Each plan costs steps, so a search with a very large `MaxPlans` may run out of steps, even if

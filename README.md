@@ -78,7 +78,8 @@ The proofs are about `find_plans` in makeroom.stet, which is the function that t
 - Each calendar that the library relies on is an answer that the service gave about that room during
   the call, with no meeting in the time asked about left out. Each list of suitable rooms is its
   answer about that meeting, or is empty if it couldn't say.
-- It doesn't rely on a room's calendar if any read of it failed, or two gave different versions.
+- A plan only puts a meeting in a room if one good read of that room covered all of its time.
+- It doesn't rely on a room's calendar if two good reads of it gave different versions.
 - Each question that the service failed to answer is among the result's gaps.
 
 **Checked on every call:** each plan has to pass a check, or the call returns an error. It's proved
@@ -86,7 +87,7 @@ that no plan is returned without passing, and that going by those answers, a pla
 - changes no meeting's time, moves no pinned meeting, and moves no booking twice
 - puts no meeting in a room while another is there, and that includes the meeting that was asked for
 - only uses rooms that suit their meetings, at times for which their calendars were read
-- names, for every room that it touches, the version that every read of that room gave.
+- names, for every room that it touches, the version that every good read of that room gave.
 
 **Where the proofs stop.** They take the service at its word, and can't tell whether a calendar is
 complete, or whether its version changes when it should. They don't rule out a panic or a search

@@ -37,9 +37,9 @@ export fn find_plans(caller: Caller, request: Meeting, options: Options) -> Outc
     }
   }
 
-  // Nobody is sent to a room whose calendar couldn't be read.
+  // Nobody is sent to a room for a time that couldn't be read, or on a version that's in doubt.
   claim if succeeds {
-    every plan in result.plans { rules.rests_on_good_reads(plan) }
+    every plan in result.plans { rules.rests_on_good_reads(plan, request) }
   }
 
   // A callback's failure never passes for a full campus.

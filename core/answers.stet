@@ -5,13 +5,13 @@ import ./campus { Caller, Campus, Meeting, Room }
 import ./survey { Gap, Reading, Survey }
 
 // All that the survey holds is an answer of the service's, and it holds nothing of a room for which
-// any read failed, was garbled or gave another version.
+// any read was garbled or gave another version.
 pub spec fn holds_only_answers(survey: Survey, caller: Caller) -> Bool {
   (every room, reading in survey.readings { was_given_calendar(caller, room, reading) })
     and (every meeting, rooms in survey.suitable { was_given_rooms(caller, meeting, rooms) })
     and every Campus.calendar(_, room, _) returned answer {
-      if survey.readings.get(room) is some(reading) {
-        answer is some(calendar) and not calendar.is_garbled and calendar.version == reading.version
+      if answer is some(calendar) and survey.readings.get(room) is some(reading) {
+        not calendar.is_garbled and calendar.version == reading.version
       }
     }
 }
@@ -35,17 +35,16 @@ spec fn adds_only_answers(before: Survey, now: Survey) -> Bool {
     }
 }
 
-// A room is set aside for good, unless every read of it has given the same version.
+// A room is set aside for good, unless every answer about it has given the same version.
 spec fn doubts_bad_reads(before: Survey, now: Survey) -> Bool {
   (every room in before.set_aside { now.set_aside.has(room) })
     and (every room, earlier in before.readings {
       now.set_aside.has(room) or has_version(now, room, earlier.version)
     })
     and every Campus.calendar(_, room, _) returned answer {
-      now.set_aside.has(room)
-        or (answer is some(calendar)
-          and not calendar.is_garbled
-          and has_version(now, room, calendar.version))
+      if answer is some(calendar) and not now.set_aside.has(room) {
+        not calendar.is_garbled and has_version(now, room, calendar.version)
+      }
     }
 }
 

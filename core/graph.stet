@@ -18,7 +18,7 @@ pub data Booking { meeting: Meeting, home: RoomId? }
 // Another room that suits a booking, whose calendar was read and has nothing pinned in the way.
 pub data Destination { room: RoomId, changes_building: Bool, occupants: List<BookingId> }
 
-// A calendar that the graph was built on has changed or become unreadable.
+// A calendar that the graph was built on has changed or become malformed.
 pub data Outdated {}
 
 pub type Graph {
@@ -92,7 +92,7 @@ fn Graph.destination(
 
   was_read = survey.readings.has(@rooms[room].id)
   meetings = survey.occupants(@rooms[room].id, booking.meeting.span) else {
-    if was_read { fail Outdated {} }
+    if was_read and survey.set_aside.has(@rooms[room].id) { fail Outdated {} }
     return none
   }
 

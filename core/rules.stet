@@ -107,19 +107,29 @@ pub spec fn enters_safely(plan: Plan, meeting: Meeting, room: Text, survey: Surv
     }
 }
 
-// This one leaves the survey out. Each room that a plan touches was read, and every read of it
-// worked and gave the version that the plan names.
-pub spec fn rests_on_good_reads(plan: Plan) -> Bool {
-  had_only_good_reads(plan, plan.room.id) and every move in plan.moves {
-    had_only_good_reads(plan, move.from.id) and had_only_good_reads(plan, move.to.id)
+// This one leaves the survey out. A plan only puts a meeting in a room if one good read of the room
+// covered all of its time, and it names the version that every good read of each room gave.
+pub spec fn rests_on_good_reads(plan: Plan, request: Meeting) -> Bool {
+  had_good_read(plan.room.id, request.span)
+    and names_every_answer(plan, plan.room.id)
+    and every move in plan.moves {
+      had_good_read(move.to.id, move.meeting.span)
+        and names_every_answer(plan, move.from.id)
+        and names_every_answer(plan, move.to.id)
+    }
+}
+
+spec fn had_good_read(room: Text, span: Span) -> Bool {
+  any Campus.calendar(_, asked, window) returned some(_) {
+    asked == room and window.start <= span.start and span.end <= window.end
   }
 }
 
-spec fn had_only_good_reads(plan: Plan, room: Text) -> Bool {
-  (any Campus.calendar(_, asked, _) returned _ { asked == room })
+spec fn names_every_answer(plan: Plan, room: Text) -> Bool {
+  (any Campus.calendar(_, asked, _) returned some(_) { asked == room })
     and every Campus.calendar(_, asked, _) returned answer {
-      if asked == room {
-        answer is some(calendar) and not calendar.is_garbled and any named in plan.versions {
+      if asked == room and answer is some(calendar) {
+        not calendar.is_garbled and any named in plan.versions {
           named.room == room and named.version == calendar.version
         }
       }

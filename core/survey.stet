@@ -5,7 +5,7 @@ import ./campus { Calendar, Caller, Campus, Meeting, Room, Span, stop_if_cancele
 
 // Something that a search couldn't find out. It may have missed plans because of it.
 pub type Gap =
-  // The service couldn't read this room's calendar.
+  // The service couldn't read this room's calendar for some time. Its other reads still count.
   | unreadable_calendar(Text)
   // This room's calendar is garbled, or has a meeting that doesn't end after it starts.
   | malformed_calendar(Text)
@@ -26,8 +26,10 @@ pub type Survey {
   window: Span,
   // The calendars that can be relied on, by room.
   pub readonly readings: Map<Text, Reading> = Map(),
-  // The rooms whose calendars can't. They aren't asked about again.
+  // The rooms whose calendars are malformed or have changed. They aren't asked about again.
   pub readonly set_aside: Set<Text> = Set(),
+  // Nor are the rooms that are down, but those keep their readings.
+  down: Set<Text> = Set(),
   pub readonly suitable: Map<Meeting, List<Room>> = Map(),
   pub readonly gaps: List<Gap> = [],
 }
@@ -60,22 +62,23 @@ pub fn Survey.occupants(edit self, room: Str, span: Span) -> List<Meeting>? {
   if @set_aside.has(room) { return none }
 
   is_known = @readings.get(room) is some(earlier) and earlier.window.covers(span)
-  if not is_known {
+  if not is_known and not @down.has(room) {
     stop_if_canceled(@caller)
     @window = @window.joined(span)
     @read_calendar(room)
   }
 
   reading = try @readings.get(room)
+  if not reading.window.covers(span) { return none }
   reading.meetings.filter(meeting => meeting.span.overlaps(span))
 }
 
-// Replaces a room's reading with one of the whole window, or else sets the room aside.
+// Replaces a room's reading with one of the whole window. An error leaves the reading as it was.
 fn Survey.read_calendar(edit self, room: Str) {
   proved require not @set_aside.has(room)
 
   // A reading is only ever what the service has just said of that room, with nothing left out.
-  claim if @readings.get(room) is some(reading) {
+  claim if @readings.get(room) is some(reading) and (old @readings).get(room) != reading {
     last Campus.calendar(_, asked, window) returned some(answer)
       and asked == room
       and window == reading.window
@@ -89,8 +92,12 @@ fn Survey.read_calendar(edit self, room: Str) {
     other == room or @readings.get(other) == (old @readings).get(other)
   }
 
-  calendar = Campus.calendar(@caller, room, @window)
-    else return @set_room_aside(room, :unreadable_calendar(room))
+  calendar = Campus.calendar(@caller, room, @window) else {
+    @down.add(room)
+    @gaps.push(:unreadable_calendar(room))
+    return
+  }
+
   if calendar.is_garbled or calendar.meetings.any(meeting => meeting.span.is_empty()) {
     return @set_room_aside(room, :malformed_calendar(room))
   }

@@ -47,15 +47,24 @@ test "a garbled calendar isn't free, and takes an earlier reading with it" {
   expect survey.gaps == [:malformed_calendar("a1")]
 }
 
-type Upset = outage | new_version | silent_change
-
-test "a reading is withdrawn if the next one fails or disagrees" {
+test "a room that goes down keeps what was read of it, and isn't asked about again" {
   var survey = Survey.new(0, span(9, 10))
   expect survey.occupants("a1", span(9, 10)) == []
 
-  upset = each(Upset.all)
-  match upset {
-    :outage => Campus.unreadable.push("a1")
+  Campus.failing_reads.push(2)
+  expect survey.occupants("a1", span(9, 12)) is none
+  expect survey.occupants("a1", span(9, 11)) is none
+  expect survey.occupants("a1", span(9, 10)) == []
+  expect Campus.read_count == 2 and survey.gaps == [:unreadable_calendar("a1")]
+}
+
+type Upset = new_version | silent_change
+
+test "a reading is withdrawn if the next one disagrees" {
+  var survey = Survey.new(0, span(9, 10))
+  expect survey.occupants("a1", span(9, 10)) == []
+
+  match each(Upset.all) {
     :new_version => Campus.changing.push("a1")
     :silent_change => Campus.book("a1", meeting("x", 9, 10))
   }
@@ -63,8 +72,7 @@ test "a reading is withdrawn if the next one fails or disagrees" {
   expect survey.occupants("a1", span(9, 12)) is none
   expect survey.occupants("a1", span(9, 10)) is none
   expect survey.readings.is_empty()
-  gap: Gap = if upset is :outage { :unreadable_calendar("a1") } else { :changed_calendar("a1") }
-  expect survey.gaps == [gap]
+  expect survey.gaps == [:changed_calendar("a1")]
 }
 
 type Edit = canceled | retimed | pinned

@@ -94,7 +94,8 @@ var (
 	ErrChanged = errors.New("it changed during the search")
 )
 
-// CalendarError is a room that was left out of every plan.
+// CalendarError is a room whose calendar gave trouble. If it's malformed or has changed, the room is
+// in no plan. If a read returned an error, plans may still use the times that other reads covered.
 type CalendarError struct {
 	Room string
 	Err  error
