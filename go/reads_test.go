@@ -26,15 +26,20 @@ func (c refusing) Calendar(ctx context.Context, id string, start, end time.Time)
 }
 
 var (
-	talk = meeting("Talk", 10, 11)
-	expo = meeting("Expo", -24, 48)
+	talk    = meeting("Talk", 10, 11)
+	expo    = meeting("Expo", -24, 48)
+	seminar = meeting("Seminar", 10, 11)
 )
+
+func move(moved makeroom.Meeting, from, to string) makeroom.Move {
+	return makeroom.Move{Meeting: moved, From: room(from), To: room(to)}
+}
 
 // talkIn returns a plan that gives Talk a room, after at most one move out of it.
 func talkIn(id string, moves ...makeroom.Move) makeroom.Plan {
 	plan := makeroom.Plan{Room: room(id), Moves: moves, Versions: map[string]string{id: "v-" + id}}
-	for _, move := range moves {
-		plan.Versions[move.To.ID] = "v-" + move.To.ID
+	for _, each := range moves {
+		plan.Versions[each.To.ID] = "v-" + each.To.ID
 	}
 	return plan
 }
@@ -103,4 +108,51 @@ func TestFreeRoomOutlastsGoingDown(t *testing.T) {
 func TestFreeRoomIsLostIfItChanges(t *testing.T) {
 	campus := spoilReads(freeAndBusy(meeting("Workshop", 9, 12)), "a1", answers, changes)
 	expectForTalk(t, campus, gap("a1", makeroom.ErrChanged))
+}
+
+// expoAndSeminar has Expo in a1, which also suits a4, and Seminar in a2, which also suits a3.
+func expoAndSeminar(talkRooms string) *fakeCampus {
+	return &fakeCampus{
+		suitable: map[string]string{"Talk": talkRooms, "Expo": "a1 a4", "Seminar": "a2 a3"},
+		meetings: map[string][]makeroom.Meeting{"a1": {expo}, "a2": {seminar}},
+	}
+}
+
+func TestShortMeetingMovesThoughALongOneCannot(t *testing.T) {
+	for _, talkRooms := range []string{"a1 a2", "a2 a1"} {
+		campus := refusing{expoAndSeminar(talkRooms), 24 * time.Hour}
+		expectForTalk(t, campus, gap("a4", errTooLong), talkIn("a2", move(seminar, "a2", "a3")))
+	}
+}
+
+func TestLongMeetingMovesIfItsTimeCanBeRead(t *testing.T) {
+	expectForTalk(t, expoAndSeminar("a1 a2"), nil,
+		talkIn("a1", move(expo, "a1", "a4")), talkIn("a2", move(seminar, "a2", "a3")))
+}
+
+func TestOnlyALongMeetingInTheWayIsInconclusive(t *testing.T) {
+	expectForTalk(t, refusing{expoAndSeminar("a1"), 24 * time.Hour}, gap("a4", errTooLong))
+}
+
+func TestRoomThatRefusedATermIsReadForACourse(t *testing.T) {
+	term, course := meeting("Term", -28*24, 62*24), meeting("Course", 0, 10*24)
+	for _, talkRooms := range []string{"a1 a2", "a2 a1"} {
+		campus := refusing{&fakeCampus{
+			suitable: map[string]string{"Talk": talkRooms, "Term": "a1 a3", "Course": "a2 a3"},
+			meetings: map[string][]makeroom.Meeting{"a1": {term}, "a2": {course}},
+		}, 31 * 24 * time.Hour}
+		expectForTalk(t, campus, gap("a3", errTooLong), talkIn("a2", move(course, "a2", "a3")))
+	}
+}
+
+func TestRoomThatIsDownIsReadOnce(t *testing.T) {
+	campus, reads := &fakeCampus{
+		suitable: map[string]string{"Talk": "a1 a2", "early": "a1 a3", "late": "a2 a3"},
+		meetings: map[string][]makeroom.Meeting{"a1": {meeting("early", 9, 11)}, "a2": {meeting("late", 10, 12)}},
+	}, 0
+	spoilReads(campus, "a3", func(*makeroom.Calendar) error { reads++; return errDown })
+	expectForTalk(t, campus, gap("a3", errDown))
+	if reads != 1 {
+		t.Errorf("it was read %d times", reads)
+	}
 }
