@@ -19,6 +19,8 @@ pub data FakeCampus {
   unreadable: List<Text> = [],
   // These reads fail too, whichever room they're of. The first read is 1.
   failing_reads: List<Int> = [],
+  // The most hours that each of these rooms can be read for.
+  longest_reads: Map<Text, Int> = Map(),
   // These rooms have a new version each time that they're read.
   changing: List<Text> = [],
   // A read also returns the meetings that are within this many hours of what was asked for.
@@ -32,6 +34,8 @@ pub data FakeCampus {
 pub fn span(start: Int, end: Int) -> Span {
   Span { start: start * nanos_per_hour, end: end * nanos_per_hour }
 }
+
+pub fn lasts_over(time: Span, hours: Int) -> Bool { time.end - time.start > hours * nanos_per_hour }
 
 pub fn meeting(id: Str, start: Int, end: Int) -> Meeting { Meeting { id, span: span(start, end) } }
 
@@ -67,7 +71,9 @@ pub FakeCampus is Campus {
 
   fn calendar(edit self, _caller: Caller, room_id: Str, window: Span) -> Calendar? {
     @read_count += 1
-    is_good = not @unreadable.any(id => id == room_id) and not @failing_reads.has(@read_count)
+    is_good = not @unreadable.any(id => id == room_id)
+      and not @failing_reads.has(@read_count)
+      and not (@longest_reads.get(room_id) is some(most) and lasts_over(window, most))
     @reads.push(Read { room: room_id, window, is_good })
     if not is_good { return none }
 

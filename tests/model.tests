@@ -3,7 +3,7 @@
 
 import random
 import ../core/campus { Campus, Meeting, Span }
-import ../core/fake_campus { Booking, FakeCampus, Read, meeting, nanos_per_hour }
+import ../core/fake_campus { Booking, FakeCampus, Read, lasts_over, meeting, nanos_per_hour }
 import ../core/plan { Plan }
 import ../core/search { Options }
 import ../core/survey { Gap }
@@ -322,12 +322,34 @@ fn World.rule_out(edit self, is_off_limits: fn(Text, Span) -> Bool) {
   }
 }
 
-// Returns a campus whose service fails up to half of its reads, for no reason.
+fn stretched(short: Meeting, factor: Int) -> Meeting {
+  Meeting { ..short, span: Span { start: short.span.start * factor, end: short.span.end * factor } }
+}
+
+// Returns a campus on which each hour has become several, so that meetings can last for days.
+fn long_world(seed: u64, factor: Int) -> World {
+  var world = random_world(seed)
+  world.request = stretched(world.request, factor)
+  world.campus.extra_hours *= factor
+  for edit booking in world.campus.bookings { booking.meeting = stretched(booking.meeting, factor) }
+  world.campus.suitable_by_meeting = Map.of_pairs(
+    world.campus.suitable_by_meeting.map((short, rooms) => (stretched(short, factor), rooms))
+  )
+  world
+}
+
+// Returns a campus whose service fails up to half of its reads for no reason, and may have rooms
+// that refuse long ones.
 fn flaky_world(seed: u64) -> World {
-  var world = random_world(seed), rng = random.new(~seed)
+  var rng = random.new(~seed)
+  var world = long_world(seed, [1, 8, 12, 25][rng.below(4)])
   odds = 2 + rng.below(6)
   for number in 1..100 {
     if rng.below(odds) == 0 { world.campus.failing_reads.push(number) }
+  }
+
+  for room in room_ids {
+    if rng.below(4) == 0 { world.campus.longest_reads[room] = 24 + rng.below(60) }
   }
 
   world
@@ -342,5 +364,53 @@ test "whichever reads fail, the plans are the best of those that need only the g
       world.rule_out((room, time) => not reads.any(each_read => each_read.covers(room, time)))
       world.expect_best(outcome.plans, max_plans)
     }
+  }
+}
+
+test "a meeting is only kept out of a room that's down, or that failed a read of its own time" {
+  set_time_limit(120s)
+  for seed in 0..2000 {
+    var world = flaky_world(u64(seed))
+    (outcome, reads) = world.search_and_list_reads(Options { max_plans: Int.max_value() })
+    world.rule_out((room, time) => {
+      failures = reads.filter(each_read => each_read.room == room and not each_read.is_good)
+      failures.any(failed => failed.window == time or not lasts_over(failed.window, 24))
+        and not reads.any(each_read => each_read.covers(room, time))
+    })
+
+    world.expect_best(outcome.plans, Int.max_value())
+  }
+}
+
+test "a limit on the length of a read only costs the plans that book or move a longer meeting" {
+  set_time_limit(120s)
+  for seed in 0..500 {
+    for limit in [24, 36, 48] {
+      var world = long_world(u64(seed), 12)
+      for room in room_ids { world.campus.longest_reads[room] = limit }
+      world.rule_out((_, time) => lasts_over(time, limit))
+      for max_plans in [1, Int.max_value()] {
+        world.expect_best(world.search(Options { max_plans }).plans, max_plans)
+      }
+    }
+  }
+}
+
+test "a room that's down isn't asked again, nor any room for a stretch that failed" {
+  for seed in 0..2000 {
+    (outcome, reads) = flaky_world(u64(seed)).search_and_list_reads(Options {})
+    var failed_rooms = Set<Text>()
+    for at, failed in reads {
+      if failed.is_good { continue }
+
+      failed_rooms.add(failed.room)
+      for later in reads[at + 1..].filter(each_read => each_read.room == failed.room) {
+        expect lasts_over(failed.window, 24) and later.window != failed.window
+      }
+    }
+
+    // However many of a room's reads fail, it's one gap.
+    expect outcome.gaps.filter(gap => gap is not :unknown_rooms(_))
+      == failed_rooms.map(room => Gap.unreadable_calendar(room))
   }
 }
