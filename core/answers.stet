@@ -2,12 +2,14 @@
 // were made during one call of the function whose claim uses it.
 
 import ./campus { Caller, Campus, Meeting, Room }
-import ./survey { Gap, Reading, Survey }
+import ./survey { Excerpt, Gap, Survey }
 
 // All that the survey holds is an answer of the service's, and it holds nothing of a room for which
 // any read was garbled or gave another version.
 pub spec fn holds_only_answers(survey: Survey, caller: Caller) -> Bool {
-  (every room, reading in survey.readings { was_given_calendar(caller, room, reading) })
+  (every room, reading in survey.readings {
+    every excerpt in reading.excerpts { was_given_excerpt(caller, room, excerpt) }
+  })
     and (every meeting, rooms in survey.suitable { was_given_rooms(caller, meeting, rooms) })
     and every Campus.calendar(_, room, _) returned answer {
       if answer is some(calendar) and survey.readings.get(room) is some(reading) {
@@ -28,11 +30,17 @@ pub spec fn follows_answers(before: Survey, now: Survey) -> Bool {
 
 spec fn adds_only_answers(before: Survey, now: Survey) -> Bool {
   (every room, reading in now.readings {
-    before.readings.get(room) == reading or was_given_calendar(now.caller, room, reading)
+    every excerpt in reading.excerpts {
+      has_excerpt(before, room, excerpt) or was_given_excerpt(now.caller, room, excerpt)
+    }
   })
     and every meeting, rooms in now.suitable {
       before.suitable.get(meeting) == rooms or was_given_rooms(now.caller, meeting, rooms)
     }
+}
+
+spec fn has_excerpt(survey: Survey, room: Text, excerpt: Excerpt) -> Bool {
+  survey.readings.get(room) is some(reading) and reading.excerpts.has(excerpt)
 }
 
 // A room is set aside for good, unless every answer about it has given the same version.
@@ -52,14 +60,13 @@ spec fn has_version(survey: Survey, room: Str, version: Text) -> Bool {
   survey.readings.get(room) is some(reading) and reading.version == version
 }
 
-// The reading is one answer about this room, with no meeting in the time asked about left out.
-spec fn was_given_calendar(caller: Caller, room: Text, reading: Reading) -> Bool {
+// The excerpt is one answer about this room, with no meeting in the time asked about left out.
+spec fn was_given_excerpt(caller: Caller, room: Text, excerpt: Excerpt) -> Bool {
   any Campus.calendar(asker, asked, window) returned some(answer) {
     asker == caller
       and asked == room
-      and window == reading.window
-      and answer.version == reading.version
-      and reading.meetings == answer.meetings.filter(
+      and window == excerpt.window
+      and excerpt.meetings == answer.meetings.filter(
         meeting => meeting.span.start < window.end and window.start < meeting.span.end
       )
   }

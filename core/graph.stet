@@ -97,7 +97,7 @@ fn Graph.destination(
   }
 
   // If steps ran out before the graph was found to be outdated, outdated plans would be returned.
-  steps.spend(survey.readings[@rooms[room].id].meetings.size)
+  steps.spend(survey.steps_to_scan(@rooms[room].id))
   if meetings.any(meeting => meeting.is_pinned) { return none }
 
   var occupants = Set<BookingId>()

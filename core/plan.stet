@@ -1,10 +1,10 @@
 // A plan, and the check that each one has to pass before a caller sees it. The search is free to
 // be clever, since it's this check that keeps the rules.
 
-import ./campus { Meeting, Room }
-import ./rules { enters_safely, keeps_every_rule, leaves_safely }
+import ./campus { Meeting, Room, Span, Time }
+import ./rules { enters_safely, is_vacated_in, keeps_every_rule, leaves_safely }
 import ./steps { Steps }
-import ./survey { Survey }
+import ./survey { Excerpt, Survey }
 
 // The meeting is exactly as its calendar gave it, so only its room changes.
 pub data Move { meeting: Meeting, from: Room, to: Room }
@@ -53,8 +53,10 @@ fn Plan.can_leave(self, meeting: Meeting, room: Text, survey: Survey, edit steps
   claim if succeeds and result { leaves_safely(self, meeting, room, survey) }
 
   reading = survey.readings.get(room) else return false
-  steps.spend(reading.meetings.size)
-  reading.meetings.has(meeting) and not meeting.is_pinned and @depends_on(room, reading.version)
+  steps.spend(survey.steps_to_scan(room))
+  reading.excerpts.any(excerpt => excerpt.meetings.has(meeting))
+    and not meeting.is_pinned
+    and @depends_on(room, reading.version)
 }
 
 fn Plan.can_enter(self, meeting: Meeting, room: Text, survey: Survey, edit steps: Steps) -> Bool {
@@ -62,20 +64,35 @@ fn Plan.can_enter(self, meeting: Meeting, room: Text, survey: Survey, edit steps
 
   suitable = survey.suitable.get(meeting) else return false
   reading = survey.readings.get(room) else return false
-  steps.spend(suitable.size + reading.meetings.size)
-  for at, other in reading.meetings {
+  steps.spend(suitable.size + survey.steps_to_scan(room))
+  for excerpt in reading.excerpts {
+    if not @vacates(excerpt, room, meeting.span, edit steps) { return false }
+  }
+
+  suitable.any(each_room => each_room.id == room)
+    and reading.excerpts.any(excerpt => excerpt.window.covers(meeting.span))
+    and @depends_on(room, reading.version)
+}
+
+// Returns whether the plan takes out every meeting that an excerpt shows in a room during `span`.
+fn Plan.vacates(self, excerpt: Excerpt, room: Text, span: Span, edit steps: Steps) -> Bool {
+  claim if succeeds and result {
+    every time: Time {
+      if span.start <= time < span.end { is_vacated_in(excerpt, self, room, time) }
+    }
+  }
+
+  for at, other in excerpt.meetings {
     invariant every done in 0..at {
-      not reading.meetings[done].span.overlaps(meeting.span) or @takes(reading.meetings[done], room)
+      not excerpt.meetings[done].span.overlaps(span) or @takes(excerpt.meetings[done], room)
     }
 
-    if not other.span.overlaps(meeting.span) { continue }
+    if not other.span.overlaps(span) { continue }
     steps.spend(@moves.size)
     if not @takes(other, room) { return false }
   }
 
-  suitable.any(each_room => each_room.id == room)
-    and reading.window.covers(meeting.span)
-    and @depends_on(room, reading.version)
+  true
 }
 
 // Returns whether the plan takes a meeting out of a room.

@@ -3,7 +3,7 @@
 
 import ./campus { Campus, Meeting, Span, Time }
 import ./plan { Plan }
-import ./survey { Survey }
+import ./survey { Excerpt, Survey }
 
 pub spec fn keeps_every_rule(plan: Plan, request: Meeting, survey: Survey) -> Bool {
   keeps_times(plan, survey)
@@ -17,9 +17,12 @@ pub spec fn keeps_every_rule(plan: Plan, request: Meeting, survey: Survey) -> Bo
 
 // Each meeting that moves is in its old room's calendar, with the same times and the same pin.
 spec fn keeps_times(plan: Plan, survey: Survey) -> Bool {
-  every move in plan.moves {
-    survey.readings.get(move.from.id) is some(reading) and reading.meetings.has(move.meeting)
-  }
+  every move in plan.moves { is_booked(move.meeting, move.from.id, survey) }
+}
+
+spec fn is_booked(meeting: Meeting, room: Text, survey: Survey) -> Bool {
+  survey.readings.get(room) is some(reading)
+    and any excerpt in reading.excerpts { excerpt.meetings.has(meeting) }
 }
 
 pub spec fn leaves_pinned_meetings(plan: Plan) -> Bool {
@@ -53,7 +56,12 @@ spec fn never_double_books(plan: Plan, request: Meeting, survey: Survey) -> Bool
 spec fn is_during(time: Time, span: Span) -> Bool { span.start <= time < span.end }
 
 spec fn is_vacated(plan: Plan, room: Text, time: Time, survey: Survey) -> Bool {
-  survey.readings.get(room) is some(reading) and every booked in reading.meetings {
+  survey.readings.get(room) is some(reading)
+    and every excerpt in reading.excerpts { is_vacated_in(excerpt, plan, room, time) }
+}
+
+pub spec fn is_vacated_in(excerpt: Excerpt, plan: Plan, room: Text, time: Time) -> Bool {
+  every booked in excerpt.meetings {
     not is_during(time, booked.span)
       or any move in plan.moves { move.from.id == room and move.meeting == booked }
   }
@@ -74,9 +82,9 @@ spec fn only_uses_time_that_was_read(plan: Plan, request: Meeting, survey: Surve
 }
 
 spec fn was_read(room: Text, span: Span, survey: Survey) -> Bool {
-  survey.readings.get(room) is some(reading)
-    and reading.window.start <= span.start
-    and span.end <= reading.window.end
+  survey.readings.get(room) is some(reading) and any excerpt in reading.excerpts {
+    excerpt.window.start <= span.start and span.end <= excerpt.window.end
+  }
 }
 
 spec fn names_its_versions(plan: Plan, survey: Survey) -> Bool {
@@ -92,10 +100,7 @@ spec fn names_version(plan: Plan, room: Text, survey: Survey) -> Bool {
 
 // These two are what the rules ask of one move's two ends. They're only steps in the check's proof.
 pub spec fn leaves_safely(plan: Plan, meeting: Meeting, room: Text, survey: Survey) -> Bool {
-  survey.readings.get(room) is some(reading)
-    and reading.meetings.has(meeting)
-    and not meeting.is_pinned
-    and names_version(plan, room, survey)
+  is_booked(meeting, room, survey) and not meeting.is_pinned and names_version(plan, room, survey)
 }
 
 pub spec fn enters_safely(plan: Plan, meeting: Meeting, room: Text, survey: Survey) -> Bool {

@@ -16,8 +16,11 @@ pub type Gap =
   // The search used up its `max_steps`.
   | out_of_steps
 
-// A room's calendar as it was read. It says nothing about the time outside `window`.
-pub data Reading { window: Span, version: Text, meetings: List<Meeting> }
+// What one good read showed of a room. It says nothing about the time outside `window`.
+pub data Excerpt { window: Span, meetings: List<Meeting> }
+
+// A room's calendar as it was read. An excerpt is dropped once a later one covers it.
+pub data Reading { version: Text, excerpts: List<Excerpt> }
 
 pub type Survey {
   pub readonly caller: Caller,
@@ -61,38 +64,51 @@ pub fn Survey.suitable_rooms(edit self, meeting: Meeting) -> List<Room> {
 pub fn Survey.occupants(edit self, room: Str, span: Span) -> List<Meeting>? {
   if @set_aside.has(room) { return none }
 
-  is_known = @readings.get(room) is some(earlier) and earlier.window.covers(span)
-  if not is_known and not @down.has(room) {
+  if @excerpt(room, span) is none and not @down.has(room) {
     stop_if_canceled(@caller)
     @window = @window.joined(span)
-    @read_calendar(room)
+    @read_calendar(room, @window)
   }
 
-  reading = try @readings.get(room)
-  if not reading.window.covers(span) { return none }
-  reading.meetings.filter(meeting => meeting.span.overlaps(span))
+  excerpt = try @excerpt(room, span)
+  excerpt.during(span)
 }
 
-// Replaces a room's reading with one of the whole window. An error leaves the reading as it was.
-fn Survey.read_calendar(edit self, room: Str) {
+// Returns how many steps it takes to look through what's known of a room.
+pub fn Survey.steps_to_scan(self, room: Str) -> Int {
+  reading = @readings.get(room) else return 0
+  reading.excerpts.sum(excerpt => excerpt.meetings.size) + reading.excerpts.size - 1
+}
+
+// Returns a good read of a room that covered all of `span`.
+fn Survey.excerpt(self, room: Str, span: Span) -> read Excerpt? {
+  reading = try @readings.get(room)
+  reading.excerpts.first_where(excerpt => excerpt.window.covers(span))
+}
+
+// Adds a window to a room's reading. An error leaves the reading as it was.
+fn Survey.read_calendar(edit self, room: Str, window: Span) {
   proved require not @set_aside.has(room)
 
-  // A reading is only ever what the service has just said of that room, with nothing left out.
-  claim if @readings.get(room) is some(reading) and (old @readings).get(room) != reading {
-    last Campus.calendar(_, asked, window) returned some(answer)
-      and asked == room
-      and window == reading.window
-      and answer.version == reading.version
-      and reading.meetings == answer.meetings.filter(
-        meeting => meeting.span.start < window.end and window.start < meeting.span.end
-      )
+  // A new excerpt is only ever what the service has just said of that room, with nothing left out.
+  claim if @readings.get(room) is some(reading) {
+    every excerpt in reading.excerpts {
+      ((old @readings).get(room) is some(earlier) and earlier.excerpts.has(excerpt))
+        or (last Campus.calendar(_, asked, asked_window) returned some(answer)
+          and asked == room
+          and asked_window == excerpt.window
+          and answer.version == reading.version
+          and excerpt.meetings == answer.meetings.filter(
+            meeting => meeting.span.start < window.end and window.start < meeting.span.end
+          ))
+    }
   }
 
   claim every other: Text {
     other == room or @readings.get(other) == (old @readings).get(other)
   }
 
-  calendar = Campus.calendar(@caller, room, @window) else {
+  calendar = Campus.calendar(@caller, room, window) else {
     @down.add(room)
     @gaps.push(:unreadable_calendar(room))
     return
@@ -102,12 +118,15 @@ fn Survey.read_calendar(edit self, room: Str) {
     return @set_room_aside(room, :malformed_calendar(room))
   }
 
-  if @readings.get(room) is some(earlier) and not earlier.agrees_with(calendar) {
+  meetings = calendar.meetings.filter(meeting => meeting.span.overlaps(window))
+  latest = Excerpt { window, meetings }
+  if @readings.get(room) is some(earlier) and not earlier.agrees_with(calendar.version, latest) {
     return @set_room_aside(room, :changed_calendar(room))
   }
 
-  meetings = calendar.meetings.filter(meeting => meeting.span.overlaps(@window))
-  @readings[room] = Reading { window: @window, version: calendar.version, meetings }
+  edit reading = @readings.get_or_insert(room, Reading { version: calendar.version, excerpts: [] })
+  reading.excerpts.retain(excerpt => not window.covers(excerpt.window))
+  reading.excerpts.push(latest)
 }
 
 fn Survey.set_room_aside(edit self, room: Str, take why: Gap) {
@@ -116,8 +135,15 @@ fn Survey.set_room_aside(edit self, room: Str, take why: Gap) {
   @gaps.push(why)
 }
 
-// The meetings are compared too, in case the service changed one and not the version.
-fn Reading.agrees_with(self, later: Calendar) -> Bool {
-  in_window = later.meetings.filter(meeting => meeting.span.overlaps(@window))
-  later.version == @version and Set.of(in_window) == Set.of(@meetings)
+// The meetings are compared too, in case the service changed one and not the version. One that
+// overlaps two windows has to be in both excerpts, even if the windows are apart.
+fn Reading.agrees_with(self, version: Str, later: Excerpt) -> Bool {
+  version == @version
+    and @excerpts.all(
+      earlier => Set.of(earlier.during(later.window)) == Set.of(later.during(earlier.window))
+    )
+}
+
+fn Excerpt.during(self, span: Span) -> List<Meeting> {
+  @meetings.filter(meeting => meeting.span.overlaps(span))
 }

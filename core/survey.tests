@@ -106,6 +106,35 @@ test "a second read may list the same meetings in another order, or one of them 
   expect survey.occupants("a1", span(9, 12)) == meetings and survey.gaps.is_empty()
 }
 
+test "reads of different times are both kept, until one read covers them" {
+  Campus.book("a1", meeting("early", 9, 10))
+  Campus.book("a1", meeting("late", 11, 12))
+  var survey = Survey.new(0, span(9, 10))
+  for window in [span(9, 11), span(10, 12)] { survey.read_calendar("a1", window) }
+  expect survey.occupants("a1", span(9, 11)) == [meeting("early", 9, 10)]
+  expect survey.occupants("a1", span(10, 12)) == [meeting("late", 11, 12)]
+  expect Campus.read_count == 2
+
+  expect survey.occupants("a1", span(9, 12))?.size == 2
+  expect Campus.read_count == 3 and survey.readings["a1"].excerpts.size == 1
+}
+
+test "reads of different times have to agree on a meeting that's in both" {
+  long = meeting("long", 9, 20)
+  var survey = Survey.new(0, span(9, 10))
+  (is_in_first, is_in_last) = (each(false, true), each(false, true))
+  for (hour, has_long) in [(9, is_in_first), (30, false), (15, is_in_last)] {
+    Campus.calendar.answer_next(Calendar {
+      version: "1",
+      meetings: if has_long { [long] } else { [] },
+    })
+
+    survey.read_calendar("a1", span(hour, hour + 1))
+  }
+
+  expect survey.gaps == if is_in_first == is_in_last { [] } else { [:changed_calendar("a1")] }
+}
+
 test "a room is read for all the time that has been asked about, in any room" {
   var survey = Survey.new(0, span(9, 10))
   for (id, hour) in [("a1", 14), ("a2", 7), ("a3", 9)] {
