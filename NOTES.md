@@ -31,11 +31,16 @@ None.
 - The new meeting is always an extra one, even if a booking has its ID. Its own pin is ignored.
 - A meeting that a calendar lists twice, with the same ID, times and pin, is one booking.
 - A double booking that's already in a calendar is left alone, unless it's in the way.
-- A room is read for a stretch of time that covers every meeting that the search has thought of
-  placing so far. It's read again if that later proves too short.
+- A room is read for a stretch of time that covers the meetings that the search has thought of
+  placing so far, and is read again if that later proves too short. The stretch doesn't grow by a
+  read that fails.
 - If any read of a room is malformed, or disagrees with an earlier one, the room is in no plan, and
   isn't asked about again in that search.
-- If a read returns an error, the room is down, and isn't asked about again in that search.
+- After an error for more than 24 hours, the room is asked for just the meeting's own time. From
+  then on, only a meeting's own time is asked for in place of a stretch that covers the failed one.
+- If a meeting's own time fails, and a later read of that room covers it, the meeting can go there.
+- A room with an error is a gap even if shorter reads then gave all that the search needed. The gap
+  holds the room's latest error.
 - A meeting doesn't move if the service can't say which rooms suit it.
 - If the service gives one room two buildings, the first counts.
 - Each plan costs steps, so a search with a very large `MaxPlans` may run out of steps, even if

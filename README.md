@@ -51,6 +51,16 @@ the transaction check again that each room still suits the meeting that the plan
 `result.Gaps` lists what the search couldn't find out, such as a calendar that couldn't be read.
 The plans are still safe, but better ones may have been missed.
 
+**If `Calendar` returns an error,** the room's good reads still count, and the room is one gap,
+however many of its reads fail.
+- An error for a stretch of 24 hours or less means that the room is down. It isn't asked about again
+  in that search.
+- An error for a longer stretch only costs the plans that put a meeting there whose own time the
+  service won't read. No room is asked twice for a stretch that failed.
+
+So your service may refuse all reads over some length, as long as that's 24 hours or more. You then
+get the best plans of those that neither book nor move a meeting longer than that.
+
 | Option | Default | What it limits |
 |-|-|-|
 | `MaxDepth` | 3 | The longest chain in which each meeting displaces the next. One meeting may displace several. |

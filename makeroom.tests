@@ -122,6 +122,16 @@ test "a plan that was already found is dropped if its calendar then changes" {
   expect described(outcome) == ["a1 long>b1"] and outcome.gaps == [:changed_calendar("a2")]
 }
 
+test "a meeting whose own time failed can go to a room that's later read for longer" {
+  Campus.suit("new", "a1 a2")
+  Campus.book("a1", meeting("long", 0, 30), suits: "a3")
+  Campus.book("a2", meeting("longer", 0, 40), suits: "a3")
+  Campus.failing_reads.push(3)
+  outcome = find_plans(0, request, Options {})
+  expect described(outcome) == ["a1 long>a3", "a2 longer>a3"]
+  expect outcome.gaps == [:unreadable_calendar("a3")] and Campus.read_count == 4
+}
+
 test "an empty meeting and a cancel are failures" {
   expect find_plans(0, meeting("new", 9, each(8, 9)), Options {}) fails :empty_meeting
   Campus.is_canceled.answer_next(true)

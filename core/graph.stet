@@ -18,7 +18,8 @@ pub data Booking { meeting: Meeting, home: RoomId? }
 // Another room that suits a booking, whose calendar was read and has nothing pinned in the way.
 pub data Destination { room: RoomId, changes_building: Bool, occupants: List<BookingId> }
 
-// A calendar that the graph was built on has changed or become malformed.
+// A calendar that the graph was built on has changed, is malformed, or has been read for a time
+// that had failed.
 pub data Outdated {}
 
 pub type Graph {
@@ -90,14 +91,13 @@ fn Graph.destination(
 ) -> Destination? {
   claim follows_answers(old survey, survey)
 
-  was_read = survey.readings.has(@rooms[room].id)
-  meetings = survey.occupants(@rooms[room].id, booking.meeting.span) else {
-    if was_read and survey.set_aside.has(@rooms[room].id) { fail Outdated {} }
-    return none
-  }
+  revision = survey.revision
+  answer = survey.occupants(@rooms[room].id, booking.meeting.span)
+  if survey.revision != revision { fail Outdated {} }
 
   // If steps ran out before the graph was found to be outdated, outdated plans would be returned.
   steps.spend(survey.steps_to_scan(@rooms[room].id))
+  meetings = try answer
   if meetings.any(meeting => meeting.is_pinned) { return none }
 
   var occupants = Set<BookingId>()

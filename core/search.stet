@@ -56,7 +56,7 @@ pub fn best_plans(request: Meeting, options: Options, edit survey: Survey) -> Fo
   // The plans of earlier tries, in case the steps run out before they're found again.
   var earlier = List<Plan>()
 
-  // The survey sets a room aside when it outdates the graph, so each room causes one retry at most.
+  // Each retry follows a room being set aside, or a failed read being made good, which happen once.
   loop {
     search.run(edit survey) catch problem {
       match problem {

@@ -3,6 +3,10 @@
 import ./answers { follows_answers }
 import ./campus { Calendar, Caller, Campus, Meeting, Room, Span, stop_if_canceled }
 
+// An error for a read of up to this long, which is 24 hours, means that the room is down. One for a
+// longer read may only mean that the service won't read so much.
+const longest_ordinary_read = 24 * 60 * 60 * 1_000_000_000
+
 // Something that a search couldn't find out. It may have missed plans because of it.
 pub type Gap =
   // The service couldn't read this room's calendar for some time. Its other reads still count.
@@ -24,8 +28,8 @@ pub data Reading { version: Text, excerpts: List<Excerpt> }
 
 pub type Survey {
   pub readonly caller: Caller,
-  // Covers every span that the search has asked about. Calendars are read for all of it, which
-  // saves reading a room again for each meeting that might go there.
+  // Grows to cover each span that the search asks about, unless that read fails. Calendars are read
+  // for all of it, which saves reading a room again for each meeting that might go there.
   window: Span,
   // The calendars that can be relied on, by room.
   pub readonly readings: Map<Text, Reading> = Map(),
@@ -33,10 +37,17 @@ pub type Survey {
   pub readonly set_aside: Set<Text> = Set(),
   // Nor are the rooms that are down, but those keep their readings.
   down: Set<Text> = Set(),
+  // Each room that has had an error, with the windows that failed and that no good read covers.
+  failures: Map<Text, List<Span>> = Map(),
+  // Goes up when something that `occupants` may have said no longer holds.
+  pub readonly revision: Int = 0,
   pub readonly suitable: Map<Meeting, List<Room>> = Map(),
   pub readonly gaps: List<Gap> = [],
 }
   claim every room in @set_aside { not @readings.has(room) }
+  claim every room, _ in @failures {
+    any gap in @gaps { gap is :unreadable_calendar(unread) and unread == room }
+  }
   claim every pub method { follows_answers(old self, self) }
 
 pub fn Survey.new(caller: Caller, window: Span) -> Survey { Survey { caller, window } }
@@ -64,20 +75,16 @@ pub fn Survey.suitable_rooms(edit self, meeting: Meeting) -> List<Room> {
 pub fn Survey.occupants(edit self, room: Str, span: Span) -> List<Meeting>? {
   if @set_aside.has(room) { return none }
 
-  if @excerpt(room, span) is none and not @down.has(room) {
-    stop_if_canceled(@caller)
-    @window = @window.joined(span)
-    @read_calendar(room, @window)
-  }
-
+  if @excerpt(room, span) is none { @ask_about(room, span) }
   excerpt = try @excerpt(room, span)
   excerpt.during(span)
 }
 
 // Returns how many steps it takes to look through what's known of a room.
 pub fn Survey.steps_to_scan(self, room: Str) -> Int {
-  reading = @readings.get(room) else return 0
-  reading.excerpts.sum(excerpt => excerpt.meetings.size) + reading.excerpts.size - 1
+  failure_count = @failures.get(room)?.size else 0
+  reading = @readings.get(room) else return failure_count
+  failure_count + reading.excerpts.sum(excerpt => 1 + excerpt.meetings.size) - 1
 }
 
 // Returns a good read of a room that covered all of `span`.
@@ -86,8 +93,27 @@ fn Survey.excerpt(self, room: Str, span: Span) -> read Excerpt? {
   reading.excerpts.first_where(excerpt => excerpt.window.covers(span))
 }
 
-// Adds a window to a room's reading. An error leaves the reading as it was.
-fn Survey.read_calendar(edit self, room: Str, window: Span) {
+// Reads a room for the survey's window and `span` together. If that fails or is likely to, it reads
+// just `span`, so that no meeting loses a room because of another's time.
+fn Survey.ask_about(edit self, room: Str, span: Span) {
+  proved require not @set_aside.has(room)
+
+  wide = @window.joined(span)
+  if @may_ask(room, failed => wide.covers(failed)) and @read_calendar(room, wide) {
+    @window = wide
+  } else if @may_ask(room, failed => failed == span) {
+    _ = @read_calendar(room, span)
+  }
+}
+
+// Returns whether a room is up, and none of its failed windows rules the question out.
+fn Survey.may_ask(self, room: Str, rules_out: fn(Span) -> Bool) -> Bool {
+  not @down.has(room) and not (@failures.get(room) is some(windows) and windows.any(rules_out))
+}
+
+// Adds a window to a room's reading, and returns whether the service answered. An error leaves the
+// reading as it was.
+fn Survey.read_calendar(edit self, room: Str, window: Span) -> Bool {
   proved require not @set_aside.has(room)
 
   // A new excerpt is only ever what the service has just said of that room, with nothing left out.
@@ -108,29 +134,49 @@ fn Survey.read_calendar(edit self, room: Str, window: Span) {
     other == room or @readings.get(other) == (old @readings).get(other)
   }
 
+  stop_if_canceled(@caller)
   calendar = Campus.calendar(@caller, room, window) else {
-    @down.add(room)
-    @gaps.push(:unreadable_calendar(room))
-    return
-  }
-
-  if calendar.is_garbled or calendar.meetings.any(meeting => meeting.span.is_empty()) {
-    return @set_room_aside(room, :malformed_calendar(room))
+    @note_failure(room, window)
+    return false
   }
 
   meetings = calendar.meetings.filter(meeting => meeting.span.overlaps(window))
   latest = Excerpt { window, meetings }
-  if @readings.get(room) is some(earlier) and not earlier.agrees_with(calendar.version, latest) {
-    return @set_room_aside(room, :changed_calendar(room))
+  if calendar.is_garbled or calendar.meetings.any(meeting => meeting.span.is_empty()) {
+    @set_room_aside(room, :malformed_calendar(room))
+  } else if @readings.get(room) is some(earlier)
+      and not earlier.agrees_with(calendar.version, latest) {
+    @set_room_aside(room, :changed_calendar(room))
+  } else {
+    @keep(room, calendar.version, latest)
   }
 
-  edit reading = @readings.get_or_insert(room, Reading { version: calendar.version, excerpts: [] })
-  reading.excerpts.retain(excerpt => not window.covers(excerpt.window))
+  true
+}
+
+fn Survey.note_failure(edit self, room: Str, window: Span) {
+  if not @failures.has(room) { @gaps.push(:unreadable_calendar(room)) }
+  @failures.get_or_insert(room, []).push(window)
+  if window.end - window.start <= longest_ordinary_read { @down.add(room) }
+}
+
+fn Survey.keep(edit self, room: Str, version: Str, take latest: Excerpt) {
+  proved require not @set_aside.has(room)
+
+  // A meeting whose own time failed may be able to go there after all.
+  if edit @failures.get(room) is some(windows)
+      and windows.any(failed => latest.window.covers(failed)) {
+    windows.retain(failed => not latest.window.covers(failed))
+    @revision += 1
+  }
+
+  edit reading = @readings.get_or_insert(room, Reading { version, excerpts: [] })
+  reading.excerpts.retain(excerpt => not latest.window.covers(excerpt.window))
   reading.excerpts.push(latest)
 }
 
 fn Survey.set_room_aside(edit self, room: Str, take why: Gap) {
-  @readings.swap_remove(room)
+  if @readings.swap_remove(room) is not none { @revision += 1 }
   @set_aside.add(room)
   @gaps.push(why)
 }

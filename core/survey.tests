@@ -110,7 +110,7 @@ test "reads of different times are both kept, until one read covers them" {
   Campus.book("a1", meeting("early", 9, 10))
   Campus.book("a1", meeting("late", 11, 12))
   var survey = Survey.new(0, span(9, 10))
-  for window in [span(9, 11), span(10, 12)] { survey.read_calendar("a1", window) }
+  for window in [span(9, 11), span(10, 12)] { expect survey.read_calendar("a1", window) }
   expect survey.occupants("a1", span(9, 11)) == [meeting("early", 9, 10)]
   expect survey.occupants("a1", span(10, 12)) == [meeting("late", 11, 12)]
   expect Campus.read_count == 2
@@ -129,7 +129,7 @@ test "reads of different times have to agree on a meeting that's in both" {
       meetings: if has_long { [long] } else { [] },
     })
 
-    survey.read_calendar("a1", span(hour, hour + 1))
+    expect survey.read_calendar("a1", span(hour, hour + 1))
   }
 
   expect survey.gaps == if is_in_first == is_in_last { [] } else { [:changed_calendar("a1")] }
@@ -143,6 +143,37 @@ test "a room is read for all the time that has been asked about, in any room" {
 
   expect Campus.calendar.calls.map(call => call.args.window)
     == [span(9, 15), span(7, 15), span(7, 15)]
+}
+
+test "an error for 24 hours means that the room is down, and one for a nanosecond more doesn't" {
+  extra_nanos = each(0, 1)
+  Campus.failing_reads.push(1)
+  var survey = Survey.new(0, Span { start: -extra_nanos, end: span(0, 24).end })
+  expect (survey.occupants("a1", span(9, 10)) is none) == (extra_nanos == 0)
+  expect Campus.read_count == 1 + extra_nanos and survey.gaps == [:unreadable_calendar("a1")]
+}
+
+test "a stretch that fails isn't added to the reads of other meetings" {
+  Campus.longest_reads["a1"] = 24
+  var survey = Survey.new(0, span(9, 10))
+  expect survey.occupants("a1", span(0, 72)) is none
+  for id in ["a1", "a2"] { expect survey.occupants(id, span(10, 11)) == [] }
+  expect Campus.reads.map(each_read => each_read.window) == [span(0, 72), span(9, 11), span(9, 11)]
+}
+
+test "a room that refused the whole window is then asked for each meeting's own time" {
+  Campus.longest_reads["a1"] = 24
+  var survey = Survey.new(0, span(0, 72))
+  for hour in [9, 80, 9] { expect survey.occupants("a1", span(hour, hour + 1)) == [] }
+  expect Campus.reads.map(each_read => each_read.window) == [span(0, 72), span(9, 10), span(80, 81)]
+}
+
+test "a cancel is looked for before a shorter read is tried" {
+  Campus.longest_reads["a1"] = 24
+  for is_canceled in [false, true] { Campus.is_canceled.answer_next(is_canceled) }
+  var survey = Survey.new(0, span(0, 72))
+  expect survey.occupants("a1", span(9, 10)) fails Canceled {}
+  expect Campus.read_count == 1
 }
 
 test "suitability is asked once, and no room suits a meeting if the service can't say" {
