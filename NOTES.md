@@ -40,7 +40,7 @@ None.
   then on, only a meeting's own time is asked for in place of a stretch that covers the failed one.
 - If a meeting's own time fails, and a later read of that room covers it, the meeting can go there.
 - A room with an error is a gap even if shorter reads then gave all that the search needed. The gap
-  holds the room's latest error.
+  holds the room's latest error, and also `ErrMalformed` or `ErrChanged` if that's found later.
 - A meeting doesn't move if the service can't say which rooms suit it.
 - If the service gives one room two buildings, the first counts.
 - Each plan costs steps, so a search with a very large `MaxPlans` may run out of steps, even if

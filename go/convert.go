@@ -139,8 +139,19 @@ func (s *search) goResult(outcome *C.makeroom_Outcome) Result {
 		result.Plans = append(result.Plans, s.goPlan(plan))
 	}
 	gaps := unsafe.Slice(outcome.gaps.data, outcome.gaps.size)
+	byRoom := map[string]*CalendarError{}
 	for i := range gaps {
-		result.Gaps = append(result.Gaps, s.goGap(&gaps[i]))
+		gap := s.goGap(&gaps[i])
+
+		// A room that had an error, and then proved malformed or changed, is still one gap.
+		if later, ok := gap.(*CalendarError); ok {
+			if earlier := byRoom[later.Room]; earlier != nil {
+				earlier.Err = fmt.Errorf("%w, and then %w", earlier.Err, later.Err)
+				continue
+			}
+			byRoom[later.Room] = later
+		}
+		result.Gaps = append(result.Gaps, gap)
 	}
 	return result
 }

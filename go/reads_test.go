@@ -156,3 +156,21 @@ func TestRoomThatIsDownIsReadOnce(t *testing.T) {
 		t.Errorf("it was read %d times", reads)
 	}
 }
+
+// a1 is read for Talk, fails for Expo, and is then read for Workshop.
+func TestRoomWithAnErrorAndABadAnswerIsOneGap(t *testing.T) {
+	for cause, spoil := range map[error]func(*makeroom.Calendar) error{
+		makeroom.ErrChanged:   changes,
+		makeroom.ErrMalformed: func(c *makeroom.Calendar) error { c.Version = "\xff"; return nil },
+	} {
+		campus := spoilReads(&fakeCampus{
+			suitable: map[string]string{"Talk": "a1 a2 a3", "Expo": "a1", "Workshop": "a1"},
+			meetings: map[string][]makeroom.Meeting{"a2": {expo}, "a3": {meeting("Workshop", 9, 12)}},
+		}, "a1", answers, isDown, spoil)
+		got, err := makeroom.FindPlans(context.Background(), campus, talk, makeroom.DefaultOptions())
+		if !errors.Is(err, makeroom.ErrInconclusive) || len(got.Gaps) != 1 ||
+			!errors.Is(got.Gaps[0], errDown) || !errors.Is(got.Gaps[0], cause) {
+			t.Errorf("got %+v, %v", got, err)
+		}
+	}
+}
