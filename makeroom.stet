@@ -50,7 +50,13 @@ export fn find_plans(caller: Caller, request: Meeting, options: Options) -> Outc
   if request.span.is_empty() { fail :empty_meeting }
 
   var survey = Survey.new(caller, request.span)
-  checked_search(request, options, edit survey) catch Canceled(_) { fail :canceled }
+  outcome = checked_search(request, options, edit survey) catch Canceled(_) { fail :canceled }
+  prove holds_only_answers(survey, caller)
+  prove every plan in outcome.plans { rules.rests_on_good_reads(plan, request) } by {
+    prove keeps_every_rule(plan, request, survey)
+  }
+
+  outcome
 }
 
 fn checked_search(request: Meeting, options: Options, edit survey: Survey) -> Outcome {

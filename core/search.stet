@@ -58,6 +58,8 @@ pub fn best_plans(request: Meeting, options: Options, edit survey: Survey) -> Fo
 
   // Each retry follows a room being set aside, or a failed read being made good, which happen once.
   loop {
+    invariant follows_answers(old survey, survey)
+
     search.run(edit survey) catch problem {
       match problem {
         Outdated(_) => {

@@ -97,6 +97,7 @@ fn Survey.excerpt(self, room: Str, span: Span) -> read Excerpt? {
 // just `span`, so that no meeting loses a room because of another's time.
 fn Survey.ask_about(edit self, room: Str, span: Span) {
   proved require not @set_aside.has(room)
+  claim follows_answers(old self, self)
 
   wide = @window.joined(span)
   if @may_ask(room, failed => wide.covers(failed)) and @read_calendar(room, wide) {
@@ -115,6 +116,12 @@ fn Survey.may_ask(self, room: Str, rules_out: fn(Span) -> Bool) -> Bool {
 // reading as it was.
 fn Survey.read_calendar(edit self, room: Str, window: Span) -> Bool {
   proved require not @set_aside.has(room)
+  claim follows_answers(old self, self)
+
+  // An error takes nothing away from what was read before.
+  claim if Campus.calendar returned none {
+    @readings == old @readings and @set_aside == old @set_aside
+  }
 
   // A new excerpt is only ever what the service has just said of that room, with nothing left out.
   claim if @readings.get(room) is some(reading) {
