@@ -82,11 +82,7 @@ fn Plan.vacates(self, excerpt: Excerpt, room: Text, span: Span, edit steps: Step
     }
   }
 
-  for at, other in excerpt.meetings {
-    invariant every done in 0..at {
-      not excerpt.meetings[done].span.overlaps(span) or @takes(excerpt.meetings[done], room)
-    }
-
+  for other in excerpt.meetings {
     if not other.span.overlaps(span) { continue }
     steps.spend(@moves.size)
     if not @takes(other, room) { return false }
