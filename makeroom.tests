@@ -197,6 +197,24 @@ test "rooms and meetings that are of no use still cost steps" {
   expect find_plans(0, long, Options { max_steps: 5000 }).gaps == []
 }
 
+test "a room's many reads cost steps, whether they failed or were empty" {
+  hours = each(24, 25)
+  Campus.suit("new", "a1")
+  for at in 0..200 {
+    Campus.book("a1", meeting("at{at}", at * hours, (at + 1) * hours), suits: "b1 a2")
+  }
+
+  // The last has nowhere to go, so the search ends as soon as it has looked at them all.
+  Campus.suit("at199", "")
+  long = meeting("new", 0, 200 * hours)
+  expect find_plans(0, long, Options { max_steps: 55_000 }).gaps == []
+
+  // Now b1 is read for each meeting's own time, and looking through those reads is 20,000 steps.
+  Campus.longest_reads["b1"] = 24
+  expect find_plans(0, long, Options { max_steps: 55_000 }).gaps.has(:out_of_steps)
+  expect find_plans(0, long, Options { max_steps: 75_000 }).gaps == [:unreadable_calendar("b1")]
+}
+
 test "a plan whose calendar has changed is dropped, whenever the steps run out" {
   Campus.suit("new", "a1 a2")
   Campus.book("a1", meeting("long", 9, 12), suits: "a2 b1")

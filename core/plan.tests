@@ -96,6 +96,18 @@ test "a calendar that wasn't read, or not for long enough, is refused" {
   expect not passes(plan("a1", [(talk, "a1", "b2"), (late, "a4", "b1")]))
 }
 
+test "a meeting's time has to be in one read, which needn't be the first or the last" {
+  // b1 refuses the survey's window, so it's read for just the times that are asked about.
+  Campus.longest_reads["b1"] = 24
+  var survey = Survey.new(0, span(0, 48)), steps = Steps.new(0, 1000)
+  _ = survey.suitable_rooms(request)
+  for hour in [8, 10] { _ = survey.occupants("b1", span(hour, hour + 2)) }
+  expect not plan("b1", []).is_safe(request, survey, edit steps)
+
+  for hour in [9, 20] { _ = survey.occupants("b1", span(hour, hour + 2)) }
+  expect plan("b1", []).is_safe(request, survey, edit steps)
+}
+
 test "a missing or wrong version is refused" {
   var proposed = plan("b1", [(talk, "a1", "b2")])
   expect passes(proposed)

@@ -14,7 +14,7 @@ var errTooLong = errors.New("that's too long to read")
 
 // refusing is a service that won't read more than `longest` at once.
 type refusing struct {
-	*fakeCampus
+	makeroom.Campus
 	longest time.Duration
 }
 
@@ -22,7 +22,7 @@ func (c refusing) Calendar(ctx context.Context, id string, start, end time.Time)
 	if end.Sub(start) > c.longest {
 		return makeroom.Calendar{}, errTooLong
 	}
-	return c.fakeCampus.Calendar(ctx, id, start, end)
+	return c.Campus.Calendar(ctx, id, start, end)
 }
 
 var (

@@ -5,6 +5,7 @@ import (
 	"errors"
 	"fmt"
 	"math/rand"
+	"reflect"
 	"slices"
 	"testing"
 	"time"
@@ -94,6 +95,39 @@ func TestAllDayMeetingOnABusyCampus(t *testing.T) {
 		}
 		for _, plan := range result.Plans {
 			campus.expectSafe(t, request, plan)
+		}
+	}
+}
+
+// bookTerms gives one room in 40 to a meeting that lasts for 90 days.
+func (c *largeCampus) bookTerms(pinned bool) {
+	for size, rooms := range c.roomsBySize {
+		for at := size; at < len(rooms); at += 40 {
+			term := meeting("term in "+rooms[at].ID, -28*24, 62*24)
+			term.Pinned = pinned
+			c.needs[term.ID] = size
+			c.meetings[rooms[at].ID] = []makeroom.Meeting{term}
+		}
+	}
+}
+
+// A booking that's too long to read stays where it is, just as if it were pinned.
+func TestTermsThatCannotBeReadCostNoOtherPlans(t *testing.T) {
+	for seed := range 30 {
+		var plans [2][]makeroom.Plan
+		for at, pinned := range []bool{true, false} {
+			campus := newLargeCampus(rand.New(rand.NewSource(int64(seed))), 240, 90)
+			campus.bookTerms(pinned)
+			campus.needs["new"] = seed % roomSizes
+			service := refusing{campus, 31 * 24 * time.Hour}
+			result, err := makeroom.FindPlans(context.Background(), service, meeting("new", 10, 13), makeroom.DefaultOptions())
+			if err != nil || pinned && len(result.Gaps) > 0 {
+				t.Fatalf("seed %d: got %+v, %v", seed, result, err)
+			}
+			plans[at] = result.Plans
+		}
+		if !reflect.DeepEqual(plans[0], plans[1]) {
+			t.Errorf("seed %d: got %+v, want %+v", seed, plans[1], plans[0])
 		}
 	}
 }

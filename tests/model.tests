@@ -414,3 +414,19 @@ test "a room that's down isn't asked again, nor any room for a stretch that fail
       == failed_rooms.map(room => Gap.unreadable_calendar(room))
   }
 }
+
+test "a room whose good reads disagree is in no plan, whichever reads fail between them" {
+  set_time_limit(120s)
+  for seed in 0..1000 {
+    var world = flaky_world(u64(seed))
+    changing = room_ids[seed % room_ids.size]
+    world.campus.changing.push(changing)
+    (outcome, reads) = world.search_and_list_reads(Options {})
+
+    has_changed = reads.count(each_read => each_read.room == changing and each_read.is_good) > 1
+    expect outcome.gaps.has(:changed_calendar(changing)) == has_changed
+    if has_changed { world.campus.unreadable.push(changing) }
+    world.rule_out((room, time) => not reads.any(each_read => each_read.covers(room, time)))
+    world.expect_best(outcome.plans, 5)
+  }
+}
