@@ -68,11 +68,14 @@ get the best plans of those that neither book nor move a meeting longer than tha
 | `MaxSteps` | 50 million | The work of finding plans, and separately that of checking them. It leaves out the callbacks and copying their answers. |
 
 A search that runs out of steps says so in its gaps. It has skipped no plan with fewer moves than
-one that it returns, but may have missed one that stays in the building.
+one that it returns, unless another gap hid it, but may have missed one that stays in the building.
 
 On campuses that were built to be slow or large, the default steps ran out within 2 to 3 s, and a
 search took up to about 400 MB. However large `MaxPlans` is, they pay for at most about half a
 million moves in all. Steps only estimate time, so for a firm limit, give `ctx` a deadline too.
+
+A room that refuses a long stretch may be read once for each meeting. With 20,000 such rooms and a
+new meeting that displaces 100 others, that came to 1.2 million callbacks and 5 s.
 
 On generated campuses of 300 or 1,000 rooms that are 90% booked, a search takes about 1 to 10 ms
 and makes a few hundred callbacks. The hard case is a long meeting on a campus that's nearly full:
@@ -85,12 +88,12 @@ The proofs are about `find_plans` in makeroom.stet, which is the function that t
 **Proved,** whatever the service answers:
 - No plan is listed before one that moves fewer meetings, or that moves as many with fewer changes
   of building, going by the buildings that the plans name.
-- Each calendar that the library relies on is an answer that the service gave about that room during
+- Each read that the library relies on is an answer that the service gave about that room during
   the call, with no meeting in the time asked about left out. Each list of suitable rooms is its
   answer about that meeting, or is empty if it couldn't say.
 - A plan only puts a meeting in a room if one good read of that room covered all of its time.
 - It doesn't rely on a room's calendar if two good reads of it gave different versions.
-- Each question that the service failed to answer is among the result's gaps.
+- Each room or meeting that the service failed to answer about is among the result's gaps.
 
 **Checked on every call:** each plan has to pass a check, or the call returns an error. It's proved
 that no plan is returned without passing, and that going by those answers, a plan which passes:
@@ -107,6 +110,10 @@ them. A callback that starts another search is only tested.
 **Only tested:**
 - That the search finds the best plans there are, keeps to the depth and never trips the check. It's
   compared with a model that tries every layout of small campuses.
+- That a failed read takes away no plan that needs only good reads, that an error for a long stretch
+  costs no more than is said above, and what's asked after one. The same model is run against
+  services that fail at random or limit a read's length.
+- That a room with errors is just one gap.
 - That plans name the right buildings, and each room's version only once.
 - That a room is left out if its calendar is malformed, or its meetings change under the same
   version, and that malformed or changed calendars and running out of steps are reported as gaps.
