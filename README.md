@@ -91,7 +91,6 @@ The proofs are about `find_plans` in makeroom.stet, which is the function that t
 - Each read that the library relies on is an answer that the service gave about that room during
   the call, with no meeting in the time asked about left out. Each list of suitable rooms is its
   answer about that meeting, or is empty if it couldn't say.
-- A plan only puts a meeting in a room if one good read of that room covered all of its time.
 - It doesn't rely on a room's calendar if two good reads of it gave different versions.
 - Each room or meeting that the service failed to answer about is among the result's gaps.
 
@@ -99,7 +98,7 @@ The proofs are about `find_plans` in makeroom.stet, which is the function that t
 that no plan is returned without passing, and that going by those answers, a plan which passes:
 - changes no meeting's time, moves no pinned meeting, and moves no booking twice
 - puts no meeting in a room while another is there, and that includes the meeting that was asked for
-- only uses rooms that suit their meetings, at times for which their calendars were read
+- only puts a meeting in a room that suits it, and for which one good read covered all of its time
 - names, for every room that it touches, the version that every good read of that room gave.
 
 **Where the proofs stop.** They take the service at its word, and can't tell whether a calendar is
