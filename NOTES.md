@@ -13,6 +13,9 @@ None.
 6. For each room that it touches, a plan names the version that every good read of that room gave.
 7. A plan that moves fewer meetings always ranks first.
 8. A failed read never takes away a plan that needs only what was successfully read.
+9. A series plan gives every date the same room, and never leaves a date out.
+10. Rules 1 to 8 hold of a series' plans, across all of the dates together.
+11. A date is never listed as trouble for a room that could be had for it alone.
 
 ## Other rules that a user would notice
 - Depth is the length of a chain, in which each meeting moves into the way of the next. A long
@@ -25,7 +28,15 @@ None.
 - Back-to-back meetings don't overlap, and no time is left between them for changing over.
 - Every meeting that a plan moves is in the way of the new one, or of another that moves.
 - Plans that tie on moves and on changes of building come in the order that they were found, which
-  is the same each time for the same answers. Several may give the new meeting the same room.
+  is the same each time for the same answers. Several may give a single meeting the same room, but
+  a series has only the best plan for each room.
+- A series is asked about in order of time, so the order of its list changes nothing.
+- A booking that's in the way of several dates moves once and counts once. `MaxDepth` limits each
+  chain, from whichever date it starts.
+- A room that doesn't suit every date is only read for a series if a booking might move there, or to
+  list the trouble.
+- The trouble is only listed if there's no plan and no gap. Working it out stops at the first gap,
+  and takes its steps from what the search for plans left.
 - Only a move can change building. The new meeting has no building that it prefers.
 - A meeting that has started or is over can move like any other, unless the service pins it.
 - The new meeting is always an extra one, even if a booking has its ID. Its own pin is ignored.
@@ -34,6 +45,9 @@ None.
 - A room is read for a stretch of time that covers the meetings that the search has thought of
   placing so far, and is read again if that later proves too short. The stretch doesn't grow by a
   read that fails.
+- A series has such a stretch for each date, which never grows past 24 hours. A meeting that fits in
+  none of them is read for just its own time.
+- The service is never asked the same question twice in one call.
 - If any read of a room is malformed, or disagrees with an earlier one, the room is in no plan, and
   isn't asked about again in that search.
 - After an error for more than 24 hours, the room is asked for just the meeting's own time. From
@@ -51,4 +65,4 @@ None.
   overflows, is before every ordinary time, and a meeting can't end there.
 - Only the stack limits how many moves a plan has, if `MaxSteps` allows. With 8 MB, a chain of
   5,000 works, and one of 20,000 returns an error.
-- A callback's panic ends the search, and `FindPlans` panics with the same value.
+- A callback's panic ends the search, and the call panics with the same value.
