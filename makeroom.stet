@@ -68,7 +68,7 @@ fn checked_search(request: Meeting, options: Options, edit survey: Survey) -> Ou
 
   found = search.best_plans(request, options, edit survey)
   var plans = found.plans, gaps = survey.gaps
-  checked_count = check_plans(plans, request, survey, options.max_steps)
+  checked_count = check_plans(plans, [request], survey, options.max_steps)
   if found.ran_out_of_steps or checked_count < plans.size { gaps.push(:out_of_steps) }
   plans.truncate(checked_count)
   Outcome { plans, gaps }
@@ -76,14 +76,16 @@ fn checked_search(request: Meeting, options: Options, edit survey: Survey) -> Ou
 
 // Checks plans in order until the steps run out, and returns how many it checked. It has steps of
 // its own, since the search may have left none.
-fn check_plans(plans: [Plan], request: Meeting, survey: Survey, max_steps: StepCount) -> Size {
+fn check_plans(plans: [Plan], requests: [Meeting], survey: Survey, max_steps: StepCount) -> Size {
   claim if succeeds {
-    result <= plans.size and every at in 0..result { keeps_every_rule(plans[at], request, survey) }
+    result <= plans.size and every at in 0..result {
+      every request in requests { keeps_every_rule(plans[at], request, survey) }
+    }
   }
 
   var steps = Steps.new(survey.caller, max_steps)
   for at, plan in plans {
-    is_safe = plan.is_safe(request, survey, edit steps) catch OutOfSteps(_) { return at }
+    is_safe = plan.is_safe(requests, survey, edit steps) catch OutOfSteps(_) { return at }
     if not is_safe { panic("the search made an unsafe plan") }
   }
 

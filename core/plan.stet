@@ -13,39 +13,44 @@ pub data CalendarVersion { room: Text, version: Text }
 
 // The moves have to be applied together, and only while each calendar still has its version.
 pub data Plan {
-  // Where the new meeting goes.
+  // Where the new meeting goes, or every date of a series.
   room: Room,
   moves: List<Move>,
   versions: List<CalendarVersion>,
 }
 
-// Returns whether a plan for `request` keeps every rule, going by what the survey has read.
-pub fn Plan.is_safe(self, request: Meeting, survey: Survey, edit steps: Steps) -> Bool {
-  claim if succeeds and result { keeps_every_rule(self, request, survey) }
+// Returns whether a plan that puts all of `requests` in its room keeps every rule, going by what
+// the survey has read. It takes for granted that they don't overlap each other.
+pub fn Plan.is_safe(self, requests: [Meeting], survey: Survey, edit steps: Steps) -> Bool {
+  claim if succeeds and result {
+    every request in requests { keeps_every_rule(self, request, survey) }
+  }
 
-  if not @can_enter(request, @room.id, survey, edit steps) { return false }
+  for request in requests {
+    if not @can_enter(request, @room.id, survey, edit steps) { return false }
+  }
 
   for at, move in @moves {
     invariant every done in 0..at {
       leaves_safely(self, @moves[done].meeting, @moves[done].from.id, survey)
         and enters_safely(self, @moves[done].meeting, @moves[done].to.id, survey)
-        and @is_clear(done, request)
+        and @is_clear(done, requests)
     }
 
-    steps.spend(at)
+    steps.spend(at + requests.size - 1)
     is_allowed = @can_leave(move.meeting, move.from.id, survey, edit steps)
       and @can_enter(move.meeting, move.to.id, survey, edit steps)
-      and @is_clear(at, request)
+      and @is_clear(at, requests)
     if not is_allowed { return false }
   }
 
   true
 }
 
-// Returns whether a move keeps clear of the new meeting, and of the moves before it.
-fn Plan.is_clear(self, at: Int, request: Meeting) -> Bool {
+// Returns whether a move keeps clear of the new meetings, and of the moves before it.
+fn Plan.is_clear(self, at: Int, requests: [Meeting]) -> Bool {
   move = @moves[at]
-  (move.to.id != @room.id or not move.meeting.span.overlaps(request.span))
+  (move.to.id != @room.id or requests.all(request => not move.meeting.span.overlaps(request.span)))
     and every earlier in 0..at { not move.clashes_with(@moves[earlier]) }
 }
 

@@ -56,7 +56,7 @@ fn plan(target: Str, moves: [(Meeting, Str, Str)]) -> Plan {
 
 fn passes(proposed: Plan, max_steps: Int = 1000) -> Bool {
   var steps = Steps.new(0, max_steps)
-  proposed.is_safe(request, morning(), edit steps)
+  proposed.is_safe([request], morning(), edit steps)
 }
 
 test "a free room, a move and a chain all pass" {
@@ -69,7 +69,7 @@ test "a changed time is refused" {
   var survey = morning(), steps = Steps.new(0, 1000)
   shifted = meeting("talk", 11, 12)
   _ = survey.suitable_rooms(shifted)
-  expect not plan("b1", [(shifted, "a1", "b2")]).is_safe(request, survey, edit steps)
+  expect not plan("b1", [(shifted, "a1", "b2")]).is_safe([request], survey, edit steps)
 }
 
 test "moving a pinned meeting is refused" { expect not passes(plan("a3", [(exam, "a3", "b1")])) }
@@ -79,6 +79,30 @@ test "a double booking is refused" {
   expect not passes(plan("a1", [(talk, "a1", "a2")]))
   expect not passes(plan("a1", [(talk, "a1", "a1")]))
   expect not passes(plan("a1", [(talk, "a1", "b1"), (seminar, "a2", "b1")]))
+}
+
+// Returns whether a plan passes for a series, whose dates suit the same rooms as `request`.
+fn passes_for(dates: [Meeting], proposed: Plan) -> Bool {
+  var survey = morning(), steps = Steps.new(0, 1000)
+  for date in dates { _ = survey.suitable_rooms(date) }
+  proposed.is_safe(dates, survey, edit steps)
+}
+
+test "each date of a series needs the room to be suitable, read and free" {
+  Campus.suit("elsewhere", "b1")
+  other = each(meeting("elsewhere", 11, 12), meeting("new", 12, 13), meeting("new", 9, 10))
+  fine = meeting("new", 10, 11)
+  expect passes_for([fine, meeting("new", 11, 12)], plan("a1", []))
+  expect not passes_for([fine, other], plan("a1", []))
+  expect not passes_for([other, fine], plan("a1", []))
+}
+
+test "a move into a series' room has to keep clear of every date" {
+  Campus.suit("talk", "b1")
+  (early, middle, last) = (meeting("new", 9, 10), meeting("new", 10, 11), meeting("new", 11, 12))
+  proposed = plan("b1", [(talk, "a1", "b1")])
+  expect passes_for([middle, last], proposed)
+  expect not passes_for([early, last], proposed) and not passes_for([last, early], proposed)
 }
 
 test "moving a meeting twice is refused" {
@@ -102,10 +126,10 @@ test "a meeting's time has to be in one read, which needn't be the first or the 
   var survey = Survey.new(0, span(0, 48)), steps = Steps.new(0, 1000)
   _ = survey.suitable_rooms(request)
   for hour in [8, 10] { _ = survey.occupants("b1", span(hour, hour + 2)) }
-  expect not plan("b1", []).is_safe(request, survey, edit steps)
+  expect not plan("b1", []).is_safe([request], survey, edit steps)
 
   for hour in [9, 20] { _ = survey.occupants("b1", span(hour, hour + 2)) }
-  expect plan("b1", []).is_safe(request, survey, edit steps)
+  expect plan("b1", []).is_safe([request], survey, edit steps)
 }
 
 test "a missing or wrong version is refused" {
