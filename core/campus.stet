@@ -9,6 +9,8 @@ pub data Span { start: Time, end: Time }
 
 pub fn Span.is_empty(self) -> Bool { @end <= @start }
 
+pub fn Span.length(self) -> Time { @end - @start }
+
 pub fn Span.has(self, time: Time) -> Bool { @start <= time < @end }
 
 pub fn Span.overlaps(self, other: Span) -> Bool { @start < other.end and other.start < @end }

@@ -28,9 +28,12 @@ pub data Reading { version: Text, excerpts: List<Excerpt> }
 
 pub type Survey {
   pub readonly caller: Caller,
-  // Grows to cover each span that the search asks about, unless that read fails. Calendars are read
-  // for all of it, which saves reading a room again for each meeting that might go there.
-  window: Span,
+  // One for each new meeting. It grows to cover the spans that the search asks about, unless that
+  // read fails. Calendars are read for all of it, which saves reading a room again for each meeting
+  // that might go there.
+  windows: List<Span>,
+  // A series' windows don't grow past an ordinary read, or they'd soon cover the whole term.
+  is_series: Bool,
   // The calendars that can be relied on, by room.
   pub readonly readings: Map<Text, Reading> = Map(),
   // The rooms whose calendars are malformed or have changed. They aren't asked about again.
@@ -50,7 +53,13 @@ pub type Survey {
   }
   claim every pub method { follows_answers(old self, self) }
 
-pub fn Survey.new(caller: Caller, window: Span) -> Survey { Survey { caller, window } }
+pub fn Survey.new(caller: Caller, window: Span) -> Survey {
+  Survey { caller, windows: [window], is_series: false }
+}
+
+pub fn Survey.for_series(caller: Caller, dates: [Meeting]) -> Survey {
+  Survey { caller, windows: dates.map(date => date.span), is_series: true }
+}
 
 // Returns the rooms that suit a meeting. There are none if the service couldn't say.
 pub fn Survey.suitable_rooms(edit self, meeting: Meeting) -> List<Room> {
@@ -93,18 +102,29 @@ fn Survey.excerpt(self, room: Str, span: Span) -> read Excerpt? {
   reading.excerpts.first_where(excerpt => excerpt.window.covers(span))
 }
 
-// Reads a room for the survey's window and `span` together. If that fails or is likely to, it reads
-// just `span`, so that no meeting loses a room because of another's time.
+// Reads a room for a window and `span` together. If that fails or is likely to, it reads just
+// `span`, so that no meeting loses a room because of another's time.
 fn Survey.ask_about(edit self, room: Str, span: Span) {
   proved require not @set_aside.has(room)
   claim follows_answers(old self, self)
 
-  wide = @window.joined(span)
-  if @may_ask(room, failed => wide.covers(failed)) and @read_calendar(room, wide) {
-    @window = wide
-  } else if @may_ask(room, failed => failed == span) {
-    _ = @read_calendar(room, span)
+  if @window_for(span) is some(at) {
+    wide = @windows[at].joined(span)
+    if @may_ask(room, failed => wide.covers(failed)) and @read_calendar(room, wide) {
+      @windows[at] = wide
+      return
+    }
   }
+
+  if @may_ask(room, failed => failed == span) { _ = @read_calendar(room, span) }
+}
+
+// Returns the position of the window that would be shortest if it covered `span`, if it may grow
+// so.
+fn Survey.window_for(self, span: Span) -> Int? {
+  at = try @windows.find_min_by(window => window.joined(span).length())
+  if @is_series and @windows[at].joined(span).length() > longest_ordinary_read { return none }
+  at
 }
 
 // Returns whether a room is up, and none of its failed windows rules the question out.
@@ -164,7 +184,7 @@ fn Survey.read_calendar(edit self, room: Str, window: Span) -> Bool {
 fn Survey.note_failure(edit self, room: Str, window: Span) {
   if not @failures.has(room) { @gaps.push(:unreadable_calendar(room)) }
   @failures.get_or_insert(room, []).push(window)
-  if window.end - window.start <= longest_ordinary_read { @down.add(room) }
+  if window.length() <= longest_ordinary_read { @down.add(room) }
 }
 
 fn Survey.keep(edit self, room: Str, version: Str, take latest: Excerpt) {

@@ -168,6 +168,39 @@ test "a room that refused the whole window is then asked for each meeting's own 
   expect Campus.reads.map(each_read => each_read.window) == [span(0, 72), span(9, 10), span(80, 81)]
 }
 
+fn two_days() -> Survey {
+  Survey.for_series(0, [meeting("new", 9, 10), meeting("new", 33, 34)])
+}
+
+test "each date of a series has a window of its own" {
+  var survey = two_days()
+  for (id, hour) in [("a1", 11), ("a1", 31), ("a2", 9), ("a2", 33)] {
+    _ = survey.occupants(id, span(hour, hour + 1))
+  }
+
+  expect Campus.reads.map(each_read => each_read.window)
+    == [span(9, 12), span(31, 34), span(9, 12), span(31, 34)]
+}
+
+test "a series' window grows to 24 hours, and past that a meeting is read for its own time" {
+  var survey = two_days()
+  for (id, time) in [("a1", span(-15, 0)), ("a2", span(0, 72)), ("a3", span(-14, 0))] {
+    _ = survey.occupants(id, time)
+  }
+
+  _ = survey.occupants("a4", span(0, 1))
+  expect Campus.reads.map(each_read => each_read.window)
+    == [span(-15, 0), span(0, 72), span(-14, 10), span(-14, 10)]
+}
+
+test "reads for different dates have to agree" {
+  Campus.changing.push("a1")
+  var survey = two_days()
+  expect survey.occupants("a1", span(9, 10)) == []
+  expect survey.occupants("a1", span(33, 34)) is none
+  expect survey.readings.is_empty() and survey.gaps == [:changed_calendar("a1")]
+}
+
 test "a cancel is looked for before a shorter read is tried" {
   Campus.longest_reads["a1"] = 24
   for is_canceled in [false, true] { Campus.is_canceled.answer_next(is_canceled) }
