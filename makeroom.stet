@@ -5,7 +5,7 @@ import ./core/campus { Caller, Canceled, Meeting }
 import ./core/plan { Plan }
 import ./core/ranking
 import ./core/rules { keeps_every_rule }
-import ./core/search { Options }
+import ./core/search { Found, Options }
 import ./core/steps { OutOfSteps, StepCount, Steps }
 import ./core/survey { Gap, Survey }
 
@@ -17,9 +17,11 @@ pub data Outcome {
 }
 
 pub type Problem =
-  // The new meeting doesn't end after it starts.
+  // The new meeting, or a date of the series, doesn't end after it starts.
   | empty_meeting
   | canceled
+  | no_dates
+  | overlapping_dates
 
 // Returns the best ways to give `request` a room. It books nothing and moves nothing.
 export fn find_plans(caller: Caller, request: Meeting, options: Options) -> Outcome fails Problem {
@@ -67,8 +69,38 @@ fn checked_search(request: Meeting, options: Options, edit survey: Survey) -> Ou
   }
 
   found = search.best_plans(request, options, edit survey)
+  checked(found, [request], survey, options.max_steps)
+}
+
+// Returns the best rooms to give all of `dates`, with the best plan for each. It books nothing and
+// moves nothing.
+export fn find_series_plans(caller: Caller, dates: [Meeting], options: Options) -> Outcome
+    fails Problem {
+  in_order = dates.sorted_by(date => date.span.start)
+  if dates.is_empty() { fail :no_dates }
+  if dates.any(date => date.span.is_empty()) { fail :empty_meeting }
+  for at in 1..in_order.size {
+    if in_order[at].span.start < in_order[at - 1].span.end { fail :overlapping_dates }
+  }
+
+  var survey = Survey.for_series(caller, in_order)
+  checked_series_search(in_order, options, edit survey) catch Canceled(_) { fail :canceled }
+}
+
+fn checked_series_search(dates: [Meeting], options: Options, edit survey: Survey) -> Outcome {
+  found = search.best_series_plans(dates, options, edit survey)
+  checked(found, dates, survey, options.max_steps)
+}
+
+// Returns the plans that there are steps enough to check, and the gaps.
+fn checked(
+  take found: Found,
+  requests: [Meeting],
+  survey: Survey,
+  max_steps: StepCount,
+) -> Outcome {
   var plans = found.plans, gaps = survey.gaps
-  checked_count = check_plans(plans, [request], survey, options.max_steps)
+  checked_count = check_plans(plans, requests, survey, max_steps)
   if found.ran_out_of_steps or checked_count < plans.size { gaps.push(:out_of_steps) }
   plans.truncate(checked_count)
   Outcome { plans, gaps }

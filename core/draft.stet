@@ -9,8 +9,9 @@ import ./steps { Steps }
 import ./survey { Survey }
 
 pub type Draft {
-  request: BookingId,
-  // The new meeting, and then each booking that has lost its room, in that order.
+  // How many new meetings there are. They all go to one room.
+  request_count: Int,
+  // The new meetings, and then each booking that has lost its room, in that order.
   displaced: Set<BookingId>,
   placed: Map<BookingId, Placement> = Map(),
   // When each room is taken by meetings that were placed in it, in order. They never overlap.
@@ -25,11 +26,13 @@ type Placement {
   arrival_at: Int,
 }
 
-pub fn Draft.new(request: BookingId) -> Draft { Draft { request, displaced: Set.of([request]) } }
+pub fn Draft.new(requests: [BookingId]) -> Draft {
+  Draft { request_count: requests.size, displaced: Set.of(requests) }
+}
 
 // Returns the cost so far. A meeting that's waiting already counts as a move.
 pub fn Draft.cost(self) -> Cost {
-  Cost { moves: @displaced.size - 1, building_changes: @building_changes }
+  Cost { moves: @displaced.size - @request_count, building_changes: @building_changes }
 }
 
 pub fn Draft.waiting(self) -> List<BookingId> {
@@ -76,11 +79,14 @@ pub fn Draft.undo(edit self) {
 }
 
 // Returns the length of the longest chain that leads to each displaced meeting. A chain starts at
-// the new meeting, goes from a meeting to one that was in its new room, and visits none twice.
+// a new meeting, goes from a meeting to one that was in its new room, and visits none twice.
 // Further placements only lengthen chains, so a draft that's too deep can't recover.
 pub fn Draft.depths(self, edit steps: Steps) -> Map<BookingId, Int> {
   var depths = Map<BookingId, Int>(), chain = Set<BookingId>()
-  @follow_chains(@request, edit chain, edit depths, edit steps)
+  for at in 0..@request_count {
+    @follow_chains(@displaced.key_at(at), edit chain, edit depths, edit steps)
+  }
+
   depths
 }
 
@@ -107,7 +113,7 @@ fn Draft.follow_chains(
 
 // Returns a finished draft as a plan. The last meeting to be displaced comes first.
 pub fn Draft.plan(self, graph: Graph, survey: Survey) -> Plan {
-  room = graph.rooms[@placed[@request].destination.room]
+  room = graph.rooms[@placed[@displaced.key_at(0)].destination.room]
   var moves = List<Move>(), touched = Set.of([room.id])
   for id in reverse @displaced.keys() {
     booking = graph.bookings[id]

@@ -45,6 +45,10 @@ pub fn Graph.booking_id(edit self, booking: Booking) -> BookingId {
   id
 }
 
+pub fn Graph.request_id(edit self, request: Meeting) -> BookingId {
+  @booking_id(Booking { meeting: request, home: none })
+}
+
 fn Graph.room_id(edit self, room: Room) -> RoomId {
   if @room_ids.get(room.id) is some(known) { return known }
 
@@ -52,6 +56,20 @@ fn Graph.room_id(edit self, room: Room) -> RoomId {
   id = RoomId.at(@rooms, @rooms.size - 1)
   @room_ids[room.id] = id
   id
+}
+
+// Returns the rooms that suit a booking, as the service listed them.
+pub fn Graph.suitable_rooms(
+  edit self,
+  id: BookingId,
+  edit survey: Survey,
+  edit steps: Steps,
+) -> List<RoomId> {
+  claim follows_answers(old survey, survey)
+
+  room_ids = survey.suitable_rooms(@bookings[id].meeting).map(room => @room_id(room))
+  steps.spend(steps_per_new_destination * room_ids.size)
+  room_ids
 }
 
 // Returns a booking's destinations, in the order that the service listed the rooms.
@@ -67,8 +85,7 @@ pub fn Graph.destinations(
 
   // Every room is numbered first, so that its building is kept even if a read outdates the graph.
   booking = @bookings[id]
-  room_ids = survey.suitable_rooms(booking.meeting).map(room => @room_id(room))
-  steps.spend(steps_per_new_destination * room_ids.size)
+  room_ids = @suitable_rooms(id, edit survey, edit steps)
 
   var found = List<Destination>(), seen = Set<RoomId>()
   for room_id in room_ids {
@@ -82,7 +99,8 @@ pub fn Graph.destinations(
   @explored[id]
 }
 
-fn Graph.destination(
+// Returns none if a pinned meeting is in the way, or the room couldn't be read for that time.
+pub fn Graph.destination(
   edit self,
   booking: Booking,
   room: RoomId,

@@ -1,12 +1,12 @@
 // Finds the best plans by iterative deepening. It looks for plans with no moves, then for those
 // with one, and so on, so it only reads the calendars that short plans could use.
 
-part bounds
+part bounds, series
 
 import ./answers { follows_answers }
 import ./campus { Canceled, Meeting, Time }
 import ./draft { Draft }
-import ./graph { Booking, BookingId, Destination, Graph, Outdated }
+import ./graph { Booking, BookingId, Destination, Graph, Outdated, RoomId }
 import ./plan { Move, Plan }
 import ./ranking { Cost, PlanCount, Shortlist }
 import ./steps { OutOfSteps, StepCount, Steps }
@@ -43,6 +43,8 @@ type Search {
   move_limit: Int = 0,
   // The fewest moves that a draft needed, of those that were over this round's limit.
   next_move_limit: Int? = none,
+  // If this is set, the round ends at its first plan, even if that has fewer moves than the limit.
+  takes_first: Bool = false,
 }
 
 pub data Found { plans: List<Plan>, ran_out_of_steps: Bool }
@@ -51,7 +53,7 @@ pub fn best_plans(request: Meeting, options: Options, edit survey: Survey) -> Fo
   claim follows_answers(old survey, survey)
 
   steps = Steps.new(survey.caller, options.max_steps)
-  var search = Search.new(request, options, Graph.new(), steps)
+  var search = Search.new([request], options, Graph.new(), steps)
 
   // The plans of earlier tries, in case the steps run out before they're found again.
   var earlier = List<Plan>()
@@ -65,7 +67,7 @@ pub fn best_plans(request: Meeting, options: Options, edit survey: Survey) -> Fo
         Outdated(_) => {
           earlier.append(search.shortlist.best_first())
           search.graph.forget_destinations()
-          search = Search.new(request, options, search.graph, search.steps)
+          search = Search.new([request], options, search.graph, search.steps)
           continue
         }
         OutOfSteps(_) => {
@@ -100,8 +102,8 @@ fn best_of_tries(take plans: List<Plan>, max_plans: PlanCount, survey: Survey) -
   shortlist.best_first()
 }
 
-fn Search.new(request: Meeting, options: Options, take graph: Graph, steps: Steps) -> Search {
-  draft = Draft.new(graph.booking_id(Booking { meeting: request, home: none }))
+fn Search.new(requests: [Meeting], options: Options, take graph: Graph, steps: Steps) -> Search {
+  draft = Draft.new(requests.map(request => graph.request_id(request)))
   Search {
     max_depth: options.max_depth,
     graph,
@@ -128,7 +130,7 @@ fn Search.finish_draft(edit self, edit survey: Survey) {
   needs = @promising_needs(edit survey) else return
   need = hardest(take needs) else {
     // A plan with fewer moves was offered in an earlier round.
-    if @spare_moves() == 0 { @offer_draft(survey) }
+    if @spare_moves() == 0 or @takes_first { @offer_draft(survey) }
     return
   }
 
@@ -198,6 +200,8 @@ fn Search.spare_moves(self) -> Int { @move_limit - @draft.cost().moves }
 
 // Returns whether a plan of this round would make the shortlist with so many more building changes.
 fn Search.could_rank(self, extra_changes: Int) -> Bool {
+  if @takes_first { return not @shortlist.is_full() }
+
   building_changes = @draft.cost().building_changes + extra_changes
   @shortlist.has_room_for(Cost { moves: @move_limit, building_changes })
 }

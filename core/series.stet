@@ -1,0 +1,168 @@
+// Finds the best plan for each of the best rooms for a series. The rooms take turns, and each turn
+// allows a room more moves, so the easy rooms have plans before the hard ones can use up the steps.
+
+part of search
+
+// A date, and the bookings that are in its way in one room.
+data Visit { date: BookingId, destination: Destination }
+
+// A room that suits every date, and what's known so far of freeing it.
+type Candidate {
+  visits: List<Visit>,
+  // No plan has fewer moves.
+  fewest_moves: Int = 0,
+  // One with just that many moves, though another may change fewer buildings.
+  plan: Plan? = none,
+}
+
+// The dates have to be in order of time, and not overlap.
+pub fn best_series_plans(dates: [Meeting], options: Options, edit survey: Survey) -> Found {
+  claim follows_answers(old survey, survey)
+
+  var search = Search.new([], options, Graph.new(), Steps.new(survey.caller, options.max_steps))
+  date_ids = dates.map(date => search.graph.request_id(date))
+
+  // The plans of earlier tries, in case the steps run out before they're found again.
+  var earlier = List<Plan>()
+  loop {
+    var plans = Map<Text, Plan>()
+    search.free_rooms(date_ids, options.max_plans, edit plans, edit survey) catch problem {
+      match problem {
+        Outdated(_) => {
+          earlier.append(plans.values())
+          search.graph.forget_destinations()
+          continue
+        }
+        OutOfSteps(_) => {
+          best = best_of_rooms(earlier + plans.values(), options.max_plans, survey)
+          return Found { plans: best, ran_out_of_steps: true }
+        }
+        Canceled(canceled) => fail canceled
+      }
+    }
+
+    best = best_of_rooms(plans.values(), options.max_plans, survey)
+    return Found { plans: best, ran_out_of_steps: false }
+  }
+}
+
+// Returns the best plans that aren't outdated, with at most one for each room.
+fn best_of_rooms(take plans: List<Plan>, max_plans: PlanCount, survey: Survey) -> List<Plan> {
+  var shortlist = Shortlist.new(max_plans), seen = Set<Text>()
+  for found in take best_of_tries(plans, Int.max_value(), survey) {
+    if seen.add(found.room.id) { shortlist.offer(found) }
+  }
+
+  shortlist.best_first()
+}
+
+// Keeps each room's best plan so far in `plans`, so that they outlast a search that's cut short.
+fn Search.free_rooms(
+  edit self,
+  dates: [BookingId],
+  max_plans: PlanCount,
+  edit plans: Map<Text, Plan>,
+  edit survey: Survey,
+) {
+  claim follows_answers(old survey, survey)
+
+  var waiting = @candidates(dates, edit survey), freed = List<Candidate>()
+  var leaders = Shortlist.new(max_plans)
+  while not waiting.is_empty() {
+    waiting.sort_by(candidate => candidate.fewest_moves)
+    var next = List<Candidate>()
+    for candidate in take waiting {
+      if not leaders.has_room_for(candidate.lowest_cost()) { break }
+
+      advanced = @advanced(candidate, edit survey) else continue
+      if advanced.plan is some(found) {
+        plans[found.room.id] = found
+        leaders.offer(found)
+        freed.push(advanced)
+      } else {
+        next.push(advanced)
+      }
+    }
+
+    waiting = next
+  }
+
+  // Changes of building are slow to rule out, so that's left until it's known where they matter.
+  freed.sort_by(candidate => candidate.fewest_moves)
+  leaders = Shortlist.new(max_plans)
+  for candidate in freed {
+    if not leaders.has_room_for(candidate.lowest_cost()) { break }
+
+    best = @best_plan(candidate, edit survey)
+    plans[best.room.id] = best
+    leaders.offer(best)
+  }
+}
+
+fn Candidate.lowest_cost(self) -> Cost { Cost { moves: @fewest_moves, building_changes: 0 } }
+
+// Returns the rooms that suit every date, and were read with nothing pinned in any date's way.
+fn Search.candidates(edit self, dates: [BookingId], edit survey: Survey) -> List<Candidate> {
+  claim follows_answers(old survey, survey)
+
+  var suited = List<Set<RoomId>>()
+  for date in dates {
+    suited.push(Set.of(@graph.suitable_rooms(date, edit survey, edit @steps)))
+  }
+
+  var candidates = List<Candidate>()
+  for room in suited[0] {
+    if not suited.all(rooms => rooms.has(room)) { continue }
+    if @visits(dates, room, edit survey) is some(visits) { candidates.push(Candidate { visits }) }
+  }
+
+  candidates
+}
+
+fn Search.visits(edit self, dates: [BookingId], room: RoomId, edit survey: Survey) -> List<Visit>? {
+  claim follows_answers(old survey, survey)
+
+  var visits = List<Visit>()
+  for date in dates {
+    destination = try @graph.destination(@graph.bookings[date], room, edit survey, edit @steps)
+    visits.push(Visit { date, destination })
+  }
+
+  visits
+}
+
+// Finds a candidate a plan, or else raises its fewest moves. Returns none if it can't be freed.
+fn Search.advanced(edit self, take candidate: Candidate, edit survey: Survey) -> Candidate? {
+  claim follows_answers(old survey, survey)
+
+  @takes_first = true
+  candidate.plan = @try_visits(candidate.visits, candidate.fewest_moves, edit survey)
+  if candidate.plan is none { candidate.fewest_moves = try @next_move_limit }
+  candidate
+}
+
+fn Search.best_plan(edit self, candidate: Candidate, edit survey: Survey) -> Plan {
+  claim follows_answers(old survey, survey)
+
+  @takes_first = false
+  @try_visits(candidate.visits, candidate.fewest_moves, edit survey) else panic("it was freed")
+}
+
+// Runs one round of the search, with these dates already in their room.
+fn Search.try_visits(edit self, visits: [Visit], move_limit: Int, edit survey: Survey) -> Plan? {
+  claim follows_answers(old survey, survey)
+
+  @steps.spend(visits.sum(visit => 1 + visit.destination.occupants.size))
+  @draft = Draft.new(visits.map(visit => visit.date))
+  for visit in visits {
+    @draft.place(visit.date, @graph.bookings[visit.date].meeting.span, visit.destination)
+  }
+
+  @shortlist = Shortlist.new(1)
+  @move_limit = move_limit
+  @next_move_limit = none
+  if @can_afford(0) { @finish_draft(edit survey) }
+
+  var found = replace(edit @shortlist, Shortlist.new(1)).best_first()
+  found.pop()
+}

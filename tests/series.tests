@@ -1,0 +1,95 @@
+// Rooms a1, a2 and a3 are in one building, and d1 is in another.
+
+import ../core/campus { Campus, Meeting }
+import ../core/fake_campus { FakeCampus, meeting, pinned }
+import ../core/search { Options }
+import ../makeroom { find_series_plans }
+
+with Campus = FakeCampus {}
+
+const hours_per_week = 7 * 24
+
+fn weekly(id: Str, week: Int) -> Meeting {
+  start = (week - 1) * hours_per_week + 10
+  meeting(id, start, start + 1)
+}
+
+const term: List<Meeting> = [weekly("class", 1), weekly("class", 2), weekly("class", 3)]
+const expo = meeting("expo", 0, 15 * 24)
+
+// Describes each plan as its room and then its moves by name, as in "a1 p>a3".
+fn plans(dates: [Meeting] = term, options: Options = Options {}) -> List<Text> {
+  find_series_plans(0, dates, options).plans.map(
+    plan => plan.room.id
+      + plan.moves.map(move => " {move.meeting.id}>{move.to.id}").sorted().join("")
+  )
+}
+
+fn FakeCampus.book_three_classes(edit self) {
+  @suit("class", "a1 a2")
+  @book("a1", weekly("p", 1), suits: "d1 a3")
+  @book("a1", weekly("q", 2), suits: "d1 a3")
+  @book("a2", weekly("r", 3), suits: "d1 a3")
+}
+
+test "each room has its best plan, and they rank by moves over all dates" {
+  Campus.book_three_classes()
+  expect plans(each(term, term.reversed())) == ["a2 r>a3", "a1 p>a3 q>a3"]
+  expect plans(term, Options { max_plans: 1 }) == ["a2 r>a3"]
+  expect plans(term[..1]) == ["a2", "a1 p>a3"]
+}
+
+test "a room that doesn't suit every date isn't read" {
+  Campus.book_three_classes()
+  Campus.suit("exam", "a1")
+  expect plans(term[..2] + [weekly("exam", 3)]) == ["a1 p>a3 q>a3"]
+  expect Campus.calendar(room: "a2") never called
+}
+
+test "a booking in the way of several dates moves once, and counts once" {
+  Campus.suit("class", "a2 a1")
+  Campus.book("a1", expo, suits: "d1")
+  for week in 1..=2 { Campus.book("a2", weekly("p", week), suits: "a3") }
+  expect plans() == ["a1 expo>d1", "a2 p>a3 p>a3"]
+
+  Campus.book("d1", pinned("exam", 9 * 24, 9 * 24 + 1))
+  expect plans() == ["a2 p>a3 p>a3"]
+}
+
+test "a move that no date would choose alone is best if the dates share it" {
+  Campus.suit("class", "a1")
+  Campus.book("a2", expo, suits: "a3")
+  for week in 1..=3 {
+    Campus.book("a1", weekly("p", week), suits: "a4 a2")
+    Campus.book("a4", weekly("q", week), suits: "a5")
+  }
+
+  expect plans() == ["a1 expo>a3 p>a2 p>a2 p>a2"]
+}
+
+test "no booking is asked about if enough rooms are free" {
+  Campus.book_three_classes()
+  Campus.suit("class", "a1 a2 a3")
+  expect plans(term, Options { max_plans: 1 }) == ["a3"]
+  expect Campus.suitable_rooms.calls.size == term.size
+}
+
+test "a series needs dates that have a length and don't overlap" {
+  expect find_series_plans(0, [], Options {}) fails :no_dates
+  expect plans([term[0], term[1], meeting("class", 400, each(399, 400))]) fails :empty_meeting
+  expect plans([term[0], term[1], each(term[0], meeting("long", 0, 11))]) fails :overlapping_dates
+  expect Campus.calendar never called and Campus.suitable_rooms never called
+
+  Campus.suit("class", "a1")
+  expect plans([meeting("class", 11, 12), meeting("class", 10, 11)]) == ["a1"]
+}
+
+test "a cancel is a failure, whichever question it comes before" {
+  Campus.book_three_classes()
+  options = Options { max_steps: 4000 }
+  question_count = each(0..18)
+  for _ in 0..question_count { Campus.is_canceled.answer_next(false) }
+  Campus.is_canceled.answer_next(true)
+  expect plans(term, options) fails :canceled
+  expect Campus.read_count + Campus.suitable_rooms.calls.size == question_count
+}
