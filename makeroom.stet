@@ -5,7 +5,7 @@ import ./core/campus { Caller, Canceled, Meeting }
 import ./core/plan { Plan }
 import ./core/ranking
 import ./core/rules { keeps_every_rule }
-import ./core/search { Found, Options }
+import ./core/search { Found, Options, Trouble }
 import ./core/steps { OutOfSteps, StepCount, Steps }
 import ./core/survey { Gap, Survey }
 
@@ -14,6 +14,8 @@ pub data Outcome {
   plans: List<Plan>,
   // If there are any gaps, the plans are still safe, but others may have been missed.
   gaps: List<Gap>,
+  // Only for a series with no plan and no gap: each room that suits some date, in order of ID.
+  trouble: List<Trouble> = [],
 }
 
 pub type Problem =
@@ -103,7 +105,7 @@ fn checked(
   checked_count = check_plans(plans, requests, survey, max_steps)
   if found.ran_out_of_steps or checked_count < plans.size { gaps.push(:out_of_steps) }
   plans.truncate(checked_count)
-  Outcome { plans, gaps }
+  Outcome { plans, gaps, trouble: found.trouble }
 }
 
 // Checks plans in order until the steps run out, and returns how many it checked. It has steps of

@@ -1,10 +1,10 @@
 // Finds the best plans by iterative deepening. It looks for plans with no moves, then for those
 // with one, and so on, so it only reads the calendars that short plans could use.
 
-part bounds, series
+part bounds, series, trouble
 
 import ./answers { follows_answers }
-import ./campus { Canceled, Meeting, Time }
+import ./campus { Canceled, Meeting, Room, Time }
 import ./draft { Draft }
 import ./graph { Booking, BookingId, Destination, Graph, Outdated, RoomId }
 import ./plan { Move, Plan }
@@ -47,7 +47,7 @@ type Search {
   takes_first: Bool = false,
 }
 
-pub data Found { plans: List<Plan>, ran_out_of_steps: Bool }
+pub data Found { plans: List<Plan>, ran_out_of_steps: Bool, trouble: List<Trouble> = [] }
 
 pub fn best_plans(request: Meeting, options: Options, edit survey: Survey) -> Found {
   claim follows_answers(old survey, survey)

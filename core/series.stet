@@ -26,7 +26,10 @@ pub fn best_series_plans(dates: [Meeting], options: Options, edit survey: Survey
   var earlier = List<Plan>()
   loop {
     var plans = Map<Text, Plan>()
-    search.free_rooms(date_ids, options.max_plans, edit plans, edit survey) catch problem {
+    trouble = {
+      search.free_rooms(date_ids, options.max_plans, edit plans, edit survey)
+      if plans.is_empty() { search.list_trouble(date_ids, edit survey) } else { [] }
+    } catch problem {
       match problem {
         Outdated(_) => {
           earlier.append(plans.values())
@@ -42,7 +45,7 @@ pub fn best_series_plans(dates: [Meeting], options: Options, edit survey: Survey
     }
 
     best = best_of_rooms(plans.values(), options.max_plans, survey)
-    return Found { plans: best, ran_out_of_steps: false }
+    return Found { plans: best, ran_out_of_steps: false, trouble }
   }
 }
 
@@ -105,11 +108,7 @@ fn Candidate.lowest_cost(self) -> Cost { Cost { moves: @fewest_moves, building_c
 fn Search.candidates(edit self, dates: [BookingId], edit survey: Survey) -> List<Candidate> {
   claim follows_answers(old survey, survey)
 
-  var suited = List<Set<RoomId>>()
-  for date in dates {
-    suited.push(Set.of(@graph.suitable_rooms(date, edit survey, edit @steps)))
-  }
-
+  suited = @suitable_rooms(dates, edit survey)
   var candidates = List<Candidate>()
   for room in suited[0] {
     if not suited.all(rooms => rooms.has(room)) { continue }
@@ -117,6 +116,18 @@ fn Search.candidates(edit self, dates: [BookingId], edit survey: Survey) -> List
   }
 
   candidates
+}
+
+// Returns the rooms that suit each date.
+fn Search.suitable_rooms(edit self, dates: [BookingId], edit survey: Survey) -> List<Set<RoomId>> {
+  claim follows_answers(old survey, survey)
+
+  var suited = List<Set<RoomId>>()
+  for date in dates {
+    suited.push(Set.of(@graph.suitable_rooms(date, edit survey, edit @steps)))
+  }
+
+  suited
 }
 
 fn Search.visits(edit self, dates: [BookingId], room: RoomId, edit survey: Survey) -> List<Visit>? {

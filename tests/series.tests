@@ -1,9 +1,10 @@
 // Rooms a1, a2 and a3 are in one building, and d1 is in another.
 
 import ../core/campus { Campus, Meeting }
-import ../core/fake_campus { FakeCampus, meeting, pinned }
+import ../core/fake_campus { FakeCampus, meeting, nanos_per_hour, pinned }
 import ../core/search { Options }
-import ../makeroom { find_series_plans }
+import ../core/survey { Gap }
+import ../makeroom { Outcome, find_series_plans }
 
 with Campus = FakeCampus {}
 
@@ -72,6 +73,51 @@ test "no booking is asked about if enough rooms are free" {
   Campus.suit("class", "a1 a2 a3")
   expect plans(term, Options { max_plans: 1 }) == ["a3"]
   expect Campus.suitable_rooms.calls.size == term.size
+}
+
+// Describes each room that's listed, with the hours at which its dates start, as in "a1 10 178".
+fn trouble(dates: [Meeting] = term, options: Options = Options {}) -> List<Text> {
+  outcome = find_series_plans(0, dates, options)
+  expect outcome.plans.is_empty() and outcome.gaps.is_empty()
+  outcome.trouble.map(
+    listed => listed.room.id
+      + listed.dates.map(date => " {date.span.start / nanos_per_hour}").join("")
+  )
+}
+
+test "with no plan, each room is listed with the dates that it can't have" {
+  Campus.suit("class", "a2 a1")
+  Campus.book("a1", weekly("p", 1), suits: "a3")
+  Campus.book("a1", Meeting { ..weekly("q", 2), is_pinned: true }, suits: "a3")
+  Campus.book("a2", weekly("stuck", 3))
+  expect trouble() == ["a1 178", "a2 346"]
+  expect trouble(term.reversed(), Options { max_depth: 0 }) == ["a1 10 178", "a2 346"]
+
+  Campus.suit("exam", "d1 a2")
+  expect trouble(term[..2] + [weekly("exam", 3)]) == ["a1 178 346", "a2 346", "d1 10 178"]
+}
+
+test "a gap that's only met in listing the trouble means that there's no list" {
+  Campus.suit("class", "a1")
+  Campus.suit("exam", "a2")
+  Campus.book("a1", weekly("p", 2), suits: "a3")
+  gap: Gap = match each(0..3) {
+    0 => {
+      Campus.unreadable.push("a3")
+      :unreadable_calendar("a3")
+    }
+    1 => {
+      Campus.changing.push("a1")
+      :changed_calendar("a1")
+    }
+    else => {
+      Campus.suitable.swap_remove("p")
+      :unknown_rooms(weekly("p", 2))
+    }
+  }
+
+  expect find_series_plans(0, term[..2] + [weekly("exam", 3)], Options {})
+    == Outcome { plans: [], gaps: [gap] }
 }
 
 test "a series needs dates that have a length and don't overlap" {

@@ -212,6 +212,17 @@ fn World.expect_best(self, plans: [Plan], options: Options) {
   expect Set.of(plans.map(found => found.room.id)).size == plans.size
 }
 
+// Returns each room that suits a date, with the dates that it can't have alone.
+fn World.trouble(self, max_depth: Int) -> List<(Text, List<Meeting>)> {
+  room_ids
+    .filter(room => @dates.any(date => (@campus.rooms_for(date) else []).has(room)))
+    .map(room => (room, @dates.filter(date => not @can_have_alone(room, date, max_depth))))
+}
+
+fn World.can_have_alone(self, room: Text, date: Meeting, max_depth: Int) -> Bool {
+  World { ..self, dates: [date] }.best_for(room, max_depth) is not none
+}
+
 fn World.search(self, options: Options) -> (Outcome, List<Read>) {
   var campus = copy @campus
   outcome = with Campus = edit campus { find_series_plans(0, @dates, options) }
@@ -224,12 +235,16 @@ fn compare(world: World) {
     (outcome, _) = world.search(options)
     expect outcome.gaps.is_empty()
     world.expect_best(outcome.plans, options)
+    expect outcome.trouble.map(listed => (listed.room.id, listed.dates))
+      == if outcome.plans.is_empty() { world.trouble(max_depth) } else { [] }
   }
 }
 
-test "the plans are the model's best, on any campus" (seed: u64) { compare(any_world(seed)) }
+test "the plans and the trouble are the model's, on any campus" (seed: u64) {
+  compare(any_world(seed))
+}
 
-test "the plans are the model's best, on campuses that include long plans and shared moves" {
+test "they're the model's on campuses that include long plans and shared moves" {
   set_time_limit(120s)
   var long_count = 0, shared_count = 0
   for seed in 0..600 {
@@ -302,6 +317,7 @@ test "whichever reads fail or change, the plans are the best that need only the 
     for max_plans in [1, 5] {
       var world = flaky_world(u64(seed))
       (outcome, reads) = world.search(Options { max_plans })
+      expect outcome.gaps.is_empty() or outcome.trouble.is_empty()
       world.go_by(reads)
       world.expect_best(outcome.plans, Options { max_plans })
 
@@ -346,6 +362,7 @@ test "a search that runs out of steps says so, and returns the whole plans that 
         break
       }
 
+      expect outcome.trouble.is_empty()
       if not outcome.plans.is_empty() { cut_short_count += 1 }
       rooms = Set.of(outcome.plans.map(found => found.room.id))
       expect rooms.size == outcome.plans.size

@@ -1,0 +1,46 @@
+// Says which dates are the trouble, for a series that has no plan.
+
+part of search
+
+// A room that suits some date, and the dates that it couldn't have even if each were asked for
+// alone.
+pub data Trouble { room: Room, dates: List<Meeting> }
+
+// Lists the rooms in order of ID. It gives up and lists none if there's a gap, since a date that
+// looks like trouble then might not be.
+fn Search.list_trouble(edit self, dates: [BookingId], edit survey: Survey) -> List<Trouble> {
+  claim follows_answers(old survey, survey)
+
+  if not survey.gaps.is_empty() { return [] }
+
+  suited = @suitable_rooms(dates, edit survey)
+  var rooms = Set<RoomId>()
+  for some_rooms in suited { rooms.add_all(some_rooms) }
+
+  var trouble = List<Trouble>()
+  for room in rooms {
+    var lost = List<Meeting>()
+    for at, date in dates {
+      if not (suited[at].has(room) and @can_free(room, date, edit survey)) {
+        @steps.spend(steps_per_placement)
+        lost.push(@graph.bookings[date].meeting)
+      }
+
+      if not survey.gaps.is_empty() { return [] }
+    }
+
+    trouble.push(Trouble { room: @graph.rooms[room], dates: lost })
+  }
+
+  trouble.sort_by(listed => listed.room.id[..])
+  trouble
+}
+
+// Returns whether there's any plan that gives one date this room.
+fn Search.can_free(edit self, room: RoomId, date: BookingId, edit survey: Survey) -> Bool {
+  claim follows_answers(old survey, survey)
+
+  visits = @visits([date], room, edit survey) else return false
+  @takes_first = true
+  @try_visits(visits, Int.max_value(), edit survey) is not none
+}
