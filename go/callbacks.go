@@ -12,7 +12,7 @@ import (
 	"unicode/utf8"
 )
 
-// search is the Go side of one call of FindPlans.
+// search is the Go side of one call of FindPlans or FindSeriesPlans.
 type search struct {
 	ctx      context.Context
 	campus   Campus
@@ -93,7 +93,8 @@ func makeroomIsCanceled(caller C.uint64_t) C.bool {
 // The library would stop the whole search at a string that isn't UTF-8, so it's refused here.
 func (r Room) hasInvalidText() bool { return !utf8.ValidString(r.ID) || !utf8.ValidString(r.Building) }
 
+func (m Meeting) hasInvalidText() bool { return !utf8.ValidString(m.ID) }
+
 func (c Calendar) hasInvalidText() bool {
-	return !utf8.ValidString(c.Version) ||
-		slices.ContainsFunc(c.Meetings, func(m Meeting) bool { return !utf8.ValidString(m.ID) })
+	return !utf8.ValidString(c.Version) || slices.ContainsFunc(c.Meetings, Meeting.hasInvalidText)
 }

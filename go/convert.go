@@ -133,8 +133,19 @@ func (s *search) goGap(gap *C.makeroom_Gap) error {
 	}
 }
 
-func (s *search) goResult(outcome *C.makeroom_Outcome) Result {
-	var result Result
+func (s *search) goTrouble(listed C.makeroom_Trouble) Trouble {
+	trouble := Trouble{Room: goRoom(listed.room)}
+	for _, date := range unsafe.Slice(listed.dates.data, listed.dates.size) {
+		trouble.Dates = append(trouble.Dates, s.goMeeting(date))
+	}
+	return trouble
+}
+
+func (s *search) goResult(outcome *C.makeroom_Outcome) SeriesResult {
+	var result SeriesResult
+	for _, listed := range unsafe.Slice(outcome.trouble.data, outcome.trouble.size) {
+		result.Trouble = append(result.Trouble, s.goTrouble(listed))
+	}
 	for _, plan := range unsafe.Slice(outcome.plans.data, outcome.plans.size) {
 		result.Plans = append(result.Plans, s.goPlan(plan))
 	}

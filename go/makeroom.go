@@ -13,7 +13,8 @@ import (
 	"fmt"
 	"runtime"
 	"runtime/cgo"
-	"unicode/utf8"
+	"slices"
+	"time"
 	"unsafe"
 )
 
@@ -40,28 +41,56 @@ func DefaultOptions() Options {
 // Times in the callbacks and the plans are in meeting.Start's location. Any number of goroutines
 // may search at once.
 func FindPlans(ctx context.Context, campus Campus, meeting Meeting, options Options) (Result, error) {
-	if options.MaxDepth < 0 || options.MaxPlans < 1 || options.MaxSteps < 1 {
-		return Result{}, fmt.Errorf("%w: %+v is out of range", ErrInvalid, options)
+	result, err := newSearch(ctx, campus, meeting.Start.Location()).find(forMeeting, []Meeting{meeting}, options)
+	return result.Result, err
+}
+
+// FindSeriesPlans returns the best rooms to give all the dates of a series, with the best plan for
+// each. It books nothing and moves nothing. The dates may be in any order, and may not overlap.
+//
+// Its errors are those of FindPlans. With no plans and no error, the result's Trouble says which
+// dates each room can't have. Times are in the location of the earliest date's Start.
+func FindSeriesPlans(ctx context.Context, campus Campus, dates []Meeting, options Options) (SeriesResult, error) {
+	location := time.UTC // With no dates, no time comes back.
+	if len(dates) > 0 {
+		location = slices.MinFunc(dates, func(a, b Meeting) int { return a.Start.Compare(b.Start) }).Start.Location()
 	}
-	if !utf8.ValidString(meeting.ID) {
-		return Result{}, fmt.Errorf("%w: the meeting's ID isn't UTF-8", ErrInvalid)
+	return newSearch(ctx, campus, location).find(forSeries, dates, options)
+}
+
+// export calls one of the library's functions.
+type export func(*C.makeroom_Heap, C.uint64_t, C.makeroom_MeetingSlice, *C.makeroom_Options, *C.makeroom_OutcomeOrProblem) bool
+
+func forMeeting(heap *C.makeroom_Heap, caller C.uint64_t, requests C.makeroom_MeetingSlice, limits *C.makeroom_Options, answer *C.makeroom_OutcomeOrProblem) bool {
+	return C.makeroom_try_find_plans(heap, caller, requests.data, limits, answer) == C.makeroom_RETURNED
+}
+
+func forSeries(heap *C.makeroom_Heap, caller C.uint64_t, requests C.makeroom_MeetingSlice, limits *C.makeroom_Options, answer *C.makeroom_OutcomeOrProblem) bool {
+	return C.makeroom_try_find_series_plans(heap, caller, requests, limits, answer) == C.makeroom_RETURNED
+}
+
+func (s *search) find(call export, meetings []Meeting, options Options) (SeriesResult, error) {
+	if options.MaxDepth < 0 || options.MaxPlans < 1 || options.MaxSteps < 1 {
+		return SeriesResult{}, fmt.Errorf("%w: %+v is out of range", ErrInvalid, options)
+	}
+	if slices.ContainsFunc(meetings, Meeting.hasInvalidText) {
+		return SeriesResult{}, fmt.Errorf("%w: the meeting's ID isn't UTF-8", ErrInvalid)
 	}
 
-	s := newSearch(ctx, campus, meeting.Start.Location())
-	result, err := s.run(meeting, options)
+	result, err := s.run(call, meetings, options)
 	switch {
 	case s.panicked != nil:
 		panic(s.panicked)
-	case ctx.Err() != nil:
+	case s.ctx.Err() != nil:
 		// A callback that failed because of this would otherwise look like a gap.
-		return Result{}, ctx.Err()
+		return SeriesResult{}, s.ctx.Err()
 	case len(result.Plans) == 0 && len(result.Gaps) > 0:
 		return result, fmt.Errorf("%w: %w", ErrInconclusive, errors.Join(result.Gaps...))
 	}
 	return result, err
 }
 
-func (s *search) run(meeting Meeting, options Options) (Result, error) {
+func (s *search) run(call export, meetings []Meeting, options Options) (SeriesResult, error) {
 	handle := cgo.NewHandle(s)
 	defer handle.Delete()
 	defer s.answerPins.Unpin()
@@ -73,7 +102,7 @@ func (s *search) run(meeting Meeting, options Options) (Result, error) {
 
 	var pins runtime.Pinner
 	defer pins.Unpin()
-	request := cMeeting(&pins, meeting)
+	requests := C.makeroom_MeetingSlice{data: cItems(&pins, meetings, cMeeting), size: C.size_t(len(meetings))}
 	limits := C.makeroom_Options{
 		max_depth: C.int64_t(options.MaxDepth),
 		max_plans: C.int64_t(options.MaxPlans),
@@ -85,12 +114,12 @@ func (s *search) run(meeting Meeting, options Options) (Result, error) {
 	runtime.LockOSThread()
 	var answer C.makeroom_OutcomeOrProblem
 	var err error
-	if C.makeroom_try_find_plans(heap, C.uint64_t(handle), &request, &limits, &answer) != C.makeroom_RETURNED {
+	if !call(heap, C.uint64_t(handle), requests, &limits, &answer) {
 		err = fmt.Errorf("makeroom: the search stopped: %s", C.GoString(C.makeroom_stopped()))
 	}
 	runtime.UnlockOSThread()
 	if err != nil {
-		return Result{}, err
+		return SeriesResult{}, err
 	}
 
 	payload := unsafe.Pointer(&answer.anon0)
@@ -99,9 +128,13 @@ func (s *search) run(meeting Meeting, options Options) (Result, error) {
 	}
 	switch problem := *(*C.makeroom_Problem)(payload); problem {
 	case C.makeroom_Problem_empty_meeting:
-		return Result{}, fmt.Errorf("%w: the meeting doesn't end after it starts", ErrInvalid)
+		return SeriesResult{}, fmt.Errorf("%w: the meeting doesn't end after it starts", ErrInvalid)
+	case C.makeroom_Problem_no_dates:
+		return SeriesResult{}, fmt.Errorf("%w: the series has no dates", ErrInvalid)
+	case C.makeroom_Problem_overlapping_dates:
+		return SeriesResult{}, fmt.Errorf("%w: two dates overlap", ErrInvalid)
 	case C.makeroom_Problem_canceled:
-		return Result{}, context.Canceled
+		return SeriesResult{}, context.Canceled
 	default:
 		panic(fmt.Sprintf("makeroom: unknown problem %d", problem))
 	}

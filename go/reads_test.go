@@ -35,8 +35,8 @@ func move(moved makeroom.Meeting, from, to string) makeroom.Move {
 	return makeroom.Move{Meeting: moved, From: room(from), To: room(to)}
 }
 
-// talkIn returns a plan that gives Talk a room, after at most one move out of it.
-func talkIn(id string, moves ...makeroom.Move) makeroom.Plan {
+// planFor returns a plan that frees a room with these moves.
+func planFor(id string, moves ...makeroom.Move) makeroom.Plan {
 	plan := makeroom.Plan{Room: room(id), Moves: moves, Versions: map[string]string{id: "v-" + id}}
 	for _, each := range moves {
 		plan.Versions[each.To.ID] = "v-" + each.To.ID
@@ -90,19 +90,19 @@ func changes(c *makeroom.Calendar) error { c.Version = "new"; return nil }
 
 func TestFreeRoomOutlastsARefusedRead(t *testing.T) {
 	campus := refusing{freeAndBusy(expo), 24 * time.Hour}
-	expectForTalk(t, campus, gap("a1", errTooLong), talkIn("a1"))
+	expectForTalk(t, campus, gap("a1", errTooLong), planFor("a1"))
 
 	options := makeroom.DefaultOptions()
 	options.MaxPlans = 1
 	got, err := makeroom.FindPlans(context.Background(), campus, talk, options)
-	if err != nil || !reflect.DeepEqual(got.Plans, []makeroom.Plan{talkIn("a1")}) {
+	if err != nil || !reflect.DeepEqual(got.Plans, []makeroom.Plan{planFor("a1")}) {
 		t.Errorf("got %+v, %v", got, err)
 	}
 }
 
 func TestFreeRoomOutlastsGoingDown(t *testing.T) {
 	campus := spoilReads(freeAndBusy(meeting("Workshop", 9, 12)), "a1", answers, isDown)
-	expectForTalk(t, campus, gap("a1", errDown), talkIn("a1"))
+	expectForTalk(t, campus, gap("a1", errDown), planFor("a1"))
 }
 
 func TestFreeRoomIsLostIfItChanges(t *testing.T) {
@@ -121,13 +121,13 @@ func expoAndSeminar(talkRooms string) *fakeCampus {
 func TestShortMeetingMovesThoughALongOneCannot(t *testing.T) {
 	for _, talkRooms := range []string{"a1 a2", "a2 a1"} {
 		campus := refusing{expoAndSeminar(talkRooms), 24 * time.Hour}
-		expectForTalk(t, campus, gap("a4", errTooLong), talkIn("a2", move(seminar, "a2", "a3")))
+		expectForTalk(t, campus, gap("a4", errTooLong), planFor("a2", move(seminar, "a2", "a3")))
 	}
 }
 
 func TestLongMeetingMovesIfItsTimeCanBeRead(t *testing.T) {
 	expectForTalk(t, expoAndSeminar("a1 a2"), nil,
-		talkIn("a1", move(expo, "a1", "a4")), talkIn("a2", move(seminar, "a2", "a3")))
+		planFor("a1", move(expo, "a1", "a4")), planFor("a2", move(seminar, "a2", "a3")))
 }
 
 func TestOnlyALongMeetingInTheWayIsInconclusive(t *testing.T) {
@@ -141,7 +141,7 @@ func TestRoomThatRefusedATermIsReadForACourse(t *testing.T) {
 			suitable: map[string]string{"Talk": talkRooms, "Term": "a1 a3", "Course": "a2 a3"},
 			meetings: map[string][]makeroom.Meeting{"a1": {term}, "a2": {course}},
 		}, 31 * 24 * time.Hour}
-		expectForTalk(t, campus, gap("a3", errTooLong), talkIn("a2", move(course, "a2", "a3")))
+		expectForTalk(t, campus, gap("a3", errTooLong), planFor("a2", move(course, "a2", "a3")))
 	}
 }
 

@@ -8,7 +8,7 @@ import (
 )
 
 // Campus is what the booking service knows. A search calls it one question at a time, on the
-// goroutine that called FindPlans. All strings have to be UTF-8.
+// goroutine that started the search. All strings have to be UTF-8.
 type Campus interface {
 	// SuitableRooms returns the rooms that suit a meeting, whether or not they're free.
 	SuitableRooms(ctx context.Context, meeting Meeting) ([]Room, error)
@@ -41,9 +41,9 @@ type Move struct {
 	From, To Room
 }
 
-// Plan frees Room for the new meeting. Carry it out in one transaction, which first checks that
-// each calendar in Versions still has that version. Meetings may trade rooms, so take them all out
-// of their old rooms before putting any in a new one.
+// Plan frees Room for the new meeting, or for every date of a series. Carry it out in one
+// transaction, which first checks that each calendar in Versions still has that version. Meetings
+// may trade rooms, so take them all out of their old rooms before putting any in a new one.
 type Plan struct {
 	Room     Room
 	Moves    []Move
@@ -58,6 +58,24 @@ type Result struct {
 	// Gaps are what the search couldn't find out, each a *CalendarError, a *SuitabilityError or
 	// ErrOutOfSteps. The plans are safe regardless, but better ones may have been missed.
 	Gaps []error
+}
+
+// SeriesResult is what a search for a series found. No two of its plans have the same room.
+type SeriesResult struct {
+	Result
+
+	// Trouble has each room that suits at least one date, in order of ID. It's empty if there are
+	// any plans or any gaps.
+	Trouble []Trouble
+}
+
+// Trouble is a room that a series can't have.
+type Trouble struct {
+	Room Room
+
+	// Dates are those that the room couldn't have even if asked for alone, in order of time. There
+	// are none if the dates only fail together.
+	Dates []Meeting
 }
 
 // Options limit a search. Start from DefaultOptions.
@@ -77,7 +95,7 @@ type Options struct {
 }
 
 var (
-	// ErrInvalid means that the new meeting or the options make no sense.
+	// ErrInvalid means that the new meeting, the series or the options make no sense.
 	ErrInvalid = errors.New("makeroom: invalid request")
 
 	// ErrInconclusive means that no plan was found, but the search had gaps, so there may be one.

@@ -1,0 +1,215 @@
+package makeroom_test
+
+import (
+	"context"
+	"errors"
+	"fmt"
+	"reflect"
+	"slices"
+	"strings"
+	"testing"
+	"time"
+
+	"makeroom"
+)
+
+// In these tests, rooms a1, a2 and a3 are in one building, and d1 is in another.
+
+func weekly(id string, week int) makeroom.Meeting {
+	start := (week-1)*7*24 + 10
+	return meeting(id, start, start+1)
+}
+
+func pin(m makeroom.Meeting) makeroom.Meeting {
+	m.Pinned = true
+	return m
+}
+
+var (
+	class1, class2, class3 = weekly("Class", 1), weekly("Class", 2), weekly("Class", 3)
+	classes                = []makeroom.Meeting{class1, class2, class3}
+	exam3                  = weekly("Exam", 3)
+	p1, q2, r3             = weekly("P", 1), weekly("Q", 2), weekly("R", 3)
+	longExpo               = meeting("Expo", 0, 15*24)
+)
+
+func threeClasses() *fakeCampus {
+	return &fakeCampus{
+		suitable: map[string]string{"Class": "a1 a2", "P": "d1 a3", "Q": "d1 a3", "R": "d1 a3"},
+		meetings: map[string][]makeroom.Meeting{"a1": {p1, q2}, "a2": {r3}},
+	}
+}
+
+var (
+	planForA1 = planFor("a1", move(p1, "a1", "a3"), move(q2, "a1", "a3"))
+	planForA2 = planFor("a2", move(r3, "a2", "a3"))
+)
+
+func plans(all ...makeroom.Plan) makeroom.SeriesResult {
+	return makeroom.SeriesResult{Result: makeroom.Result{Plans: all}}
+}
+
+func trouble(id string, dates ...makeroom.Meeting) makeroom.Trouble {
+	return makeroom.Trouble{Room: room(id), Dates: dates}
+}
+
+func noPlan(all ...makeroom.Trouble) makeroom.SeriesResult {
+	return makeroom.SeriesResult{Trouble: all}
+}
+
+// expectSeries expects just this result, with each plan's moves put in order of ID.
+func expectSeries(t *testing.T, campus makeroom.Campus, dates []makeroom.Meeting, want makeroom.SeriesResult, changes ...func(*makeroom.Options)) {
+	t.Helper()
+	options := makeroom.DefaultOptions()
+	for _, change := range changes {
+		change(&options)
+	}
+	var wantErr error
+	if len(want.Plans) == 0 && len(want.Gaps) > 0 {
+		wantErr = makeroom.ErrInconclusive
+	}
+
+	got, err := makeroom.FindSeriesPlans(context.Background(), campus, dates, options)
+	for _, plan := range got.Plans {
+		slices.SortFunc(plan.Moves, func(a, b makeroom.Move) int { return strings.Compare(a.Meeting.ID, b.Meeting.ID) })
+	}
+	if !errors.Is(err, wantErr) || !reflect.DeepEqual(got, want) {
+		t.Errorf("got %+v, %v\nwant %+v", got, err, want)
+	}
+}
+
+func TestSeriesHasOnePlanForEachRoom(t *testing.T) {
+	expectSeries(t, threeClasses(), classes, plans(planForA2, planForA1))
+	expectSeries(t, threeClasses(), []makeroom.Meeting{class3, class2, class1}, plans(planForA2, planForA1))
+	expectSeries(t, threeClasses(), classes, plans(planForA2), func(o *makeroom.Options) { o.MaxPlans = 1 })
+}
+
+func TestSeriesIsReadADayAtATime(t *testing.T) {
+	expectSeries(t, refusing{threeClasses(), 24 * time.Hour}, classes, plans(planForA2, planForA1))
+
+	reads := 0
+	campus := spoilReads(threeClasses(), "a2", func(c *makeroom.Calendar) error {
+		reads++
+		c.Version = fmt.Sprint(reads)
+		return nil
+	})
+	want := plans(planForA1)
+	want.Gaps = gap("a2", makeroom.ErrChanged)
+	expectSeries(t, refusing{campus, 24 * time.Hour}, classes, want)
+}
+
+func TestSeriesOfOneDate(t *testing.T) {
+	expectSeries(t, threeClasses(), classes[:1], plans(planFor("a2"), planFor("a1", move(p1, "a1", "a3"))))
+}
+
+func TestRoomHasToSuitEveryDate(t *testing.T) {
+	campus := threeClasses()
+	campus.suitable["Exam"] = "a1"
+	expectSeries(t, campus, []makeroom.Meeting{class1, class2, exam3}, plans(planForA1))
+}
+
+func TestBookingInTheWayOfSeveralDatesMovesOnce(t *testing.T) {
+	campus := threeClasses()
+	campus.suitable["Expo"] = "d1"
+	campus.meetings = map[string][]makeroom.Meeting{"a1": {longExpo}, "a2": {p1, q2}}
+	second := planFor("a2", move(p1, "a2", "a3"), move(q2, "a2", "a3"))
+	expectSeries(t, campus, classes, plans(planFor("a1", move(longExpo, "a1", "d1")), second))
+
+	campus.meetings["d1"] = []makeroom.Meeting{pin(meeting("Board", 9*24+10, 9*24+11))}
+	expectSeries(t, campus, classes, plans(second))
+}
+
+func TestTroubleIsListedUnlessThereIsAGap(t *testing.T) {
+	campus := threeClasses()
+	campus.meetings = map[string][]makeroom.Meeting{"a1": {p1, pin(q2)}, "a2": {pin(r3)}}
+	expectSeries(t, campus, classes, noPlan(trouble("a1", class2), trouble("a2", class3)))
+
+	campus.suitable["Exam"] = "a2"
+	expectSeries(t, campus, []makeroom.Meeting{class1, class2, exam3},
+		noPlan(trouble("a1", class2, exam3), trouble("a2", exam3)))
+
+	inconclusive := makeroom.SeriesResult{Result: makeroom.Result{Gaps: gap("a2", errDown)}}
+	expectSeries(t, spoilReads(campus, "a2", isDown), classes, inconclusive)
+}
+
+func TestDatesThatCompeteForARoomAtDifferentTimes(t *testing.T) {
+	campus := &fakeCampus{
+		suitable: map[string]string{"Class": "a1", "P": "a2", "Q": "a3", "Expo": "a3"},
+		meetings: map[string][]makeroom.Meeting{"a1": {p1, q2}, "a2": {longExpo}},
+	}
+	expectSeries(t, campus, classes, noPlan(trouble("a1")))
+
+	campus.suitable["Expo"] = "a3 d1"
+	expectSeries(t, campus, classes,
+		plans(planFor("a1", move(longExpo, "a2", "d1"), move(p1, "a1", "a2"), move(q2, "a1", "a3"))))
+	expectSeries(t, campus, classes, noPlan(trouble("a1", class1)), func(o *makeroom.Options) { o.MaxDepth = 1 })
+}
+
+func TestTradeHasToKeepClearOfALaterDate(t *testing.T) {
+	p, q := meeting("P", 9, 11), meeting("Q", 10, 12)
+	campus := &fakeCampus{
+		suitable: map[string]string{"Class": "a1", "P": "a2", "Q": "a1"},
+		meetings: map[string][]makeroom.Meeting{"a1": {p}, "a2": {q}},
+	}
+	expectSeries(t, campus, []makeroom.Meeting{meeting("Class", 9, 10), meeting("Class", 11, 12)}, noPlan(trouble("a1")))
+	expectSeries(t, campus, []makeroom.Meeting{meeting("Class", 9, 10), meeting("Class", 12, 13)},
+		plans(planFor("a1", move(p, "a1", "a2"), move(q, "a2", "a1"))))
+}
+
+func TestInvalidSeries(t *testing.T) {
+	late := class1
+	late.Start, late.End = late.Start.Add(30*time.Minute), late.End.Add(30*time.Minute)
+	for _, dates := range [][]makeroom.Meeting{
+		nil,
+		{class1, class1},
+		{class1, late},
+		{class1, class2, meeting("Class", 346, 346)},
+		{class1, weekly("\xff", 2)},
+	} {
+		// Any callback would panic, since there's no campus.
+		if _, err := makeroom.FindSeriesPlans(context.Background(), nil, dates, makeroom.DefaultOptions()); !errors.Is(err, makeroom.ErrInvalid) {
+			t.Errorf("%+v: got %v", dates, err)
+		}
+	}
+	if _, err := makeroom.FindSeriesPlans(context.Background(), nil, classes, makeroom.Options{}); !errors.Is(err, makeroom.ErrInvalid) {
+		t.Errorf("got %v", err)
+	}
+
+	campus := &fakeCampus{suitable: map[string]string{"Class": "a1 a2"}}
+	expectSeries(t, campus, []makeroom.Meeting{class1, meeting("Class", 11, 12)}, plans(planFor("a1"), planFor("a2")))
+}
+
+func TestSeriesComesBackInTheEarliestDatesLocation(t *testing.T) {
+	east, west := time.FixedZone("east", 9*3600), time.FixedZone("west", -8*3600)
+	in := func(m makeroom.Meeting, location *time.Location) makeroom.Meeting {
+		m.Start, m.End = m.Start.In(location), m.End.In(location)
+		return m
+	}
+	dates := []makeroom.Meeting{in(class3, west), in(class1, east), class2}
+	given := slices.Clone(dates)
+
+	campus := threeClasses()
+	campus.suitable["Class"] = "a2"
+	expectSeries(t, campus, dates, plans(planFor("a2", move(in(r3, east), "a2", "a3"))))
+	campus.suitable["R"] = ""
+	expectSeries(t, campus, dates, noPlan(trouble("a2", in(class3, east))))
+	if !slices.Equal(dates, given) {
+		t.Errorf("the caller's list became %+v", dates)
+	}
+}
+
+func TestSeriesThatRunsOutOfStepsKeepsItsWholePlans(t *testing.T) {
+	// In a1, thirteen meetings compete for twelve rooms. a2 needs as many moves, but they're easy.
+	campus := &fakeCampus{suitable: map[string]string{"Class": "a2 a1"}, meetings: map[string][]makeroom.Meeting{}}
+	var moves []makeroom.Move
+	for _, id := range strings.Fields("a b c d e f g h i j k l m") {
+		campus.suitable["hard "+id], campus.suitable[id] = numberedRooms("b", 12), "c"+id
+		campus.meetings["a1"] = append(campus.meetings["a1"], weekly("hard "+id, 2))
+		campus.meetings["a2"] = append(campus.meetings["a2"], weekly(id, 3))
+		moves = append(moves, move(weekly(id, 3), "a2", "c"+id))
+	}
+
+	want := plans(planFor("a2", moves...))
+	want.Gaps = []error{makeroom.ErrOutOfSteps}
+	expectSeries(t, campus, classes, want, func(o *makeroom.Options) { o.MaxSteps = 100_000 })
+}
