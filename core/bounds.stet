@@ -20,7 +20,7 @@ fn Search.need(edit self, id: BookingId, depth_left: Int, edit survey: Survey) -
   destinations = @destinations(id, edit survey)
   var choices = List<Choice>()
   for at, destination in destinations {
-    extra_moves = @draft.extra_moves(destination)
+    extra_moves = @extra_moves(destination)
     if @draft.has_filled(destination.room, span) or (extra_moves > 0 and depth_left == 0) {
       continue
     }
@@ -42,9 +42,11 @@ fn Search.fewest_displaced(self, needs: [Need]) -> Int {
     if need.free_room_count() > 0 { continue }
 
     counts = need.choices.map(
-      choice => need.destinations[choice.at].occupants.count(
-        id => not @draft.has_displaced(id) and not counted.has(id)
-      )
+      choice => need.destinations[choice.at].occupants.sum(id => if counted.has(id) {
+        0
+      } else {
+        @moves_for(id)
+      })
     )
     fewest = counts.min() else panic("a need has a choice")
     if fewest == 0 { continue }
@@ -102,20 +104,22 @@ fn Search.way_out(
   claim follows_answers(old survey, survey)
 
   var movers: List<BookingId> = [start], reached = Set<BookingId>()
-  for length in 0..=depth_left {
-    if length > @spare_moves() { return length }
+  var moves = 0
+  for _ in 0..=depth_left {
+    if moves > @spare_moves() { return moves }
 
     var blockers = List<BookingId>()
     for mover in movers {
       span = @graph.bookings[mover].meeting.span
       for destination in @destinations(mover, edit survey) {
         if @draft.has_filled(destination.room, span) { continue }
-        blocker = @blocker(destination, instant) else return length
+        blocker = @blocker(destination, instant) else return moves
         if reached.add(blocker) { blockers.push(blocker) }
       }
     }
 
-    if blockers.is_empty() { return none }
+    // Every chain that goes further has to displace one of these.
+    moves += try blockers.map(id => @moves_for(id)).min()
     movers = blockers
   }
 

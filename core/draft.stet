@@ -16,11 +16,13 @@ pub type Draft {
   placed: Map<BookingId, Placement> = Map(),
   // When each room is taken by meetings that were placed in it, in order. They never overlap.
   arrivals: Map<RoomId, List<Span>> = Map(),
+  moves: Int = 0,
   building_changes: Int = 0,
 }
 
 type Placement {
   destination: Destination,
+  extra_moves: Int,
   // For undoing it: how many were displaced before it, and its position in the room's arrivals.
   displaced_before: Int,
   arrival_at: Int,
@@ -31,9 +33,7 @@ pub fn Draft.new(requests: [BookingId]) -> Draft {
 }
 
 // Returns the cost so far. A meeting that's waiting already counts as a move.
-pub fn Draft.cost(self) -> Cost {
-  Cost { moves: @displaced.size - @request_count, building_changes: @building_changes }
-}
+pub fn Draft.cost(self) -> Cost { Cost { moves: @moves, building_changes: @building_changes } }
 
 pub fn Draft.waiting(self) -> List<BookingId> {
   @displaced.keys().filter(id => not @placed.has(id))
@@ -52,18 +52,27 @@ fn count_before(spans: [Span], span: Span) -> Int {
   spans.partition_point(taken => taken.end <= span.start)
 }
 
-// Returns how many more meetings would have to move if one went to `destination`.
-pub fn Draft.extra_moves(self, destination: Destination) -> Int {
-  destination.occupants.count(id => not @displaced.has(id))
-}
-
-pub fn Draft.place(edit self, id: BookingId, span: Span, destination: Destination) {
+// `extra_moves` is what the meetings that it displaces count for.
+pub fn Draft.place(
+  edit self,
+  id: BookingId,
+  span: Span,
+  destination: Destination,
+  extra_moves: Int,
+) {
   edit spans = @arrivals.get_or_insert(destination.room, [])
   arrival_at = count_before(spans, span)
   spans.insert(arrival_at, span)
 
-  @placed[id] = Placement { destination, displaced_before: @displaced.size, arrival_at }
+  @placed[id] = Placement {
+    destination,
+    extra_moves,
+    displaced_before: @displaced.size,
+    arrival_at,
+  }
+
   @displaced.extend(destination.occupants)
+  @moves += extra_moves
   if destination.changes_building { @building_changes += 1 }
 }
 
@@ -75,6 +84,7 @@ pub fn Draft.undo(edit self) {
   }
 
   _ = @arrivals[placement.destination.room].remove(placement.arrival_at)
+  @moves -= placement.extra_moves
   if placement.destination.changes_building { @building_changes -= 1 }
 }
 

@@ -2,7 +2,7 @@
 // Rooms and bookings are numbered, so that a search doesn't compare text.
 
 import ./answers { follows_answers }
-import ./campus { Meeting, Room }
+import ./campus { Meeting, Room, Span }
 import ./steps { Steps }
 import ./survey { Survey }
 
@@ -28,12 +28,16 @@ pub type Graph {
   room_ids: Map<Text, RoomId> = Map(),
   booking_ids: Map<Booking, BookingId> = Map(),
   explored: Map<BookingId, Frozen<List<Destination>>> = Map(),
+  clipped: Map<(BookingId, Span), Frozen<List<Destination>>> = Map(),
 }
 
 pub fn Graph.new() -> Graph { Graph {} }
 
 // Drops all that came from calendars, once they're outdated. Rooms keep their first buildings.
-pub fn Graph.forget_destinations(edit self) { @explored.clear() }
+pub fn Graph.forget_destinations(edit self) {
+  @explored.clear()
+  @clipped.clear()
+}
 
 // Returns a booking's number, and gives it one if it's new.
 pub fn Graph.booking_id(edit self, booking: Booking) -> BookingId {
@@ -97,6 +101,33 @@ pub fn Graph.destinations(
 
   @explored[id] = Frozen.of(found)
   @explored[id]
+}
+
+// Returns a booking's destinations, with only the occupants that are there at some time in `span`.
+pub fn Graph.destinations_during(
+  edit self,
+  id: BookingId,
+  span: Span,
+  edit survey: Survey,
+  edit steps: Steps,
+) -> Frozen<List<Destination>> {
+  claim follows_answers(old survey, survey)
+
+  if @clipped.get((id, span)) is some(known) { return known }
+
+  whole = @destinations(id, edit survey, edit steps)
+  steps.spend(steps_to_look_through(whole))
+  found = Frozen.of(whole.map(destination => Destination {
+    ..destination,
+    occupants: destination.occupants.filter(other => @bookings[other].meeting.span.overlaps(span)),
+  }))
+
+  @clipped[(id, span)] = found
+  found
+}
+
+pub fn steps_to_look_through(destinations: [Destination]) -> Int {
+  destinations.sum(destination => 1 + destination.occupants.size)
 }
 
 // Returns none if a pinned meeting is in the way, or the room couldn't be read for that time.

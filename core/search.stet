@@ -1,13 +1,13 @@
 // Finds the best plans by iterative deepening. It looks for plans with no moves, then for those
 // with one, and so on, so it only reads the calendars that short plans could use.
 
-part bounds, series, trouble
+part bounds, series, trouble, zones
 
 import ./answers { follows_answers }
-import ./campus { Canceled, Meeting, Room, Time }
+import ./campus { Canceled, Meeting, Room, Span, Time }
 import ./draft { Draft }
-import ./graph { Booking, BookingId, Destination, Graph, Outdated, RoomId }
-import ./plan { Move, Plan }
+import ./graph { Booking, BookingId, Destination, Graph, Outdated, RoomId, steps_to_look_through }
+import ./plan { CalendarVersion, Move, Plan }
 import ./ranking { Cost, PlanCount, Shortlist }
 import ./steps { OutOfSteps, StepCount, Steps }
 import ./survey { Survey }
@@ -45,6 +45,8 @@ type Search {
   next_move_limit: Int? = none,
   // If this is set, the round ends at its first plan, even if that has fewer moves than the limit.
   takes_first: Bool = false,
+  // If this is set, the round is for just some dates of a series.
+  zone: Zone? = none,
 }
 
 pub data Found { plans: List<Plan>, ran_out_of_steps: Bool, trouble: List<Trouble> = [] }
@@ -139,7 +141,7 @@ fn Search.finish_draft(edit self, edit survey: Survey) {
     if not @can_afford(choice.extra_moves) { return }
     if not @could_rank(if choice.changes_building { 1 } else { 0 }) { continue }
 
-    @draft.place(need.id, span, need.destinations[choice.at])
+    @draft.place(need.id, span, need.destinations[choice.at], choice.extra_moves)
     @finish_draft(edit survey)
     @draft.undo()
   }
@@ -154,8 +156,10 @@ fn hardest(take needs: List<Need>) -> Need? {
 
 // The steps are spent last, so that a search which runs out here still returns this plan.
 fn Search.offer_draft(edit self, survey: Survey) {
-  @shortlist.offer(@draft.plan(@graph, survey))
-  @steps.spend(steps_per_placement * (1 + @draft.cost().moves))
+  found = @draft.plan(@graph, survey)
+  placement_count = 1 + found.moves.size
+  @shortlist.offer(found)
+  @steps.spend(steps_per_placement * placement_count)
 }
 
 // Returns the waiting meetings, or none if the draft can't lead to a plan that this round wants.
@@ -184,9 +188,26 @@ fn Search.promising_needs(edit self, edit survey: Survey) -> List<Need>? {
 fn Search.destinations(edit self, id: BookingId, edit survey: Survey) -> Frozen<List<Destination>> {
   claim follows_answers(old survey, survey)
 
-  destinations = @graph.destinations(id, edit survey, edit @steps)
-  @steps.spend(destinations.sum(destination => 1 + destination.occupants.size))
+  destinations = if @zone is some(zone) and not zone.span.covers(@graph.bookings[id].meeting.span) {
+    @graph.destinations_during(id, zone.span, edit survey, edit @steps)
+  } else {
+    @graph.destinations(id, edit survey, edit @steps)
+  }
+
+  @steps.spend(steps_to_look_through(destinations))
   destinations
+}
+
+// Returns how many more moves it would count for if this booking lost its room.
+fn Search.moves_for(self, id: BookingId) -> Int {
+  if @draft.has_displaced(id) { return 0 }
+
+  zone = @zone else return 1
+  if zone.span.covers(@graph.bookings[id].meeting.span) { 1 } else { zone.moves_per_crosser }
+}
+
+fn Search.extra_moves(self, destination: Destination) -> Int {
+  destination.occupants.sum(id => @moves_for(id))
 }
 
 // Returns whether this round allows so many more moves. If not, a later round will.

@@ -7,13 +7,7 @@ part of search
 data Visit { date: BookingId, destination: Destination }
 
 // A room that suits every date, and what's known so far of freeing it.
-type Candidate {
-  visits: List<Visit>,
-  // No plan has fewer moves.
-  fewest_moves: Int = 0,
-  // One with just that many moves, though another may change fewer buildings.
-  plan: Plan? = none,
-}
+type Candidate { visits: List<Visit>, stages: List<Stage> }
 
 // The dates have to be in order of time, and not overlap.
 pub fn best_series_plans(dates: [Meeting], options: Options, edit survey: Survey) -> Found {
@@ -72,13 +66,15 @@ fn Search.free_rooms(
   var waiting = @candidates(dates, edit survey), freed = List<Candidate>()
   var leaders = Shortlist.new(max_plans)
   while not waiting.is_empty() {
-    waiting.sort_by(candidate => candidate.fewest_moves)
+    waiting.sort_by(candidate => candidate.fewest_moves())
     var next = List<Candidate>()
     for candidate in take waiting {
       if not leaders.has_room_for(candidate.lowest_cost()) { break }
 
-      advanced = @advanced(candidate, edit survey) else continue
-      if advanced.plan is some(found) {
+      var advanced = candidate
+      if not @advance(edit advanced, edit survey) { continue }
+
+      if whole_plan(advanced.stages) is some(found) {
         plans[found.room.id] = found
         leaders.offer(found)
         freed.push(advanced)
@@ -91,18 +87,21 @@ fn Search.free_rooms(
   }
 
   // Changes of building are slow to rule out, so that's left until it's known where they matter.
-  freed.sort_by(candidate => candidate.fewest_moves)
+  freed.sort_by(candidate => candidate.fewest_moves())
   leaders = Shortlist.new(max_plans)
-  for candidate in freed {
+  for edit candidate in freed {
     if not leaders.has_room_for(candidate.lowest_cost()) { break }
 
-    best = @best_plan(candidate, edit survey)
+    for edit stage in candidate.stages { @improve_stage(edit stage, candidate.visits, edit survey) }
+    best = whole_plan(candidate.stages) else panic("it was freed")
     plans[best.room.id] = best
     leaders.offer(best)
   }
 }
 
-fn Candidate.lowest_cost(self) -> Cost { Cost { moves: @fewest_moves, building_changes: 0 } }
+fn Candidate.fewest_moves(self) -> Int { @stages.sum(stage => stage.fewest_moves) }
+
+fn Candidate.lowest_cost(self) -> Cost { Cost { moves: @fewest_moves(), building_changes: 0 } }
 
 // Returns the rooms that suit every date, and were read with nothing pinned in any date's way.
 fn Search.candidates(edit self, dates: [BookingId], edit survey: Survey) -> List<Candidate> {
@@ -112,7 +111,9 @@ fn Search.candidates(edit self, dates: [BookingId], edit survey: Survey) -> List
   var candidates = List<Candidate>()
   for room in suited[0] {
     if not suited.all(rooms => rooms.has(room)) { continue }
-    if @visits(dates, room, edit survey) is some(visits) { candidates.push(Candidate { visits }) }
+
+    visits = @visits(dates, room, edit survey) else continue
+    candidates.push(Candidate { stages: @first_stages(visits), visits })
   }
 
   candidates
@@ -142,36 +143,40 @@ fn Search.visits(edit self, dates: [BookingId], room: RoomId, edit survey: Surve
   visits
 }
 
-// Finds a candidate a plan, or else raises its fewest moves. Returns none if it can't be freed.
-fn Search.advanced(edit self, take candidate: Candidate, edit survey: Survey) -> Candidate? {
+// Gives a room its turn, and returns false if it can't be freed.
+fn Search.advance(edit self, edit candidate: Candidate, edit survey: Survey) -> Bool {
   claim follows_answers(old survey, survey)
 
-  @takes_first = true
-  candidate.plan = @try_visits(candidate.visits, candidate.fewest_moves, edit survey)
-  if candidate.plan is none { candidate.fewest_moves = try @next_move_limit }
-  candidate
+  @steps.spend(candidate.stages.size)
+  for edit stage in candidate.stages {
+    if stage.plan is none and not @advance_stage(edit stage, candidate.visits, edit survey) {
+      return false
+    }
+  }
+
+  candidate.stages = merged(replace(edit candidate.stages, []))
+  true
 }
 
-fn Search.best_plan(edit self, candidate: Candidate, edit survey: Survey) -> Plan {
-  claim follows_answers(old survey, survey)
-
-  @takes_first = false
-  @try_visits(candidate.visits, candidate.fewest_moves, edit survey) else panic("it was freed")
-}
+data Round { move_limit: Int, takes_first: Bool, zone: Zone? }
 
 // Runs one round of the search, with these dates already in their room.
-fn Search.try_visits(edit self, visits: [Visit], move_limit: Int, edit survey: Survey) -> Plan? {
+fn Search.try_visits(edit self, visits: [Visit], round: Round, edit survey: Survey) -> Plan? {
   claim follows_answers(old survey, survey)
+
+  @move_limit = round.move_limit
+  @takes_first = round.takes_first
+  @zone = round.zone
+  @next_move_limit = none
+  @shortlist = Shortlist.new(1)
 
   @steps.spend(visits.sum(visit => 1 + visit.destination.occupants.size))
   @draft = Draft.new(visits.map(visit => visit.date))
   for visit in visits {
-    @draft.place(visit.date, @graph.bookings[visit.date].meeting.span, visit.destination)
+    span = @graph.bookings[visit.date].meeting.span
+    @draft.place(visit.date, span, visit.destination, @extra_moves(visit.destination))
   }
 
-  @shortlist = Shortlist.new(1)
-  @move_limit = move_limit
-  @next_move_limit = none
   if @can_afford(0) { @finish_draft(edit survey) }
 
   var found = replace(edit @shortlist, Shortlist.new(1)).best_first()

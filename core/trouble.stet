@@ -41,6 +41,6 @@ fn Search.can_free(edit self, room: RoomId, date: BookingId, edit survey: Survey
   claim follows_answers(old survey, survey)
 
   visits = @visits([date], room, edit survey) else return false
-  @takes_first = true
-  @try_visits(visits, Int.max_value(), edit survey) is not none
+  round = Round { move_limit: Int.max_value(), takes_first: true, zone: none }
+  @try_visits(visits, round, edit survey) is not none
 }

@@ -13,7 +13,7 @@ import (
 	"makeroom"
 )
 
-// largeCampus has a day's bookings in 12 buildings. A room suits a meeting if it's at least as
+// largeCampus has bookings in 12 buildings. A room suits a meeting if it's at least as
 // large as the meeting needs, and at most one size larger.
 type largeCampus struct {
 	fakeCampus
@@ -26,20 +26,27 @@ const roomSizes = 6
 
 func halfHour(n int) time.Time { return day.Add(time.Duration(n) * 30 * time.Minute) }
 
-// Each room is booked for about busyPercent of the time from 8:00 to 20:00.
 func newLargeCampus(random *rand.Rand, roomCount, busyPercent int) *largeCampus {
+	return newCampusOfDays(random, roomCount, busyPercent, []int{0})
+}
+
+// On each of the days, each room is booked for about busyPercent of the time from 8:00 to 20:00.
+func newCampusOfDays(random *rand.Rand, roomCount, busyPercent int, days []int) *largeCampus {
 	c := &largeCampus{needs: map[string]int{}}
 	c.meetings = map[string][]makeroom.Meeting{}
 	for i := range roomCount {
 		room, size := room(fmt.Sprintf("%c%d", 'a'+random.Intn(12), i)), i%roomSizes
 		c.roomsBySize[size] = append(c.roomsBySize[size], room)
-		for start, end := 16, 0; start < 40; start = end {
-			end = min(start+[]int{1, 2, 2, 2, 3, 4, 6}[random.Intn(7)], 40)
-			if random.Intn(100) < busyPercent {
-				id := fmt.Sprint("m", len(c.needs))
-				c.needs[id] = max(size-random.Intn(2), 0)
-				booked := makeroom.Meeting{ID: id, Start: halfHour(start), End: halfHour(end), Pinned: random.Intn(20) == 0}
-				c.meetings[room.ID] = append(c.meetings[room.ID], booked)
+		for _, number := range days {
+			closing := number*48 + 40
+			for start, end := number*48+16, 0; start < closing; start = end {
+				end = min(start+[]int{1, 2, 2, 2, 3, 4, 6}[random.Intn(7)], closing)
+				if random.Intn(100) < busyPercent {
+					id := fmt.Sprint("m", len(c.needs))
+					c.needs[id] = max(size-random.Intn(2), 0)
+					booked := makeroom.Meeting{ID: id, Start: halfHour(start), End: halfHour(end), Pinned: random.Intn(20) == 0}
+					c.meetings[room.ID] = append(c.meetings[room.ID], booked)
+				}
 			}
 		}
 	}
@@ -57,7 +64,7 @@ func (c *largeCampus) Calendar(ctx context.Context, id string, start, end time.T
 }
 
 // expectSafe carries out a plan on a copy of the campus, and looks at what it leaves.
-func (c *largeCampus) expectSafe(t *testing.T, request makeroom.Meeting, plan makeroom.Plan) {
+func (c *largeCampus) expectSafe(t *testing.T, plan makeroom.Plan, requests ...makeroom.Meeting) {
 	after := map[string][]makeroom.Meeting{}
 	for id, version := range plan.Versions {
 		if version != "v-"+id {
@@ -72,7 +79,11 @@ func (c *largeCampus) expectSafe(t *testing.T, request makeroom.Meeting, plan ma
 		}
 		after[move.From.ID] = slices.Delete(after[move.From.ID], at, at+1)
 	}
-	for _, move := range append(slices.Clone(plan.Moves), makeroom.Move{Meeting: request, To: plan.Room}) {
+	arrivals := slices.Clone(plan.Moves)
+	for _, request := range requests {
+		arrivals = append(arrivals, makeroom.Move{Meeting: request, To: plan.Room})
+	}
+	for _, move := range arrivals {
 		suitable, _ := c.SuitableRooms(context.Background(), move.Meeting)
 		clashes := slices.ContainsFunc(after[move.To.ID], func(other makeroom.Meeting) bool {
 			return other.Start.Before(move.Meeting.End) && move.Meeting.Start.Before(other.End)
@@ -94,7 +105,7 @@ func TestAllDayMeetingOnABusyCampus(t *testing.T) {
 			t.Fatalf("seed %d: got %+v, %v", seed, result, err)
 		}
 		for _, plan := range result.Plans {
-			campus.expectSafe(t, request, plan)
+			campus.expectSafe(t, plan, request)
 		}
 	}
 }

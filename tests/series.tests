@@ -68,6 +68,31 @@ test "a move that no date would choose alone is best if the dates share it" {
   expect plans() == ["a1 expo>a3 p>a2 p>a2 p>a2"]
 }
 
+test "a dead end in one week isn't met again for each way to free the others" {
+  Campus.suit("class", "a1")
+  dates = List.filled_by(20, at => weekly("class", at + 1))
+  for week in 1..20 { Campus.book("a1", weekly("p", week), suits: "a2 a3 a4") }
+
+  // This could be in the way in any week, but has nowhere to go.
+  Campus.book("a4", meeting("course", 0, 20 * hours_per_week))
+
+  // Four meetings compete for three rooms, unless one of them displaces another.
+  for id in ["w", "x", "y", "z"] { Campus.book("a1", weekly(id, 20), suits: "b1 b2 b3 b4") }
+  Campus.book("b4", weekly("extra", 20), suits: "b5")
+
+  outcome = find_series_plans(0, dates, Options { max_steps: 50_000 })
+  expect outcome.gaps.is_empty() and outcome.plans.map(plan => plan.moves.size) == [24]
+}
+
+test "a booking that only reaches past halfway to the next date can still move" {
+  Campus.suit("class", "a1")
+  Campus.book("a1", weekly("p", 1), suits: "a2")
+  Campus.book("a2", meeting("course", 0, 100), suits: "a3")
+  Campus.book("a3", meeting("late", 99, 100), suits: "a4")
+  expect plans() == ["a1 course>a3 late>a4 p>a2"]
+  expect plans(term, Options { max_depth: 2 }) == []
+}
+
 test "no booking is asked about if enough rooms are free" {
   Campus.book_three_classes()
   Campus.suit("class", "a1 a2 a3")

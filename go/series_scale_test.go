@@ -1,0 +1,149 @@
+package makeroom_test
+
+import (
+	"context"
+	"fmt"
+	"math/rand"
+	"reflect"
+	"slices"
+	"strings"
+	"testing"
+	"time"
+
+	"makeroom"
+)
+
+// newTerm returns a campus that's booked on one day of each week, and a date of two hours on each.
+func newTerm(seed, weeks, roomCount, busyPercent int) (*largeCampus, []makeroom.Meeting) {
+	var days []int
+	var dates []makeroom.Meeting
+	for week := range weeks {
+		days = append(days, 7*week)
+		dates = append(dates, meeting("new", 7*24*week+10, 7*24*week+12))
+	}
+	campus := newCampusOfDays(rand.New(rand.NewSource(int64(seed))), roomCount, busyPercent, days)
+	campus.needs["new"] = seed % roomSizes
+	return campus, dates
+}
+
+// onlyIn is a service for which the new meeting suits just one room.
+type onlyIn struct {
+	makeroom.Campus
+	room makeroom.Room
+}
+
+func (c onlyIn) SuitableRooms(ctx context.Context, m makeroom.Meeting) ([]makeroom.Room, error) {
+	if m.ID == "new" {
+		return []makeroom.Room{c.room}, nil
+	}
+	return c.Campus.SuitableRooms(ctx, m)
+}
+
+// rankOf returns a number that orders plans by their moves, and then by their changes of building.
+func rankOf(plan makeroom.Plan) (rank int) {
+	for _, move := range plan.Moves {
+		rank += 1000
+		if move.From.Building != move.To.Building {
+			rank++
+		}
+	}
+	return rank
+}
+
+// dateByDate searches for each date alone. It returns the sum of their ranks, and those with no plan.
+func dateByDate(t *testing.T, campus makeroom.Campus, room makeroom.Room, dates []makeroom.Meeting) (rank int, lost []makeroom.Meeting) {
+	options := makeroom.DefaultOptions()
+	options.MaxPlans = 1
+	for _, date := range dates {
+		result, err := makeroom.FindPlans(context.Background(), onlyIn{campus, room}, date, options)
+		switch {
+		case err != nil || len(result.Gaps) > 0:
+			t.Fatalf("got %+v, %v", result, err)
+		case len(result.Plans) == 0:
+			lost = append(lost, date)
+		default:
+			rank += rankOf(result.Plans[0])
+		}
+	}
+	return rank, lost
+}
+
+func TestTwelveWeeksOnABusyCampus(t *testing.T) {
+	for seed := range 12 {
+		campus, dates := newTerm(seed, 12, 200, []int{85, 90}[seed/roomSizes])
+		service := refusing{campus, 24 * time.Hour}
+		result, err := makeroom.FindSeriesPlans(context.Background(), service, dates, makeroom.DefaultOptions())
+		if err != nil || len(result.Plans) != 5 || len(result.Gaps) > 0 {
+			t.Fatalf("seed %d: got %d plans, %v, %v", seed, len(result.Plans), result.Gaps, err)
+		}
+		for _, plan := range result.Plans {
+			campus.expectSafe(t, plan, dates...)
+		}
+	}
+}
+
+// No booking here leaves its day, so a room's best plan is made of its best for each date.
+func TestWeeksAgreeWithSearchingDateByDate(t *testing.T) {
+	listCount := 0
+	for seed := range 12 {
+		campus, dates := newTerm(seed, 12, 48, []int{70, 85}[seed/roomSizes])
+		rooms, _ := campus.SuitableRooms(context.Background(), dates[0])
+		slices.SortFunc(rooms, func(a, b makeroom.Room) int { return strings.Compare(a.ID, b.ID) })
+		var wantRanks, ranks []int
+		var wantTrouble []makeroom.Trouble
+		for _, room := range rooms {
+			rank, lost := dateByDate(t, campus, room, dates)
+			wantTrouble = append(wantTrouble, makeroom.Trouble{Room: room, Dates: lost})
+			if len(lost) == 0 {
+				wantRanks = append(wantRanks, rank)
+			}
+		}
+		slices.Sort(wantRanks)
+		if len(wantRanks) > 0 {
+			wantTrouble = nil
+		} else {
+			listCount++
+		}
+
+		result, err := makeroom.FindSeriesPlans(context.Background(), campus, dates, makeroom.DefaultOptions())
+		for _, plan := range result.Plans {
+			ranks = append(ranks, rankOf(plan))
+		}
+		if err != nil || len(result.Gaps) > 0 || !slices.Equal(ranks, wantRanks[:min(len(wantRanks), 5)]) ||
+			!reflect.DeepEqual(result.Trouble, wantTrouble) {
+			t.Errorf("seed %d: got %+v, %v, want %v and %+v", seed, result, err, wantRanks, wantTrouble)
+		}
+	}
+	if listCount < 2 || listCount > 10 {
+		t.Errorf("%d campuses of 12 had no plan, so this shows little", listCount)
+	}
+}
+
+// BenchmarkSeries searches a new campus each time, and reports how the searches ended.
+func BenchmarkSeries(b *testing.B) {
+	for _, weeks := range []int{12, 52} {
+		for _, busy := range []int{85, 90, 97} {
+			b.Run(fmt.Sprintf("weeks=%d/rooms=200/busy=%d", weeks, busy), func(b *testing.B) {
+				var solved, stopped, questions, moves float64
+				for seed := range b.N {
+					b.StopTimer()
+					campus, dates := newTerm(seed, weeks, 200, busy)
+					b.StartTimer()
+					result, _ := makeroom.FindSeriesPlans(context.Background(), campus, dates, makeroom.DefaultOptions())
+					if len(result.Plans) > 0 {
+						solved++
+						moves += float64(len(result.Plans[0].Moves))
+					}
+					if len(result.Gaps) > 0 {
+						stopped++
+					}
+					questions += float64(campus.questions)
+				}
+				b.ReportMetric(solved/float64(b.N), "solved")
+				b.ReportMetric(moves/max(solved, 1), "moves")
+				b.ReportMetric(stopped/float64(b.N), "out-of-steps")
+				b.ReportMetric(questions/float64(b.N), "questions")
+			})
+		}
+	}
+}
