@@ -28,6 +28,7 @@ pub type Graph {
   room_ids: Map<Text, RoomId> = Map(),
   booking_ids: Map<Booking, BookingId> = Map(),
   explored: Map<BookingId, Frozen<List<Destination>>> = Map(),
+  looked_up: Map<(RoomId, Span), List<BookingId>?> = Map(),
   clipped: Map<(BookingId, Span), Frozen<List<Destination>>> = Map(),
 }
 
@@ -36,6 +37,7 @@ pub fn Graph.new() -> Graph { Graph {} }
 // Drops all that came from calendars, once they're outdated. Rooms keep their first buildings.
 pub fn Graph.forget_destinations(edit self) {
   @explored.clear()
+  @looked_up.clear()
   @clipped.clear()
 }
 
@@ -140,8 +142,44 @@ pub fn Graph.destination(
 ) -> Destination? {
   claim follows_answers(old survey, survey)
 
+  occupants = try @occupants(room, booking.meeting.span, edit survey, edit steps)
+  changes_building = booking.home is some(home) and @rooms[home].building != @rooms[room].building
+  Destination { room, changes_building, occupants }
+}
+
+// A series knows many days of each room, so it only looks through them once for each span.
+fn Graph.occupants(
+  edit self,
+  room: RoomId,
+  span: Span,
+  edit survey: Survey,
+  edit steps: Steps,
+) -> List<BookingId>? {
+  claim follows_answers(old survey, survey)
+
+  if not survey.is_series { return @look_up(room, span, edit survey, edit steps) }
+
+  if not @looked_up.has((room, span)) {
+    found = @look_up(room, span, edit survey, edit steps)
+    @looked_up[(room, span)] = found
+  }
+
+  occupants = try @looked_up[(room, span)]
+  steps.spend(occupants.size)
+  occupants
+}
+
+fn Graph.look_up(
+  edit self,
+  room: RoomId,
+  span: Span,
+  edit survey: Survey,
+  edit steps: Steps,
+) -> List<BookingId>? {
+  claim follows_answers(old survey, survey)
+
   revision = survey.revision
-  answer = survey.occupants(@rooms[room].id, booking.meeting.span)
+  answer = survey.occupants(@rooms[room].id, span)
   if survey.revision != revision { fail Outdated {} }
 
   // If steps ran out before the graph was found to be outdated, outdated plans would be returned.
@@ -151,7 +189,5 @@ pub fn Graph.destination(
 
   var occupants = Set<BookingId>()
   for meeting in meetings { occupants.add(@booking_id(Booking { meeting, home: room })) }
-
-  changes_building = booking.home is some(home) and @rooms[home].building != @rooms[room].building
-  Destination { room, changes_building, occupants: occupants.keys() }
+  occupants.keys()
 }

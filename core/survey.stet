@@ -33,7 +33,7 @@ pub type Survey {
   // that might go there.
   windows: List<Span>,
   // A series' windows don't grow past an ordinary read, or they'd soon cover the whole term.
-  is_series: Bool,
+  pub readonly is_series: Bool,
   // The calendars that can be relied on, by room.
   pub readonly readings: Map<Text, Reading> = Map(),
   // The rooms whose calendars are malformed or have changed. They aren't asked about again.

@@ -119,6 +119,30 @@ func TestWeeksAgreeWithSearchingDateByDate(t *testing.T) {
 	}
 }
 
+// Each room has to be freed for each other week.
+func TestTroubleIsListedWhenEveryRoomSuitsEveryMeeting(t *testing.T) {
+	campus, dates := newTerm(0, 12, 200, 85)
+	rooms := slices.Concat(campus.roomsBySize[:]...)
+	campus.roomsBySize = [roomSizes + 1][]makeroom.Room{rooms}
+	clear(campus.needs)
+	for _, room := range rooms {
+		for at := range campus.meetings[room.ID] {
+			campus.meetings[room.ID][at].Pinned = false
+		}
+		campus.meetings[room.ID] = append(campus.meetings[room.ID], pin(dates[7]))
+	}
+
+	result, err := makeroom.FindSeriesPlans(context.Background(), campus, dates, makeroom.DefaultOptions())
+	if err != nil || len(result.Trouble) != len(rooms) {
+		t.Fatalf("got %d rooms, %v", len(result.Trouble), err)
+	}
+	for _, listed := range result.Trouble {
+		if !slices.Equal(listed.Dates, dates[7:8]) {
+			t.Errorf("got %+v", listed)
+		}
+	}
+}
+
 // BenchmarkSeries searches a new campus each time, and reports how the searches ended.
 func BenchmarkSeries(b *testing.B) {
 	for _, weeks := range []int{12, 52} {
