@@ -6,8 +6,9 @@ part of search
 // A date, and the bookings that are in its way in one room.
 data Visit { date: BookingId, destination: Destination }
 
-// A room that suits every date, and what's known so far of freeing it.
-type Candidate { visits: List<Visit>, stages: List<Stage> }
+// A room that suits every date, and what's known so far of freeing it. That's nothing until its
+// first turn, since enough of the rooms before it may be free.
+type Candidate { room: RoomId, visits: List<Visit> = [], stages: List<Stage> = [] }
 
 // The dates have to be in order of time, and not overlap.
 pub fn best_series_plans(dates: [Meeting], options: Options, edit survey: Survey) -> Found {
@@ -63,8 +64,10 @@ fn Search.free_rooms(
 ) {
   claim follows_answers(old survey, survey)
 
-  var waiting = @candidates(dates, edit survey), freed = List<Candidate>()
-  var leaders = Shortlist.new(max_plans)
+  suited = @suitable_rooms(dates, edit survey)
+  var waiting =
+    suited[0].filter(room => suited.all(rooms => rooms.has(room))).map(room => Candidate { room })
+  var freed = List<Candidate>(), leaders = Shortlist.new(max_plans)
   while not waiting.is_empty() {
     waiting.sort_by(candidate => candidate.fewest_moves())
     var next = List<Candidate>()
@@ -72,7 +75,7 @@ fn Search.free_rooms(
       if not leaders.has_room_for(candidate.lowest_cost()) { break }
 
       var advanced = candidate
-      if not @advance(edit advanced, edit survey) { continue }
+      if not @advance(edit advanced, dates, edit survey) { continue }
 
       if whole_plan(advanced.stages) is some(found) {
         plans[found.room.id] = found
@@ -103,22 +106,6 @@ fn Candidate.fewest_moves(self) -> Int { @stages.sum(stage => stage.fewest_moves
 
 fn Candidate.lowest_cost(self) -> Cost { Cost { moves: @fewest_moves(), building_changes: 0 } }
 
-// Returns the rooms that suit every date, and were read with nothing pinned in any date's way.
-fn Search.candidates(edit self, dates: [BookingId], edit survey: Survey) -> List<Candidate> {
-  claim follows_answers(old survey, survey)
-
-  suited = @suitable_rooms(dates, edit survey)
-  var candidates = List<Candidate>()
-  for room in suited[0] {
-    if not suited.all(rooms => rooms.has(room)) { continue }
-
-    visits = @visits(dates, room, edit survey) else continue
-    candidates.push(Candidate { stages: @first_stages(visits), visits })
-  }
-
-  candidates
-}
-
 // Returns the rooms that suit each date.
 fn Search.suitable_rooms(edit self, dates: [BookingId], edit survey: Survey) -> List<Set<RoomId>> {
   claim follows_answers(old survey, survey)
@@ -131,6 +118,7 @@ fn Search.suitable_rooms(edit self, dates: [BookingId], edit survey: Survey) -> 
   suited
 }
 
+// Returns none if the room has a pinned meeting in any date's way, or couldn't be read for one.
 fn Search.visits(edit self, dates: [BookingId], room: RoomId, edit survey: Survey) -> List<Visit>? {
   claim follows_answers(old survey, survey)
 
@@ -144,8 +132,18 @@ fn Search.visits(edit self, dates: [BookingId], room: RoomId, edit survey: Surve
 }
 
 // Gives a room its turn, and returns false if it can't be freed.
-fn Search.advance(edit self, edit candidate: Candidate, edit survey: Survey) -> Bool {
+fn Search.advance(
+  edit self,
+  edit candidate: Candidate,
+  dates: [BookingId],
+  edit survey: Survey,
+) -> Bool {
   claim follows_answers(old survey, survey)
+
+  if candidate.visits.is_empty() {
+    candidate.visits = @visits(dates, candidate.room, edit survey) else return false
+    candidate.stages = @first_stages(candidate.visits)
+  }
 
   @steps.spend(candidate.stages.size)
   for edit stage in candidate.stages {

@@ -93,11 +93,12 @@ test "a booking that only reaches past halfway to the next date can still move" 
   expect plans(term, Options { max_depth: 2 }) == []
 }
 
-test "no booking is asked about if enough rooms are free" {
+test "no booking is asked about if enough rooms are free, nor any room after those" {
   Campus.book_three_classes()
-  Campus.suit("class", "a1 a2 a3")
+  Campus.suit("class", "a1 a2 a3 d1")
   expect plans(term, Options { max_plans: 1 }) == ["a3"]
   expect Campus.suitable_rooms.calls.size == term.size
+  expect Campus.calendar(room: "d1") never called
 }
 
 // Describes each room that's listed, with the hours at which its dates start, as in "a1 10 178".
