@@ -8,6 +8,7 @@ import (
 	"runtime"
 	"slices"
 	"sync"
+	"sync/atomic"
 	"testing"
 	"time"
 
@@ -29,6 +30,12 @@ func Example() {
 	//   move Tutorial from Studio to Theater (North)
 	//   move Workshop from Theater to Studio (North)
 	// Booked with plan 1.
+	//
+	// Left out: calendar of "Annex": its server isn't responding
+	// Plan 1: 12 dates of Biology in Great Hall, given versions map[Great Hall:0 Theater:2]
+	//   move Choir from Great Hall to Theater (North) on 1 March
+	//   move Choir from Great Hall to Theater (North) on 8 March
+	// Booked with plan 1.
 }
 
 func TestStalePlanIsRefused(t *testing.T) {
@@ -39,10 +46,10 @@ func TestStalePlanIsRefused(t *testing.T) {
 	}
 
 	campus.room("Lab").add(meeting("Latecomer", 11, 12))
-	if err := campus.apply(lecture, result.Plans[0]); err != errStale {
+	if err := campus.apply(result.Plans[0], lecture); err != errStale {
 		t.Errorf("got %v", err)
 	}
-	if err := campus.apply(lecture, result.Plans[1]); err != nil {
+	if err := campus.apply(result.Plans[1], lecture); err != nil {
 		t.Errorf("a plan that doesn't use the Lab got %v", err)
 	}
 }
@@ -57,7 +64,7 @@ func TestBookingsThatShareAnIDWithAMovedOneStay(t *testing.T) {
 		t.Fatal(err)
 	}
 
-	err = campus.apply(lecture, result.Plans[0])
+	err = campus.apply(result.Plans[0], lecture)
 	if got := campus.room("Theater").meetings; err != nil || !slices.Equal(got, []makeroom.Meeting{shorter, later, lecture}) {
 		t.Errorf("got %+v, %v", got, err)
 	}
@@ -82,7 +89,7 @@ func book(t *testing.T, campus *service, wanted makeroom.Meeting) *makeroom.Plan
 			return nil
 		case len(result.Plans) == 0:
 			return nil
-		case campus.apply(wanted, result.Plans[0]) == nil:
+		case campus.apply(result.Plans[0], wanted) == nil:
 			return &result.Plans[0]
 		}
 	}
@@ -131,6 +138,69 @@ func TestBookersAtOnceBreakNoRule(t *testing.T) {
 		}
 	}
 	if moves == 0 {
+		t.Error("nothing had to move, so this shows little")
+	}
+}
+
+// bookSeries searches until it has applied a plan or there's none, and returns how many meetings moved.
+func bookSeries(t *testing.T, campus *service, dates []makeroom.Meeting) (moves int, isBooked bool) {
+	for {
+		result, err := makeroom.FindSeriesPlans(context.Background(), yielding{campus}, dates, makeroom.DefaultOptions())
+		switch {
+		case errors.Is(err, makeroom.ErrChanged):
+		case err != nil:
+			t.Error(err)
+			return 0, false
+		case len(result.Plans) == 0:
+			return 0, false
+		case campus.apply(result.Plans[0], dates...) == nil:
+			return len(result.Plans[0].Moves), true
+		}
+	}
+}
+
+// A pinned series can't be moved by a later one, so it has to end up whole in one room.
+func TestSeriesBookedAtOnceBreakNoRule(t *testing.T) {
+	var moves atomic.Int64
+	for seed := range 30 {
+		random := rand.New(rand.NewSource(int64(seed)))
+		campus := &service{people: map[string]int{}}
+		for i := range 5 {
+			campus.rooms = append(campus.rooms, newRoom(fmt.Sprint("r", i), fmt.Sprint(i%2), 50-10*i))
+		}
+		series := make([][]makeroom.Meeting, 20)
+		for i := range series {
+			start := 9 + random.Intn(6)
+			first := meeting(fmt.Sprint("m", i), start, start+1+random.Intn(3))
+			first.Pinned = random.Intn(3) == 0
+			series[i] = weekly(first, 4)[random.Intn(4):]
+			campus.people[first.ID] = 1 + random.Intn(50)
+		}
+
+		booked := make([]bool, len(series))
+		var group sync.WaitGroup
+		for i := range series {
+			group.Add(1)
+			go func() {
+				defer group.Done()
+				count, isBooked := bookSeries(t, campus, series[i])
+				moves.Add(int64(count))
+				booked[i] = isBooked
+			}()
+		}
+		group.Wait()
+
+		rooms := roomsOfMeetings(t, campus)
+		for i, dates := range series {
+			for _, date := range dates {
+				in := rooms[date]
+				if booked[i] != (in != nil) || in != nil && in.seats < campus.people[date.ID] || date.Pinned && in != rooms[dates[0]] {
+					t.Fatalf("%+v is in %+v", date, in)
+				}
+			}
+		}
+	}
+	if moves.Load() == 0 {
 		t.Error("nothing had to move, so this shows little")
 	}
 }

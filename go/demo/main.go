@@ -1,4 +1,5 @@
-// The demo asks a small campus for a room when none is free, and carries out the best plan.
+// The demo asks a small campus for a room when none is free, and carries out the best plan. It does
+// that for one meeting, and then for a weekly class.
 package main
 
 import (
@@ -15,6 +16,16 @@ func meeting(id string, startHour, endHour int) makeroom.Meeting {
 	return makeroom.Meeting{ID: id, Start: at(startHour), End: at(endHour)}
 }
 
+// weekly returns a meeting and its repeats in the following weeks.
+func weekly(first makeroom.Meeting, weeks int) (dates []makeroom.Meeting) {
+	for week := range weeks {
+		date := first
+		date.Start, date.End = first.Start.AddDate(0, 0, 7*week), first.End.AddDate(0, 0, 7*week)
+		dates = append(dates, date)
+	}
+	return dates
+}
+
 func newRoom(id, building string, seats int, meetings ...makeroom.Meeting) *room {
 	return &room{Room: makeroom.Room{ID: id, Building: building}, seats: seats, meetings: meetings}
 }
@@ -27,26 +38,48 @@ func sampleCampus() *service {
 
 	return &service{
 		rooms: []*room{
-			newRoom("Great Hall", "North", 200, exam),
+			newRoom("Great Hall", "North", 200, append(weekly(meeting("Choir", 14, 16), 2), exam)...),
 			newRoom("Theater", "North", 120, meeting("Workshop", 9, 12)),
 			newRoom("Studio", "North", 40, meeting("Tutorial", 9, 10), meeting("Interview", 11, 12)),
 			newRoom("Office", "North", 8),
 			newRoom("Lab", "South", 40),
 			annex,
 		},
-		people: map[string]int{"Guest lecture": 100, "Exam": 150, "Workshop": 30, "Tutorial": 6, "Interview": 3},
+		people: map[string]int{
+			"Guest lecture": 100, "Exam": 150, "Workshop": 30, "Tutorial": 6, "Interview": 3,
+			"Choir": 35, "Biology": 160,
+		},
 	}
 }
 
 func main() {
-	campus, lecture := sampleCampus(), meeting("Guest lecture", 10, 11)
+	campus := sampleCampus()
 	options := makeroom.DefaultOptions()
 	options.MaxPlans = 3
 
+	lecture := meeting("Guest lecture", 10, 11)
 	result, err := makeroom.FindPlans(context.Background(), campus, lecture, options)
 	if err != nil {
 		log.Fatal(err)
 	}
+	bookBest(campus, result, lecture)
+
+	fmt.Println()
+	dates := weekly(meeting("Biology", 15, 17), 12)
+	series, err := makeroom.FindSeriesPlans(context.Background(), campus, dates, options)
+	if err != nil {
+		log.Fatal(err)
+	}
+	bookBest(campus, series.Result, dates...)
+	for _, trouble := range series.Trouble {
+		for _, date := range trouble.Dates {
+			fmt.Printf("  %s can't be had on %s\n", trouble.Room.ID, date.Start.Format("2 January"))
+		}
+	}
+}
+
+// bookBest prints what a search found, and carries out its best plan.
+func bookBest(campus *service, result makeroom.Result, dates ...makeroom.Meeting) {
 	for _, gap := range result.Gaps {
 		fmt.Println("Left out:", gap)
 	}
@@ -55,13 +88,21 @@ func main() {
 		return
 	}
 
+	name := dates[0].ID
+	if len(dates) > 1 {
+		name = fmt.Sprintf("%d dates of %s", len(dates), name)
+	}
 	for i, plan := range result.Plans {
-		fmt.Printf("Plan %d: %s in %s, given versions %v\n", i+1, lecture.ID, plan.Room.ID, plan.Versions)
+		fmt.Printf("Plan %d: %s in %s, given versions %v\n", i+1, name, plan.Room.ID, plan.Versions)
 		for _, move := range plan.Moves {
-			fmt.Printf("  move %s from %s to %s (%s)\n", move.Meeting.ID, move.From.ID, move.To.ID, move.To.Building)
+			fmt.Printf("  move %s from %s to %s (%s)", move.Meeting.ID, move.From.ID, move.To.ID, move.To.Building)
+			if len(dates) > 1 {
+				fmt.Print(" on ", move.Meeting.Start.Format("2 January"))
+			}
+			fmt.Println()
 		}
 	}
-	if err := campus.apply(lecture, result.Plans[0]); err != nil {
+	if err := campus.apply(result.Plans[0], dates...); err != nil {
 		log.Fatal(err)
 	}
 	fmt.Println("Booked with plan 1.")

@@ -66,8 +66,8 @@ func (s *service) Calendar(_ context.Context, id string, start, end time.Time) (
 	return calendar, nil
 }
 
-// apply makes all of a plan's moves and books the meeting, or does nothing if the plan is stale.
-func (s *service) apply(meeting makeroom.Meeting, plan makeroom.Plan) error {
+// apply makes all of a plan's moves and books the meetings, or does nothing if the plan is stale.
+func (s *service) apply(plan makeroom.Plan, meetings ...makeroom.Meeting) error {
 	s.lock.Lock()
 	defer s.lock.Unlock()
 
@@ -87,7 +87,9 @@ func (s *service) apply(meeting makeroom.Meeting, plan makeroom.Plan) error {
 	for _, move := range plan.Moves {
 		s.room(move.To.ID).add(move.Meeting)
 	}
-	s.room(plan.Room.ID).add(meeting)
+	for _, meeting := range meetings {
+		s.room(plan.Room.ID).add(meeting)
+	}
 	return nil
 }
 
