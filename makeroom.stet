@@ -1,7 +1,7 @@
 // Finds a short chain of room changes that frees space for a new meeting.
 
 import ./core/answers { follows_answers, holds_only_answers, reports_failures }
-import ./core/campus { Caller, Canceled, Meeting }
+import ./core/campus { Caller, Campus, Canceled, Meeting }
 import ./core/plan { Plan }
 import ./core/ranking
 import ./core/rules { keeps_every_rule }
@@ -78,6 +78,38 @@ fn checked_search(request: Meeting, options: Options, edit survey: Survey) -> Ou
 // moves nothing.
 export fn find_series_plans(caller: Caller, dates: [Meeting], options: Options) -> Outcome
     fails Problem {
+  claim if succeeds { ranking.is_ranked(result.plans) }
+
+  // Each plan's one room is had for every date, by the same rules as for a single meeting. What's
+  // left to rule out a double booking is that the dates keep clear of each other.
+  claim if succeeds {
+    any checked_series_search(_, _, survey) returned _ {
+      holds_only_answers(survey, caller) and every plan in result.plans {
+        every date in dates { keeps_every_rule(plan, date, survey) }
+      }
+    }
+  }
+
+  claim if succeeds { dates.size > 0 and rules.are_apart(dates) }
+  claim if succeeds {
+    every plan in result.plans {
+      every date in dates { rules.rests_on_good_reads(plan, date) }
+    }
+  }
+
+  // A callback's failure never passes for a full campus, or for a date that's trouble.
+  claim if succeeds { reports_failures(result.gaps) }
+  claim if succeeds {
+    result.trouble.is_empty() or (result.plans.is_empty() and result.gaps.is_empty())
+  }
+
+  // A series is only refused if something is wrong with it, and then before any question.
+  claim if fails :no_dates or fails :empty_meeting or fails :overlapping_dates {
+    (dates.size == 0 or not rules.are_apart(dates))
+      and Campus.calendar never called
+      and Campus.suitable_rooms never called
+  }
+
   in_order = dates.sorted_by(date => date.span.start)
   if dates.is_empty() { fail :no_dates }
   if dates.any(date => date.span.is_empty()) { fail :empty_meeting }
@@ -86,10 +118,29 @@ export fn find_series_plans(caller: Caller, dates: [Meeting], options: Options) 
   }
 
   var survey = Survey.for_series(caller, in_order)
-  checked_series_search(in_order, options, edit survey) catch Canceled(_) { fail :canceled }
+  outcome = checked_series_search(in_order, options, edit survey) catch Canceled(_) {
+    fail :canceled
+  }
+
+  prove holds_only_answers(survey, caller)
+  prove every plan in outcome.plans {
+    every date in dates { rules.rests_on_good_reads(plan, date) }
+  } by {
+    prove keeps_every_rule(plan, date, survey)
+  }
+
+  outcome
 }
 
 fn checked_series_search(dates: [Meeting], options: Options, edit survey: Survey) -> Outcome {
+  claim follows_answers(old survey, survey)
+  claim if succeeds { reports_failures(result.gaps) }
+  claim if succeeds {
+    every plan in result.plans {
+      every date in dates { keeps_every_rule(plan, date, survey) }
+    }
+  }
+
   found = search.best_series_plans(dates, options, edit survey)
   checked(found, dates, survey, options.max_steps)
 }

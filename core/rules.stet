@@ -15,6 +15,15 @@ pub spec fn keeps_every_rule(plan: Plan, request: Meeting, survey: Survey) -> Bo
     and names_its_versions(plan, survey)
 }
 
+// Each date of a series has a length, and no two of them overlap.
+pub spec fn are_apart(dates: [Meeting]) -> Bool {
+  every i, a in dates {
+    a.span.start < a.span.end and every j, b in dates {
+      i == j or a.span.end <= b.span.start or b.span.end <= a.span.start
+    }
+  }
+}
+
 // Each meeting that moves is in its old room's calendar, with the same times and the same pin.
 spec fn keeps_times(plan: Plan, survey: Survey) -> Bool {
   every move in plan.moves { is_booked(move.meeting, move.from.id, survey) }

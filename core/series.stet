@@ -13,6 +13,9 @@ type Candidate { room: RoomId, visits: List<Visit> = [], stages: List<Stage> = [
 // The dates have to be in order of time, and not overlap.
 pub fn best_series_plans(dates: [Meeting], options: Options, edit survey: Survey) -> Found {
   claim follows_answers(old survey, survey)
+  claim if succeeds and not result.trouble.is_empty() {
+    result.plans.is_empty() and not result.ran_out_of_steps and survey.gaps.is_empty()
+  }
 
   var search = Search.new([], options, Graph.new(), Steps.new(survey.caller, options.max_steps))
   date_ids = dates.map(date => search.graph.request_id(date))
@@ -20,6 +23,8 @@ pub fn best_series_plans(dates: [Meeting], options: Options, edit survey: Survey
   // The plans of earlier tries, in case the steps run out before they're found again.
   var earlier = List<Plan>()
   loop {
+    invariant follows_answers(old survey, survey)
+
     var plans = Map<Text, Plan>()
     trouble = {
       search.free_rooms(date_ids, options.max_plans, edit plans, edit survey)
@@ -39,8 +44,10 @@ pub fn best_series_plans(dates: [Meeting], options: Options, edit survey: Survey
       }
     }
 
+    if plans.is_empty() { return Found { plans: [], ran_out_of_steps: false, trouble } }
+
     best = best_of_rooms(plans.values(), options.max_plans, survey)
-    return Found { plans: best, ran_out_of_steps: false, trouble }
+    return Found { plans: best, ran_out_of_steps: false }
   }
 }
 
@@ -69,9 +76,13 @@ fn Search.free_rooms(
     suited[0].filter(room => suited.all(rooms => rooms.has(room))).map(room => Candidate { room })
   var freed = List<Candidate>(), leaders = Shortlist.new(max_plans)
   while not waiting.is_empty() {
+    invariant follows_answers(old survey, survey)
+
     waiting.sort_by(candidate => candidate.fewest_moves())
     var next = List<Candidate>()
     for candidate in take waiting {
+      invariant follows_answers(old survey, survey)
+
       if not leaders.has_room_for(candidate.lowest_cost()) { break }
 
       var advanced = candidate
@@ -93,9 +104,16 @@ fn Search.free_rooms(
   freed.sort_by(candidate => candidate.fewest_moves())
   leaders = Shortlist.new(max_plans)
   for edit candidate in freed {
+    invariant follows_answers(old survey, survey)
+
     if not leaders.has_room_for(candidate.lowest_cost()) { break }
 
-    for edit stage in candidate.stages { @improve_stage(edit stage, candidate.visits, edit survey) }
+    for edit stage in candidate.stages {
+      invariant follows_answers(old survey, survey)
+
+      @improve_stage(edit stage, candidate.visits, edit survey)
+    }
+
     best = whole_plan(candidate.stages) else panic("it was freed")
     plans[best.room.id] = best
     leaders.offer(best)

@@ -10,17 +10,22 @@ pub data Trouble { room: Room, dates: List<Meeting> }
 // looks like trouble then might not be.
 fn Search.list_trouble(edit self, dates: [BookingId], edit survey: Survey) -> List<Trouble> {
   claim follows_answers(old survey, survey)
-
-  if not survey.gaps.is_empty() { return [] }
+  claim if succeeds { result.is_empty() or survey.gaps.is_empty() }
 
   suited = @suitable_rooms(dates, edit survey)
+  if not survey.gaps.is_empty() { return [] }
+
   var rooms = Set<RoomId>()
   for some_rooms in suited { rooms.add_all(some_rooms) }
 
   var trouble = List<Trouble>()
   for room in rooms {
+    invariant follows_answers(old survey, survey) and survey.gaps.is_empty()
+
     var lost = List<Meeting>()
     for at, date in dates {
+      invariant follows_answers(old survey, survey) and survey.gaps.is_empty()
+
       if not (suited[at].has(room) and @can_free(room, date, edit survey)) {
         @steps.spend(steps_per_placement)
         lost.push(@graph.bookings[date].meeting)
