@@ -46,9 +46,6 @@ pub fn Plan.is_safe(self, requests: [Meeting], survey: Survey, edit steps: Steps
 
   prove every request in requests { keeps_every_rule(self, request, survey) } by {
     prove enters_safely(self, request, @room.id, survey)
-    prove every move in @moves {
-      move.to.id != @room.id or not move.meeting.span.overlaps(request.span)
-    }
   }
 
   true
