@@ -34,7 +34,7 @@ None.
 - A booking that's in the way of several dates moves once and counts once. `MaxDepth` limits each
   chain, from whichever date it starts.
 - A room that doesn't suit every date is only read for a series if a booking might move there, or to
-  list the trouble.
+  list the trouble. Once `MaxPlans` rooms are found free for every date, no more are read.
 - The trouble is only listed if there's no plan and no gap. Working it out stops at the first gap,
   and takes its steps from what the search for plans left.
 - Only a move can change building. The new meeting has no building that it prefers.
@@ -58,7 +58,8 @@ None.
 - A meeting doesn't move if the service can't say which rooms suit it.
 - If the service gives one room two buildings, the first counts.
 - Each plan costs steps, so a search with a very large `MaxPlans` may run out of steps, even if
-  plans are easy to find. The plan that uses up the last of them is still returned.
+  plans are easy to find. A single meeting's plan that uses up the last of them is still returned.
+- If a series runs out of steps, a room's plan may change more buildings than its best would.
 - Checking the plans has another `MaxSteps`, and goes best first. If those run out, the rest of the
   plans are left out, and there's an out-of-steps gap.
 - Times are in the order that Go's `Before` gives. So `time.Unix(math.MaxInt64, 0)`, which

@@ -3,7 +3,7 @@ Finds a short chain of room changes that frees space for a new meeting. It's a l
 Stet, for a booking service in Go. The service keeps the calendars and answers two questions: which
 rooms suit a meeting, and who is in a room. The library returns the best few plans, each with the
 calendar versions that it depends on. Plans with fewer moves come first, and then those with fewer
-moves between buildings.
+moves between buildings. It can also find one room for a whole series, such as a weekly class.
 
 ## Build it and run the demo
 You need Stet, Go 1.23 or later, and a C compiler for cgo.
@@ -13,7 +13,8 @@ You need Stet, Go 1.23 or later, and a C compiler for cgo.
     go run ./demo
     go test ./...
 
-go/demo is a small booking service, which also shows how to apply a plan.
+go/demo is a small booking service, which books a lecture and a weekly class, and shows how to apply
+a plan.
 
 ## Call it
 Add the go/ folder to your module, once you've built the library:
@@ -67,11 +68,12 @@ get the best plans of those that neither book nor move a meeting longer than tha
 | `MaxPlans` | 5 | How many plans are returned. |
 | `MaxSteps` | 50 million | The work of finding plans, and separately that of checking them. It leaves out the callbacks and copying their answers. |
 
-A search that runs out of steps says so in its gaps. It has skipped no plan with fewer moves than
-one that it returns, unless another gap hid it, but may have missed one that stays in the building.
+A search that runs out of steps says so in its gaps. For a single meeting, it has skipped no plan
+with fewer moves than one that it returns, unless another gap hid it, but may have missed one that
+stays in the building.
 
 On campuses that were built to be slow or large, the default steps ran out within 2 to 3 s, and a
-search took up to about 400 MB. However large `MaxPlans` is, they pay for at most about half a
+search for one meeting took up to about 400 MB. However large `MaxPlans` is, they pay for at most about half a
 million moves in all. Steps only estimate time, so for a firm limit, give `ctx` a deadline too.
 
 A room that refuses a long stretch may be read once for each meeting. With 20,000 such rooms and a
@@ -82,8 +84,55 @@ and makes a few hundred callbacks. The hard case is a long meeting on a campus t
 with 300 rooms 97% booked, about one in ten searches for an 8-hour meeting runs out of steps with no
 plan. `go test -bench . -benchtime 30x` measures these.
 
+## Book a series
+`FindSeriesPlans` takes a list of dates, with the same service and options. They may be in any
+order, and differ in length and ID, but may not overlap.
+
+```go
+var dates []makeroom.Meeting
+for week := range 12 {
+	at := start.AddDate(0, 0, 7*week)
+	dates = append(dates, makeroom.Meeting{ID: "Biology", Start: at, End: at.Add(2 * time.Hour)})
+}
+result, err := makeroom.FindSeriesPlans(ctx, service, dates, makeroom.DefaultOptions())
+if err != nil {
+	return err
+}
+for _, plan := range result.Plans { // Each is for a different room.
+	fmt.Println(plan.Room.ID, plan.Moves, plan.Versions)
+}
+for _, trouble := range result.Trouble { // Only if there's no plan.
+	fmt.Println(trouble.Room.ID, "can't have", trouble.Dates)
+}
+```
+
+Apply a plan in one transaction, as above, which books every date in `plan.Room`. Each plan is its
+room's best, going by the moves for all the dates. Times are in the earliest date's location.
+
+**If there's no plan,** `result.Trouble` has each room that suits some date, with the dates that it
+couldn't have even alone. Drop those or book them elsewhere, and ask again. Dates can also fail only
+together, so a room may be listed with none. With any gap there's no list, and the error is
+`ErrInconclusive`.
+
+No read is longer than 24 hours, unless one date or one booking is. `MaxPlans` and `MaxSteps` are
+for the whole call. If the steps run out, you get the whole plans found so far, in order, but may
+have missed one with fewer moves.
+
+**Twelve weekly dates of two hours, on 200 rooms that are 85% booked, take about 50 ms and 5,000
+callbacks,** if a third of the rooms suit each meeting. None of 30 such campuses ran out of steps.
+`go test -bench Series -benchtime 30x` measures this. If every room suits every meeting, it's about
+0.1 s and 10,000 callbacks, or 1 s and 17,000 to list the trouble.
+
+These are harder:
+- At 97% booked, a third of the searches ran out of steps, and a fifth had no plan by then.
+- With six bookings that last all term and nothing pinned, on a campus that's booked every weekday,
+  most ran out of steps, though each had plans. Pin a long booking that shouldn't move.
+- The work grows with the square of the number of dates. On empty rooms, 3,000 dates took about 1 s.
+  With 100,000 dates the steps ran out in 2 s, and the process had grown to about 600 MB.
+
 ## What's proved, and what isn't
-The proofs are about `find_plans` in makeroom.stet, which is the function that the Go package calls.
+The proofs are about `find_plans` and `find_series_plans` in makeroom.stet, which are the functions
+that the Go package calls. All that follows is about both, unless it names one kind of search.
 
 **Proved,** whatever the service answers:
 - No plan is listed before one that moves fewer meetings, or that moves as many with fewer changes
@@ -93,11 +142,15 @@ The proofs are about `find_plans` in makeroom.stet, which is the function that t
   answer about that meeting, or is empty if it couldn't say.
 - It doesn't rely on a room's calendar if two good reads of it gave different versions.
 - Each room or meeting that the service failed to answer about is among the result's gaps.
+- A series is refused just when it has no dates, a date with no length or two that overlap, and then
+  before any question is asked.
+- Trouble is never listed beside a plan or a gap.
 
 **Checked on every call:** each plan has to pass a check, or the call returns an error. It's proved
 that no plan is returned without passing, and that going by those answers, a plan which passes:
+- gives its one room to every date, if it's for a series
 - changes no meeting's time, moves no pinned meeting, and moves no booking twice
-- puts no meeting in a room while another is there, and that includes the meeting that was asked for
+- puts no meeting in a room while another is there, and that includes the meetings that were asked for
 - only puts a meeting in a room that suits it, and for which one good read covered all of its time
 - names, for every room that it touches, the version that every good read of that room gave.
 
@@ -112,13 +165,17 @@ them. A callback that starts another search is only tested.
 - That a failed read takes away no plan that needs only good reads, that an error for a long stretch
   costs no more than is said above, and what's asked after one. The same model is run against
   services that fail at random or limit a read's length.
+- That a series gets each room's best plan, once, and whatever order its dates are in, and that the
+  trouble is exactly the dates that a room couldn't have alone. It's compared with a model of its
+  own, and on larger campuses with searching date by date.
+- That a series is read a day at a time, and that no question is asked twice.
 - That a room with errors is just one gap.
 - That plans name the right buildings, and each room's version only once.
 - That a room is left out if its calendar is malformed, or its meetings change under the same
   version, and that malformed or changed calendars and running out of steps are reported as gaps.
 - That `MaxPlans` and `MaxSteps` are kept to, that memory follows the size of the service's answers,
   and that a cancel stops a search.
-- That a search which runs out of steps keeps the good plans that it found and checked, and skips no
-  shorter one.
+- That a search which runs out of steps keeps the good plans that it found and checked, and for a
+  single meeting skips no shorter one.
 - The Go package and the demo, which includes converting times, failing callbacks and many bookers
   at once.
