@@ -110,13 +110,7 @@ export fn find_series_plans(caller: Caller, dates: [Meeting], options: Options) 
       and Campus.suitable_rooms never called
   }
 
-  in_order = dates.sorted_by(date => date.span.start)
-  if dates.is_empty() { fail :no_dates }
-  if dates.any(date => date.span.is_empty()) { fail :empty_meeting }
-  for at in 1..in_order.size {
-    if in_order[at].span.start < in_order[at - 1].span.end { fail :overlapping_dates }
-  }
-
+  in_order = valid_series(dates)
   var survey = Survey.for_series(caller, in_order)
   outcome = checked_series_search(in_order, options, edit survey) catch Canceled(_) {
     fail :canceled
@@ -132,9 +126,32 @@ export fn find_series_plans(caller: Caller, dates: [Meeting], options: Options) 
   outcome
 }
 
+// Returns the dates in order of time.
+fn valid_series(dates: [Meeting]) -> List<Meeting> fails Problem {
+  claim succeeds == (dates.size > 0 and rules.are_apart(dates))
+  claim if succeeds {
+    every date in dates { result.has(date) }
+  }
+
+  if dates.is_empty() { fail :no_dates }
+  if dates.any(date => date.span.is_empty()) { fail :empty_meeting }
+
+  in_order = dates.sorted_by(date => date.span.start)
+  for at in 1..in_order.size {
+    invariant rules.are_apart(in_order[..at])
+
+    if in_order[at].span.start < in_order[at - 1].span.end { fail :overlapping_dates }
+  }
+
+  in_order
+}
+
 fn checked_series_search(dates: [Meeting], options: Options, edit survey: Survey) -> Outcome {
   claim follows_answers(old survey, survey)
-  claim if succeeds { reports_failures(result.gaps) }
+  claim if succeeds {
+    ranking.is_ranked(result.plans) and reports_failures(result.gaps)
+  }
+
   claim if succeeds {
     every plan in result.plans {
       every date in dates { keeps_every_rule(plan, date, survey) }

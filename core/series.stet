@@ -13,6 +13,7 @@ type Candidate { room: RoomId, visits: List<Visit> = [], stages: List<Stage> = [
 // The dates have to be in order of time, and not overlap.
 pub fn best_series_plans(dates: [Meeting], options: Options, edit survey: Survey) -> Found {
   claim follows_answers(old survey, survey)
+  claim if succeeds { is_ranked(result.plans) }
   claim if succeeds and not result.trouble.is_empty() {
     result.plans.is_empty() and not result.ran_out_of_steps and survey.gaps.is_empty()
   }
