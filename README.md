@@ -73,8 +73,9 @@ with fewer moves than one that it returns, unless another gap hid it, but may ha
 stays in the building.
 
 On campuses that were built to be slow or large, the default steps ran out within 2 to 3 s, and a
-search for one meeting took up to about 400 MB. However large `MaxPlans` is, they pay for at most about half a
-million moves in all. Steps only estimate time, so for a firm limit, give `ctx` a deadline too.
+search for one meeting took up to about 400 MB. However large `MaxPlans` is, they pay for at most
+about half a million moves in all. Steps only estimate time, so for a firm limit, give `ctx` a
+deadline too.
 
 A room that refuses a long stretch may be read once for each meeting. With 20,000 such rooms and a
 new meeting that displaces 100 others, that came to 1.2 million callbacks and 5 s.
@@ -150,7 +151,7 @@ that the Go package calls. All that follows is about both, unless it names one k
 that no plan is returned without passing, and that going by those answers, a plan which passes:
 - gives its one room to every date, if it's for a series
 - changes no meeting's time, moves no pinned meeting, and moves no booking twice
-- puts no meeting in a room while another is there, and that includes the meetings that were asked for
+- puts no meeting in a room while another is there, which includes the meetings that were asked for
 - only puts a meeting in a room that suits it, and for which one good read covered all of its time
 - names, for every room that it touches, the version that every good read of that room gave.
 

@@ -138,6 +138,7 @@ fn valid_series(dates: [Meeting]) -> List<Meeting> fails Problem {
 
   in_order = dates.sorted_by(date => date.span.start)
   for at in 1..in_order.size {
+    // Once they're in order, a date that clears the one before it clears them all.
     invariant rules.are_apart(in_order[..at])
 
     if in_order[at].span.start < in_order[at - 1].span.end { fail :overlapping_dates }
