@@ -1,7 +1,11 @@
 # Notes
 
 ## Open questions
-None.
+- Should a plan in the preferred building come ahead of one elsewhere that moves fewer meetings? The
+  ticket for `PreferredBuilding` says that plans in the building come ahead of the rest, but SPEC.md
+  and rule 7 say that fewer moves always ranks first, and the ticket doesn't lift that. So the rule
+  is kept, and the preference only decides among plans with as many moves. With `MaxPlans` rooms
+  free elsewhere, a room in the building that needs a move isn't offered.
 
 ## Rules that must always hold
 1. No plan changes the time of a meeting.
@@ -16,6 +20,9 @@ None.
 9. A series plan gives every date the same room, and never leaves a date out.
 10. Rules 1 to 8 hold of a series' plans, across all of the dates together.
 11. A date is never listed as trouble for a room that could be had for it alone.
+12. A preference never turns a search that has plans into one that has none, given steps enough and
+    a service that answers.
+13. With no preference, no building is favored, and the option costs no callback and no step.
 
 ## Other rules that a user would notice
 - Depth is the length of a chain, in which each meeting moves into the way of the next. A long
@@ -27,17 +34,21 @@ None.
   asked about, since it may be a booking whose times were lost.
 - Back-to-back meetings don't overlap, and no time is left between them for changing over.
 - Every meeting that a plan moves is in the way of the new one, or of another that moves.
-- Plans that tie on moves and on changes of building come in the order that they were found, which
-  is the same each time for the same answers. Several may give a single meeting the same room, but
-  a series has only the best plan for each room.
+- Plans that tie on moves, on the preferred building and on changes of building come in the order
+  that they were found, which is the same each time for the same answers. Several may give a single
+  meeting the same room, but a series has only the best plan for each room.
 - A series is asked about in order of time, so the order of its list changes nothing.
 - A booking that's in the way of several dates moves once and counts once. `MaxDepth` limits each
   chain, from whichever date it starts.
 - A room that doesn't suit every date is only read for a series if a booking might move there, or to
-  list the trouble. Once `MaxPlans` rooms are found free for every date, no more are read.
+  list the trouble. Rooms in the preferred building are read first, and once `MaxPlans` rooms are
+  found free for every date, no more are read.
 - The trouble is only listed if there's no plan and no gap. Working it out stops at the first gap,
   and takes its steps from what the search for plans left.
-- Only a move can change building. The new meeting has no building that it prefers.
+- Only a move can change building. Giving the new meeting a room outside the preferred building
+  doesn't count as a change.
+- A room whose building has an empty name can't be preferred.
+- Preferring a building that has none of the new meeting's rooms costs no callback and no step.
 - A meeting that has started or is over can move like any other, unless the service pins it.
 - The new meeting is always an extra one, even if a booking has its ID. Its own pin is ignored.
 - A meeting that a calendar lists twice, with the same ID, times and pin, is one booking.
