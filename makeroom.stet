@@ -27,8 +27,9 @@ pub type Problem =
 
 // Returns the best ways to give `request` a room. It books nothing and moves nothing.
 export fn find_plans(caller: Caller, request: Meeting, options: Options) -> Outcome fails Problem {
-  // A plan that moves fewer meetings always ranks first, and then one that changes fewer buildings.
-  claim if succeeds { ranking.is_ranked(result.plans) }
+  // A plan that moves fewer meetings always ranks first, then one in the preferred building, and
+  // then one that changes fewer buildings.
+  claim if succeeds { ranking.is_ranked(result.plans, options.preferred_building) }
   claim if succeeds {
     every plan in result.plans { rules.leaves_pinned_meetings(plan) }
   }
@@ -78,7 +79,7 @@ fn checked_search(request: Meeting, options: Options, edit survey: Survey) -> Ou
 // moves nothing.
 export fn find_series_plans(caller: Caller, dates: [Meeting], options: Options) -> Outcome
     fails Problem {
-  claim if succeeds { ranking.is_ranked(result.plans) }
+  claim if succeeds { ranking.is_ranked(result.plans, options.preferred_building) }
 
   // Each plan's one room is had for every date, by the same rules as for a single meeting. What's
   // left to rule out a double booking is that the dates keep clear of each other.
@@ -150,7 +151,7 @@ fn valid_series(dates: [Meeting]) -> List<Meeting> fails Problem {
 fn checked_series_search(dates: [Meeting], options: Options, edit survey: Survey) -> Outcome {
   claim follows_answers(old survey, survey)
   claim if succeeds {
-    ranking.is_ranked(result.plans) and reports_failures(result.gaps)
+    ranking.is_ranked(result.plans, options.preferred_building) and reports_failures(result.gaps)
   }
 
   claim if succeeds {

@@ -32,6 +32,28 @@ test "nothing more is asked once there are enough plans" {
   expect Campus.suitable_rooms.calls.size == 1 and Campus.read_count == 2
 }
 
+test "a room in the preferred building comes first, but only among plans with as many moves" {
+  Campus.suit("new", "a1 a2 c1 c2")
+  Campus.book("a1", meeting("p", 9, 10), suits: "a3")
+  Campus.book("c1", meeting("q", 9, 10), suits: "a3")
+  expect plans(Options { preferred_building: "c" }) == ["c2", "a2", "c1 q>a3", "a1 p>a3"]
+  expect plans(Options { preferred_building: "c", max_plans: 3 }) == ["c2", "a2", "c1 q>a3"]
+}
+
+test "a meeting that has to move still prefers its own building" {
+  Campus.suit("new", "a1")
+  Campus.book("a1", meeting("talk", 9, 10), suits: "c1 a2")
+  expect plans(Options { preferred_building: "c" }) == ["a1 talk>a2", "a1 talk>c1"]
+}
+
+test "a booking elsewhere isn't asked about once the preferred building has enough plans" {
+  Campus.suit("new", "c1 a1")
+  Campus.book("a1", meeting("p", 9, 10), suits: "a2")
+  Campus.book("c1", meeting("q", 9, 10), suits: "b1")
+  expect plans(Options { preferred_building: "c", max_plans: 1 }) == ["c1 q>b1"]
+  expect Campus.suitable_rooms(meeting: meeting("p", 9, 10)) never called
+}
+
 test "a chain can be as long as the depth, and no longer" {
   Campus.suit("new", "a1")
   Campus.book("a1", meeting("x", 9, 10), suits: "a2")

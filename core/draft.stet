@@ -17,6 +17,8 @@ pub type Draft {
   // When each room is taken by meetings that were placed in it, in order. They never overlap.
   arrivals: Map<RoomId, List<Span>> = Map(),
   moves: Int = 0,
+  // How many new meetings it has put outside the preferred building.
+  elsewhere_count: Int = 0,
   building_changes: Int = 0,
 }
 
@@ -33,7 +35,9 @@ pub fn Draft.new(requests: [BookingId]) -> Draft {
 }
 
 // Returns the cost so far. A meeting that's waiting already counts as a move.
-pub fn Draft.cost(self) -> Cost { Cost { moves: @moves, building_changes: @building_changes } }
+pub fn Draft.cost(self) -> Cost {
+  Cost { moves: @moves, is_elsewhere: @elsewhere_count > 0, building_changes: @building_changes }
+}
 
 pub fn Draft.waiting(self) -> List<BookingId> {
   @displaced.keys().filter(id => not @placed.has(id))
@@ -73,6 +77,7 @@ pub fn Draft.place(
 
   @displaced.extend(destination.occupants)
   @moves += extra_moves
+  if destination.is_elsewhere { @elsewhere_count += 1 }
   if destination.changes_building { @building_changes += 1 }
 }
 
@@ -85,6 +90,7 @@ pub fn Draft.undo(edit self) {
 
   _ = @arrivals[placement.destination.room].remove(placement.arrival_at)
   @moves -= placement.extra_moves
+  if placement.destination.is_elsewhere { @elsewhere_count -= 1 }
   if placement.destination.changes_building { @building_changes -= 1 }
 }
 

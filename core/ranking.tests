@@ -11,8 +11,8 @@ fn plan(name: Str, buildings: Str) -> Plan {
   Plan { room: room(name), moves, versions: [] }
 }
 
-fn best(capacity: PlanCount, plans: [Plan]) -> Text {
-  var shortlist = Shortlist.new(capacity)
+fn best(capacity: PlanCount, plans: [Plan], preferred_building: Str = "") -> Text {
+  var shortlist = Shortlist.new(capacity, preferred_building)
   for offered in plans { shortlist.offer(offered) }
   shortlist.best_first().map(kept => kept.room.id).join(" ")
 }
@@ -26,16 +26,25 @@ test "among as many moves, staying in the building ranks first" {
     == "neither one both"
 }
 
+test "the preferred building counts for less than a move, and for more than changes of building" {
+  offered = [plan("p1", "aa"), plan("x1", "a"), plan("p2", "b"), plan("p3", "a"), plan("x2", "")]
+  expect best(5, offered, preferred_building: "p") == "x2 p3 p2 x1 p1"
+}
+
+test "no preference isn't a preference for a building with no name" {
+  expect best(2, [plan("named", ""), plan("nameless@", "")]) == "named nameless"
+}
+
 test "ties keep their order, and the worst are dropped" {
   expect best(2, [plan("far", "b"), plan("x", "a"), plan("y", "a"), plan("z", "a")]) == "x y"
 }
 
 test "a full list only has room for a plan that beats its last" {
-  var shortlist = Shortlist.new(1)
-  expect shortlist.has_room_for(Cost { moves: 9, building_changes: 9 })
+  var shortlist = Shortlist.new(1, "")
+  expect shortlist.has_room_for(Cost { moves: 9, is_elsewhere: false, building_changes: 9 })
   shortlist.offer(plan("kept", "ab"))
-  expect shortlist.has_room_for(Cost { moves: 2, building_changes: 0 })
-  expect not shortlist.has_room_for(Cost { moves: 2, building_changes: 1 })
+  expect shortlist.has_room_for(Cost { moves: 2, is_elsewhere: false, building_changes: 0 })
+  expect not shortlist.has_room_for(Cost { moves: 2, is_elsewhere: false, building_changes: 1 })
 }
 
 test "a shortlist is the start of a stable sort" (costs: List<(u8, u8)>, spare: u8) {

@@ -23,7 +23,12 @@ pub data Options {
   // The most work to do in finding plans, and again in checking them. A search that needs more
   // returns the best plans that it has found and checked.
   max_steps: StepCount = default_max_steps,
+  // Of plans with as many moves, those that give the new meeting a room in this building rank
+  // first. If it's empty, there's no preference.
+  preferred_building: Text = "",
 }
+
+fn Options.shortlist(self) -> Shortlist { Shortlist.new(@max_plans, @preferred_building) }
 
 export const default_max_depth = 3
 export const default_max_plans = 5
@@ -55,7 +60,7 @@ pub fn best_plans(request: Meeting, options: Options, edit survey: Survey) -> Fo
   claim follows_answers(old survey, survey)
 
   steps = Steps.new(survey.caller, options.max_steps)
-  var search = Search.new([request], options, Graph.new(), steps)
+  var search = Search.new([request], options, Graph.new(options.preferred_building), steps)
 
   // The plans of earlier tries, in case the steps run out before they're found again.
   var earlier = List<Plan>()
@@ -77,7 +82,7 @@ pub fn best_plans(request: Meeting, options: Options, edit survey: Survey) -> Fo
           if earlier.is_empty() { return Found { plans: latest, ran_out_of_steps: true } }
 
           earlier.append(latest)
-          plans = best_of_tries(earlier, options.max_plans, survey)
+          plans = best_of_tries(earlier, options, survey)
           return Found { plans, ran_out_of_steps: true }
         }
         Canceled(canceled) => fail canceled
@@ -89,8 +94,8 @@ pub fn best_plans(request: Meeting, options: Options, edit survey: Survey) -> Fo
 }
 
 // Returns the best of several tries' plans, once each, leaving out those that are outdated.
-fn best_of_tries(take plans: List<Plan>, max_plans: PlanCount, survey: Survey) -> List<Plan> {
-  var shortlist = Shortlist.new(max_plans), seen = Set<(Text, List<Move>)>()
+fn best_of_tries(take plans: List<Plan>, options: Options, survey: Survey) -> List<Plan> {
+  var shortlist = options.shortlist(), seen = Set<(Text, List<Move>)>()
   for found in take plans {
     if found.versions.any(named => survey.set_aside.has(named.room)) { continue }
 
@@ -106,13 +111,7 @@ fn best_of_tries(take plans: List<Plan>, max_plans: PlanCount, survey: Survey) -
 
 fn Search.new(requests: [Meeting], options: Options, take graph: Graph, steps: Steps) -> Search {
   draft = Draft.new(requests.map(request => graph.request_id(request)))
-  Search {
-    max_depth: options.max_depth,
-    graph,
-    draft,
-    shortlist: Shortlist.new(options.max_plans),
-    steps,
-  }
+  Search { max_depth: options.max_depth, graph, draft, shortlist: options.shortlist(), steps }
 }
 
 fn Search.run(edit self, edit survey: Survey) {
@@ -139,9 +138,12 @@ fn Search.finish_draft(edit self, edit survey: Survey) {
   span = @graph.bookings[need.id].meeting.span
   for choice in need.choices {
     if not @can_afford(choice.extra_moves) { return }
-    if not @could_rank(if choice.changes_building { 1 } else { 0 }) { continue }
 
-    @draft.place(need.id, span, need.destinations[choice.at], choice.extra_moves)
+    destination = need.destinations[choice.at]
+    extra_changes = if choice.changes_building { 1 } else { 0 }
+    if not @could_rank(extra_changes, goes_elsewhere: destination.is_elsewhere) { continue }
+
+    @draft.place(need.id, span, destination, choice.extra_moves)
     @finish_draft(edit survey)
     @draft.undo()
   }
@@ -220,9 +222,14 @@ fn Search.can_afford(edit self, extra_moves: Int) -> Bool {
 fn Search.spare_moves(self) -> Int { @move_limit - @draft.cost().moves }
 
 // Returns whether a plan of this round would make the shortlist with so many more building changes.
-fn Search.could_rank(self, extra_changes: Int) -> Bool {
+// `goes_elsewhere` says that the new meeting is about to be put outside the preferred building.
+fn Search.could_rank(self, extra_changes: Int, goes_elsewhere: Bool = false) -> Bool {
   if @takes_first { return not @shortlist.is_full() }
 
-  building_changes = @draft.cost().building_changes + extra_changes
-  @shortlist.has_room_for(Cost { moves: @move_limit, building_changes })
+  so_far = @draft.cost()
+  @shortlist.has_room_for(Cost {
+    moves: @move_limit,
+    is_elsewhere: so_far.is_elsewhere or goes_elsewhere,
+    building_changes: so_far.building_changes + extra_changes,
+  })
 }

@@ -16,5 +16,5 @@ test "a plan that two tries found is kept once, in whichever order they list its
 
   earlier = Plan { room: room("a1"), moves: [first, second], versions: [] }
   later = Plan { ..earlier, moves: [second, first] }
-  expect best_of_tries([earlier, later], 5, Survey.new(0, span(9, 11))) == [earlier]
+  expect best_of_tries([earlier, later], Options {}, Survey.new(0, span(9, 11))) == [earlier]
 }

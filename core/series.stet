@@ -13,12 +13,13 @@ type Candidate { room: RoomId, visits: List<Visit> = [], stages: List<Stage> = [
 // The dates have to be in order of time, and not overlap.
 pub fn best_series_plans(dates: [Meeting], options: Options, edit survey: Survey) -> Found {
   claim follows_answers(old survey, survey)
-  claim if succeeds { is_ranked(result.plans) }
+  claim if succeeds { is_ranked(result.plans, options.preferred_building) }
   claim if succeeds and not result.trouble.is_empty() {
     result.plans.is_empty() and not result.ran_out_of_steps and survey.gaps.is_empty()
   }
 
-  var search = Search.new([], options, Graph.new(), Steps.new(survey.caller, options.max_steps))
+  steps = Steps.new(survey.caller, options.max_steps)
+  var search = Search.new([], options, Graph.new(options.preferred_building), steps)
   date_ids = dates.map(date => search.graph.request_id(date))
 
   // The plans of earlier tries, in case the steps run out before they're found again.
@@ -28,7 +29,7 @@ pub fn best_series_plans(dates: [Meeting], options: Options, edit survey: Survey
 
     var plans = Map<Text, Plan>()
     trouble = {
-      search.free_rooms(date_ids, options.max_plans, edit plans, edit survey)
+      search.free_rooms(date_ids, options, edit plans, edit survey)
       if plans.is_empty() { search.list_trouble(date_ids, edit survey) } else { [] }
     } catch problem {
       match problem {
@@ -38,7 +39,7 @@ pub fn best_series_plans(dates: [Meeting], options: Options, edit survey: Survey
           continue
         }
         OutOfSteps(_) => {
-          best = best_of_rooms(earlier + plans.values(), options.max_plans, survey)
+          best = best_of_rooms(earlier + plans.values(), options, survey)
           return Found { plans: best, ran_out_of_steps: true }
         }
         Canceled(canceled) => fail canceled
@@ -47,15 +48,19 @@ pub fn best_series_plans(dates: [Meeting], options: Options, edit survey: Survey
 
     if plans.is_empty() { return Found { plans: [], ran_out_of_steps: false, trouble } }
 
-    best = best_of_rooms(plans.values(), options.max_plans, survey)
+    best = best_of_rooms(plans.values(), options, survey)
     return Found { plans: best, ran_out_of_steps: false }
   }
 }
 
 // Returns the best plans that aren't outdated, with at most one for each room.
-fn best_of_rooms(take plans: List<Plan>, max_plans: PlanCount, survey: Survey) -> List<Plan> {
-  var shortlist = Shortlist.new(max_plans), seen = Set<Text>()
-  for found in take best_of_tries(plans, Int.max_value(), survey) {
+fn best_of_rooms(take plans: List<Plan>, options: Options, survey: Survey) -> List<Plan> {
+  var shortlist = options.shortlist(), seen = Set<Text>()
+  for found in take best_of_tries(
+    plans,
+    Options { ..options, max_plans: Int.max_value() },
+    survey,
+  ) {
     if seen.add(found.room.id) { shortlist.offer(found) }
   }
 
@@ -66,7 +71,7 @@ fn best_of_rooms(take plans: List<Plan>, max_plans: PlanCount, survey: Survey) -
 fn Search.free_rooms(
   edit self,
   dates: [BookingId],
-  max_plans: PlanCount,
+  options: Options,
   edit plans: Map<Text, Plan>,
   edit survey: Survey,
 ) {
@@ -75,7 +80,7 @@ fn Search.free_rooms(
   suited = @suitable_rooms(dates, edit survey)
   var waiting =
     suited[0].filter(room => suited.all(rooms => rooms.has(room))).map(room => Candidate { room })
-  var freed = List<Candidate>(), leaders = Shortlist.new(max_plans)
+  var freed = List<Candidate>(), leaders = options.shortlist()
   while not waiting.is_empty() {
     invariant follows_answers(old survey, survey)
 
@@ -103,7 +108,7 @@ fn Search.free_rooms(
 
   // Changes of building are slow to rule out, so that's left until it's known where they matter.
   freed.sort_by(candidate => candidate.fewest_moves())
-  leaders = Shortlist.new(max_plans)
+  leaders = options.shortlist()
   for edit candidate in freed {
     invariant follows_answers(old survey, survey)
 
@@ -123,7 +128,9 @@ fn Search.free_rooms(
 
 fn Candidate.fewest_moves(self) -> Int { @stages.sum(stage => stage.fewest_moves) }
 
-fn Candidate.lowest_cost(self) -> Cost { Cost { moves: @fewest_moves(), building_changes: 0 } }
+fn Candidate.lowest_cost(self) -> Cost {
+  Cost { moves: @fewest_moves(), is_elsewhere: false, building_changes: 0 }
+}
 
 // Returns the rooms that suit each date.
 fn Search.suitable_rooms(edit self, dates: [BookingId], edit survey: Survey) -> List<Set<RoomId>> {
@@ -185,7 +192,7 @@ fn Search.try_visits(edit self, visits: [Visit], round: Round, edit survey: Surv
   @takes_first = round.takes_first
   @zone = round.zone
   @next_move_limit = none
-  @shortlist = Shortlist.new(1)
+  @shortlist = Shortlist.new(1, @graph.preferred_building)
 
   @steps.spend(visits.sum(visit => 1 + visit.destination.occupants.size))
   @draft = Draft.new(visits.map(visit => visit.date))
@@ -196,6 +203,6 @@ fn Search.try_visits(edit self, visits: [Visit], round: Round, edit survey: Surv
 
   if @can_afford(0) { @finish_draft(edit survey) }
 
-  var found = replace(edit @shortlist, Shortlist.new(1)).best_first()
+  var found = replace(edit @shortlist, Shortlist.new(1, @graph.preferred_building)).best_first()
   found.pop()
 }

@@ -20,6 +20,7 @@ data World {
   request: Meeting,
   // No meeting with just this time may be put in this room.
   off_limits: Set<(Text, Span)> = Set(),
+  preferred_building: Text = "",
 }
 
 fn random_meeting(id: Str, start: Int, edit rng: random.Rng) -> Meeting {
@@ -134,15 +135,17 @@ fn World.is_plan(self, layout: Layout, depth: Int) -> Bool {
   }
 }
 
-// Returns the number of moves, and how many of them are to another building.
-fn World.rank(self, layout: Layout) -> (Int, Int) {
+// Returns the number of moves, 0 if the new meeting is in the preferred building and otherwise 1,
+// and how many of the moves are to another building.
+fn World.rank(self, layout: Layout) -> (Int, Int, Int) {
   var moves = 0, far = 0
   for at, booking in @campus.bookings {
     if layout[at] != booking.room { moves += 1 }
     if layout[at][0] != booking.room[0] { far += 1 }
   }
 
-  (moves, far)
+  building = layout[@campus.bookings.size].first_bytes(1)
+  (moves, if building == @preferred_building { 0 } else { 1 }, far)
 }
 
 fn World.layout_after(self, found: Plan) -> Layout {
@@ -157,10 +160,7 @@ fn World.layout_after(self, found: Plan) -> Layout {
   layout
 }
 
-fn World.search(self, options: Options) -> Outcome {
-  var campus = copy @campus
-  with Campus = edit campus { find_plans(0, @request, options) }
-}
+fn World.search(self, options: Options) -> Outcome { @search_and_list_reads(options).0 }
 
 // Expects the search to give the model's best plans, and returns the most moves that one has.
 fn compare(world: World) -> Int {
@@ -308,7 +308,10 @@ fn Read.covers(self, room: Str, time: Span) -> Bool {
 
 fn World.search_and_list_reads(self, options: Options) -> (Outcome, List<Read>) {
   var campus = copy @campus
-  outcome = with Campus = edit campus { find_plans(0, @request, options) }
+  outcome = with Campus = edit campus {
+    find_plans(0, @request, Options { ..options, preferred_building: @preferred_building })
+  }
+
   (outcome, campus.reads)
 }
 
@@ -428,5 +431,63 @@ test "a room whose good reads disagree is in no plan, whichever reads fail betwe
     if has_changed { world.campus.unreadable.push(changing) }
     world.rule_out((room, time) => not reads.any(each_read => each_read.covers(room, time)))
     world.expect_best(outcome.plans, 5)
+  }
+}
+
+test "with a preferred building, the plans are the model's best" {
+  set_time_limit(120s)
+  var changed_count = 0
+  for seed in 0..500 {
+    plain = random_world(u64(seed))
+    world = World { ..plain, preferred_building: ["a", "b"][seed % 2] }
+    _ = compare(world)
+    if world.search(Options {}).plans != plain.search(Options {}).plans { changed_count += 1 }
+  }
+
+  expect changed_count >= 50
+}
+
+test "a preference loses no plan, and keeps the order in the building and outside it" (seed: u64) {
+  plain = random_world(seed)
+  world = World { ..plain, preferred_building: each("a", "b") }
+  expected = plain.search(Options { max_plans: Int.max_value() }).plans
+    .sorted_by(found => (found.moves.size, found.room.building != world.preferred_building))
+  for max_plans in [1, 2, 5, Int.max_value()] {
+    expect world.search(Options { max_plans }).plans == expected.first_items(max_plans)
+  }
+}
+
+test "preferring a building with no suitable room changes no answer, read or step" (seed: u64) {
+  plain = flaky_world(seed)
+  world = World { ..plain, preferred_building: each("c", "A", "a1") }
+  for max_steps in [100, 300, 1000, 3000, 1_000_000] {
+    for max_plans in [1, 3] {
+      options = Options { max_plans, max_steps }
+      expect world.search_and_list_reads(options) == plain.search_and_list_reads(options)
+    }
+  }
+}
+
+test "with a preferred building, the plans are the best that need only the good reads" {
+  set_time_limit(120s)
+  for seed in 0..1000 {
+    for max_plans in [1, 5] {
+      var world = World { ..flaky_world(u64(seed)), preferred_building: ["a", "b"][seed % 2] }
+      (outcome, reads) = world.search_and_list_reads(Options { max_plans })
+      world.rule_out((room, time) => not reads.any(each_read => each_read.covers(room, time)))
+      world.expect_best(outcome.plans, max_plans)
+    }
+  }
+}
+
+test "a preference that runs out of steps says so, and skips no plan with fewer moves" (seed: u64) {
+  world = World { ..random_world(seed), preferred_building: each("a", "b") }
+  best = world.search(Options {}).plans
+  for max_steps in [1, 10, 30, 100, 300, 1000, 3000, 10_000] {
+    outcome = world.search(Options { max_steps })
+    ranks = outcome.plans.map(found => world.rank(world.layout_after(found)))
+    expect outcome.gaps.has(:out_of_steps) or outcome.plans == best
+    expect ranks.is_sorted()
+    expect ranks.map(rank => rank.0) == best.first_items(ranks.size).map(found => found.moves.size)
   }
 }
