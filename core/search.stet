@@ -8,7 +8,7 @@ import ./campus { Canceled, Meeting, Room, Span, Time }
 import ./draft { Draft }
 import ./graph { Booking, BookingId, Destination, Graph, Outdated, RoomId, steps_to_look_through }
 import ./plan { CalendarVersion, Move, Plan }
-import ./ranking { Cost, PlanCount, Shortlist, is_ranked }
+import ./ranking { Cost, PlanCount, Shortlist, is_elsewhere, is_ranked }
 import ./steps { OutOfSteps, StepCount, Steps }
 import ./survey { Survey }
 

@@ -8,7 +8,12 @@ data Visit { date: BookingId, destination: Destination }
 
 // A room that suits every date, and what's known so far of freeing it. That's nothing until its
 // first turn, since enough of the rooms before it may be free.
-type Candidate { room: RoomId, visits: List<Visit> = [], stages: List<Stage> = [] }
+type Candidate {
+  room: RoomId,
+  is_elsewhere: Bool,
+  visits: List<Visit> = [],
+  stages: List<Stage> = [],
+}
 
 // The dates have to be in order of time, and not overlap.
 pub fn best_series_plans(dates: [Meeting], options: Options, edit survey: Survey) -> Found {
@@ -78,13 +83,15 @@ fn Search.free_rooms(
   claim follows_answers(old survey, survey)
 
   suited = @suitable_rooms(dates, edit survey)
-  var waiting =
-    suited[0].filter(room => suited.all(rooms => rooms.has(room))).map(room => Candidate { room })
+  var waiting = suited[0].filter(room => suited.all(rooms => rooms.has(room))).map(room => {
+    Candidate { room, is_elsewhere: is_elsewhere(@graph.rooms[room], options.preferred_building) }
+  })
+
   var freed = List<Candidate>(), leaders = options.shortlist()
   while not waiting.is_empty() {
     invariant follows_answers(old survey, survey)
 
-    waiting.sort_by(candidate => candidate.fewest_moves())
+    waiting.sort_by(candidate => candidate.turn_order())
     var next = List<Candidate>()
     for candidate in take waiting {
       invariant follows_answers(old survey, survey)
@@ -107,7 +114,7 @@ fn Search.free_rooms(
   }
 
   // Changes of building are slow to rule out, so that's left until it's known where they matter.
-  freed.sort_by(candidate => candidate.fewest_moves())
+  freed.sort_by(candidate => candidate.turn_order())
   leaders = options.shortlist()
   for edit candidate in freed {
     invariant follows_answers(old survey, survey)
@@ -129,8 +136,11 @@ fn Search.free_rooms(
 fn Candidate.fewest_moves(self) -> Int { @stages.sum(stage => stage.fewest_moves) }
 
 fn Candidate.lowest_cost(self) -> Cost {
-  Cost { moves: @fewest_moves(), is_elsewhere: false, building_changes: 0 }
+  Cost { moves: @fewest_moves(), is_elsewhere: @is_elsewhere, building_changes: 0 }
 }
+
+// Rooms go in order of lowest cost, so once one couldn't make the shortlist, nor could the rest.
+fn Candidate.turn_order(self) -> (Int, Bool) { (@fewest_moves(), @is_elsewhere) }
 
 // Returns the rooms that suit each date.
 fn Search.suitable_rooms(edit self, dates: [BookingId], edit survey: Survey) -> List<Set<RoomId>> {

@@ -101,6 +101,21 @@ test "no booking is asked about if enough rooms are free, nor any room after tho
   expect Campus.calendar(room: "d1") never called
 }
 
+test "a room in the preferred building comes first, but only among those with as many moves" {
+  Campus.book_three_classes()
+  Campus.suit("class", "a1 a2 a4 e1")
+  Campus.book("e1", weekly("s", 2), suits: "a3")
+  expect plans(term, Options { preferred_building: "e" })
+    == ["a4", "e1 s>a3", "a2 r>a3", "a1 p>a3 q>a3"]
+  expect plans(term, Options { preferred_building: "e", max_plans: 2 }) == ["a4", "e1 s>a3"]
+}
+
+test "no room elsewhere is read if enough are free in the preferred building" {
+  Campus.suit("class", "a1 a2 d1")
+  expect plans(term, Options { preferred_building: "d", max_plans: 1 }) == ["d1"]
+  expect Campus.reads.all(each_read => each_read.room == "d1")
+}
+
 // Describes each room that's listed, with the hours at which its dates start, as in "a1 10 178".
 fn trouble(dates: [Meeting] = term, options: Options = Options {}) -> List<Text> {
   outcome = find_series_plans(0, dates, options)

@@ -14,14 +14,16 @@ const hours_in_use = 4
 // The new room of each meeting that has one. Bookings are numbered first, and then the dates.
 type Layout = Map<Int, Text>
 
-// The number of moves, and how many of them are to another building.
-type Rank = (Int, Int)
+// The number of moves, 0 if the dates are in the preferred building and otherwise 1, and how many
+// of the moves are to another building.
+type Rank = (Int, Int, Int)
 
 data World {
   campus: FakeCampus,
   dates: List<Meeting>,
   // If this is set, a meeting only goes where one of these reads covered its time.
   reads: List<Read>? = none,
+  preferred_building: Text = "",
 }
 
 fn random_rooms(fewest: Int, edit rng: random.Rng) -> List<Text> {
@@ -145,7 +147,9 @@ fn World.homeless(self, layout: Layout) -> List<Int> {
 
 fn World.rank(self, layout: Layout) -> Rank {
   moved = layout.keys().filter(at => at < @campus.bookings.size)
-  (moved.size, moved.count(at => layout[at][0] != @campus.bookings[at].room[0]))
+  far = moved.count(at => layout[at][0] != @campus.bookings[at].room[0])
+  building = layout[@campus.bookings.size].first_bytes(1)
+  (moved.size, if building == @preferred_building { 0 } else { 1 }, far)
 }
 
 // Lowers `best` to the rank of each better way to finish a layout.
@@ -225,7 +229,10 @@ fn World.can_have_alone(self, room: Text, date: Meeting, max_depth: Int) -> Bool
 
 fn World.search(self, options: Options) -> (Outcome, List<Read>) {
   var campus = copy @campus
-  outcome = with Campus = edit campus { find_series_plans(0, @dates, options) }
+  outcome = with Campus = edit campus {
+    find_series_plans(0, @dates, Options { ..options, preferred_building: @preferred_building })
+  }
+
   (outcome, campus.reads)
 }
 
@@ -379,4 +386,66 @@ test "a search that runs out of steps says so, and returns the whole plans that 
   }
 
   expect cut_short_count >= 500
+}
+
+test "with a preferred building, the plans and the trouble are the model's" {
+  set_time_limit(120s)
+  var changed_count = 0
+  for seed in 0..300 {
+    plain = any_world(u64(seed))
+    world = World { ..plain, preferred_building: ["a", "b"][seed % 2] }
+    compare(world)
+    if world.search(Options {}).0 != plain.search(Options {}).0 { changed_count += 1 }
+  }
+
+  expect changed_count >= 20
+}
+
+test "a preference loses no room, and keeps the order in the building and outside it" (seed: u64) {
+  var plain = any_world(seed)
+
+  // Rooms are read in another order, and an untidy answer would then break ties differently.
+  plain.campus.is_untidy = false
+  world = World { ..plain, preferred_building: each("a", "b") }
+  (outcome, _) = plain.search(Options {})
+  expected = outcome.plans.sorted_by(
+    found => (found.moves.size, found.room.building != world.preferred_building)
+  )
+  for max_plans in [1, 2, 3, 5] {
+    expect world.search(Options { max_plans }).0
+      == Outcome { ..outcome, plans: expected.first_items(max_plans) }
+  }
+}
+
+test "preferring a building with no suitable room changes no answer, read or step" (seed: u64) {
+  plain = flaky_world(seed)
+  world = World { ..plain, preferred_building: each("c", "A", "a1") }
+  for max_steps in [300, 1000, 3000, 1_000_000] {
+    for max_plans in [1, 3] {
+      expect world.search(Options { max_plans, max_steps })
+        == plain.search(Options { max_plans, max_steps })
+    }
+  }
+}
+
+test "with a preferred building, the plans are the best that need only the good reads" {
+  set_time_limit(120s)
+  for seed in 0..1000 {
+    for max_plans in [1, 2] {
+      var world = World { ..flaky_world(u64(seed)), preferred_building: ["a", "b"][seed % 2] }
+      (outcome, reads) = world.search(Options { max_plans })
+      world.go_by(reads)
+      world.expect_best(outcome.plans, Options { max_plans })
+    }
+  }
+}
+
+test "a preference that runs out of steps says so, and its plans are in order" (seed: u64) {
+  world = World { ..any_world(seed), preferred_building: each("a", "b") }
+  (best, _) = world.search(Options {})
+  for max_steps in [300, 1000, 2000, 3000, 5000, 10_000] {
+    (outcome, _) = world.search(Options { max_steps })
+    expect outcome.gaps.has(:out_of_steps) or outcome == best
+    expect outcome.plans.map(found => world.rank_of(found, 3)).is_sorted()
+  }
 }
