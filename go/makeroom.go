@@ -15,6 +15,7 @@ import (
 	"runtime/cgo"
 	"slices"
 	"time"
+	"unicode/utf8"
 	"unsafe"
 )
 
@@ -76,6 +77,9 @@ func (s *search) find(call export, meetings []Meeting, options Options) (SeriesR
 	if slices.ContainsFunc(meetings, Meeting.hasInvalidText) {
 		return SeriesResult{}, fmt.Errorf("%w: the meeting's ID isn't UTF-8", ErrInvalid)
 	}
+	if !utf8.ValidString(options.PreferredBuilding) {
+		return SeriesResult{}, fmt.Errorf("%w: the preferred building isn't UTF-8", ErrInvalid)
+	}
 
 	result, err := s.run(call, meetings, options)
 	switch {
@@ -104,9 +108,10 @@ func (s *search) run(call export, meetings []Meeting, options Options) (SeriesRe
 	defer pins.Unpin()
 	requests := C.makeroom_MeetingSlice{data: cItems(&pins, meetings, cMeeting), size: C.size_t(len(meetings))}
 	limits := C.makeroom_Options{
-		max_depth: C.int64_t(options.MaxDepth),
-		max_plans: C.int64_t(options.MaxPlans),
-		max_steps: C.int64_t(options.MaxSteps),
+		max_depth:          C.int64_t(options.MaxDepth),
+		max_plans:          C.int64_t(options.MaxPlans),
+		max_steps:          C.int64_t(options.MaxSteps),
+		preferred_building: cText(&pins, options.PreferredBuilding),
 	}
 
 	// The reason for a stop is kept by thread. The unlock isn't deferred, so that if a callback

@@ -52,7 +52,8 @@ type Plan struct {
 
 // Result is what a search found.
 type Result struct {
-	// Plans are in order of fewest moves, and then of fewest moves between buildings.
+	// Plans are in order of fewest moves. Among as many moves, those in Options.PreferredBuilding
+	// come first, and then those with the fewest moves between buildings.
 	Plans []Plan
 
 	// Gaps are what the search couldn't find out, each a *CalendarError, a *SuitabilityError or
@@ -78,7 +79,7 @@ type Trouble struct {
 	Dates []Meeting
 }
 
-// Options limit a search. Start from DefaultOptions.
+// Options limit a search, and say which plans it should favor. Start from DefaultOptions.
 type Options struct {
 	// MaxDepth is the longest chain of displacements. At 0 nothing moves, and at 1 meetings only
 	// move to rooms that are free.
@@ -92,6 +93,11 @@ type Options struct {
 	// that it gives a room. A search that needs more returns the best plans that it has found and
 	// checked, which may be fewer than MaxPlans.
 	MaxSteps int
+
+	// PreferredBuilding is where the new meeting or the series would like to be, if it isn't empty.
+	// It has to match a Room's Building exactly. Of plans with as many moves, those whose Room is
+	// there come first. A meeting that has to move still prefers the building that it's in.
+	PreferredBuilding string
 }
 
 var (
