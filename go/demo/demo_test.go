@@ -36,6 +36,13 @@ func Example() {
 	//   move Choir from Great Hall to Theater (North) on 1 March
 	//   move Choir from Great Hall to Theater (North) on 8 March
 	// Booked with plan 1.
+	//
+	// Study group would like to be in South.
+	// Left out: calendar of "Annex": its server isn't responding
+	// Plan 1: Study group in Lab, given versions map[Lab:1]
+	// Plan 2: Study group in Great Hall, given versions map[Great Hall:14]
+	// Plan 3: Study group in Theater, given versions map[Theater:4]
+	// Booked with plan 1.
 }
 
 func TestStalePlanIsRefused(t *testing.T) {

@@ -1,5 +1,5 @@
 // The demo asks a small campus for a room when none is free, and carries out the best plan. It does
-// that for one meeting, and then for a weekly class.
+// that for one meeting, and then for a weekly class. Last, it books a meeting that prefers a building.
 package main
 
 import (
@@ -47,7 +47,7 @@ func sampleCampus() *service {
 		},
 		people: map[string]int{
 			"Guest lecture": 100, "Exam": 150, "Workshop": 30, "Tutorial": 6, "Interview": 3,
-			"Choir": 35, "Biology": 160,
+			"Choir": 35, "Biology": 160, "Study group": 12,
 		},
 	}
 }
@@ -76,6 +76,16 @@ func main() {
 			fmt.Printf("  %s can't be had on %s\n", trouble.Room.ID, date.Start.Format("2 January"))
 		}
 	}
+
+	fmt.Println()
+	group := meeting("Study group", 13, 14)
+	options.PreferredBuilding = "South"
+	fmt.Printf("%s would like to be in %s.\n", group.ID, options.PreferredBuilding)
+	result, err = makeroom.FindPlans(context.Background(), campus, group, options)
+	if err != nil {
+		log.Fatal(err)
+	}
+	bookBest(campus, result, group)
 }
 
 // bookBest prints what a search found, and carries out its best plan.
