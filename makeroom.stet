@@ -30,6 +30,7 @@ export fn find_plans(caller: Caller, request: Meeting, options: Options) -> Outc
   // A plan that moves fewer meetings always ranks first, then one in the preferred building, and
   // then one that changes fewer buildings.
   claim if succeeds { ranking.is_ranked(result.plans, options.preferred_building) }
+  claim if succeeds { rules.puts_fewer_moves_first(result.plans) }
   claim if succeeds {
     every plan in result.plans { rules.leaves_pinned_meetings(plan) }
   }
@@ -66,7 +67,10 @@ export fn find_plans(caller: Caller, request: Meeting, options: Options) -> Outc
 
 fn checked_search(request: Meeting, options: Options, edit survey: Survey) -> Outcome {
   claim follows_answers(old survey, survey)
-  claim if succeeds { reports_failures(result.gaps) }
+  claim if succeeds {
+    ranking.is_ranked(result.plans, options.preferred_building) and reports_failures(result.gaps)
+  }
+
   claim if succeeds {
     every plan in result.plans { keeps_every_rule(plan, request, survey) }
   }
@@ -80,6 +84,7 @@ fn checked_search(request: Meeting, options: Options, edit survey: Survey) -> Ou
 export fn find_series_plans(caller: Caller, dates: [Meeting], options: Options) -> Outcome
     fails Problem {
   claim if succeeds { ranking.is_ranked(result.plans, options.preferred_building) }
+  claim if succeeds { rules.puts_fewer_moves_first(result.plans) }
 
   // Each plan's one room is had for every date, by the same rules as for a single meeting. What's
   // left to rule out a double booking is that the dates keep clear of each other.

@@ -15,6 +15,13 @@ pub spec fn keeps_every_rule(plan: Plan, request: Meeting, survey: Survey) -> Bo
     and names_its_versions(plan, survey)
 }
 
+// Whatever is preferred, nobody is moved for a plan while one that moves fewer is listed after it.
+pub spec fn puts_fewer_moves_first(plans: [Plan]) -> Bool {
+  every i, a in plans {
+    every j, b in plans { a.moves.size >= b.moves.size or i < j }
+  }
+}
+
 // Each date of a series has a length, and no two of them overlap.
 pub spec fn are_apart(dates: [Meeting]) -> Bool {
   every i, a in dates {

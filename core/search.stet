@@ -58,6 +58,7 @@ pub data Found { plans: List<Plan>, ran_out_of_steps: Bool, trouble: List<Troubl
 
 pub fn best_plans(request: Meeting, options: Options, edit survey: Survey) -> Found {
   claim follows_answers(old survey, survey)
+  claim if succeeds { is_ranked(result.plans, options.preferred_building) }
 
   steps = Steps.new(survey.caller, options.max_steps)
   var search = Search.new([request], options, Graph.new(options.preferred_building), steps)
@@ -68,6 +69,7 @@ pub fn best_plans(request: Meeting, options: Options, edit survey: Survey) -> Fo
   // Each retry follows a room being set aside, or a failed read being made good, which happen once.
   loop {
     invariant follows_answers(old survey, survey)
+    invariant search.shortlist.preferred_building == options.preferred_building
 
     search.run(edit survey) catch problem {
       match problem {
@@ -127,6 +129,7 @@ fn Search.run(edit self, edit survey: Survey) {
 // allow(may-not-terminate): each level places another of the bookings that the service has listed.
 fn Search.finish_draft(edit self, edit survey: Survey) {
   claim follows_answers(old survey, survey)
+  claim @shortlist.preferred_building == (old @shortlist).preferred_building
 
   needs = @promising_needs(edit survey) else return
   need = hardest(take needs) else {
