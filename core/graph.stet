@@ -30,7 +30,7 @@ pub data Destination {
 pub data Outdated {}
 
 pub type Graph {
-  pub readonly preferred_building: Text,
+  preferred_building: Text,
   pub readonly rooms: List<Room> = [],
   pub readonly bookings: List<Booking> = [],
   room_ids: Map<Text, RoomId> = Map(),

@@ -23,8 +23,8 @@ pub fn best_series_plans(dates: [Meeting], options: Options, edit survey: Survey
     result.plans.is_empty() and not result.ran_out_of_steps and survey.gaps.is_empty()
   }
 
-  steps = Steps.new(survey.caller, options.max_steps)
-  var search = Search.new([], options, Graph.new(options.preferred_building), steps)
+  // Each round is for one room, so the rounds have no preference. It only ranks the rooms.
+  var search = Search.new([], options, Graph.new(""), Steps.new(survey.caller, options.max_steps))
   date_ids = dates.map(date => search.graph.request_id(date))
 
   // The plans of earlier tries, in case the steps run out before they're found again.
@@ -202,7 +202,7 @@ fn Search.try_visits(edit self, visits: [Visit], round: Round, edit survey: Surv
   @takes_first = round.takes_first
   @zone = round.zone
   @next_move_limit = none
-  @shortlist = Shortlist.new(1, @graph.preferred_building)
+  @shortlist = Shortlist.new(1, "")
 
   @steps.spend(visits.sum(visit => 1 + visit.destination.occupants.size))
   @draft = Draft.new(visits.map(visit => visit.date))
@@ -213,6 +213,6 @@ fn Search.try_visits(edit self, visits: [Visit], round: Round, edit survey: Surv
 
   if @can_afford(0) { @finish_draft(edit survey) }
 
-  var found = replace(edit @shortlist, Shortlist.new(1, @graph.preferred_building)).best_first()
+  var found = replace(edit @shortlist, Shortlist.new(1, "")).best_first()
   found.pop()
 }

@@ -6,6 +6,7 @@ import (
 	"fmt"
 	"reflect"
 	"slices"
+	"strings"
 	"testing"
 
 	"makeroom"
@@ -150,4 +151,20 @@ func TestPreferenceLeavesTheTroubleAsItWas(t *testing.T) {
 	)
 	campus := twoBuildings(bookings{"A": {pin(p1)}, "C": {pin(q2)}})
 	expectSeries(t, campus, talks, want, func(o *makeroom.Options) { o.PreferredBuilding = "South" })
+}
+
+// This takes minutes if the name is copied for each date in each room.
+func TestHugeNameDoesNotSlowASeries(t *testing.T) {
+	campus := &fakeCampus{suitable: map[string]string{"Class": numberedRooms("a", 5)}}
+	var dates []makeroom.Meeting
+	for week := range 1000 {
+		dates = append(dates, weekly("Class", week+1))
+	}
+
+	ctx, cancel := context.WithTimeout(context.Background(), patience)
+	defer cancel()
+	got, err := makeroom.FindSeriesPlans(ctx, campus, dates, preferring(strings.Repeat("x", 50<<20), 5))
+	if err != nil || len(got.Plans) != 5 {
+		t.Errorf("got %d plans, %v", len(got.Plans), err)
+	}
 }
