@@ -2,8 +2,9 @@
 Finds a short chain of room changes that frees space for a new meeting. It's a library written in
 Stet, for a booking service in Go. The service keeps the calendars and answers two questions: which
 rooms suit a meeting, and who is in a room. The library returns the best few plans, each with the
-calendar versions that it depends on. Plans with fewer moves come first, and then those with fewer
-moves between buildings. It can also find one room for a whole series, such as a weekly class.
+calendar versions that it depends on. Plans with fewer moves come first, then those in the building
+that you prefer, if any, and then those with fewer moves between buildings. It can also find one
+room for a whole series, such as a weekly class.
 
 ## Build it and run the demo
 You need Stet, Go 1.23 or later, and a C compiler for cgo.
@@ -13,8 +14,8 @@ You need Stet, Go 1.23 or later, and a C compiler for cgo.
     go run ./demo
     go test ./...
 
-go/demo is a small booking service, which books a lecture and a weekly class, and shows how to apply
-a plan.
+go/demo is a small booking service, which books a lecture, a weekly class and a meeting that prefers
+a building, and shows how to apply a plan.
 
 ## Call it
 Add the go/ folder to your module, once you've built the library:
@@ -62,15 +63,16 @@ however many of its reads fail.
 So your service may refuse all reads over some length, as long as that's 24 hours or more. You then
 get the best plans of those that neither book nor move a meeting longer than that.
 
-| Option | Default | What it limits |
+| Option | Default | What it sets |
 |-|-|-|
 | `MaxDepth` | 3 | The longest chain in which each meeting displaces the next. One meeting may displace several. |
 | `MaxPlans` | 5 | How many plans are returned. |
 | `MaxSteps` | 50 million | The work of finding plans, and separately that of checking them. It leaves out the callbacks and copying their answers. |
+| `PreferredBuilding` | empty, for no preference | The building that the new meeting or series would like to be in. |
 
 A search that runs out of steps says so in its gaps. For a single meeting, it has skipped no plan
-with fewer moves than one that it returns, unless another gap hid it, but may have missed one that
-stays in the building.
+with fewer moves than one that it returns, unless another gap hid it, but may have missed one that's
+in the preferred building, or that changes fewer buildings.
 
 On campuses that were built to be slow or large, the default steps ran out within 2 to 3 s, and a
 search for one meeting took up to about 400 MB. However large `MaxPlans` is, they pay for at most
@@ -84,6 +86,26 @@ On generated campuses of 300 or 1,000 rooms that are 90% booked, a search takes 
 and makes a few hundred callbacks. The hard case is a long meeting on a campus that's nearly full:
 with 300 rooms 97% booked, about one in ten searches for an 8-hour meeting runs out of steps with no
 plan. `go test -bench . -benchtime 30x` measures these.
+
+## Prefer a building
+For a single meeting or a series:
+
+```go
+options := makeroom.DefaultOptions()
+options.PreferredBuilding = "South"
+result, err := makeroom.FindPlans(ctx, service, meeting, options)
+```
+
+Plans rank by these, in turn, and `MaxPlans` takes the best:
+1. Fewest moves.
+2. A room for the new meeting in the preferred building.
+3. Fewest moves between buildings. A meeting that has to move prefers the building that it's in.
+
+So plans in other buildings are still offered, and **a plan elsewhere comes first if it moves fewer
+meetings.** If `MaxPlans` rooms are free elsewhere, you won't see one in South that needs a move.
+
+The name has to match a room's `Building` exactly. One that no suitable room has changes nothing,
+and one that isn't UTF-8 is `ErrInvalid`.
 
 ## Book a series
 `FindSeriesPlans` takes a list of dates, with the same service and options. They may be in any
@@ -117,7 +139,7 @@ together, so a room may be listed with none. With any gap there's no list, and t
 
 No read is longer than 24 hours, unless one date or one booking is. `MaxPlans` and `MaxSteps` are
 for the whole call. If the steps run out, you get the whole plans found so far, in order, but may
-have missed one with fewer moves.
+have missed one with fewer moves, or one in the preferred building.
 
 **Twelve weekly dates of two hours, on 200 rooms that are 85% booked, take about 50 ms and 5,000
 callbacks,** if a third of the rooms suit each meeting. None of 30 such campuses ran out of steps.
@@ -136,8 +158,9 @@ The proofs are about `find_plans` and `find_series_plans` in makeroom.stet, whic
 that the Go package calls. All that follows is about both, unless it names one kind of search.
 
 **Proved,** whatever the service answers:
-- No plan is listed before one that moves fewer meetings, or that moves as many with fewer changes
-  of building, going by the buildings that the plans name.
+- No plan is listed before one that moves fewer meetings, whatever is preferred.
+- Of the plans listed that move as many, those in the preferred building come first, and then those
+  with fewer changes of building, going by the buildings that the plans name.
 - Each read that the library relies on is an answer that the service gave about that room during
   the call, with no meeting in the time asked about left out. Each list of suitable rooms is its
   answer about that meeting, or is empty if it couldn't say.
@@ -169,6 +192,9 @@ them. A callback that starts another search is only tested.
 - That a series gets each room's best plan, once, and whatever order its dates are in, and that the
   trouble is exactly the dates that a room couldn't have alone. It's compared with a model of its
   own, and on larger campuses with searching date by date.
+- That with a preferred building, `MaxPlans` takes the best in that order, and that a preference
+  loses no plan, keeps the order of ties and leaves the trouble as it was. Also that a name which no
+  suitable room has changes no answer and no read.
 - That a series is read a day at a time, and that no question is asked twice.
 - That a room with errors is just one gap.
 - That plans name the right buildings, and each room's version only once.
