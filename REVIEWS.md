@@ -1,0 +1,81 @@
+# Reviews
+
+## 7 January 2027, at e0ae828
+No unsafe or wrongly ranked plan was found. There are two bugs of speed. With the default steps each
+ends in `ErrInconclusive`, so neither gives a wrong answer without warning.
+
+### What was tried
+All of it went through the Go package, with a release build.
+- 195,000 random campuses of 3 to 9 rooms, against a new brute-force model. They had single meetings
+  and series, long bookings, double bookings, shared IDs, preferences, depths from 0 to unlimited,
+  failed reads, a 24-hour limit on reads, changing versions and few steps. Plans, ranks, versions
+  and trouble all agreed, and no question was asked twice.
+- Generated campuses of 24 to 300 rooms, changing one thing at a time: the depth, the preference, a
+  meeting's length, term-long bookings, and one date that's closed everywhere.
+- Campuses built from a known answer with many ties, and series of up to 7,500 dates.
+- Names that are empty, 1 MB long, or hold a NUL or odd Unicode, and every limit at `math.MaxInt`.
+- 128,000 searches, 16 at once, with cancels and panics. Memory stayed under 40 MB.
+- The demo, and README.md's way of adding the package to another module.
+
+### Bug 1: a series' trouble takes five minutes, where asking date by date takes under a second
+**Input.** Twelve weekly dates from 10:00 to 18:00, on 60 rooms that are 85% booked. The campus is
+closed on the eighth date. With the helpers of the Go tests:
+
+```go
+campus, dates := newTerm(1, 12, 60, 85)
+for at := range dates {
+	dates[at].End = dates[at].Start.Add(8 * time.Hour)
+}
+for id := range campus.meetings {
+	campus.meetings[id] = append(campus.meetings[id], pin(dates[7]))
+}
+result, err := makeroom.FindSeriesPlans(ctx, campus, dates, makeroom.DefaultOptions())
+```
+
+**Right answer.** No plan, no error, and `Trouble` for the 20 suitable rooms, with 75 dates in all.
+README.md says that the trouble is the dates that a room couldn't have alone. `FindPlans` settles
+all 240 pairs of a room and a date in 0.6 s, with no gap (using `onlyIn`, and `MaxPlans` 1). None of
+README.md's harder cases for a series applies.
+
+**What it did.** `ErrInconclusive`, out of steps, with no trouble. So the caller learns neither that
+there's no room nor which date to drop. With `MaxSteps` at `math.MaxInt`, the list took 4 min 50 s.
+
+The same happens with the dates left at two hours and `MaxDepth` 5, for seeds 1, 2 and 3 of the
+first six. Seed 1 took 4 min 19 s with unlimited steps, and 0.2 s date by date.
+
+### Bug 2: an all-day meeting gets no plan in five minutes, where the same hours as a series take 2 ms
+**Input.** 41 rooms in one building, of four sizes: A, B0 to B9, C0 to C9, and D0 to D19. The D rooms
+are empty. Each of the others has eight one-hour meetings from 9:00 to 17:00, with their own IDs and
+no pins. Each suits the rooms of its own size and the next, so A's suit A and the Bs, a B's suit the
+Bs and Cs, and a C's suit the Cs and Ds. The new meeting is from 9:00 to 17:00, and suits only A.
+
+**Right answer.** Plans of 24 moves, within the default depth: in each hour, A to a B, that B to a C,
+and that C to a D. One long meeting that displaces several short ones is SPEC.md's own case.
+`FindSeriesPlans` finds such a plan in 2 ms, given the same time as eight back-to-back dates.
+README.md warns of a long meeting on a campus that's nearly full, but this one is half empty.
+
+**What it did.** With the defaults, `FindPlans` gave `ErrInconclusive`, out of steps, with no plan.
+Five B rooms and five C rooms are enough for that. With `MaxSteps` at `math.MaxInt` and `MaxPlans` 1,
+the 41 rooms had no answer by a deadline of five minutes.
+
+### For the owner to decide
+Each of these is as README.md, NOTES.md or the Go comments say, and was seen. Each could hurt a user.
+1. **The preferred building can still be left out.** With five rooms free in North, and one in South
+   that needs a move, preferring South gives only the five in North. The ticket puts South first,
+   and SPEC.md puts fewer moves first. It's the open question in NOTES.md.
+2. **A deadline throws away plans that were already found.** Take bug 2 with five B and five C rooms,
+   and add a free room that suits the meeting. With no deadline, that room is returned after 1 s.
+   With one of 200 ms, which README.md suggests for a firm limit, there's only the deadline's error.
+3. **Two bookings that look alike count as one.** If a room is double-booked by two meetings with
+   the same times, both with the ID "Private", the plan has one move. A service that moves just one
+   of them leaves the other with the new meeting. README.md's "Call it" doesn't ask for distinct IDs.
+4. **A meeting that's under way is moved,** unless the service pins it. One that began two days
+   before the new meeting was moved whole. "Call it" doesn't say to pin those.
+5. **One open-ended booking makes other reads open-ended.** After an unpinned booking that ends in
+   the year 9999, the next room was read up to 9999 for the sake of a one-hour meeting. A service
+   that expands repeating meetings has to refuse such reads.
+6. **A room that couldn't help a series can turn "no room" into "couldn't tell".** A is pinned on the
+   first date. B suits only the second, and is down. There can be no plan, but the answer is
+   `ErrInconclusive`, with no trouble.
+7. **One reminder with no length takes a free room out of the search,** even five weeks from the
+   meeting, if the service returns more than it's asked for. It's reported as a gap.
