@@ -155,33 +155,40 @@ These are harder:
 
 ## What's proved, and what isn't
 The proofs are about `find_plans` and `find_series_plans` in makeroom.stet, which are the functions
-that the Go package calls. All that follows is about both, unless it names one kind of search.
+that the Go package calls. All that follows is about both, unless it names one kind of search. A
+good read is a call of `Calendar` that returned no error.
 
 **Proved,** whatever the service answers:
 - No plan is listed before one that moves fewer meetings, whatever is preferred.
 - Of the plans listed that move as many, those in the preferred building come first, and then those
   with fewer changes of building, going by the buildings that the plans name.
-- Each read that the library relies on is an answer that the service gave about that room during
-  the call, with no meeting in the time asked about left out. Each list of suitable rooms is its
-  answer about that meeting, or is empty if it couldn't say.
-- It doesn't rely on a room's calendar if two good reads of it gave different versions.
+- The library only relies on calendars that the service gave during this call. Each one that it
+  relies on keeps all of its meetings in the time that was asked about.
+- A room only counts as suiting a meeting if the service said so during this call.
+- No plan touches a room if two good reads of it gave different versions.
 - Each room or meeting that the service failed to answer about is among the result's gaps.
-- A series is refused just when it has no dates, a date with no length or two that overlap, and then
-  before any question is asked.
-- Trouble is never listed beside a plan or a gap.
+- A series' dates are refused only if there are none, one has no length or two overlap, and then
+  before the service is asked anything. Such a series never gets a plan.
+- A series' trouble is never listed beside a plan or a gap.
 
 **Checked on every call:** each plan has to pass a check, or the call returns an error. It's proved
-that no plan is returned without passing, and that going by those answers, a plan which passes:
+that no plan skips the check. It's also proved that, going by the service's answers, a plan which
+passes:
 - gives its one room to every date, if it's for a series
 - changes no meeting's time, moves no pinned meeting, and moves no booking twice
-- puts no meeting in a room while another is there, which includes the meetings that were asked for
-- only puts a meeting in a room that suits it, and for which one good read covered all of its time
+- puts no meeting, new or moved, in a room while another is there
+- only puts a meeting in a room that suits it
+- only puts a meeting in a room if one good read of that room covered the whole meeting
 - names, for every room that it touches, the version that every good read of that room gave.
 
 **Where the proofs stop.** They take the service at its word, and can't tell whether a calendar is
-complete, or whether its version changes when it should. They don't rule out a panic or a search
-that never ends, and a search that found nothing, or always said that it was canceled, would satisfy
-them. A callback that starts another search is only tested.
+complete, or whether its version changes when it should. They count two entries in a room with the
+same ID, times and pin as one booking. So give different meetings different IDs, or a plan may move
+one and leave the other in the way.
+
+They don't say that a plan is found when there is one: a search that found nothing, or always said
+that it was canceled, would satisfy them. Nor do they rule out a panic or a search that never ends.
+A callback that starts another search is only tested.
 
 **Only tested:**
 - That the search finds the best plans there are, keeps to the depth and never trips the check. It's
@@ -204,5 +211,5 @@ them. A callback that starts another search is only tested.
   and that a cancel stops a search.
 - That a search which runs out of steps keeps the good plans that it found and checked, and for a
   single meeting skips no shorter one.
-- The Go package and the demo, which includes converting times, failing callbacks and many bookers
-  at once.
+- The Go package and the demo. That includes converting times, refusing bad options and text,
+  returning `ErrInconclusive`, failing callbacks and many bookers at once.
