@@ -79,3 +79,79 @@ Each of these is as README.md, NOTES.md or the Go comments say, and was seen. Ea
    `ErrInconclusive`, with no trouble.
 7. **One reminder with no length takes a free room out of the search,** even five weeks from the
    meeting, if the service returns more than it's asked for. It's reported as a gap.
+
+## 7 January 2027, at 8608270
+A second look at the same code, so bugs 1 and 2 stand, and the numbers go on from there. No unsafe
+plan was found, and no wrong answer without a gap. There's another bug of speed, and one of building.
+
+### What was tried
+All of it went through the Go package, with a release build.
+- 42,000 campuses of 10 to 39 rooms, which is more than the brute-force model took, with plans of up
+  to 14 moves. Each room's best rank was the same for one long meeting and for that time split into
+  back-to-back dates. Ranks were also the same with time mirrored, lists shuffled and whole calendars
+  returned. With few steps, no shorter plan was skipped. Another 754 ran out of steps, so weren't
+  compared.
+- Timetables on the hour, where any room with the seats suits, as in the demo. Series with two
+  sessions a day, 52 weeks or 365 days, and series among bookings of 1 to 84 days.
+- Series on a campus whose versions change during the search, as often as every 30 reads.
+- 3,400 series of long dates on campuses that are 90% or 93% booked. Those that couldn't tell were
+  asked again room by room.
+- The demo in another module: vendored, static, PIE, with `-trimpath`, `-asan`, `checkptr` and
+  `cgocheck2`, and with a 128 KB stack.
+
+### Bug 3: ranking takes five minutes on 12 rooms, and the default steps miss the best plan
+**Input.** North has A and B0 to B9. Each has eight one-hour meetings from 9:00 to 17:00, with their
+own IDs and no pins. South has D, which is empty. A's meetings suit A and the Bs, and a B's suit that
+B and D. The new meeting is from 9:00 to 17:00, and suits only A.
+
+**Right answer.** Five plans and no gap, at once. Every plan has 16 moves and 8 changes of building,
+since each hour goes from A to a B, and from that B to D. `FindSeriesPlans` settles the same time as
+eight back-to-back dates in 1 ms, with no gap.
+
+**What it did.** `FindPlans` has five such plans within 1 ms, as `MaxSteps` 20,000 shows. But with the
+defaults it took 4 s and reported `ErrOutOfSteps`, and six B rooms are enough for that. With
+`MaxSteps` at `math.MaxInt`, it took 4 min 57 s to return plans that are no better. Unlike in bug 2,
+the fewest moves are found at once.
+
+**It can cost the best plan.** Add S and T to South, booked as A is. S's meetings suit S and T, and
+T's suit T and D. Let the new meeting suit A and then S, and prefer South. The first plan should be
+S, with 16 moves and no change of building, and as eight dates it is, in 1 ms. `FindPlans` gave five
+plans for A, each with 8 changes, and the out-of-steps gap. It does the same with no preference.
+
+### Bug 4: a service that vendors its modules can't build the package
+**Input.** Build the library, and add it to another module by README.md's `go mod edit` line. Then
+run `go mod vendor` and `go build`.
+
+**Right answer.** It builds, as it does without a vendor folder. That's a usual way to build a Go
+service, and README.md doesn't rule it out.
+
+**What it did.** `./library.h:1:10: fatal error: lib/makeroom.h: No such file or directory`.
+`go build -mod=mod` gets around it, by ignoring the vendor folder.
+
+### For the owner to decide
+Each of these was seen, and none breaks a stated rule. Each could hurt a user.
+
+8. **`FindPlans` reads every suitable room, even if the first five are free.** With 1,000 empty rooms
+   it made 1,000 reads, one at a time. A series of that one date made 5, for the same five rooms. At
+   50 ms a read, that would be 50 s against a quarter of a second.
+9. **A series can spend its steps on hard rooms, and miss an easy one.** Take `newTerm(19, 1, 90, 93)`
+   with its one date made eight hours long. `FindSeriesPlans` gives `ErrInconclusive`, though
+   `FindPlans` gives five plans in 0.14 s. With `newTerm(173, 2, 120, 93)` and eight hours it's the
+   same, though room g119 alone gets a plan in 32 ms. Unlimited steps took 2 to 3 s with `MaxPlans` 1.
+   At least 7 of the 3,400 series were like this, all at 93%. README.md only warns of 97%.
+10. **A service that reads one calendar day at a time loses rooms to an overnight booking.** The new
+    meeting is at 20:00. One room for it holds a booking from 20:00 to 2:00, and the other holds P.
+    Both could go to a free third room. That room's read past midnight is refused, so it counts as
+    down, and the answer is `ErrInconclusive`. With the overnight booking pinned, P moves there.
+11. **One date of a repeating class is moved alone.** So a later search can split a series that was
+    given one room, unless the service pins it. If the dates share an ID, and the service applies the
+    move by ID, they all go to a room that was only checked for one. "Call it" says neither.
+12. **Asking again for a meeting that's already booked offers to book it twice,** as after a retry.
+    The plans were a second room, and then moving the booking out to make way for itself.
+13. **One room's name in Latin-1 hides every room in the list.** With two free rooms and "H\xf6rsaal",
+    the answer is `ErrInconclusive`, and the error doesn't say which room is at fault.
+14. **Returning a whole calendar is allowed, but slow.** For 52 weeks on 200 rooms, a service that
+    returned each room's year took 5 to 8 s, against 0.4 s. `MaxSteps` doesn't limit that.
+15. **A callback can end the process by using an `iter.Pull` iterator that was made outside the
+    search.** Go gives the fatal error "OS thread locking must match". It's Go's rule for callbacks
+    from C, but the comment on `Campus` only says that they run on the caller's goroutine.
