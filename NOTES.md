@@ -1,12 +1,5 @@
 # Notes
 
-## Open questions
-- Should a plan in the preferred building come ahead of one elsewhere that moves fewer meetings? The
-  ticket for `PreferredBuilding` says that plans in the building come ahead of the rest, but SPEC.md
-  and rule 7 say that fewer moves always ranks first, and the ticket doesn't lift that. So the rule
-  is kept, and the preference only decides among plans with as many moves. With `MaxPlans` rooms
-  free elsewhere, a room in the building that needs a move isn't offered.
-
 ## Rules that must always hold
 1. No plan changes the time of a meeting.
 2. No plan moves a pinned meeting.
