@@ -22,6 +22,8 @@ Add the go/ folder to your module, once you've built the library:
 
     go mod edit -require makeroom@v0.0.0 -replace makeroom=PATH/TO/go
 
+`go mod vendor` copies the built library too, so run it again whenever you rebuild that.
+
 Give your service these two methods, and return an error from either if it can't answer:
 
 ```go

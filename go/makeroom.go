@@ -8,7 +8,7 @@ import "C"
 
 import (
 	"context"
-	_ "embed"
+	"embed"
 	"errors"
 	"fmt"
 	"runtime"
@@ -19,10 +19,11 @@ import (
 	"unsafe"
 )
 
-// Go's build cache ignores an archive in LDFLAGS. Embedding it makes a new one count as a change.
+// Go only knows that these files belong to the package if they're embedded. Otherwise its build
+// cache would ignore a new build of the library, and `go mod vendor` would leave them out.
 //
-//go:embed lib/libmakeroom.a
-var _ string
+//go:embed lib
+var _ embed.FS
 
 // DefaultOptions returns limits that suit a person who's waiting for an answer.
 func DefaultOptions() Options {
