@@ -13,15 +13,21 @@ data Need { id: BookingId, destinations: Frozen<List<Destination>>, choices: Lis
 fn Need.free_room_count(self) -> Int { @choices.partition_point(choice => choice.extra_moves == 0) }
 
 // Returns none if the meeting has nowhere to go. `depth_left` is how far its chain may go on.
-fn Search.need(edit self, id: BookingId, depth_left: Int, edit survey: Survey) -> Need? {
+fn Search.need(
+  edit self,
+  round: Round,
+  id: BookingId,
+  depth_left: Int,
+  edit survey: Survey,
+) -> Need? {
   claim follows_answers(old survey, survey)
 
   span = @graph.bookings[id].meeting.span
-  destinations = @destinations(id, edit survey)
+  destinations = @destinations(round, id, edit survey)
   var choices = List<Choice>()
   for at, destination in destinations {
-    extra_moves = @extra_moves(destination)
-    if @draft.has_filled(destination.room, span) or (extra_moves > 0 and depth_left == 0) {
+    extra_moves = round.extra_moves(destination, @graph)
+    if round.draft.has_filled(destination.room, span) or (extra_moves > 0 and depth_left == 0) {
       continue
     }
 
@@ -36,7 +42,7 @@ fn Search.need(edit self, id: BookingId, depth_left: Int, edit survey: Survey) -
 
 // Returns how many more meetings these needs will displace, at least. Two needs may displace the
 // same meeting, so once one could, that meeting doesn't count for the rest.
-fn Search.fewest_displaced(self, needs: [Need]) -> Int {
+fn Round.fewest_displaced(self, needs: [Need], graph: Graph) -> Int {
   var total = 0, counted = Set<BookingId>()
   for need in needs {
     if need.free_room_count() > 0 { continue }
@@ -45,7 +51,7 @@ fn Search.fewest_displaced(self, needs: [Need]) -> Int {
       choice => need.destinations[choice.at].occupants.sum(id => if counted.has(id) {
         0
       } else {
-        @moves_for(id)
+        @moves_for(id, graph)
       })
     )
     fewest = counts.min() else panic("a need has a choice")
@@ -68,7 +74,13 @@ fn fewest_building_changes(needs: [Need], spare_moves: Int) -> Int {
 // Returns how many more meetings a need will displace, at least, or none if it can't be met within
 // `depth_left`. At every instant of the meeting, some chain has to end in a room that's free then.
 // This is what tells a full campus from a tight one without trying every shuffle.
-fn Search.longest_way_out(edit self, need: Need, depth_left: Int, edit survey: Survey) -> Int? {
+fn Search.longest_way_out(
+  edit self,
+  round: Round,
+  need: Need,
+  depth_left: Int,
+  edit survey: Survey,
+) -> Int? {
   claim follows_answers(old survey, survey)
 
   if need.free_room_count() > 0 { return 0 }
@@ -84,8 +96,8 @@ fn Search.longest_way_out(edit self, need: Need, depth_left: Int, edit survey: S
 
   var longest = 0
   for instant in instants {
-    longest = max(longest, try @way_out(need.id, instant, depth_left, edit survey))
-    if longest > @spare_moves() { break }
+    longest = max(longest, try @way_out(round, need.id, instant, depth_left, edit survey))
+    if longest > round.spare_moves() { break }
   }
 
   longest
@@ -96,6 +108,7 @@ fn Search.longest_way_out(edit self, need: Need, depth_left: Int, edit survey: S
 // reading calendars, it stops counting once this round couldn't afford the chain.
 fn Search.way_out(
   edit self,
+  round: Round,
   start: BookingId,
   instant: Time,
   depth_left: Int,
@@ -106,20 +119,20 @@ fn Search.way_out(
   var movers: List<BookingId> = [start], reached = Set<BookingId>()
   var moves = 0
   for _ in 0..=depth_left {
-    if moves > @spare_moves() { return moves }
+    if moves > round.spare_moves() { return moves }
 
     var blockers = List<BookingId>()
     for mover in movers {
       span = @graph.bookings[mover].meeting.span
-      for destination in @destinations(mover, edit survey) {
-        if @draft.has_filled(destination.room, span) { continue }
-        blocker = @blocker(destination, instant) else return moves
+      for destination in @destinations(round, mover, edit survey) {
+        if round.draft.has_filled(destination.room, span) { continue }
+        blocker = round.blocker(destination, instant, @graph) else return moves
         if reached.add(blocker) { blockers.push(blocker) }
       }
     }
 
     // Every chain that goes further has to displace one of these.
-    moves += try blockers.map(id => @moves_for(id)).min()
+    moves += try blockers.map(id => round.moves_for(id, @graph)).min()
     movers = blockers
   }
 
@@ -127,8 +140,8 @@ fn Search.way_out(
 }
 
 // Returns a meeting that's still in a destination at `instant`.
-fn Search.blocker(self, destination: Destination, instant: Time) -> BookingId? {
+fn Round.blocker(self, destination: Destination, instant: Time, graph: Graph) -> BookingId? {
   destination.occupants.first_where(
-    id => @graph.bookings[id].meeting.span.has(instant) and not @draft.has_displaced(id)
+    id => graph.bookings[id].meeting.span.has(instant) and not @draft.has_displaced(id)
   )
 }

@@ -81,8 +81,15 @@ pub fn Draft.place(
   if destination.changes_building { @building_changes += 1 }
 }
 
+pub fn Draft.placed_count(self) -> Int { @placed.size }
+
+// Undoes all but the first `placed_count` placements.
+pub fn Draft.undo_to(edit self, placed_count: Int) {
+  while @placed.size > placed_count { @undo() }
+}
+
 // Undoes the latest placement.
-pub fn Draft.undo(edit self) {
+fn Draft.undo(edit self) {
   placement = @placed.swap_remove(@placed.key_at(@placed.size - 1)) else panic("it was just found")
   while @displaced.size > placement.displaced_before {
     @displaced.swap_remove(@displaced.key_at(@displaced.size - 1))

@@ -82,9 +82,15 @@ pub fn Shortlist.new(capacity: PlanCount, take preferred_building: Text) -> Shor
 
 pub fn Shortlist.is_full(self) -> Bool { @entries.size >= @capacity }
 
+// Returns what a plan has to cost less than to get on the list, or none if any would.
+pub fn Shortlist.cost_to_beat(self) -> Cost? {
+  if @is_full() { @entries.peek()?.cost } else { none }
+}
+
 // Returns whether a plan with this cost would get on the list.
 pub fn Shortlist.has_room_for(self, cost: Cost) -> Bool {
-  not @is_full() or (@entries.peek() is some(worst) and cost.is_below(worst.cost))
+  to_beat = @cost_to_beat() else return true
+  cost.is_below(to_beat)
 }
 
 pub fn Shortlist.offer(edit self, take plan: Plan) {

@@ -1,10 +1,10 @@
 // Finds the best plans by iterative deepening. It looks for plans with no moves, then for those
 // with one, and so on, so it only reads the calendars that short plans could use.
 
-part bounds, series, trouble, zones
+part bounds, round, series, trouble, zones
 
 import ./answers { follows_answers }
-import ./campus { Canceled, Meeting, Room, Span, Time }
+import ./campus { Caller, Canceled, Meeting, Room, Span, Time }
 import ./draft { Draft }
 import ./graph { Booking, BookingId, Destination, Graph, Outdated, RoomId, steps_to_look_through }
 import ./plan { CalendarVersion, Move, Plan }
@@ -38,21 +38,7 @@ export const default_max_steps = 50_000_000
 // memory of a search that's asked for any number of plans.
 const steps_per_placement = 100
 
-type Search {
-  max_depth: Depth,
-  graph: Graph,
-  draft: Draft,
-  shortlist: Shortlist,
-  steps: Steps,
-  // How many moves the plans of this round have.
-  move_limit: Int = 0,
-  // The fewest moves that a draft needed, of those that were over this round's limit.
-  next_move_limit: Int? = none,
-  // If this is set, the round ends at its first plan, even if that has fewer moves than the limit.
-  takes_first: Bool = false,
-  // If this is set, the round is for just some dates of a series.
-  zone: Zone? = none,
-}
+type Search { max_depth: Depth, graph: Graph, steps: Steps }
 
 pub data Found { plans: List<Plan>, ran_out_of_steps: Bool, trouble: List<Trouble> = [] }
 
@@ -60,8 +46,8 @@ pub fn best_plans(request: Meeting, options: Options, edit survey: Survey) -> Fo
   claim follows_answers(old survey, survey)
   claim if succeeds { is_ranked(result.plans, options.preferred_building) }
 
-  steps = Steps.new(survey.caller, options.max_steps)
-  var search = Search.new([request], options, Graph.new(options.preferred_building), steps)
+  var search = Search.new(options, Graph.new(options.preferred_building), survey.caller)
+  request_id = search.graph.request_id(request)
 
   // The plans of earlier tries, in case the steps run out before they're found again.
   var earlier = List<Plan>()
@@ -69,18 +55,17 @@ pub fn best_plans(request: Meeting, options: Options, edit survey: Survey) -> Fo
   // Each retry follows a room being set aside, or a failed read being made good, which happen once.
   loop {
     invariant follows_answers(old survey, survey)
-    invariant search.shortlist.preferred_building == options.preferred_building
 
-    search.run(edit survey) catch problem {
+    var shortlist = options.shortlist()
+    search.run(request_id, edit shortlist, edit survey) catch problem {
       match problem {
         Outdated(_) => {
-          earlier.append(search.shortlist.best_first())
+          earlier.append(shortlist.best_first())
           search.graph.forget_destinations()
-          search = Search.new([request], options, search.graph, search.steps)
           continue
         }
         OutOfSteps(_) => {
-          latest = search.shortlist.best_first()
+          latest = shortlist.best_first()
           if earlier.is_empty() { return Found { plans: latest, ran_out_of_steps: true } }
 
           earlier.append(latest)
@@ -91,7 +76,7 @@ pub fn best_plans(request: Meeting, options: Options, edit survey: Survey) -> Fo
       }
     }
 
-    return Found { plans: search.shortlist.best_first(), ran_out_of_steps: false }
+    return Found { plans: shortlist.best_first(), ran_out_of_steps: false }
   }
 }
 
@@ -111,89 +96,81 @@ fn best_of_tries(take plans: List<Plan>, options: Options, survey: Survey) -> Li
   shortlist.best_first()
 }
 
-fn Search.new(requests: [Meeting], options: Options, take graph: Graph, steps: Steps) -> Search {
-  draft = Draft.new(requests.map(request => graph.request_id(request)))
-  Search { max_depth: options.max_depth, graph, draft, shortlist: options.shortlist(), steps }
+fn Search.new(options: Options, take graph: Graph, caller: Caller) -> Search {
+  Search { max_depth: options.max_depth, graph, steps: Steps.new(caller, options.max_steps) }
 }
 
-fn Search.run(edit self, edit survey: Survey) {
+fn Search.run(edit self, request: BookingId, edit shortlist: Shortlist, edit survey: Survey) {
   claim follows_answers(old survey, survey)
+  claim shortlist.preferred_building == (old shortlist).preferred_building
 
-  while not @shortlist.is_full() {
-    @finish_draft(edit survey)
-    @move_limit = @next_move_limit.take() else return
+  var round = Round { draft: Draft.new([request]), move_limit: 0 }
+  while not shortlist.is_full() {
+    @offer_plans(edit round, edit shortlist, edit survey)
+    if not round.deepen() { return }
   }
 }
 
-// Tries each way to finish the draft within this round's limit, and leaves the draft as it was.
-// allow(may-not-terminate): each level places another of the bookings that the service has listed.
-fn Search.finish_draft(edit self, edit survey: Survey) {
+// Offers each plan of a round that could get on the shortlist.
+fn Search.offer_plans(
+  edit self,
+  edit round: Round,
+  edit shortlist: Shortlist,
+  edit survey: Survey,
+) {
   claim follows_answers(old survey, survey)
-  claim @shortlist.preferred_building == (old @shortlist).preferred_building
+  claim shortlist.preferred_building == (old shortlist).preferred_building
 
-  needs = @promising_needs(edit survey) else return
-  need = hardest(take needs) else {
+  loop {
+    round.cost_to_beat = shortlist.cost_to_beat()
+    if not @finish_draft(edit round, edit survey) { return }
+
     // A plan with fewer moves was offered in an earlier round.
-    if @spare_moves() == 0 or @takes_first { @offer_draft(survey) }
-    return
-  }
+    if round.spare_moves() > 0 { continue }
 
-  span = @graph.bookings[need.id].meeting.span
-  for choice in need.choices {
-    if not @can_afford(choice.extra_moves) { return }
-
-    destination = need.destinations[choice.at]
-    extra_changes = if choice.changes_building { 1 } else { 0 }
-    if not @could_rank(extra_changes, goes_elsewhere: destination.is_elsewhere) { continue }
-
-    @draft.place(need.id, span, destination, choice.extra_moves)
-    @finish_draft(edit survey)
-    @draft.undo()
+    // The steps are spent last, so that a search which runs out here still returns this plan.
+    found = round.draft.plan(@graph, survey)
+    step_count = steps_to_make(found)
+    shortlist.offer(found)
+    @steps.spend(step_count)
   }
 }
 
-// Returns the meeting with the fewest free rooms, so that a dead end shows early. The others are
-// dropped, or each level of the search would hold its own list of them.
-fn hardest(take needs: List<Need>) -> Need? {
-  at = try needs.find_min_by(need => (need.free_room_count(), need.choices.size))
-  needs.swap_remove(at)
-}
+fn steps_to_make(found: Plan) -> Int { steps_per_placement * (1 + found.moves.size) }
 
-// The steps are spent last, so that a search which runs out here still returns this plan.
-fn Search.offer_draft(edit self, survey: Survey) {
-  found = @draft.plan(@graph, survey)
-  placement_count = 1 + found.moves.size
-  @shortlist.offer(found)
-  @steps.spend(steps_per_placement * placement_count)
-}
-
-// Returns the waiting meetings, or none if the draft can't lead to a plan that this round wants.
-fn Search.promising_needs(edit self, edit survey: Survey) -> List<Need>? {
+// Returns the waiting meetings, or none if the draft can't lead to a plan that the round wants.
+fn Search.promising_needs(edit self, edit round: Round, edit survey: Survey) -> List<Need>? {
   claim follows_answers(old survey, survey)
 
-  depths = @draft.depths(edit @steps)
+  depths = round.draft.depths(edit @steps)
   if depths.any((_, depth) => depth > @max_depth) { return none }
 
   var needs = List<Need>()
-  for id in @draft.waiting() {
-    needs.push(try @need(id, @max_depth - depths[id], edit survey))
+  for id in round.draft.waiting() {
+    needs.push(try @need(round, id, @max_depth - depths[id], edit survey))
   }
 
-  if not @can_afford(@fewest_displaced(needs)) { return none }
-  if not @could_rank(fewest_building_changes(needs, @spare_moves())) { return none }
+  if not round.can_afford(round.fewest_displaced(needs, @graph)) { return none }
+  if not round.could_rank(fewest_building_changes(needs, round.spare_moves())) { return none }
   for need in needs {
-    way_out = try @longest_way_out(need, @max_depth - depths[need.id], edit survey)
-    if not @can_afford(way_out) { return none }
+    way_out = try @longest_way_out(round, need, @max_depth - depths[need.id], edit survey)
+    if not round.can_afford(way_out) { return none }
   }
 
   needs
 }
 
 // Returns a booking's destinations, and spends the steps that it takes to look through them.
-fn Search.destinations(edit self, id: BookingId, edit survey: Survey) -> Frozen<List<Destination>> {
+fn Search.destinations(
+  edit self,
+  round: Round,
+  id: BookingId,
+  edit survey: Survey,
+) -> Frozen<List<Destination>> {
   claim follows_answers(old survey, survey)
 
-  destinations = if @zone is some(zone) and not zone.span.covers(@graph.bookings[id].meeting.span) {
+  span = @graph.bookings[id].meeting.span
+  destinations = if round.zone is some(zone) and not zone.span.covers(span) {
     @graph.destinations_during(id, zone.span, edit survey, edit @steps)
   } else {
     @graph.destinations(id, edit survey, edit @steps)
@@ -201,38 +178,4 @@ fn Search.destinations(edit self, id: BookingId, edit survey: Survey) -> Frozen<
 
   @steps.spend(steps_to_look_through(destinations))
   destinations
-}
-
-// Returns how many more moves it would count for if this booking lost its room.
-fn Search.moves_for(self, id: BookingId) -> Int {
-  if @draft.has_displaced(id) { return 0 }
-
-  zone = @zone else return 1
-  if zone.span.covers(@graph.bookings[id].meeting.span) { 1 } else { zone.moves_per_crosser }
-}
-
-fn Search.extra_moves(self, destination: Destination) -> Int {
-  destination.occupants.sum(id => @moves_for(id))
-}
-
-// Returns whether this round allows so many more moves. If not, a later round will.
-fn Search.can_afford(edit self, extra_moves: Int) -> Bool {
-  moves = @draft.cost().moves + extra_moves
-  if moves > @move_limit { @next_move_limit = min(@next_move_limit else moves, moves) }
-  moves <= @move_limit
-}
-
-fn Search.spare_moves(self) -> Int { @move_limit - @draft.cost().moves }
-
-// Returns whether a plan of this round would make the shortlist with so many more building changes.
-// `goes_elsewhere` says that the new meeting is about to be put outside the preferred building.
-fn Search.could_rank(self, extra_changes: Int, goes_elsewhere: Bool = false) -> Bool {
-  if @takes_first { return not @shortlist.is_full() }
-
-  so_far = @draft.cost()
-  @shortlist.has_room_for(Cost {
-    moves: @move_limit,
-    is_elsewhere: so_far.is_elsewhere or goes_elsewhere,
-    building_changes: so_far.building_changes + extra_changes,
-  })
 }

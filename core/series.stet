@@ -3,9 +3,6 @@
 
 part of search
 
-// A date, and the bookings that are in its way in one room.
-data Visit { date: BookingId, destination: Destination }
-
 // A room that suits every date, and what's known so far of freeing it. That's nothing until its
 // first turn, since enough of the rooms before it may be free.
 type Candidate {
@@ -24,7 +21,7 @@ pub fn best_series_plans(dates: [Meeting], options: Options, edit survey: Survey
   }
 
   // Each round is for one room, so the rounds have no preference. It only ranks the rooms.
-  var search = Search.new([], options, Graph.new(""), Steps.new(survey.caller, options.max_steps))
+  var search = Search.new(options, Graph.new(""), survey.caller)
   date_ids = dates.map(date => search.graph.request_id(date))
 
   // The plans of earlier tries, in case the steps run out before they're found again.
@@ -190,29 +187,4 @@ fn Search.advance(
 
   candidate.stages = merged(replace(edit candidate.stages, []))
   true
-}
-
-data Round { move_limit: Int, takes_first: Bool, zone: Zone? }
-
-// Runs one round of the search, with these dates already in their room.
-fn Search.try_visits(edit self, visits: [Visit], round: Round, edit survey: Survey) -> Plan? {
-  claim follows_answers(old survey, survey)
-
-  @move_limit = round.move_limit
-  @takes_first = round.takes_first
-  @zone = round.zone
-  @next_move_limit = none
-  @shortlist = Shortlist.new(1, "")
-
-  @steps.spend(visits.sum(visit => 1 + visit.destination.occupants.size))
-  @draft = Draft.new(visits.map(visit => visit.date))
-  for visit in visits {
-    span = @graph.bookings[visit.date].meeting.span
-    @draft.place(visit.date, span, visit.destination, @extra_moves(visit.destination))
-  }
-
-  if @can_afford(0) { @finish_draft(edit survey) }
-
-  var found = replace(edit @shortlist, Shortlist.new(1, "")).best_first()
-  found.pop()
 }

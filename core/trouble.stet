@@ -46,6 +46,6 @@ fn Search.can_free(edit self, room: RoomId, date: BookingId, edit survey: Survey
   claim follows_answers(old survey, survey)
 
   visits = @visits([date], room, edit survey) else return false
-  round = Round { move_limit: Int.max_value(), takes_first: true, zone: none }
-  @try_visits(visits, round, edit survey) is not none
+  var round = @round_for(visits, Int.max_value())
+  @finish_draft(edit round, edit survey)
 }

@@ -78,9 +78,9 @@ fn Search.advance_stage(edit self, edit stage: Stage, all: [Visit], edit survey:
 
   visits = all[stage.start..stage.end]
   zone = Zone { span: stage.zone, moves_per_crosser: 0 }
-  round = Round { move_limit: stage.fewest_moves, takes_first: true, zone }
-  loose = @try_visits(visits, round, edit survey) else {
-    stage.fewest_moves = @next_move_limit else return false
+  var round = @round_for(visits, stage.fewest_moves, zone)
+  loose = @first_plan(edit round, edit survey) else {
+    stage.fewest_moves = round.next_move_limit else return false
     return true
   }
 
@@ -89,25 +89,37 @@ fn Search.advance_stage(edit self, edit stage: Stage, all: [Visit], edit survey:
   stage.plan = if reach == stage.zone {
     loose
   } else {
-    @try_visits(visits, stage.round_without_crossers(takes_first: true), edit survey)
+    round = @round_without_crossers(stage, all)
+    @first_plan(edit round, edit survey)
   }
 
   if stage.plan is none { stage.reach = reach }
   true
 }
 
+fn Search.first_plan(edit self, edit round: Round, edit survey: Survey) -> Plan? {
+  claim follows_answers(old survey, survey)
+
+  if not @finish_draft(edit round, edit survey) { return none }
+
+  found = round.draft.plan(@graph, survey)
+  @steps.spend(steps_to_make(found))
+  found
+}
+
 // Gives a stage that has a plan the one with the fewest changes of building.
 fn Search.improve_stage(edit self, edit stage: Stage, all: [Visit], edit survey: Survey) {
   claim follows_answers(old survey, survey)
 
-  round = stage.round_without_crossers(takes_first: false)
-  stage.plan = @try_visits(all[stage.start..stage.end], round, edit survey)
+  var round = @round_without_crossers(stage, all), best = Shortlist.new(1, "")
+  @offer_plans(edit round, edit best, edit survey)
+  stage.plan = best.best_first()[0]
 }
 
 // Returns a round in which a crosser counts for more moves than can be afforded.
-fn Stage.round_without_crossers(self, takes_first: Bool) -> Round {
-  zone = Zone { span: @zone, moves_per_crosser: @fewest_moves + 1 }
-  Round { move_limit: @fewest_moves, takes_first, zone }
+fn Search.round_without_crossers(edit self, stage: Stage, all: [Visit]) -> Round {
+  zone = Zone { span: stage.zone, moves_per_crosser: stage.fewest_moves + 1 }
+  @round_for(all[stage.start..stage.end], stage.fewest_moves, zone)
 }
 
 // Returns the stages' plans as one, or none if any has no plan yet.

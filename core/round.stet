@@ -1,0 +1,126 @@
+// A round tries each way to finish a draft within a limit on moves. It keeps its own place, so it
+// can stop at any draft and carry on later.
+
+part of search
+
+type Round {
+  draft: Draft,
+  move_limit: Int,
+  // If this is set, the round is for just some of the time.
+  zone: Zone? = none,
+  // If this is set, the round only wants plans that cost less.
+  cost_to_beat: Cost? = none,
+  // The fewest moves that a draft needed, of those that were over the limit.
+  next_move_limit: Int? = none,
+  // The choices that led to the draft, the earliest first.
+  forks: List<Fork> = [],
+  has_begun: Bool = false,
+}
+
+// A meeting whose choices are being tried, and how many were placed before it.
+type Fork { need: Need, tried_count: Int = 0, placed_count: Int }
+
+// A date, and the bookings that are in its way in one room.
+data Visit { date: BookingId, destination: Destination }
+
+// Returns a round with these dates already in their room.
+fn Search.round_for(edit self, visits: [Visit], move_limit: Int, zone: Zone? = none) -> Round {
+  @steps.spend(visits.sum(visit => 1 + visit.destination.occupants.size))
+  var round = Round { draft: Draft.new(visits.map(visit => visit.date)), move_limit, zone }
+  for visit in visits {
+    span = @graph.bookings[visit.date].meeting.span
+    extra_moves = round.extra_moves(visit.destination, @graph)
+    round.draft.place(visit.date, span, visit.destination, extra_moves)
+  }
+
+  round
+}
+
+// Carries a round on to its next finished draft, or returns false if there's none.
+fn Search.finish_draft(edit self, edit round: Round, edit survey: Survey) -> Bool {
+  claim follows_answers(old survey, survey)
+
+  while round.next_draft(@graph) {
+    needs = @promising_needs(edit round, edit survey) else continue
+    need = hardest(take needs) else return true
+    round.forks.push(Fork { need, placed_count: round.draft.placed_count() })
+  }
+
+  false
+}
+
+// Returns the meeting with the fewest free rooms, so that a dead end shows early. The others are
+// dropped, or each fork would hold its own list of them.
+fn hardest(take needs: List<Need>) -> Need? {
+  at = try needs.find_min_by(need => (need.free_room_count(), need.choices.size))
+  needs.swap_remove(at)
+}
+
+// Makes the next choice of the latest fork that has one. If none has, it returns false, and leaves
+// the draft as it began.
+fn Round.next_draft(edit self, graph: Graph) -> Bool {
+  if not replace(edit @has_begun, true) { return @can_afford(0) and @could_rank(0) }
+
+  while not @forks.is_empty() {
+    at = @forks.size - 1
+    @draft.undo_to(@forks[at].placed_count)
+    choice = @forks[at].need.choices.get(@forks[at].tried_count) else {
+      @forks.pop()
+      continue
+    }
+
+    @forks[at].tried_count += 1
+    id = @forks[at].need.id
+    extra_changes = Int(choice.changes_building)
+    goes_elsewhere = @forks[at].need.destinations[choice.at].is_elsewhere
+    if @can_afford(choice.extra_moves) and @could_rank(extra_changes, goes_elsewhere) {
+      destination = @forks[at].need.destinations[choice.at]
+      @draft.place(id, graph.bookings[id].meeting.span, destination, choice.extra_moves)
+      return true
+    }
+  }
+
+  false
+}
+
+// Starts a round that's over again, with the next limit. Returns false if that would find no more.
+fn Round.deepen(edit self) -> Bool {
+  @move_limit = @next_move_limit.take() else return false
+  @has_begun = false
+  true
+}
+
+// Returns how many more moves it would count for if this booking lost its room.
+fn Round.moves_for(self, id: BookingId, graph: Graph) -> Int {
+  if @draft.has_displaced(id) { return 0 }
+
+  zone = @zone else return 1
+  if zone.span.covers(graph.bookings[id].meeting.span) { 1 } else { zone.moves_per_crosser }
+}
+
+fn Round.extra_moves(self, destination: Destination, graph: Graph) -> Int {
+  destination.occupants.sum(id => @moves_for(id, graph))
+}
+
+// Returns whether this round allows so many more moves. If not, a later round will.
+fn Round.can_afford(edit self, extra_moves: Int) -> Bool {
+  moves = @draft.cost().moves + extra_moves
+  if moves > @move_limit { @next_move_limit = min(@next_move_limit else moves, moves) }
+  moves <= @move_limit
+}
+
+fn Round.spare_moves(self) -> Int { @move_limit - @draft.cost().moves }
+
+// Returns whether this round would want a plan with so many more changes of building.
+// `goes_elsewhere` says that the new meeting is about to be put outside the preferred building.
+fn Round.could_rank(self, extra_changes: Int, goes_elsewhere: Bool = false) -> Bool {
+  to_beat = @cost_to_beat else return true
+  so_far = @draft.cost()
+  cost = Cost {
+    moves: @move_limit,
+    is_elsewhere: so_far.is_elsewhere or goes_elsewhere,
+    building_changes: so_far.building_changes + extra_changes,
+  }
+
+  cost.is_below(to_beat)
+}
