@@ -2,7 +2,10 @@ package makeroom_test
 
 import (
 	"context"
+	"math/rand"
+	"reflect"
 	"slices"
+	"strings"
 	"testing"
 	"time"
 
@@ -44,5 +47,56 @@ func TestTroubleIsListedForLongDatesAndDeepChains(t *testing.T) {
 		if err != nil || len(result.Plans) > 0 || len(result.Trouble) != 20 || count != each.want {
 			t.Errorf("%+v: got %d rooms and %d dates, %v", each, len(result.Trouble), count, err)
 		}
+	}
+}
+
+// askAlone returns one date's best plan in one room, if any, and whether that took few steps.
+func askAlone(campus makeroom.Campus, room makeroom.Room, date makeroom.Meeting, depth int) (best []makeroom.Plan, isEasy bool) {
+	options := makeroom.Options{MaxDepth: depth, MaxPlans: 1, MaxSteps: 1_000_000}
+	result, _ := makeroom.FindPlans(context.Background(), onlyIn{campus, room}, date, options)
+	return result.Plans, len(result.Gaps) == 0
+}
+
+// troubleDateByDate returns the trouble, and whether each room and date was easy to settle alone.
+func troubleDateByDate(campus makeroom.Campus, dates []makeroom.Meeting, depth int) (all []makeroom.Trouble, isEasy bool) {
+	rooms, _ := campus.SuitableRooms(context.Background(), dates[0])
+	slices.SortFunc(rooms, func(a, b makeroom.Room) int { return strings.Compare(a.ID, b.ID) })
+	for _, room := range rooms {
+		listed := makeroom.Trouble{Room: room}
+		for _, date := range dates {
+			best, isEasy := askAlone(campus, room, date, depth)
+			if !isEasy {
+				return nil, false
+			}
+			if len(best) == 0 {
+				listed.Dates = append(listed.Dates, date)
+			}
+		}
+		all = append(all, listed)
+	}
+	return all, true
+}
+
+func TestTroubleIsListedWheneverEachRoomAndDateIsEasyAlone(t *testing.T) {
+	easyCount := 0
+	for seed := range 60 {
+		random := rand.New(rand.NewSource(int64(seed)))
+		campus, dates := newLongTerm(seed, 8, 48+random.Intn(24), 75+random.Intn(12), 1+random.Intn(8))
+		campus.closeFor(dates[random.Intn(len(dates))])
+		options := makeroom.DefaultOptions()
+		options.MaxDepth = 2 + random.Intn(6)
+		want, isEasy := troubleDateByDate(campus, dates, options.MaxDepth)
+		if !isEasy {
+			continue
+		}
+
+		easyCount++
+		result, err := makeroom.FindSeriesPlans(context.Background(), campus, dates, options)
+		if err != nil || !reflect.DeepEqual(result.Trouble, want) {
+			t.Errorf("seed %d: got %d rooms, %v", seed, len(result.Trouble), err)
+		}
+	}
+	if easyCount < 40 {
+		t.Errorf("only %d campuses were easy, so this shows little", easyCount)
 	}
 }
