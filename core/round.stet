@@ -15,6 +15,9 @@ type Round {
   // The choices that led to the draft, the earliest first.
   forks: List<Fork> = [],
   has_begun: Bool = false,
+  // If this is set, it counts how often each meeting has run out of choices, and the round places
+  // the worst of them first. A dead end then isn't met again for each way to place the others.
+  dead_ends: Map<BookingId, Int>? = none,
 }
 
 // A meeting whose choices are being tried, and how many were placed before it.
@@ -36,23 +39,32 @@ fn Search.round_for(edit self, visits: [Visit], move_limit: Int, zone: Zone? = n
   round
 }
 
-// Carries a round on to its next finished draft, or returns false if there's none.
-fn Search.finish_draft(edit self, edit round: Round, edit survey: Survey) -> Bool {
+type Stop = draft_finished | round_over | paused
+
+// Carries a round on to its next finished draft, but pauses once it has had `turn` steps.
+fn Search.resume(edit self, edit round: Round, turn: Int, edit survey: Survey) -> Stop {
   claim follows_answers(old survey, survey)
 
-  while round.next_draft(@graph) {
+  turn_end = @steps.left - turn
+  while @steps.left > turn_end {
+    if not round.next_draft(@graph) { return :round_over }
+
     needs = @promising_needs(edit round, edit survey) else continue
-    need = hardest(take needs) else return true
+    need = round.hardest(take needs) else return :draft_finished
     round.forks.push(Fork { need, placed_count: round.draft.placed_count() })
   }
 
-  false
+  :paused
 }
 
 // Returns the meeting with the fewest free rooms, so that a dead end shows early. The others are
 // dropped, or each fork would hold its own list of them.
-fn hardest(take needs: List<Need>) -> Need? {
-  at = try needs.find_min_by(need => (need.free_room_count(), need.choices.size))
+fn Round.hardest(self, take needs: List<Need>) -> Need? {
+  at = try needs.find_min_by(need => {
+    dead_end_count = @dead_ends?.get(need.id) else 0
+    (-dead_end_count, need.free_room_count(), need.choices.size)
+  })
+
   needs.swap_remove(at)
 }
 
@@ -64,13 +76,14 @@ fn Round.next_draft(edit self, graph: Graph) -> Bool {
   while not @forks.is_empty() {
     at = @forks.size - 1
     @draft.undo_to(@forks[at].placed_count)
+    id = @forks[at].need.id
     choice = @forks[at].need.choices.get(@forks[at].tried_count) else {
+      if edit @dead_ends is some(counts) { counts.increment(id) }
       @forks.pop()
       continue
     }
 
     @forks[at].tried_count += 1
-    id = @forks[at].need.id
     extra_changes = Int(choice.changes_building)
     goes_elsewhere = @forks[at].need.destinations[choice.at].is_elsewhere
     if @can_afford(choice.extra_moves) and @could_rank(extra_changes, goes_elsewhere) {

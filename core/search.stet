@@ -38,15 +38,24 @@ export const default_max_steps = 50_000_000
 // memory of a search that's asked for any number of plans.
 const steps_per_placement = 100
 
-type Search { max_depth: Depth, graph: Graph, steps: Steps }
+// How a search shares out its steps. That changes what it finds before they run out, and the order
+// of ties, but no rank. Tests use small numbers, to make small campuses count as hard.
+pub data Pace { short_turn: StepCount = 50_000 }
+
+type Search { max_depth: Depth, pace: Pace, graph: Graph, steps: Steps }
 
 pub data Found { plans: List<Plan>, ran_out_of_steps: Bool, trouble: List<Trouble> = [] }
 
-pub fn best_plans(request: Meeting, options: Options, edit survey: Survey) -> Found {
+pub fn best_plans(
+  request: Meeting,
+  options: Options,
+  edit survey: Survey,
+  pace: Pace = Pace {},
+) -> Found {
   claim follows_answers(old survey, survey)
   claim if succeeds { is_ranked(result.plans, options.preferred_building) }
 
-  var search = Search.new(options, Graph.new(options.preferred_building), survey.caller)
+  var search = Search.new(options, pace, Graph.new(options.preferred_building), survey.caller)
   request_id = search.graph.request_id(request)
 
   // The plans of earlier tries, in case the steps run out before they're found again.
@@ -96,8 +105,8 @@ fn best_of_tries(take plans: List<Plan>, options: Options, survey: Survey) -> Li
   shortlist.best_first()
 }
 
-fn Search.new(options: Options, take graph: Graph, caller: Caller) -> Search {
-  Search { max_depth: options.max_depth, graph, steps: Steps.new(caller, options.max_steps) }
+fn Search.new(options: Options, pace: Pace, take graph: Graph, caller: Caller) -> Search {
+  Search { max_depth: options.max_depth, pace, graph, steps: Steps.new(caller, options.max_steps) }
 }
 
 fn Search.run(edit self, request: BookingId, edit shortlist: Shortlist, edit survey: Survey) {
@@ -123,7 +132,7 @@ fn Search.offer_plans(
 
   loop {
     round.cost_to_beat = shortlist.cost_to_beat()
-    if not @finish_draft(edit round, edit survey) { return }
+    if @resume(edit round, Int.max_value(), edit survey) is :round_over { return }
 
     // A plan with fewer moves was offered in an earlier round.
     if round.spare_moves() > 0 { continue }

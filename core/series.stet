@@ -13,7 +13,12 @@ type Candidate {
 }
 
 // The dates have to be in order of time, and not overlap.
-pub fn best_series_plans(dates: [Meeting], options: Options, edit survey: Survey) -> Found {
+pub fn best_series_plans(
+  dates: [Meeting],
+  options: Options,
+  edit survey: Survey,
+  pace: Pace = Pace {},
+) -> Found {
   claim follows_answers(old survey, survey)
   claim if succeeds { is_ranked(result.plans, options.preferred_building) }
   claim if succeeds and not result.trouble.is_empty() {
@@ -21,7 +26,7 @@ pub fn best_series_plans(dates: [Meeting], options: Options, edit survey: Survey
   }
 
   // Each round is for one room, so the rounds have no preference. It only ranks the rooms.
-  var search = Search.new(options, Graph.new(""), survey.caller)
+  var search = Search.new(options, pace, Graph.new(""), survey.caller)
   date_ids = dates.map(date => search.graph.request_id(date))
 
   // The plans of earlier tries, in case the steps run out before they're found again.

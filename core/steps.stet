@@ -11,7 +11,7 @@ pub type StepCount = Int where it >= 1
 pub data OutOfSteps {}
 
 // A step is one look at a room or a booking. Slower work, such as making a plan, costs several.
-pub type Steps { caller: Caller, left: Int }
+pub type Steps { caller: Caller, pub readonly left: Int }
 
 pub fn Steps.new(caller: Caller, count: StepCount) -> Steps { Steps { caller, left: count } }
 

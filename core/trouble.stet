@@ -41,11 +41,26 @@ fn Search.list_trouble(edit self, dates: [BookingId], edit survey: Survey) -> Li
   trouble
 }
 
-// Returns whether there's any plan that gives one date this room.
+// Returns whether there's any plan that gives one date this room. A round with no limit on moves
+// usually settles that at once, but can get lost in long plans when there's a short one. So it
+// takes turns with the rounds that a search for that date alone would run.
 fn Search.can_free(edit self, room: RoomId, date: BookingId, edit survey: Survey) -> Bool {
   claim follows_answers(old survey, survey)
 
   visits = @visits([date], room, edit survey) else return false
-  var round = @round_for(visits, Int.max_value())
-  @finish_draft(edit round, edit survey)
+  var unlimited = @round_for(visits, Int.max_value()), limited: Round? = none
+  unlimited.dead_ends = Map()
+  loop {
+    stop = @resume(edit unlimited, @pace.short_turn, edit survey)
+    if stop is not :paused { return stop is :draft_finished }
+
+    var round = limited.take() else @round_for(visits, 0)
+    match @resume(edit round, @pace.short_turn, edit survey) {
+      :draft_finished => return true
+      :round_over => if not round.deepen() { return false }
+      :paused => {}
+    }
+
+    limited = round
+  }
 }

@@ -100,7 +100,7 @@ fn Search.advance_stage(edit self, edit stage: Stage, all: [Visit], edit survey:
 fn Search.first_plan(edit self, edit round: Round, edit survey: Survey) -> Plan? {
   claim follows_answers(old survey, survey)
 
-  if not @finish_draft(edit round, edit survey) { return none }
+  if @resume(edit round, Int.max_value(), edit survey) is :round_over { return none }
 
   found = round.draft.plan(@graph, survey)
   @steps.spend(steps_to_make(found))

@@ -5,7 +5,8 @@ import random
 import ../core/campus { Campus, Meeting, Span }
 import ../core/fake_campus { Booking, FakeCampus, Read, lasts_over, meeting }
 import ../core/plan { Plan }
-import ../core/search { Options }
+import ../core/search { Options, Pace }
+import ../core/survey { Survey }
 import ../makeroom { Outcome, find_series_plans }
 
 const room_ids: List<Text> = ["a1", "a2", "a3", "b1", "b2"]
@@ -268,6 +269,29 @@ test "they're the model's on campuses that include long plans and shared moves" 
   }
 
   expect long_count >= 30 and shared_count >= 30
+}
+
+test "they're the model's however the search shares out its steps" {
+  set_time_limit(120s)
+  for seed in 0..400 {
+    world = World { ..any_world(u64(seed)), preferred_building: ["", "b"][seed % 2] }
+    options = Options {
+      max_depth: [2, 3, 20][seed / 9 % 3],
+      max_plans: [1, 5][seed / 2 % 2],
+      preferred_building: world.preferred_building,
+    }
+
+    pace = Pace { short_turn: 1 + seed % 40 }
+    var survey = Survey.for_series(0, world.dates)
+    found = with Campus = copy world.campus {
+      search.best_series_plans(world.dates, options, edit survey, pace)
+    }
+
+    expect not found.ran_out_of_steps
+    world.expect_best(found.plans, options)
+    expect found.trouble.map(listed => (listed.room.id, listed.dates))
+      == if found.plans.is_empty() { world.trouble(options.max_depth) } else { [] }
+  }
 }
 
 test "the dates' order changes nothing, and fewer plans are the first of more" (seed: u64) {
