@@ -100,3 +100,19 @@ func TestTroubleIsListedWheneverEachRoomAndDateIsEasyAlone(t *testing.T) {
 		t.Errorf("only %d campuses were easy, so this shows little", easyCount)
 	}
 }
+
+func TestSeriesFindsTheRoomThatIsEasyToFree(t *testing.T) {
+	for _, each := range []struct {
+		seed, weeks, rooms, moves int
+		want                      string
+	}{{19, 1, 90, 10, "c80"}, {173, 2, 120, 15, "g119"}} {
+		for _, maxPlans := range []int{1, 5} {
+			campus, dates := newLongTerm(each.seed, each.weeks, each.rooms, 93, 8)
+			result, err := makeroom.FindSeriesPlans(context.Background(), campus, dates, preferring("", maxPlans))
+			if err != nil || result.Plans[0].Room.ID != each.want || len(result.Plans[0].Moves) != each.moves {
+				t.Fatalf("%+v: got %v, %v", each, described(result.Plans), err)
+			}
+			campus.expectSafe(t, result.Plans[0], dates...)
+		}
+	}
+}
