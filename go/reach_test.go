@@ -2,6 +2,7 @@ package makeroom_test
 
 import (
 	"context"
+	"fmt"
 	"math/rand"
 	"reflect"
 	"slices"
@@ -113,6 +114,81 @@ func TestSeriesFindsTheRoomThatIsEasyToFree(t *testing.T) {
 				t.Fatalf("%+v: got %v, %v", each, described(result.Plans), err)
 			}
 			campus.expectSafe(t, result.Plans[0], dates...)
+		}
+	}
+}
+
+// crowd books 13 meetings at once in a room, which compete for 12 others and any in extra. A search
+// can only learn that 12 aren't enough by trying billions of ways to place them.
+func (c *fakeCampus) crowd(id string, at makeroom.Meeting, extra string) {
+	for i := range 13 {
+		at.ID = fmt.Sprint(id, " crowd ", i, at.Start)
+		c.suitable[at.ID] = numberedRooms(id+"-", 12) + extra
+		c.meetings[id] = append(c.meetings[id], at)
+	}
+}
+
+// chain books a meeting in a room, which takes so many moves to clear.
+func (c *fakeCampus) chain(id string, at makeroom.Meeting, moves int) {
+	for range moves {
+		at.ID = fmt.Sprint(id, " chain ", at.Start)
+		c.suitable[at.ID] = id + "+"
+		c.meetings[id] = append(c.meetings[id], at)
+		id += "+"
+	}
+}
+
+// shuffledRooms returns a campus with no bookings, where the new meeting suits a1, a2 and so on.
+func shuffledRooms(random *rand.Rand, count int) (*fakeCampus, []string) {
+	ids := strings.Fields(numberedRooms("a", count))
+	campus := &fakeCampus{suitable: map[string]string{"new": strings.Join(ids, " ")}, meetings: bookings{}}
+	random.Shuffle(count, func(i, j int) { ids[i], ids[j] = ids[j], ids[i] })
+	return campus, ids
+}
+
+// The easy room may be anywhere in the list, and may need more moves than the hard ones seem to.
+func TestHardRoomsHideNoEasyRoomFromASeries(t *testing.T) {
+	for seed := range 12 {
+		random := rand.New(rand.NewSource(int64(seed)))
+		campus, ids := shuffledRooms(random, 2+random.Intn(8))
+		dates := []makeroom.Meeting{weekly("new", 1), weekly("new", 2), weekly("new", 3)}
+		for _, id := range ids[1:] {
+			campus.crowd(id, dates[random.Intn(3)], "")
+		}
+		for _, date := range dates {
+			campus.chain(ids[0], date, 1+random.Intn(8))
+		}
+
+		options := makeroom.Options{MaxDepth: 8, MaxPlans: 5, MaxSteps: 10_000_000}
+		result, err := makeroom.FindSeriesPlans(context.Background(), campus, dates, options)
+		if err != nil || len(result.Plans) != 1 || result.Plans[0].Room.ID != ids[0] {
+			t.Errorf("seed %d: got %v, %v", seed, described(result.Plans), err)
+		}
+	}
+}
+
+// The hard rooms have plans at once, but it's slow to rule out one that changes no building.
+func TestHardRoomsCostNoOtherRoomOfASeriesItsBestPlan(t *testing.T) {
+	for seed := range 6 {
+		random := rand.New(rand.NewSource(int64(seed)))
+		campus, ids := shuffledRooms(random, 2+random.Intn(4))
+		date := weekly("new", 1)
+		for _, id := range ids[1:] {
+			campus.crowd(id, date, "far")
+		}
+
+		// The first way to place the chain's last meeting sends the one after it far away.
+		easy, last := ids[0], ids[0]+strings.Repeat("+", 11)
+		campus.chain(easy, date, 12)
+		campus.suitable[campus.meetings[last][0].ID] = "a-worse a-better"
+		campus.chain("a-worse", date, 1)
+		campus.chain("a-better", date, 1)
+		campus.suitable[campus.meetings["a-worse"][0].ID] = "far"
+
+		options := makeroom.Options{MaxDepth: 13, MaxPlans: 5, MaxSteps: 5_000_000}
+		result, err := makeroom.FindSeriesPlans(context.Background(), campus, []makeroom.Meeting{date}, options)
+		if err != nil || result.Plans[0].Room.ID != easy || rankOf(result.Plans[0]) != 13_000 {
+			t.Errorf("seed %d: got %v, %v", seed, described(result.Plans), err)
 		}
 	}
 }
