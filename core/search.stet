@@ -40,7 +40,12 @@ const steps_per_placement = 100
 
 // How a search shares out its steps. That changes what it finds before they run out, and the order
 // of ties, but no rank. Tests use small numbers, to make small campuses count as hard.
-pub data Pace { short_turn: StepCount = 50_000 }
+pub data Pace {
+  // Rooms take turns, the most promising first. Once one has needed more than a long turn, the rest
+  // get short ones. So the first hard room gets the most steps, but can't take them all.
+  long_turn: StepCount = 500_000,
+  short_turn: StepCount = 50_000,
+}
 
 type Search { max_depth: Depth, pace: Pace, graph: Graph, steps: Steps }
 
@@ -115,24 +120,28 @@ fn Search.run(edit self, request: BookingId, edit shortlist: Shortlist, edit sur
 
   var round = Round { draft: Draft.new([request]), move_limit: 0 }
   while not shortlist.is_full() {
-    @offer_plans(edit round, edit shortlist, edit survey)
+    _ = @offer_plans(edit round, Int.max_value(), edit shortlist, edit survey)
     if not round.deepen() { return }
   }
 }
 
-// Offers each plan of a round that could get on the shortlist.
+// Gives a round a turn, and offers each plan that could get on the shortlist. Returns whether the
+// round is over.
 fn Search.offer_plans(
   edit self,
   edit round: Round,
+  turn: Int,
   edit shortlist: Shortlist,
   edit survey: Survey,
-) {
+) -> Bool {
   claim follows_answers(old survey, survey)
   claim shortlist.preferred_building == (old shortlist).preferred_building
 
+  start = @steps.left
   loop {
     round.cost_to_beat = shortlist.cost_to_beat()
-    if @resume(edit round, Int.max_value(), edit survey) is :round_over { return }
+    stop = @resume(edit round, turn - (start - @steps.left), edit survey)
+    if stop is not :draft_finished { return stop is :round_over }
 
     // A plan with fewer moves was offered in an earlier round.
     if round.spare_moves() > 0 { continue }

@@ -1,5 +1,6 @@
 // Finds the best plan for each of the best rooms for a series. The rooms take turns, and each turn
-// allows a room more moves, so the easy rooms have plans before the hard ones can use up the steps.
+// allows a room more moves or carries on where it was paused. So the easy rooms have plans before
+// the hard ones can use up the steps.
 
 part of search
 
@@ -94,14 +95,15 @@ fn Search.free_rooms(
     invariant follows_answers(old survey, survey)
 
     waiting.sort_by(candidate => candidate.turn_order())
-    var next = List<Candidate>()
+    var next = List<Candidate>(), turn = @pace.long_turn
     for candidate in take waiting {
       invariant follows_answers(old survey, survey)
 
       if not leaders.has_room_for(candidate.lowest_cost()) { break }
 
       var advanced = candidate
-      if not @advance(edit advanced, dates, edit survey) { continue }
+      if not @advance(edit advanced, dates, turn, edit survey) { continue }
+      if advanced.is_paused() { turn = @pace.short_turn }
 
       if whole_plan(advanced.stages) is some(found) {
         plans[found.room.id] = found
@@ -116,24 +118,50 @@ fn Search.free_rooms(
   }
 
   // Changes of building are slow to rule out, so that's left until it's known where they matter.
-  freed.sort_by(candidate => candidate.turn_order())
-  leaders = options.shortlist()
-  for edit candidate in freed {
+  @improve_rooms(freed, options, edit plans, edit survey)
+}
+
+// Gives each freed room that could make the shortlist its plan with the fewest changes of building.
+fn Search.improve_rooms(
+  edit self,
+  take freed: List<Candidate>,
+  options: Options,
+  edit plans: Map<Text, Plan>,
+  edit survey: Survey,
+) {
+  claim follows_answers(old survey, survey)
+
+  var waiting = freed, leaders = options.shortlist()
+  waiting.sort_by(candidate => candidate.turn_order())
+  while not waiting.is_empty() {
     invariant follows_answers(old survey, survey)
 
-    if not leaders.has_room_for(candidate.lowest_cost()) { break }
-
-    for edit stage in candidate.stages {
+    var turn = @pace.long_turn
+    for edit candidate in waiting {
       invariant follows_answers(old survey, survey)
 
-      @improve_stage(edit stage, candidate.visits, edit survey)
+      if not leaders.has_room_for(candidate.lowest_cost()) { break }
+
+      for edit stage in candidate.stages {
+        invariant follows_answers(old survey, survey)
+
+        if not stage.has_best_plan {
+          @improve_stage(edit stage, candidate.visits, turn, edit survey)
+        }
+      }
+
+      best = whole_plan(candidate.stages) else panic("it was freed")
+      plans[best.room.id] = best
+      if candidate.is_paused() { turn = @pace.short_turn } else { leaders.offer(best) }
     }
 
-    best = whole_plan(candidate.stages) else panic("it was freed")
-    plans[best.room.id] = best
-    leaders.offer(best)
+    waiting.retain(
+      candidate => candidate.is_paused() and leaders.has_room_for(candidate.lowest_cost())
+    )
   }
 }
+
+fn Candidate.is_paused(self) -> Bool { @stages.any(stage => stage.paused is not none) }
 
 fn Candidate.fewest_moves(self) -> Int { @stages.sum(stage => stage.fewest_moves) }
 
@@ -174,6 +202,7 @@ fn Search.advance(
   edit self,
   edit candidate: Candidate,
   dates: [BookingId],
+  turn: Int,
   edit survey: Survey,
 ) -> Bool {
   claim follows_answers(old survey, survey)
@@ -185,7 +214,7 @@ fn Search.advance(
 
   @steps.spend(candidate.stages.size)
   for edit stage in candidate.stages {
-    if stage.plan is none and not @advance_stage(edit stage, candidate.visits, edit survey) {
+    if stage.plan is none and not @advance_stage(edit stage, candidate.visits, turn, edit survey) {
       return false
     }
   }

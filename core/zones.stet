@@ -25,6 +25,11 @@ type Stage {
   fewest_moves: Int = 0,
   // Has just that many moves and no crosser, though another may change fewer buildings.
   plan: Plan? = none,
+  has_best_plan: Bool = false,
+  // Covers the crossers of a way to have just that many, while it looks for a way with none.
+  loose_reach: Span? = none,
+  // A round that needed more than its turn.
+  paused: Box<Round>? = none,
 }
 
 // Returns a stage for each date, apart from those that a booking in their way joins together.
@@ -71,54 +76,69 @@ fn merged(take stages: List<Stage>) -> List<Stage> {
   apart
 }
 
-// Finds a stage a plan, raises its fewest moves or extends its reach. Returns false if it has no
-// plan.
-fn Search.advance_stage(edit self, edit stage: Stage, all: [Visit], edit survey: Survey) -> Bool {
+// Gives a stage a turn, which finds it a plan, raises its fewest moves, extends its reach or is
+// paused. Returns false if it has no plan.
+fn Search.advance_stage(
+  edit self,
+  edit stage: Stage,
+  all: [Visit],
+  turn: Int,
+  edit survey: Survey,
+) -> Bool {
   claim follows_answers(old survey, survey)
 
-  visits = all[stage.start..stage.end]
-  zone = Zone { span: stage.zone, moves_per_crosser: 0 }
-  var round = @round_for(visits, stage.fewest_moves, zone)
-  loose = @first_plan(edit round, edit survey) else {
-    stage.fewest_moves = round.next_move_limit else return false
+  loop {
+    var round = @round_of(edit stage, all, allows_crossers: stage.loose_reach is none)
+    match @resume(edit round, turn, edit survey) {
+      :paused => stage.paused = Box.of(round)
+      :round_over => if stage.loose_reach.take() is some(reach) {
+        stage.reach = reach
+      } else {
+        stage.fewest_moves = round.next_move_limit else return false
+      }
+      :draft_finished => {
+        found = round.draft.plan(@graph, survey)
+        @steps.spend(steps_to_make(found))
+
+        var reach = stage.zone
+        for move in found.moves { reach = reach.joined(move.meeting.span) }
+        if reach != stage.zone {
+          stage.loose_reach = reach
+          continue
+        }
+
+        stage.plan = found
+      }
+    }
+
     return true
   }
-
-  var reach = stage.zone
-  for move in loose.moves { reach = reach.joined(move.meeting.span) }
-  stage.plan = if reach == stage.zone {
-    loose
-  } else {
-    round = @round_without_crossers(stage, all)
-    @first_plan(edit round, edit survey)
-  }
-
-  if stage.plan is none { stage.reach = reach }
-  true
 }
 
-fn Search.first_plan(edit self, edit round: Round, edit survey: Survey) -> Plan? {
+// Gives a stage that has a plan a turn at finding one with fewer changes of building.
+fn Search.improve_stage(
+  edit self,
+  edit stage: Stage,
+  all: [Visit],
+  turn: Int,
+  edit survey: Survey,
+) {
   claim follows_answers(old survey, survey)
 
-  if @resume(edit round, Int.max_value(), edit survey) is :round_over { return none }
-
-  found = round.draft.plan(@graph, survey)
-  @steps.spend(steps_to_make(found))
-  found
-}
-
-// Gives a stage that has a plan the one with the fewest changes of building.
-fn Search.improve_stage(edit self, edit stage: Stage, all: [Visit], edit survey: Survey) {
-  claim follows_answers(old survey, survey)
-
-  var round = @round_without_crossers(stage, all), best = Shortlist.new(1, "")
-  @offer_plans(edit round, edit best, edit survey)
+  var round = @round_of(edit stage, all, allows_crossers: false), best = Shortlist.new(1, "")
+  best.offer(stage.plan.take() else panic("its room was freed"))
+  stage.has_best_plan = @offer_plans(edit round, turn, edit best, edit survey)
   stage.plan = best.best_first()[0]
+  if not stage.has_best_plan { stage.paused = Box.of(round) }
 }
 
-// Returns a round in which a crosser counts for more moves than can be afforded.
-fn Search.round_without_crossers(edit self, stage: Stage, all: [Visit]) -> Round {
-  zone = Zone { span: stage.zone, moves_per_crosser: stage.fewest_moves + 1 }
+// Returns a stage's paused round, or else a new one. In that, a crosser counts for nothing, or for
+// more moves than can be afforded.
+fn Search.round_of(edit self, edit stage: Stage, all: [Visit], allows_crossers: Bool) -> Round {
+  if stage.paused.take() is some(paused) { return paused.value }
+
+  moves_per_crosser = if allows_crossers { 0 } else { stage.fewest_moves + 1 }
+  zone = Zone { span: stage.zone, moves_per_crosser }
   @round_for(all[stage.start..stage.end], stage.fewest_moves, zone)
 }
 

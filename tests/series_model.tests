@@ -281,7 +281,7 @@ test "they're the model's however the search shares out its steps" {
       preferred_building: world.preferred_building,
     }
 
-    pace = Pace { short_turn: 1 + seed % 40 }
+    pace = Pace { long_turn: 1 + seed % 70, short_turn: 1 + seed % 40 }
     var survey = Survey.for_series(0, world.dates)
     found = with Campus = copy world.campus {
       search.best_series_plans(world.dates, options, edit survey, pace)
