@@ -3,6 +3,7 @@ package makeroom_test
 import (
 	"context"
 	"fmt"
+	"math/rand"
 	"slices"
 	"strings"
 	"testing"
@@ -85,3 +86,94 @@ func TestHoursShareTheMoveOfOneLongMeeting(t *testing.T) {
 		}
 	}
 }
+
+func TestAllDayMeetingWhateverShapeTheChainsHave(t *testing.T) {
+	for name, each := range map[string]struct {
+		moves  int
+		change func(campus *fakeCampus, b, c, d string)
+	}{
+		"a long meeting that's stuck":  {24, func(campus *fakeCampus, b, c, d string) { campus.fillFrom(0, 480, "nB1", "") }},
+		"a long meeting that leads on": {17, func(campus *fakeCampus, b, c, d string) { campus.fillFrom(0, 480, "nB1", c) }},
+		"a long meeting at the end":    {17, func(campus *fakeCampus, b, c, d string) { campus.fillFrom(0, 480, "nC1", d) }},
+		"a room of two-hour meetings":  {20, func(campus *fakeCampus, b, c, d string) { campus.fillFrom(0, 120, "nC1", d) }},
+		"meetings on the half hour":    {25, func(campus *fakeCampus, b, c, d string) { campus.fillFrom(-30, 60, b, b+c) }},
+		"meetings of a quarter hour":   {48, func(campus *fakeCampus, b, c, d string) { campus.fillFrom(0, 15, c, c+d) }},
+		"one that's displaced, then all": {25, func(campus *fakeCampus, b, c, d string) {
+			campus.fill("nZ", "nA "+b)
+			campus.fillFrom(0, 480, "nA", "nZ")
+		}},
+	} {
+		t.Run(name, func(t *testing.T) {
+			campus, b, c, d := fourSizes(10)
+			each.change(campus, b, c, d)
+			options := makeroom.DefaultOptions()
+			options.MaxDepth = 4
+			expectAllDay(t, campus, options, times(5, fmt.Sprint("nA ", each.moves*1000))...)
+		})
+	}
+}
+
+// newTimetable returns a campus of four sizes of room, of which only the largest are ever free.
+// Its meetings last for an hour or half of one, and up to one in 20 runs on for a second hour.
+func newTimetable(random *rand.Rand, buildings string) *fakeCampus {
+	var sizes [4][]string
+	for size, count := range []int{2, 8, 8, 6} {
+		for i := range count {
+			sizes[size] = append(sizes[size], fmt.Sprintf("%c%d-%d", buildings[random.Intn(len(buildings))], size, i))
+		}
+	}
+
+	campus := &fakeCampus{suitable: map[string]string{"new": strings.Join(sizes[0], " ")}, meetings: bookings{}}
+	halfPercent, longPercent := random.Intn(40), random.Intn(6)
+	for size, rooms := range sizes {
+		for _, id := range rooms {
+			for start, end := 0, 0; start < 8*60; start = end {
+				switch {
+				case start%60 > 0 || random.Intn(100) < halfPercent:
+					end = start + 30
+				case random.Intn(100) < longPercent:
+					end = start + 120
+				default:
+					end = start + 60
+				}
+				if size < 3 || random.Intn(100) < 30 {
+					suits := slices.DeleteFunc(slices.Concat(sizes[size:min(size+2, 4)]...), func(string) bool { return random.Intn(100) < 35 })
+					campus.bookMinutes(id, start, end, strings.Join(suits, " "))
+				}
+			}
+		}
+	}
+	return campus
+}
+
+// expectSameAsHourByHour expects the same best rank from the day as one meeting, as a series of one
+// date, and as a series of eight.
+func expectSameAsHourByHour(t *testing.T, buildings string) {
+	var hours []makeroom.Meeting
+	for hour := 9; hour < 17; hour++ {
+		hours = append(hours, meeting("new", hour, hour+1))
+	}
+	bestRank := func(result makeroom.Result) string {
+		if len(result.Plans) == 0 {
+			return fmt.Sprint("no plan ", result.Gaps)
+		}
+		return fmt.Sprint(rankOf(result.Plans[0]), " ", result.Gaps)
+	}
+
+	planCount := 0
+	for seed := range 40 {
+		campus := newTimetable(rand.New(rand.NewSource(int64(seed))), buildings)
+		want, _ := makeroom.FindSeriesPlans(context.Background(), campus, hours, makeroom.DefaultOptions())
+		single, _ := makeroom.FindPlans(context.Background(), campus, allDay, makeroom.DefaultOptions())
+		series, _ := makeroom.FindSeriesPlans(context.Background(), campus, []makeroom.Meeting{allDay}, makeroom.DefaultOptions())
+		if len(want.Gaps) > 0 || bestRank(single) != bestRank(want.Result) || bestRank(series.Result) != bestRank(want.Result) {
+			t.Errorf("seed %d: got %s and %s, want %s", seed, bestRank(single), bestRank(series.Result), bestRank(want.Result))
+		}
+		planCount += min(len(want.Plans), 1)
+	}
+	if planCount < 30 {
+		t.Errorf("only %d campuses had a plan, so this shows little", planCount)
+	}
+}
+
+func TestAllDayMeetingIsAsEasyAsItsHours(t *testing.T) { expectSameAsHourByHour(t, "n") }
