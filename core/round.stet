@@ -18,6 +18,12 @@ type Round {
   // If this is set, it counts how often each meeting has run out of choices, and the round places
   // the worst of them first. A dead end then isn't met again for each way to place the others.
   dead_ends: Map<BookingId, Int>? = none,
+  // The steps that it has spent on drafts, and how many that was when `doubt` last had a turn.
+  steps_spent: Int = 0,
+  doubted_at: Int = 0,
+  // A paused round that's finding out whether any number of moves would do, until that's known.
+  doubt: Box<Round>? = none,
+  has_doubts: Bool = true,
 }
 
 // A meeting whose choices are being tried, and how many were placed before it.
@@ -42,19 +48,60 @@ fn Search.round_for(edit self, visits: [Visit], move_limit: Int, zone: Zone? = n
 type Stop = draft_finished | round_over | paused
 
 // Carries a round on to its next finished draft, but pauses once it has had `turn` steps.
+// allow(may-not-terminate): a round with no limit on moves has no doubts to settle.
 fn Search.resume(edit self, edit round: Round, turn: Int, edit survey: Survey) -> Stop {
   claim follows_answers(old survey, survey)
 
   turn_end = @steps.left - turn
   while @steps.left > turn_end {
+    invariant follows_answers(old survey, survey)
+
+    if @is_impossible(edit round, edit survey) {
+      round.next_move_limit = none
+      return :round_over
+    }
+
     if not round.next_draft(@graph) { return :round_over }
 
-    needs = @promising_needs(edit round, edit survey) else continue
+    start = @steps.left
+    promising = @promising_needs(edit round, edit survey)
+    round.steps_spent += start - @steps.left
+    needs = take promising else continue
     need = round.hardest(take needs) else return :draft_finished
     round.forks.push(Fork { need, placed_count: round.draft.placed_count() })
   }
 
   :paused
+}
+
+// A draft that can't be finished at all would be tried again at every limit. So after each long
+// turn, a round gives a short one to a round with no limit, which is far quicker to find that out.
+fn Search.is_impossible(edit self, edit round: Round, edit survey: Survey) -> Bool {
+  claim follows_answers(old survey, survey)
+
+  is_due = round.steps_spent - round.doubted_at >= @pace.long_turn
+  if not is_due or not round.has_doubts or round.next_move_limit is none or round.forks.is_empty() {
+    return false
+  }
+
+  round.doubted_at = round.steps_spent
+  var unlimited = if round.doubt.take() is some(paused) {
+    paused.value
+  } else {
+    round.without_limit()
+  }
+
+  stop = @resume(edit unlimited, @pace.short_turn, edit survey)
+  round.has_doubts = stop is not :draft_finished
+  if stop is :paused { round.doubt = Box.of(unlimited) }
+  stop is :round_over
+}
+
+// Returns a round for the same first draft, which wants any way to finish it.
+fn Round.without_limit(self) -> Round {
+  var draft = copy @draft
+  if @forks.first() is some(fork) { draft.undo_to(fork.placed_count) }
+  Round { draft, move_limit: Int.max_value(), zone: @zone, dead_ends: Map(), has_doubts: false }
 }
 
 // Returns the meeting with the fewest free rooms, so that a dead end shows early. The others are

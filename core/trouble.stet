@@ -48,19 +48,18 @@ fn Search.can_free(edit self, room: RoomId, date: BookingId, edit survey: Survey
   claim follows_answers(old survey, survey)
 
   visits = @visits([date], room, edit survey) else return false
-  var unlimited = @round_for(visits, Int.max_value()), limited: Round? = none
-  unlimited.dead_ends = Map()
+  var limited = @round_for(visits, 0), unlimited = limited.without_limit()
+
+  // `unlimited` is already looking into them.
+  limited.has_doubts = false
   loop {
     stop = @resume(edit unlimited, @pace.short_turn, edit survey)
     if stop is not :paused { return stop is :draft_finished }
 
-    var round = limited.take() else @round_for(visits, 0)
-    match @resume(edit round, @pace.short_turn, edit survey) {
+    match @resume(edit limited, @pace.short_turn, edit survey) {
       :draft_finished => return true
-      :round_over => if not round.deepen() { return false }
+      :round_over => if not limited.deepen() { return false }
       :paused => {}
     }
-
-    limited = round
   }
 }

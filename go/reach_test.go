@@ -192,3 +192,13 @@ func TestHardRoomsCostNoOtherRoomOfASeriesItsBestPlan(t *testing.T) {
 		}
 	}
 }
+
+// At each limit on moves there are more ways to try, though none can work.
+func TestRoomThatCannotBeFreedIsNotTriedAtEveryLimit(t *testing.T) {
+	campus, dates := newTerm(6, 12, 48, 85)
+	options := makeroom.Options{MaxDepth: 3, MaxPlans: 1, MaxSteps: 30_000_000}
+	result, err := makeroom.FindPlans(context.Background(), onlyIn{campus, room("l1")}, dates[8], options)
+	if err != nil || len(result.Plans) > 0 {
+		t.Errorf("got %v, %v", described(result.Plans), err)
+	}
+}
