@@ -22,6 +22,14 @@ pub fn Span.joined(self, other: Span) -> Span {
   Span { start: min(@start, other.start), end: max(@end, other.end) }
 }
 
+pub const all_time = Span { start: Time.min_value(), end: Time.max_value() }
+
+// Returns the pieces that a span falls into if it's cut at these times, which are in order.
+pub fn Span.cut_at(self, cuts: [Time]) -> List<Span> {
+  edges = [@start] + cuts + [@end]
+  List.filled_by(cuts.size + 1, at => Span { start: edges[at], end: edges[at + 1] })
+}
+
 pub data Room { id: Text, building: Text }
 
 pub data Meeting { id: Text, span: Span, is_pinned: Bool = false }

@@ -83,6 +83,30 @@ pub fn Draft.place(
 
 pub fn Draft.placed_count(self) -> Int { @placed.size }
 
+// Returns how many meetings are placed or waiting.
+pub fn Draft.size(self) -> Int { @displaced.size }
+
+// Returns the bookings that lost their rooms after the first `placed_count` placements.
+pub fn Draft.displaced_after(self, placed_count: Int) -> List<BookingId> {
+  if placed_count == @placed.size { return [] }
+  @displaced.keys()[@placed.value_at(placed_count).displaced_before..]
+}
+
+// Returns the placements that make a draft of just the meetings during `span`, and of the chains
+// that lead to them. No chain is longer in that draft than in this one.
+pub fn Draft.placements_during(self, span: Span, graph: Graph) -> List<(BookingId, Destination)> {
+  var kept = Set.of(@displaced.keys().filter(id => graph.bookings[id].meeting.span.overlaps(span)))
+  for id in reverse @placed.keys() {
+    if @placed[id].destination.occupants.any(other => kept.has(other)) { kept.add(id) }
+  }
+
+  @placed.keys().filter(id => kept.has(id)).map(id => {
+    destination = @placed[id].destination
+    occupants = destination.occupants.filter(other => kept.has(other))
+    (id, Destination { ..destination, occupants })
+  })
+}
+
 // Undoes all but the first `placed_count` placements.
 pub fn Draft.undo_to(edit self, placed_count: Int) {
   while @placed.size > placed_count { @undo() }

@@ -18,16 +18,25 @@ type Round {
   // If this is set, it counts how often each meeting has run out of choices, and the round places
   // the worst of them first. A dead end then isn't met again for each way to place the others.
   dead_ends: Map<BookingId, Int>? = none,
-  // The steps that it has spent on drafts, and how many that was when `doubt` last had a turn.
+  // The steps that it has spent on drafts, and how many that was when it last tried splitting, and
+  // when `doubt` last had a turn.
   steps_spent: Int = 0,
+  split_at: Int = 0,
   doubted_at: Int = 0,
   // A paused round that's finding out whether any number of moves would do, until that's known.
   doubt: Box<Round>? = none,
   has_doubts: Bool = true,
 }
 
-// A meeting whose choices are being tried, and how many were placed before it.
-type Fork { need: Need, tried_count: Int = 0, placed_count: Int }
+// A meeting whose choices are being tried.
+type Fork {
+  need: Need,
+  tried_count: Int = 0,
+  // How the round stood before the first of them.
+  placed_count: Int,
+  next_move_limit: Int?,
+  was_split: Bool = false,
+}
 
 // A date, and the bookings that are in its way in one room.
 data Visit { date: BookingId, destination: Destination }
@@ -48,7 +57,7 @@ fn Search.round_for(edit self, visits: [Visit], move_limit: Int, zone: Zone? = n
 type Stop = draft_finished | round_over | paused
 
 // Carries a round on to its next finished draft, but pauses once it has had `turn` steps.
-// allow(may-not-terminate): a round with no limit on moves has no doubts to settle.
+// allow(may-not-terminate): a round that runs inside another has less time to cover, or no doubts.
 fn Search.resume(edit self, edit round: Round, turn: Int, edit survey: Survey) -> Stop {
   claim follows_answers(old survey, survey)
 
@@ -61,6 +70,7 @@ fn Search.resume(edit self, edit round: Round, turn: Int, edit survey: Survey) -
       return :round_over
     }
 
+    if @should_split(round) { @back_out(edit round, edit survey) }
     if not round.next_draft(@graph) { return :round_over }
 
     start = @steps.left
@@ -68,7 +78,8 @@ fn Search.resume(edit self, edit round: Round, turn: Int, edit survey: Survey) -
     round.steps_spent += start - @steps.left
     needs = take promising else continue
     need = round.hardest(take needs) else return :draft_finished
-    round.forks.push(Fork { need, placed_count: round.draft.placed_count() })
+    placed_count = round.draft.placed_count()
+    round.forks.push(Fork { need, placed_count, next_move_limit: round.next_move_limit })
   }
 
   :paused
@@ -155,7 +166,7 @@ fn Round.moves_for(self, id: BookingId, graph: Graph) -> Int {
   if @draft.has_displaced(id) { return 0 }
 
   zone = @zone else return 1
-  if zone.span.covers(graph.bookings[id].meeting.span) { 1 } else { zone.moves_per_crosser }
+  zone.moves_for(graph.bookings[id].meeting.span)
 }
 
 fn Round.extra_moves(self, destination: Destination, graph: Graph) -> Int {

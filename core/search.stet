@@ -1,10 +1,10 @@
 // Finds the best plans by iterative deepening. It looks for plans with no moves, then for those
 // with one, and so on, so it only reads the calendars that short plans could use.
 
-part bounds, round, series, trouble, zones
+part bounds, round, series, splits, trouble, zones
 
 import ./answers { follows_answers }
-import ./campus { Caller, Canceled, Meeting, Room, Span, Time }
+import ./campus { Caller, Canceled, Meeting, Room, Span, Time, all_time }
 import ./draft { Draft }
 import ./graph { Booking, BookingId, Destination, Graph, Outdated, RoomId, steps_to_look_through }
 import ./plan { CalendarVersion, Move, Plan }
@@ -45,9 +45,21 @@ pub data Pace {
   // get short ones. So the first hard room gets the most steps, but can't take them all.
   long_turn: StepCount = 500_000,
   short_turn: StepCount = 50_000,
+  part_turn: StepCount = 250_000,
+  // How many steps a round takes, for each that was wasted on splitting, before it splits again.
+  patience: Int = 4,
 }
 
-type Search { max_depth: Depth, pace: Pace, graph: Graph, steps: Steps }
+type Search {
+  max_depth: Depth,
+  pace: Pace,
+  graph: Graph,
+  steps: Steps,
+  floors: Map<Part, Floor> = Map(),
+  // What the latest split cost, if it ruled nothing out. It starts high, so that an ordinary search
+  // never splits.
+  wasted_on_splits: Int = 250_000,
+}
 
 pub data Found { plans: List<Plan>, ran_out_of_steps: Bool, trouble: List<Trouble> = [] }
 
@@ -75,7 +87,7 @@ pub fn best_plans(
       match problem {
         Outdated(_) => {
           earlier.append(shortlist.best_first())
-          search.graph.forget_destinations()
+          search.forget_calendars()
           continue
         }
         OutOfSteps(_) => {
@@ -112,6 +124,11 @@ fn best_of_tries(take plans: List<Plan>, options: Options, survey: Survey) -> Li
 
 fn Search.new(options: Options, pace: Pace, take graph: Graph, caller: Caller) -> Search {
   Search { max_depth: options.max_depth, pace, graph, steps: Steps.new(caller, options.max_steps) }
+}
+
+fn Search.forget_calendars(edit self) {
+  @graph.forget_destinations()
+  @floors.clear()
 }
 
 fn Search.run(edit self, request: BookingId, edit shortlist: Shortlist, edit survey: Survey) {

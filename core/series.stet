@@ -43,7 +43,7 @@ pub fn best_series_plans(
       match problem {
         Outdated(_) => {
           earlier.append(plans.values())
-          search.graph.forget_destinations()
+          search.forget_calendars()
           continue
         }
         OutOfSteps(_) => {

@@ -12,7 +12,39 @@
 
 part of search
 
-data Zone { span: Span, moves_per_crosser: Int }
+// More than any round can afford.
+const too_many_moves = 1 << 32
+
+data Zone {
+  // Bookings that are in nobody's way during this time are ignored.
+  span: Span,
+  // Only the moves of bookings that are all in this time count. It covers `span`.
+  counted: Span,
+  // Only bookings that are all in this time may move.
+  fence: Span = all_time,
+}
+
+// Returns a zone in which crossers count for nothing.
+fn Zone.around(span: Span) -> Zone { Zone { span, counted: span } }
+
+fn Zone.moves_for(self, booked: Span) -> Int {
+  if not @fence.covers(booked) { too_many_moves } else if @counted.covers(booked) { 1 } else { 0 }
+}
+
+// Returns a time halfway between each two of as many of these spans as don't overlap, in order.
+fn cuts_between(spans: [Span]) -> List<Time> {
+  var cuts = List<Time>(), last_end: Time? = none
+  for span in spans.sorted_by(span => span.end) {
+    if last_end is some(end) {
+      if span.start < end { continue }
+      cuts.push(end + (span.start - end) / 2)
+    }
+
+    last_end = span.end
+  }
+
+  cuts
+}
 
 type Stage {
   // Its dates, as positions in the series.
@@ -35,19 +67,14 @@ type Stage {
 // Returns a stage for each date, apart from those that a booking in their way joins together.
 fn Search.first_stages(self, visits: [Visit]) -> List<Stage> {
   spans = visits.map(visit => @graph.bookings[visit.date].meeting.span)
-  var stages = List<Stage>(), start = Time.min_value()
-  for at, visit in visits {
-    end = if spans.get(at + 1) is some(next) {
-      spans[at].end + (next.start - spans[at].end) / 2
-    } else {
-      Time.max_value()
+  var stages = List<Stage>()
+  for at, zone in all_time.cut_at(cuts_between(spans)) {
+    var reach = zone
+    for id in visits[at].destination.occupants {
+      reach = reach.joined(@graph.bookings[id].meeting.span)
     }
 
-    zone = Span { start, end }
-    var reach = zone
-    for id in visit.destination.occupants { reach = reach.joined(@graph.bookings[id].meeting.span) }
     stages.push(Stage { start: at, end: at + 1, zone, reach })
-    start = end
   }
 
   merged(stages)
@@ -132,13 +159,15 @@ fn Search.improve_stage(
   if not stage.has_best_plan { stage.paused = Box.of(round) }
 }
 
-// Returns a stage's paused round, or else a new one. In that, a crosser counts for nothing, or for
-// more moves than can be afforded.
+// Returns a stage's paused round, or else a new one.
 fn Search.round_of(edit self, edit stage: Stage, all: [Visit], allows_crossers: Bool) -> Round {
   if stage.paused.take() is some(paused) { return paused.value }
 
-  moves_per_crosser = if allows_crossers { 0 } else { stage.fewest_moves + 1 }
-  zone = Zone { span: stage.zone, moves_per_crosser }
+  zone = Zone {
+    ..Zone.around(stage.zone),
+    fence: if allows_crossers { all_time } else { stage.zone },
+  }
+
   @round_for(all[stage.start..stage.end], stage.fewest_moves, zone)
 }
 

@@ -6,8 +6,9 @@ import ../core/campus { Campus, Meeting, Span }
 import ../core/fake_campus { Booking, FakeCampus, Read, lasts_over, meeting, nanos_per_hour }
 import ../core/plan { Plan }
 import ../core/search { Options }
-import ../core/survey { Gap }
+import ../core/survey { Gap, Survey }
 import ../makeroom { Outcome, find_plans }
+import ./paces { hasty_pace }
 
 const room_ids: List<Text> = ["a1", "a2", "a3", "b1", "b2"]
 const hours = 5
@@ -203,6 +204,28 @@ test "the plans are the model's best, on campuses that include long plans" {
   expect long_count >= 50
 }
 
+// Runs a search at a pace of its own, and returns its plans and its reads.
+fn World.search_hastily(self, options: Options, seed: Int) -> (List<Plan>, List<Read>) {
+  var campus = copy @campus, survey = Survey.new(0, @request.span)
+  preferring = Options { ..options, preferred_building: @preferred_building }
+  found = with Campus = edit campus {
+    search.best_plans(@request, preferring, edit survey, hasty_pace(seed))
+  }
+
+  expect not found.ran_out_of_steps
+  (found.plans, campus.reads)
+}
+
+test "the plans are the model's best, however the search shares out its steps" {
+  set_time_limit(120s)
+  for seed in 0..1000 {
+    world = World { ..random_world(u64(seed)), preferred_building: ["", "b"][seed % 2] }
+    for max_plans in [1, 3, Int.max_value()] {
+      world.expect_best(world.search_hastily(Options { max_plans }, seed).0, max_plans)
+    }
+  }
+}
+
 test "the campuses include plans that move two bookings with one ID, or with the same meeting" {
   var shared_id_count = 0, twin_count = 0
   for seed in 0..1000 {
@@ -367,6 +390,16 @@ test "whichever reads fail, the plans are the best of those that need only the g
       world.rule_out((room, time) => not reads.any(each_read => each_read.covers(room, time)))
       world.expect_best(outcome.plans, max_plans)
     }
+  }
+}
+
+test "whichever reads fail, that holds however the search shares out its steps" {
+  set_time_limit(120s)
+  for seed in 0..1000 {
+    var world = flaky_world(u64(seed))
+    (plans, reads) = world.search_hastily(Options {}, seed)
+    world.rule_out((room, time) => not reads.any(each_read => each_read.covers(room, time)))
+    world.expect_best(plans, 5)
   }
 }
 

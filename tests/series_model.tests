@@ -5,9 +5,10 @@ import random
 import ../core/campus { Campus, Meeting, Span }
 import ../core/fake_campus { Booking, FakeCampus, Read, lasts_over, meeting }
 import ../core/plan { Plan }
-import ../core/search { Options, Pace }
+import ../core/search { Options }
 import ../core/survey { Survey }
 import ../makeroom { Outcome, find_series_plans }
+import ./paces { hasty_pace }
 
 const room_ids: List<Text> = ["a1", "a2", "a3", "b1", "b2"]
 const hours_in_use = 4
@@ -281,7 +282,7 @@ test "they're the model's however the search shares out its steps" {
       preferred_building: world.preferred_building,
     }
 
-    pace = Pace { long_turn: 1 + seed % 70, short_turn: 1 + seed % 40 }
+    pace = hasty_pace(seed)
     var survey = Survey.for_series(0, world.dates)
     found = with Campus = copy world.campus {
       search.best_series_plans(world.dates, options, edit survey, pace)
