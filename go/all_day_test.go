@@ -177,3 +177,29 @@ func expectSameAsHourByHour(t *testing.T, buildings string) {
 }
 
 func TestAllDayMeetingIsAsEasyAsItsHours(t *testing.T) { expectSameAsHourByHour(t, "n") }
+
+// farEnd returns a campus on which each hour goes from A to a B, and on to D in another building.
+func farEnd() *fakeCampus {
+	campus := &fakeCampus{suitable: map[string]string{"new": "nA"}, meetings: bookings{}}
+	b := numberedRooms("nB", 10)
+	campus.fill("nA", "nA "+b)
+	for _, id := range strings.Fields(b) {
+		campus.fill(id, id+" sD")
+	}
+	return campus
+}
+
+func TestEveryChainEndsInAnotherBuilding(t *testing.T) {
+	expectAllDay(t, farEnd(), makeroom.DefaultOptions(), times(5, "nA 16008")...)
+}
+
+func TestLaterRoomHasThePlanThatChangesNoBuilding(t *testing.T) {
+	campus := farEnd()
+	campus.fill("sS", "sS sT")
+	campus.fill("sT", "sT sD")
+	campus.suitable["new"] = "nA sS"
+	for _, building := range []string{"s", ""} {
+		expectAllDay(t, campus, preferring(building, 5), append(times(1, "sS 16000"), times(4, "nA 16008")...)...)
+	}
+	expectAllDay(t, campus, preferring("n", 5), times(5, "nA 16008")...)
+}
