@@ -203,3 +203,15 @@ func TestLaterRoomHasThePlanThatChangesNoBuilding(t *testing.T) {
 	}
 	expectAllDay(t, campus, preferring("n", 5), times(5, "nA 16008")...)
 }
+
+func TestAllDayMeetingIsAsEasyToRankAsItsHours(t *testing.T) { expectSameAsHourByHour(t, "ns") }
+
+// Only the last B leads to the last C, and only that leads to a room in the same building.
+func TestOneChainOfThousandsStaysInTheBuilding(t *testing.T) {
+	campus, b, c, d := fourSizes(30)
+	campus.fill(b, b+numberedRooms("nC", 29))
+	campus.fill(c, c+numberedRooms("sD", 20))
+	campus.fill("nB30", b+c)
+	campus.fill("nC30", d)
+	expectAllDay(t, campus, makeroom.DefaultOptions(), times(5, "nA 24000")...)
+}

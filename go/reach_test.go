@@ -168,7 +168,7 @@ func TestHardRoomsHideNoEasyRoomFromASeries(t *testing.T) {
 }
 
 // The hard rooms have plans at once, but it's slow to rule out one that changes no building.
-func TestHardRoomsCostNoOtherRoomOfASeriesItsBestPlan(t *testing.T) {
+func TestHardRoomsCostNoOtherRoomItsBestPlan(t *testing.T) {
 	for seed := range 6 {
 		random := rand.New(rand.NewSource(int64(seed)))
 		campus, ids := shuffledRooms(random, 2+random.Intn(4))
@@ -186,9 +186,12 @@ func TestHardRoomsCostNoOtherRoomOfASeriesItsBestPlan(t *testing.T) {
 		campus.suitable[campus.meetings["a-worse"][0].ID] = "far"
 
 		options := makeroom.Options{MaxDepth: 13, MaxPlans: 5, MaxSteps: 5_000_000}
-		result, err := makeroom.FindSeriesPlans(context.Background(), campus, []makeroom.Meeting{date}, options)
-		if err != nil || result.Plans[0].Room.ID != easy || rankOf(result.Plans[0]) != 13_000 {
-			t.Errorf("seed %d: got %v, %v", seed, described(result.Plans), err)
+		series, _ := makeroom.FindSeriesPlans(context.Background(), campus, []makeroom.Meeting{date}, options)
+		single, _ := makeroom.FindPlans(context.Background(), campus, date, options)
+		for _, plans := range [][]makeroom.Plan{series.Plans, single.Plans} {
+			if len(plans) == 0 || plans[0].Room.ID != easy || rankOf(plans[0]) != 13_000 {
+				t.Errorf("seed %d: got %v", seed, described(plans))
+			}
 		}
 	}
 }
@@ -200,5 +203,31 @@ func TestRoomThatCannotBeFreedIsNotTriedAtEveryLimit(t *testing.T) {
 	result, err := makeroom.FindPlans(context.Background(), onlyIn{campus, room("l1")}, dates[8], options)
 	if err != nil || len(result.Plans) > 0 {
 		t.Errorf("got %v, %v", described(result.Plans), err)
+	}
+}
+
+// The hard rooms might have plans of 13 moves, so one of 14 can't be offered before they're settled.
+func TestHardRoomsHideNoPlanWithAsManyMovesAndSkipNoneWithFewer(t *testing.T) {
+	for seed := range 8 {
+		random := rand.New(rand.NewSource(int64(seed)))
+		campus, ids := shuffledRooms(random, 2+random.Intn(8))
+		date := weekly("new", 1)
+		for _, id := range ids[2:] {
+			campus.crowd(id, date, "")
+		}
+		campus.crowd(ids[0], date, "a-extra")
+		campus.chain(ids[1], date, 14)
+
+		options := makeroom.Options{MaxDepth: 14, MaxPlans: 1, MaxSteps: 5_000_000}
+		result, err := makeroom.FindPlans(context.Background(), campus, date, options)
+		if err != nil || result.Plans[0].Room.ID != ids[0] {
+			t.Errorf("seed %d: got %v, %v", seed, described(result.Plans), err)
+		}
+
+		campus.meetings[ids[0]] = nil
+		campus.crowd(ids[0], date, "")
+		if result, _ := makeroom.FindPlans(context.Background(), campus, date, options); len(result.Plans) > 0 {
+			t.Errorf("seed %d: got %v", seed, described(result.Plans))
+		}
 	}
 }
