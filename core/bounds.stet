@@ -4,13 +4,18 @@
 part of search
 
 // A destination that a waiting meeting can still take, by its position among the meeting's.
-data Choice { at: Int, extra_moves: Int, changes_building: Bool }
+data Choice { at: Int, extra_moves: Int, extra_changes: Int }
 
 // A waiting meeting and its choices, the cheapest first.
 data Need { id: BookingId, destinations: Frozen<List<Destination>>, choices: List<Choice> }
   where not choices.is_empty()
 
 fn Need.free_room_count(self) -> Int { @choices.partition_point(choice => choice.extra_moves == 0) }
+
+fn Need.try_first(edit self, room: RoomId) {
+  at = @choices.find_where(choice => @destinations[choice.at].room == room) else return
+  @choices.swap(0, at)
+}
 
 // Returns none if the meeting has nowhere to go. `depth_left` is how far its chain may go on.
 fn Search.need(
@@ -24,6 +29,7 @@ fn Search.need(
 
   span = @graph.bookings[id].meeting.span
   destinations = @destinations(round, id, edit survey)
+  is_counted = round.zone?.counted.covers(span) else true
   var choices = List<Choice>()
   for at, destination in destinations {
     extra_moves = round.extra_moves(destination, @graph)
@@ -31,12 +37,13 @@ fn Search.need(
       continue
     }
 
-    choices.push(Choice { at, extra_moves, changes_building: destination.changes_building })
+    extra_changes = Int(is_counted and destination.changes_building)
+    choices.push(Choice { at, extra_moves, extra_changes })
   }
 
   if choices.is_empty() { return none }
 
-  choices.sort_by(choice => (choice.extra_moves, choice.changes_building))
+  choices.sort_by(choice => (choice.extra_moves, choice.extra_changes))
   Need { id, destinations, choices }
 }
 
@@ -67,7 +74,7 @@ fn Round.fewest_displaced(self, needs: [Need], graph: Graph) -> Int {
 // Returns how many of these meetings have to change building, if only `spare_moves` more can move.
 fn fewest_building_changes(needs: [Need], spare_moves: Int) -> Int {
   needs.count(
-    need => need.choices.all(choice => choice.changes_building or choice.extra_moves > spare_moves)
+    need => need.choices.all(choice => choice.extra_changes > 0 or choice.extra_moves > spare_moves)
   )
 }
 

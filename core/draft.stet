@@ -25,6 +25,7 @@ pub type Draft {
 type Placement {
   destination: Destination,
   extra_moves: Int,
+  extra_changes: Int,
   // For undoing it: how many were displaced before it, and its position in the room's arrivals.
   displaced_before: Int,
   arrival_at: Int,
@@ -56,13 +57,15 @@ fn count_before(spans: [Span], span: Span) -> Int {
   spans.partition_point(taken => taken.end <= span.start)
 }
 
-// `extra_moves` is what the meetings that it displaces count for.
+// `extra_moves` is what the meetings that it displaces count for, and `extra_changes` is what its
+// own change of building does.
 pub fn Draft.place(
   edit self,
   id: BookingId,
   span: Span,
   destination: Destination,
   extra_moves: Int,
+  extra_changes: Int,
 ) {
   edit spans = @arrivals.get_or_insert(destination.room, [])
   arrival_at = count_before(spans, span)
@@ -71,6 +74,7 @@ pub fn Draft.place(
   @placed[id] = Placement {
     destination,
     extra_moves,
+    extra_changes,
     displaced_before: @displaced.size,
     arrival_at,
   }
@@ -78,7 +82,7 @@ pub fn Draft.place(
   @displaced.extend(destination.occupants)
   @moves += extra_moves
   if destination.is_elsewhere { @elsewhere_count += 1 }
-  if destination.changes_building { @building_changes += 1 }
+  @building_changes += extra_changes
 }
 
 pub fn Draft.placed_count(self) -> Int { @placed.size }
@@ -122,7 +126,7 @@ fn Draft.undo(edit self) {
   _ = @arrivals[placement.destination.room].remove(placement.arrival_at)
   @moves -= placement.extra_moves
   if placement.destination.is_elsewhere { @elsewhere_count -= 1 }
-  if placement.destination.changes_building { @building_changes -= 1 }
+  @building_changes -= placement.extra_changes
 }
 
 // Returns the length of the longest chain that leads to each displaced meeting. A chain starts at

@@ -48,7 +48,7 @@ fn Search.round_for(edit self, visits: [Visit], move_limit: Int, zone: Zone? = n
   for visit in visits {
     span = @graph.bookings[visit.date].meeting.span
     extra_moves = round.extra_moves(visit.destination, @graph)
-    round.draft.place(visit.date, span, visit.destination, extra_moves)
+    round.draft.place(visit.date, span, visit.destination, extra_moves, 0)
   }
 
   round
@@ -77,7 +77,9 @@ fn Search.resume(edit self, edit round: Round, turn: Int, edit survey: Survey) -
     promising = @promising_needs(edit round, edit survey)
     round.steps_spent += start - @steps.left
     needs = take promising else continue
-    need = round.hardest(take needs) else return :draft_finished
+    var need = round.hardest(take needs) else return :draft_finished
+    if @hints.get(need.id) is some(room) { need.try_first(room) }
+
     placed_count = round.draft.placed_count()
     round.forks.push(Fork { need, placed_count, next_move_limit: round.next_move_limit })
   }
@@ -142,16 +144,24 @@ fn Round.next_draft(edit self, graph: Graph) -> Bool {
     }
 
     @forks[at].tried_count += 1
-    extra_changes = Int(choice.changes_building)
     goes_elsewhere = @forks[at].need.destinations[choice.at].is_elsewhere
-    if @can_afford(choice.extra_moves) and @could_rank(extra_changes, goes_elsewhere) {
+    if @can_afford(choice.extra_moves) and @could_rank(choice.extra_changes, goes_elsewhere) {
       destination = @forks[at].need.destinations[choice.at]
-      @draft.place(id, graph.bookings[id].meeting.span, destination, choice.extra_moves)
+      span = graph.bookings[id].meeting.span
+      @draft.place(id, span, destination, choice.extra_moves, choice.extra_changes)
       return true
     }
   }
 
   false
+}
+
+// A fork that survived being split may not if plans have to cost less.
+fn Round.aim_below(edit self, cost_to_beat: Cost?) {
+  if cost_to_beat == @cost_to_beat { return }
+
+  @cost_to_beat = cost_to_beat
+  for edit fork in @forks { fork.was_split = false }
 }
 
 // Starts a round that's over again, with the next limit. Returns false if that would find no more.

@@ -56,6 +56,8 @@ type Search {
   graph: Graph,
   steps: Steps,
   floors: Map<Part, Floor> = Map(),
+  // The room that each booking had in the latest of their examples, which a round tries first.
+  hints: Map<BookingId, RoomId> = Map(),
   // What the latest split cost, if it ruled nothing out. It starts high, so that an ordinary search
   // never splits.
   wasted_on_splits: Int = 250_000,
@@ -156,7 +158,7 @@ fn Search.offer_plans(
 
   start = @steps.left
   loop {
-    round.cost_to_beat = shortlist.cost_to_beat()
+    round.aim_below(shortlist.cost_to_beat())
     stop = @resume(edit round, turn - (start - @steps.left), edit survey)
     if stop is not :draft_finished { return stop is :round_over }
 

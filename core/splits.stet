@@ -1,10 +1,10 @@
 // Bounds a draft by searching its stretches of time apart. If one long meeting displaces eight
-// short ones, a round would meet each dead end of one hour again for every way to free the other
-// seven.
+// short ones, a round would meet each dead end of one hour again for every way to free the others.
 //
 // A *part* is what a draft leaves to do in one zone. Any way to finish the draft also finishes each
-// part, and no booking counts in two parts. So it takes at least the sum of the parts' fewest
-// moves. Splitting only rules drafts out, and it's still the round that finds the plans.
+// part, and no booking counts in two parts. So it takes at least the sum of their fewest moves. If
+// a round can afford no more than that, each part has just its fewest, so their fewest changes of
+// building add up too. Splitting only rules drafts out, and it's still the round that finds plans.
 
 part of search
 
@@ -17,13 +17,15 @@ data Part { zone: Zone, placements: List<(BookingId, Destination)> }
 // The least that it can take to finish a part, as far as is known.
 type Floor {
   moves: Int = 0,
-  // A way with just that many moves.
+  // Of the ways with just that many moves.
+  building_changes: Int = 0,
+  // The best of those ways that has been found.
   example: Example? = none,
   paused: Box<Round>? = none,
 }
 
 // `reach` covers the zone, and all that the way displaces.
-data Example { reach: Span }
+data Example { reach: Span, building_changes: Int }
 
 // A position in `Search.floors`.
 type PartId = Int
@@ -110,7 +112,7 @@ fn Search.split(edit self, edit round: Round, edit survey: Survey) -> Verdict {
       parts.push(@part_id(round.draft, Zone { ..whole, span, counted: span }))
     }
 
-    if @raise_floors(edit round, parts, edit survey) is some(verdict) { return verdict }
+    if @raise_moves(edit round, parts, edit survey) is some(verdict) { return verdict }
 
     // A part that leans on crossers tries counting those that no earlier part does.
     var uncounted = whole.counted, reaches = List<Span>()
@@ -121,7 +123,7 @@ fn Search.split(edit self, edit round: Round, edit survey: Survey) -> Verdict {
       if @reach(narrow) == zone.span { continue }
 
       parts[at] = @part_id(round.draft, Zone { ..zone, counted: uncounted })
-      if @raise_floors(edit round, parts, edit survey) is some(verdict) { return verdict }
+      if @raise_moves(edit round, parts, edit survey) is some(verdict) { return verdict }
 
       reaches.push(@reach(parts[at]))
       if @floors.value_at(parts[at]).moves > @floors.value_at(narrow).moves {
@@ -129,6 +131,12 @@ fn Search.split(edit self, edit round: Round, edit survey: Survey) -> Verdict {
       } else {
         parts[at] = narrow
       }
+    }
+
+    if round.cost_to_beat is not none
+        and parts.sum(part => @floors.value_at(part).moves) == round.spare_moves()
+        and @raise_changes(round, parts, edit survey) is some(verdict) {
+      return verdict
     }
 
     fewer = without_crossed(cuts, reaches)
@@ -165,7 +173,7 @@ fn Search.reach(self, part: PartId) -> Span {
 }
 
 // Gives the parts turns until each has an example, or there's a verdict before then.
-fn Search.raise_floors(
+fn Search.raise_moves(
   edit self,
   edit round: Round,
   parts: [PartId],
@@ -201,6 +209,45 @@ fn Search.raise_floors(
   }
 }
 
+// Gives the parts turns until each example has the fewest changes, or there's a verdict before
+// then.
+fn Search.raise_changes(edit self, round: Round, parts: [PartId], edit survey: Survey) -> Verdict? {
+  claim follows_answers(old survey, survey)
+
+  var is_paused = false
+  loop {
+    invariant follows_answers(old survey, survey)
+
+    @steps.spend(parts.size)
+    changes = parts.sum(part => @floors.value_at(part).building_changes)
+    if not round.could_rank(changes) { return :hopeless }
+    if is_paused { return :undecided }
+
+    open = parts.filter(part => @floors.value_at(part).could_change_fewer())
+    if open.is_empty() { return none }
+
+    for part in open {
+      invariant follows_answers(old survey, survey)
+
+      var inner = @round_in(part)
+      building_changes = @floors.value_at(part).building_changes + 1
+      inner.aim_below(Cost { ..inner.draft.cost(), moves: inner.move_limit, building_changes })
+      stop = @resume(edit inner, @pace.part_turn, edit survey)
+      match stop {
+        :draft_finished => @note_example(part, inner)
+        :round_over => @floors.value_at(part).building_changes = building_changes
+        :paused => @floors.value_at(part).paused = Box.of(inner)
+      }
+
+      is_paused = is_paused or stop is :paused
+    }
+  }
+}
+
+fn Floor.could_change_fewer(self) -> Bool {
+  @example is some(example) and example.building_changes > @building_changes
+}
+
 // Returns a part's paused round, or else a new one, in which only further moves count.
 fn Search.round_in(edit self, id: PartId) -> Round {
   if @floors.value_at(id).paused.take() is some(paused) { return paused.value }
@@ -209,7 +256,7 @@ fn Search.round_in(edit self, id: PartId) -> Round {
   placed = part.placements.map(((booking, _)) => booking)
   var draft = Draft.new(placed.filter(booking => @graph.bookings[booking].home is none))
   for (booking, destination) in part.placements {
-    draft.place(booking, @graph.bookings[booking].meeting.span, destination, 0)
+    draft.place(booking, @graph.bookings[booking].meeting.span, destination, 0, 0)
   }
 
   Round { draft, move_limit: @floors.value_at(id).moves, zone: part.zone }
@@ -223,5 +270,10 @@ fn Search.note_example(edit self, id: PartId, round: Round) {
     reach = reach.joined(@graph.bookings[booking].meeting.span)
   }
 
-  @floors.value_at(id).example = Example { reach }
+  building_changes = round.draft.cost().building_changes
+  @floors.value_at(id).example = Example { reach, building_changes }
+  for fork in round.forks {
+    choice = fork.need.choices[fork.tried_count - 1]
+    @hints[fork.need.id] = fork.need.destinations[choice.at].room
+  }
 }

@@ -18,7 +18,7 @@ const too_many_moves = 1 << 32
 data Zone {
   // Bookings that are in nobody's way during this time are ignored.
   span: Span,
-  // Only the moves of bookings that are all in this time count. It covers `span`.
+  // Only bookings that are all in this time count, as moves or changes. It covers `span`.
   counted: Span,
   // Only bookings that are all in this time may move.
   fence: Span = all_time,
