@@ -38,7 +38,7 @@ type Fork {
   was_split: Bool = false,
 }
 
-// A date, and the bookings that are in its way in one room.
+// A new meeting, and the bookings that are in its way in one room.
 data Visit { date: BookingId, destination: Destination }
 
 // Returns a round with these dates already in their room.
@@ -144,8 +144,7 @@ fn Round.next_draft(edit self, graph: Graph) -> Bool {
     }
 
     @forks[at].tried_count += 1
-    goes_elsewhere = @forks[at].need.destinations[choice.at].is_elsewhere
-    if @can_afford(choice.extra_moves) and @could_rank(choice.extra_changes, goes_elsewhere) {
+    if @can_afford(choice.extra_moves) and @could_rank(choice.extra_changes) {
       destination = @forks[at].need.destinations[choice.at]
       span = graph.bookings[id].meeting.span
       @draft.place(id, span, destination, choice.extra_moves, choice.extra_changes)
@@ -171,6 +170,14 @@ fn Round.deepen(edit self) -> Bool {
   true
 }
 
+// Returns a round to keep for its next turn, if it's paused or has proved hard. Others are made
+// again, since there may be one for each date in each room.
+fn Search.kept(self, take round: Round) -> Box<Round>? {
+  if round.has_begun or @is_hard(round) { Box.of(round) } else { none }
+}
+
+fn Search.is_hard(self, round: Round) -> Bool { round.steps_spent >= @pace.short_turn }
+
 // Returns how many more moves it would count for if this booking lost its room.
 fn Round.moves_for(self, id: BookingId, graph: Graph) -> Int {
   if @draft.has_displaced(id) { return 0 }
@@ -193,15 +200,9 @@ fn Round.can_afford(edit self, extra_moves: Int) -> Bool {
 fn Round.spare_moves(self) -> Int { @move_limit - @draft.cost().moves }
 
 // Returns whether this round would want a plan with so many more changes of building.
-// `goes_elsewhere` says that the new meeting is about to be put outside the preferred building.
-fn Round.could_rank(self, extra_changes: Int, goes_elsewhere: Bool = false) -> Bool {
+fn Round.could_rank(self, extra_changes: Int) -> Bool {
   to_beat = @cost_to_beat else return true
   so_far = @draft.cost()
-  cost = Cost {
-    moves: @move_limit,
-    is_elsewhere: so_far.is_elsewhere or goes_elsewhere,
-    building_changes: so_far.building_changes + extra_changes,
-  }
-
-  cost.is_below(to_beat)
+  building_changes = so_far.building_changes + extra_changes
+  Cost { ..so_far, moves: @move_limit, building_changes }.is_below(to_beat)
 }

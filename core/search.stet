@@ -133,15 +133,75 @@ fn Search.forget_calendars(edit self) {
   @floors.clear()
 }
 
+// A room for a single meeting, and what's known so far of freeing it.
+type Prospect {
+  visit: Visit,
+  // Its plans with fewer moves have all been offered. It's none once every plan has.
+  moves: Int?,
+  round: Box<Round>? = none,
+}
+
+// The rooms that might need the fewest moves take turns, and no other has one until they're done.
+// So a hard room doesn't hide a plan with as many moves, and none with fewer is ever skipped.
 fn Search.run(edit self, request: BookingId, edit shortlist: Shortlist, edit survey: Survey) {
   claim follows_answers(old survey, survey)
   claim shortlist.preferred_building == (old shortlist).preferred_building
 
-  var round = Round { draft: Draft.new([request]), move_limit: 0 }
-  while not shortlist.is_full() {
-    _ = @offer_plans(edit round, Int.max_value(), edit shortlist, edit survey)
-    if not round.deepen() { return }
+  var prospects = @prospects(request, edit survey)
+  while prospects.filter_map(prospect => prospect.moves).min() is some(move_limit) {
+    invariant follows_answers(old survey, survey)
+
+    @steps.spend(prospects.size)
+    var turn = @pace.long_turn
+    for edit prospect in prospects {
+      invariant follows_answers(old survey, survey)
+
+      if prospect.moves != move_limit or not prospect.could_rank(shortlist) { continue }
+
+      var round = if prospect.round.take() is some(kept) {
+        kept.value
+      } else {
+        @round_for([prospect.visit], move_limit)
+      }
+
+      if not @offer_plans(edit round, turn, edit shortlist, edit survey) {
+        turn = @pace.short_turn
+      } else {
+        prospect.moves = if round.deepen() { round.move_limit } else { none }
+      }
+
+      prospect.round = @kept(round)
+    }
+
+    prospects.retain(prospect => prospect.could_rank(shortlist))
   }
+}
+
+// Returns the rooms that the new meeting might have, the easiest first. There are none if the
+// bounds show that the campus is too full for it.
+fn Search.prospects(edit self, request: BookingId, edit survey: Survey) -> List<Prospect> {
+  claim follows_answers(old survey, survey)
+
+  var round = Round { draft: Draft.new([request]), move_limit: 0 }
+  loop {
+    if @promising_needs(edit round, edit survey) is some([need]) {
+      return need.choices.map(choice => Prospect {
+        visit: Visit { date: request, destination: need.destinations[choice.at] },
+        moves: max(choice.extra_moves, round.move_limit),
+      })
+    }
+
+    if not round.deepen() { return [] }
+  }
+}
+
+fn Prospect.could_rank(self, shortlist: Shortlist) -> Bool {
+  moves = @moves else return false
+  shortlist.has_room_for(Cost {
+    moves,
+    is_elsewhere: @visit.destination.is_elsewhere,
+    building_changes: 0,
+  })
 }
 
 // Gives a round a turn, and offers each plan that could get on the shortlist. Returns whether the

@@ -161,7 +161,9 @@ fn Search.improve_rooms(
   }
 }
 
-fn Candidate.is_paused(self) -> Bool { @stages.any(stage => stage.paused is not none) }
+fn Candidate.is_paused(self) -> Bool {
+  @stages.any(stage => stage.round is some(kept) and kept.has_begun)
+}
 
 fn Candidate.fewest_moves(self) -> Int { @stages.sum(stage => stage.fewest_moves) }
 

@@ -60,8 +60,7 @@ type Stage {
   has_best_plan: Bool = false,
   // Covers the crossers of a way to have just that many, while it looks for a way with none.
   loose_reach: Span? = none,
-  // A round that needed more than its turn.
-  paused: Box<Round>? = none,
+  round: Box<Round>? = none,
 }
 
 // Returns a stage for each date, apart from those that a booking in their way joins together.
@@ -117,11 +116,13 @@ fn Search.advance_stage(
   loop {
     var round = @round_of(edit stage, all, allows_crossers: stage.loose_reach is none)
     match @resume(edit round, turn, edit survey) {
-      :paused => stage.paused = Box.of(round)
+      :paused => stage.round = @kept(round)
       :round_over => if stage.loose_reach.take() is some(reach) {
         stage.reach = reach
       } else {
-        stage.fewest_moves = round.next_move_limit else return false
+        if not round.deepen() { return false }
+        stage.fewest_moves = round.move_limit
+        stage.round = @kept(round)
       }
       :draft_finished => {
         found = round.draft.plan(@graph, survey)
@@ -156,12 +157,12 @@ fn Search.improve_stage(
   best.offer(stage.plan.take() else panic("its room was freed"))
   stage.has_best_plan = @offer_plans(edit round, turn, edit best, edit survey)
   stage.plan = best.best_first()[0]
-  if not stage.has_best_plan { stage.paused = Box.of(round) }
+  if not stage.has_best_plan { stage.round = @kept(round) }
 }
 
-// Returns a stage's paused round, or else a new one.
+// Returns a stage's kept round, or else a new one.
 fn Search.round_of(edit self, edit stage: Stage, all: [Visit], allows_crossers: Bool) -> Round {
-  if stage.paused.take() is some(paused) { return paused.value }
+  if stage.round.take() is some(kept) { return kept.value }
 
   zone = Zone {
     ..Zone.around(stage.zone),
