@@ -7,8 +7,13 @@ part of search
 data Choice { at: Int, extra_moves: Int, extra_changes: Int }
 
 // A waiting meeting and its choices, the cheapest first.
-data Need { id: BookingId, destinations: Frozen<List<Destination>>, choices: List<Choice> }
-  where not choices.is_empty()
+data Need {
+  id: BookingId,
+  destinations: Frozen<List<Destination>>,
+  choices: List<Choice>,
+  // How many there were before any was found too dear.
+  choice_count: Int,
+} where not choices.is_empty()
 
 fn Need.free_room_count(self) -> Int { @choices.partition_point(choice => choice.extra_moves == 0) }
 
@@ -44,31 +49,62 @@ fn Search.need(
   if choices.is_empty() { return none }
 
   choices.sort_by(choice => (choice.extra_moves, choice.extra_changes))
-  Need { id, destinations, choices }
+  Need { id, destinations, choice_count: choices.size, choices }
 }
 
-// Returns how many more meetings these needs will displace, at least. Two needs may displace the
-// same meeting, so once one could, that meeting doesn't count for the rest.
-fn Round.fewest_displaced(self, needs: [Need], graph: Graph) -> Int {
-  var total = 0, counted = Set<BookingId>()
-  for need in needs {
+// How many more meetings each need will displace, at least. Two needs may displace the same
+// meeting, so it only counts for its owner, which is the position of the first that could.
+data Shares { moves: List<Int>, owners: Map<BookingId, Int> }
+
+fn Round.shares(self, needs: [Need], graph: Graph) -> Shares {
+  var shares = Shares { moves: List.filled(needs.size, 0), owners: Map() }
+  for at, need in needs {
     if need.free_room_count() > 0 { continue }
 
-    counts = need.choices.map(
-      choice => need.destinations[choice.at].occupants.sum(id => if counted.has(id) {
-        0
-      } else {
-        @moves_for(id, graph)
-      })
-    )
-    fewest = counts.min() else panic("a need has a choice")
-    if fewest == 0 { continue }
+    counts = need.choices.map(choice => @own_moves(need, choice, at, shares, graph))
+    shares.moves[at] = counts.min() else panic("a need has a choice")
+    if shares.moves[at] == 0 { continue }
 
-    total += fewest
-    for choice in need.choices { counted.extend(need.destinations[choice.at].occupants) }
+    for choice in need.choices {
+      for id in need.destinations[choice.at].occupants { _ = shares.owners.get_or_insert(id, at) }
+    }
   }
 
-  total
+  shares
+}
+
+// Returns the moves that a choice of the need at `at` adds, leaving out those that others own.
+fn Round.own_moves(self, need: Need, choice: Choice, at: Int, shares: Shares, graph: Graph) -> Int {
+  if shares.owners.is_empty() or choice.extra_moves == 0 { return choice.extra_moves }
+
+  need.destinations[choice.at].occupants.sum(id => if (shares.owners.get(id) else at) == at {
+    @moves_for(id, graph)
+  } else {
+    0
+  })
+}
+
+// Drops each choice that the round can't afford beside the other needs' shares, which saves making
+// a draft for it. Returns false if that leaves a need with none.
+fn Round.drop_dear_choices(
+  edit self,
+  edit needs: List<Need>,
+  shares: Shares,
+  graph: Graph,
+) -> Bool {
+  total = shares.moves.sum()
+  for at, edit need in needs {
+    var kept = List<Choice>()
+    for choice in need.choices {
+      moves = total - shares.moves[at] + @own_moves(need, choice, at, shares, graph)
+      if @can_afford(max(moves, choice.extra_moves)) { kept.push(choice) }
+    }
+
+    if kept.is_empty() { return false }
+    need.choices = kept
+  }
+
+  true
 }
 
 // Returns how many of these meetings have to change building, if only `spare_moves` more can move.
@@ -95,8 +131,8 @@ fn Search.longest_way_out(
   // Rooms are only scarcer when a meeting starts, so those are the instants to try.
   span = @graph.bookings[need.id].meeting.span
   var instants = Set<Time>()
-  for choice in need.choices {
-    for id in need.destinations[choice.at].occupants {
+  for destination in need.destinations {
+    for id in destination.occupants {
       instants.add(max(span.start, @graph.bookings[id].meeting.span.start))
     }
   }

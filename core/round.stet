@@ -122,7 +122,7 @@ fn Round.without_limit(self) -> Round {
 fn Round.hardest(self, take needs: List<Need>) -> Need? {
   at = try needs.find_min_by(need => {
     dead_end_count = @dead_ends?.get(need.id) else 0
-    (-dead_end_count, need.free_room_count(), need.choices.size)
+    (-dead_end_count, need.free_room_count(), need.choice_count)
   })
 
   needs.swap_remove(at)

@@ -247,7 +247,11 @@ fn Search.promising_needs(edit self, edit round: Round, edit survey: Survey) -> 
     needs.push(try @need(round, id, @max_depth - depths[id], edit survey))
   }
 
-  if not round.can_afford(round.fewest_displaced(needs, @graph)) { return none }
+  shares = round.shares(needs, @graph)
+  if not round.can_afford(shares.moves.sum()) { return none }
+
+  // An easy round does better to try them, since a dead end saves it a round with a higher limit.
+  if @is_hard(round) and not round.drop_dear_choices(edit needs, shares, @graph) { return none }
   if not round.could_rank(fewest_building_changes(needs, round.spare_moves())) { return none }
   for need in needs {
     way_out = try @longest_way_out(round, need, @max_depth - depths[need.id], edit survey)
