@@ -13,6 +13,8 @@ data Need {
   choices: List<Choice>,
   // How many there were before any was found too dear.
   choice_count: Int,
+  // `longest_way_out` is no more than this.
+  way_out: Int = 0,
 } where not choices.is_empty()
 
 fn Need.free_room_count(self) -> Int { @choices.partition_point(choice => choice.extra_moves == 0) }
@@ -48,7 +50,7 @@ fn Search.need(
 
   if choices.is_empty() { return none }
 
-  choices.sort_by(choice => (choice.extra_moves, choice.extra_changes))
+  choices.sort_by_int(choice => 2 * choice.extra_moves + choice.extra_changes)
   Need { id, destinations, choice_count: choices.size, choices }
 }
 
@@ -144,6 +146,16 @@ fn Search.longest_way_out(
   }
 
   longest
+}
+
+// Returns the longest way out that the draft before had, if that's still affordable and the latest
+// placement was at another time than this need. Looking again would then rule out next to nothing.
+fn Round.known_way_out(self, need: Need, graph: Graph) -> Int? {
+  fork = try @forks.last()
+  placed = graph.bookings[fork.need.id].meeting.span
+  if placed.overlaps(graph.bookings[need.id].meeting.span) { return none }
+  if fork.longest_way_out > @spare_moves() { return none }
+  fork.longest_way_out
 }
 
 // Returns how many meetings are displaced by the shortest chain from `start` to a room that's free

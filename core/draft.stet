@@ -16,18 +16,26 @@ pub type Draft {
   placed: Map<BookingId, Placement> = Map(),
   // When each room is taken by meetings that were placed in it, in order. They never overlap.
   arrivals: Map<RoomId, List<Span>> = Map(),
+  // Most bookings and rooms are in neither of those, which these show without a lookup.
+  marks: Marks = Marks {},
   moves: Int = 0,
   // How many new meetings it has put outside the preferred building.
   elsewhere_count: Int = 0,
   building_changes: Int = 0,
 }
 
+// Each has the `bit` of every booking that has lost its room, or of every room with an arrival.
+data Marks { bookings: u64 = 0, rooms: u64 = 0 }
+
+fn bit(number: Int) -> u64 { u64(1) << (number & 63) }
+
 type Placement {
   destination: Destination,
   extra_moves: Int,
   extra_changes: Int,
-  // For undoing it: how many were displaced before it, and its position in the room's arrivals.
+  // For undoing it: how the draft stood before it, and its position in the room's arrivals.
   displaced_before: Int,
+  marks_before: Marks,
   arrival_at: Int,
 }
 
@@ -44,10 +52,14 @@ pub fn Draft.waiting(self) -> List<BookingId> {
   @displaced.keys().filter(id => not @placed.has(id))
 }
 
-pub fn Draft.has_displaced(self, id: BookingId) -> Bool { @displaced.has(id) }
+pub fn Draft.has_displaced(self, id: BookingId) -> Bool {
+  @marks.bookings & bit(Int(id)) != 0 and @displaced.has(id)
+}
 
 // Returns whether the draft has already put a meeting in a room during `span`.
 pub fn Draft.has_filled(self, room: RoomId, span: Span) -> Bool {
+  if @marks.rooms & bit(Int(room)) == 0 { return false }
+
   spans = @arrivals.get(room) else return false
   spans.get(count_before(spans, span)) is some(next) and next.overlaps(span)
 }
@@ -76,10 +88,13 @@ pub fn Draft.place(
     extra_moves,
     extra_changes,
     displaced_before: @displaced.size,
+    marks_before: @marks,
     arrival_at,
   }
 
   @displaced.extend(destination.occupants)
+  for other in destination.occupants { @marks.bookings |= bit(Int(other)) }
+  @marks.rooms |= bit(Int(destination.room))
   @moves += extra_moves
   if destination.is_elsewhere { @elsewhere_count += 1 }
   @building_changes += extra_changes
@@ -124,6 +139,7 @@ fn Draft.undo(edit self) {
   }
 
   _ = @arrivals[placement.destination.room].remove(placement.arrival_at)
+  @marks = placement.marks_before
   @moves -= placement.extra_moves
   if placement.destination.is_elsewhere { @elsewhere_count -= 1 }
   @building_changes -= placement.extra_changes

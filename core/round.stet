@@ -35,6 +35,7 @@ type Fork {
   // How the round stood before the first of them.
   placed_count: Int,
   next_move_limit: Int?,
+  longest_way_out: Int,
   was_split: Bool = false,
 }
 
@@ -77,11 +78,17 @@ fn Search.resume(edit self, edit round: Round, turn: Int, edit survey: Survey) -
     promising = @promising_needs(edit round, edit survey)
     round.steps_spent += start - @steps.left
     needs = take promising else continue
+    longest_way_out = needs.map(need => need.way_out).max() else 0
     var need = round.hardest(take needs) else return :draft_finished
     if @hints.get(need.id) is some(room) { need.try_first(room) }
 
     placed_count = round.draft.placed_count()
-    round.forks.push(Fork { need, placed_count, next_move_limit: round.next_move_limit })
+    round.forks.push(Fork {
+      need,
+      placed_count,
+      next_move_limit: round.next_move_limit,
+      longest_way_out,
+    })
   }
 
   :paused

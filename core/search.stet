@@ -253,9 +253,16 @@ fn Search.promising_needs(edit self, edit round: Round, edit survey: Survey) -> 
   // An easy round does better to try them, since a dead end saves it a round with a higher limit.
   if @is_hard(round) and not round.drop_dear_choices(edit needs, shares, @graph) { return none }
   if not round.could_rank(fewest_building_changes(needs, round.spare_moves())) { return none }
-  for need in needs {
-    way_out = try @longest_way_out(round, need, @max_depth - depths[need.id], edit survey)
+
+  // The latest to be displaced are the likeliest to be stuck.
+  for at in reverse 0..needs.size {
+    invariant follows_answers(old survey, survey)
+
+    depth_left = @max_depth - depths[needs[at].id]
+    way_out = round.known_way_out(needs[at], @graph)
+      else try @longest_way_out(round, needs[at], depth_left, edit survey)
     if not round.can_afford(way_out) { return none }
+    needs[at].way_out = way_out
   }
 
   needs
