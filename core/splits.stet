@@ -139,23 +139,12 @@ fn Search.split(edit self, edit round: Round, edit survey: Survey) -> Verdict {
       return verdict
     }
 
-    fewer = without_crossed(cuts, reaches)
-    if fewer.size == cuts.size { return :separate }
-    cuts = fewer
+    cut_count = cuts.size
+    cuts.retain(cut => not reaches.any(reach => reach.start < cut < reach.end))
+    if cuts.size == cut_count { return :separate }
   }
 
   :tangled
-}
-
-// Drops cuts that a reach crosses, but no two in a row, so that parts grow a little at a time.
-fn without_crossed(cuts: [Time], reaches: [Span]) -> List<Time> {
-  var kept = List<Time>(), is_dropped = false
-  for cut in cuts {
-    is_dropped = not is_dropped and reaches.any(reach => reach.start < cut < reach.end)
-    if not is_dropped { kept.push(cut) }
-  }
-
-  kept
 }
 
 // A placement leaves most parts as they were, so what's known of each is kept for later drafts.

@@ -97,6 +97,7 @@ func TestAllDayMeetingWhateverShapeTheChainsHave(t *testing.T) {
 		"a long meeting at the end":    {17, func(campus *fakeCampus, b, c, d string) { campus.fillFrom(0, 480, "nC1", d) }},
 		"a room of two-hour meetings":  {20, func(campus *fakeCampus, b, c, d string) { campus.fillFrom(0, 120, "nC1", d) }},
 		"meetings on the half hour":    {25, func(campus *fakeCampus, b, c, d string) { campus.fillFrom(-30, 60, b, b+c) }},
+		"two rooms on the half hour":   {24, func(campus *fakeCampus, b, c, d string) { campus.fillFrom(-30, 60, "nB1 nB4", b+c) }},
 		"meetings of a quarter hour":   {48, func(campus *fakeCampus, b, c, d string) { campus.fillFrom(0, 15, c, c+d) }},
 		"one that's displaced, then all": {25, func(campus *fakeCampus, b, c, d string) {
 			campus.fill("nZ", "nA "+b)
