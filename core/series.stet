@@ -90,16 +90,25 @@ fn Search.free_rooms(
     Candidate { room, is_elsewhere: is_elsewhere(@graph.rooms[room], options.preferred_building) }
   })
 
-  var freed = List<Candidate>(), leaders = options.shortlist()
+  var freed = List<Candidate>(), leaders = options.shortlist(), is_hard = false
   while not waiting.is_empty() {
     invariant follows_answers(old survey, survey)
 
     waiting.sort_by(candidate => candidate.turn_order())
+    is_hard = is_hard or waiting.any(candidate => candidate.is_hard())
+    fewest_moves = waiting[0].fewest_moves()
     var next = List<Candidate>(), turn = @pace.long_turn
     for candidate in take waiting {
       invariant follows_answers(old survey, survey)
 
       if not leaders.has_room_for(candidate.lowest_cost()) { break }
+
+      // Once turns are dear, a room waits for those ahead of it, unless one of them is stuck.
+      if is_hard and turn == @pace.long_turn and candidate.fewest_moves() > fewest_moves {
+        @steps.spend(candidate.stages.size)
+        next.push(candidate)
+        continue
+      }
 
       var advanced = candidate
       if not @advance(edit advanced, dates, turn, edit survey) { continue }
@@ -160,6 +169,8 @@ fn Search.improve_rooms(
     )
   }
 }
+
+fn Candidate.is_hard(self) -> Bool { @stages.any(stage => stage.round is not none) }
 
 fn Candidate.is_paused(self) -> Bool {
   @stages.any(stage => stage.round is some(kept) and kept.has_begun)
