@@ -38,6 +38,7 @@ fn Search.need(
   destinations = @destinations(round, id, edit survey)
   is_counted = round.zone?.counted.covers(span) else true
   var choices = List<Choice>()
+  choices.reserve(destinations.size)
   for at, destination in destinations {
     extra_moves = round.extra_moves(destination, @graph)
     if round.draft.has_filled(destination.room, span) or (extra_moves > 0 and depth_left == 0) {
@@ -96,6 +97,8 @@ fn Round.drop_dear_choices(
 ) -> Bool {
   total = shares.moves.sum()
   for at, edit need in needs {
+    if total + need.choices[need.choices.size - 1].extra_moves <= @spare_moves() { continue }
+
     var kept = List<Choice>()
     for choice in need.choices {
       moves = total - shares.moves[at] + @own_moves(need, choice, at, shares, graph)

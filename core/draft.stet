@@ -49,7 +49,9 @@ pub fn Draft.cost(self) -> Cost {
 }
 
 pub fn Draft.waiting(self) -> List<BookingId> {
-  @displaced.keys().filter(id => not @placed.has(id))
+  var ids = @displaced.keys()
+  ids.retain(id => not @placed.has(id))
+  ids
 }
 
 pub fn Draft.has_displaced(self, id: BookingId) -> Bool {
@@ -150,6 +152,7 @@ fn Draft.undo(edit self) {
 // Further placements only lengthen chains, so a draft that's too deep can't recover.
 pub fn Draft.depths(self, edit steps: Steps) -> Map<BookingId, Int> {
   var depths = Map<BookingId, Int>(), chain = Set<BookingId>()
+  depths.reserve(@displaced.size)
   for at in 0..@request_count {
     @follow_chains(@displaced.key_at(at), edit chain, edit depths, edit steps)
   }

@@ -26,6 +26,8 @@ type Round {
   // A paused round that's finding out whether any number of moves would do, until that's known.
   doubt: Box<Round>? = none,
   has_doubts: Bool = true,
+  // Whether any fork has run out of choices. Until then, there's nothing to save by splitting.
+  has_turned_back: Bool = false,
 }
 
 // A meeting whose choices are being tried.
@@ -147,6 +149,7 @@ fn Round.next_draft(edit self, graph: Graph) -> Bool {
     choice = @forks[at].need.choices.get(@forks[at].tried_count) else {
       if edit @dead_ends is some(counts) { counts.increment(id) }
       @forks.pop()
+      @has_turned_back = true
       continue
     }
 

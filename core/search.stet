@@ -242,8 +242,10 @@ fn Search.promising_needs(edit self, edit round: Round, edit survey: Survey) -> 
   depths = round.draft.depths(edit @steps)
   if depths.any((_, depth) => depth > @max_depth) { return none }
 
+  waiting = round.draft.waiting()
   var needs = List<Need>()
-  for id in round.draft.waiting() {
+  needs.reserve(waiting.size)
+  for id in waiting {
     needs.push(try @need(round, id, @max_depth - depths[id], edit survey))
   }
 

@@ -46,7 +46,8 @@ type Verdict =
 // less that splitting has helped, the longer it waits.
 fn Search.should_split(self, round: Round) -> Bool {
   size = round.draft.size()
-  round.steps_spent - round.split_at >= @pace.patience * (@wasted_on_splits + 2 * size * size)
+  round.has_turned_back
+    and round.steps_spent - round.split_at >= @pace.patience * (@wasted_on_splits + 2 * size * size)
 }
 
 // Splits the drafts that led to this one, the earliest first, and abandons any that's hopeless.
