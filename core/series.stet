@@ -36,10 +36,7 @@ pub fn best_series_plans(
     invariant follows_answers(old survey, survey)
 
     var plans = Map<Text, Plan>()
-    trouble = {
-      search.free_rooms(date_ids, options, edit plans, edit survey)
-      if plans.is_empty() { search.list_trouble(date_ids, edit survey) } else { [] }
-    } catch problem {
+    trouble = search.try_series(date_ids, options, edit plans, edit survey) catch problem {
       match problem {
         Outdated(_) => {
           earlier.append(plans.values())
@@ -59,6 +56,21 @@ pub fn best_series_plans(
     best = best_of_rooms(plans.values(), options, survey)
     return Found { plans: best, ran_out_of_steps: false }
   }
+}
+
+// Fills in `plans`, and returns the trouble if there are none.
+fn Search.try_series(
+  edit self,
+  dates: [BookingId],
+  options: Options,
+  edit plans: Map<Text, Plan>,
+  edit survey: Survey,
+) -> List<Trouble> {
+  claim follows_answers(old survey, survey)
+  claim if succeeds { result.is_empty() or survey.gaps.is_empty() }
+
+  @free_rooms(dates, options, edit plans, edit survey)
+  if plans.is_empty() { @list_trouble(dates, edit survey) } else { [] }
 }
 
 // Returns the best plans that aren't outdated, with at most one for each room.

@@ -53,6 +53,8 @@ fn Search.can_free(edit self, room: RoomId, date: BookingId, edit survey: Survey
   // `unlimited` is already looking into them.
   limited.has_doubts = false
   loop {
+    invariant follows_answers(old survey, survey)
+
     stop = @resume(edit unlimited, @pace.short_turn, edit survey)
     if stop is not :paused { return stop is :draft_finished }
 
