@@ -43,8 +43,8 @@ const steps_per_placement = 100
 pub data Pace {
   // Rooms take turns, the most promising first. Once one has needed more than a long turn, the rest
   // get short ones. So the first hard room gets the most steps, but can't take them all.
-  long_turn: StepCount = 500_000,
-  short_turn: StepCount = 50_000,
+  long_turn: StepCount = 1_000_000,
+  short_turn: StepCount = 100_000,
   part_turn: StepCount = 250_000,
   // How many steps a round takes, for each that was wasted on splitting, before it splits again.
   patience: Int = 4,
