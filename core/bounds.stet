@@ -11,7 +11,7 @@ data Need {
   id: BookingId,
   destinations: Frozen<List<Destination>>,
   choices: List<Choice>,
-  // How many there were before any was found too dear.
+  // How many there were before any was dropped. Going by this keeps the order of the drafts.
   choice_count: Int,
   // `longest_way_out` is no more than this.
   way_out: Int = 0,

@@ -1,5 +1,6 @@
 // Finds the best plans by iterative deepening. It looks for plans with no moves, then for those
-// with one, and so on, so it only reads the calendars that short plans could use.
+// with one, and so on, so it only reads the calendars that short plans could use. Each of those
+// tries is a round (round.stet), which bounds.stet and splits.stet keep from trying every shuffle.
 
 part bounds, round, series, splits, trouble, zones
 
@@ -45,6 +46,7 @@ pub data Pace {
   // get short ones. So the first hard room gets the most steps, but can't take them all.
   long_turn: StepCount = 1_000_000,
   short_turn: StepCount = 100_000,
+  // The turn of each part of a draft that's being split.
   part_turn: StepCount = 250_000,
   // How many steps a round takes, for each that was wasted on splitting, before it splits again.
   patience: Int = 4,
@@ -56,7 +58,7 @@ type Search {
   graph: Graph,
   steps: Steps,
   floors: Map<Part, Floor> = Map(),
-  // The room that each booking had in the latest of their examples, which a round tries first.
+  // The room that each booking had in the latest example for a part, which a round tries first.
   hints: Map<BookingId, RoomId> = Map(),
   // What the latest split cost, if it ruled nothing out. It starts high, so that an ordinary search
   // never splits.

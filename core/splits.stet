@@ -199,8 +199,7 @@ fn Search.raise_moves(
   }
 }
 
-// Gives the parts turns until each example has the fewest changes, or there's a verdict before
-// then.
+// Does the same, until each example has the fewest changes of building that it could.
 fn Search.raise_changes(edit self, round: Round, parts: [PartId], edit survey: Survey) -> Verdict? {
   claim follows_answers(old survey, survey)
 

@@ -216,3 +216,40 @@ func TestOneChainOfThousandsStaysInTheBuilding(t *testing.T) {
 	campus.fill("nC30", d)
 	expectAllDay(t, campus, makeroom.DefaultOptions(), times(5, "nA 24000")...)
 }
+
+// everyWeek repeats a campus's bookings for so many weeks, and returns allDay in each.
+func (c *fakeCampus) everyWeek(weeks int) (dates []makeroom.Meeting) {
+	later := func(m makeroom.Meeting, week int) makeroom.Meeting {
+		m.Start, m.End = m.Start.AddDate(0, 0, 7*week), m.End.AddDate(0, 0, 7*week)
+		return m
+	}
+	for id, first := range c.meetings {
+		for week := 1; week < weeks; week++ {
+			for _, booked := range first {
+				c.meetings[id] = append(c.meetings[id], later(booked, week))
+			}
+		}
+	}
+	for week := range weeks {
+		dates = append(dates, later(allDay, week))
+	}
+	return dates
+}
+
+func TestTermOfAllDayMeetings(t *testing.T) {
+	campus, _, c, _ := fourSizes(10)
+	campus.fill(c, c+numberedRooms("sD", 20))
+	dates := campus.everyWeek(12)
+	result, err := makeroom.FindSeriesPlans(context.Background(), campus, dates, makeroom.DefaultOptions())
+	if err != nil || len(result.Gaps) > 0 || rankOf(result.Plans[0]) != 12*24_008 {
+		t.Fatalf("got %d plans, %v, %v", len(result.Plans), result.Gaps, err)
+	}
+
+	// In the last hour of the last week, the Ds are taken.
+	lastHour := pin(dates[11])
+	lastHour.Start = lastHour.End.Add(-time.Hour)
+	for _, id := range strings.Fields(numberedRooms("sD", 20)) {
+		campus.meetings[id] = []makeroom.Meeting{lastHour}
+	}
+	expectSeries(t, campus, dates, noPlan(trouble("nA", dates[11])))
+}
