@@ -16,6 +16,9 @@
 12. A preference never turns a search that has plans into one that has none, given steps enough and
     a service that answers.
 13. With no preference, no building is favored, and the option costs no callback and no step.
+14. A search that reports no gap has the best plans there are, and exactly the right trouble.
+15. A single meeting that runs out of steps has skipped no plan with fewer moves than one that it
+    returns, unless another gap hid it.
 
 ## Other rules that a user would notice
 - Depth is the length of a chain, in which each meeting moves into the way of the next. A long
@@ -28,7 +31,8 @@
 - Back-to-back meetings don't overlap, and no time is left between them for changing over.
 - Every meeting that a plan moves is in the way of the new one, or of another that moves.
 - Plans that tie on moves, on the preferred building and on changes of building come in the order
-  that they were found, which is the same each time for the same answers. Several may give a single
+  that they were found, which is the same each time for the same answers and options. In a hard
+  search, `MaxPlans` or a preference may change which of them come first. Several may give a single
   meeting the same room, but a series has only the best plan for each room.
 - A series is asked about in order of time, so the order of its list changes nothing.
 - A booking that's in the way of several dates moves once and counts once. `MaxDepth` limits each
@@ -63,11 +67,13 @@
 - If the service gives one room two buildings, the first counts.
 - Each plan costs steps, so a search with a very large `MaxPlans` may run out of steps, even if
   plans are easy to find. A single meeting's plan that uses up the last of them is still returned.
+- A search that takes a million steps on one room may ask about bookings that no plan as short as
+  its best would move.
 - If a series runs out of steps, a room's plan may change more buildings than its best would.
 - Checking the plans has another `MaxSteps`, and goes best first. If those run out, the rest of the
   plans are left out, and there's an out-of-steps gap.
 - Times are in the order that Go's `Before` gives. So `time.Unix(math.MaxInt64, 0)`, which
   overflows, is before every ordinary time, and a meeting can't end there.
-- Only the stack limits how many moves a plan has, if `MaxSteps` allows. With 8 MB, a chain of
-  5,000 works, and one of 20,000 returns an error.
+- Only the stack limits how long a chain is, if `MaxSteps` allows. With 8 MB, a chain of 20,000
+  works.
 - A callback's panic ends the search, and the call panics with the same value.

@@ -85,9 +85,21 @@ A room that refuses a long stretch may be read once for each meeting. With 20,00
 new meeting that displaces 100 others, that came to 1.2 million callbacks and 5 s.
 
 On generated campuses of 300 or 1,000 rooms that are 90% booked, a search takes about 1 to 10 ms
-and makes a few hundred callbacks. The hard case is a long meeting on a campus that's nearly full:
-with 300 rooms 97% booked, about one in ten searches for an 8-hour meeting runs out of steps with no
-plan. `go test -bench . -benchtime 30x` measures these.
+and makes a few hundred callbacks. `go test -bench . -benchtime 30x` measures these. An all-day
+meeting that displaces eight others, each with a chain of three moves, takes under 0.1 s on a
+half-empty campus of 120 rooms, so there's no need to ask for it hour by hour.
+
+**These kinds of search are truly hard,** and may run out of steps:
+- A long meeting on a campus that's nearly full, where bookings of many lengths tie each hour to the
+  next. With 300 rooms 97% booked, 7 of 120 searches for an 8-hour meeting ran out, and 3 had no
+  plan by then. With 60 to 90 rooms that are 90% to 93% booked, two or three in 100 ran out.
+- More than about ten meetings that need a room at the same time, with one room too few for them. If
+  it's only their own building that's short of one, you get plans, but they may not be the best.
+- A plan of several thousand moves, or hundreds of thousands of moves across all the plans.
+
+A hard room doesn't hide another whose plan has as many moves, since they take turns. But a single
+meeting isn't offered a plan with more moves until the hard room is settled. If any plan will do,
+ask for a series of one date, which doesn't wait for that.
 
 ## Prefer a building
 For a single meeting or a series:
@@ -148,8 +160,13 @@ callbacks,** if a third of the rooms suit each meeting. None of 30 such campuses
 `go test -bench Series -benchtime 30x` measures this. If every room suits every meeting, it's about
 0.1 s and 10,000 callbacks, or 1 s and 17,000 to list the trouble.
 
-These are harder:
-- At 97% booked, a third of the searches ran out of steps, and a fifth had no plan by then.
+A date can be hard in the same ways as a single meeting. The rooms take turns, so a hard one doesn't
+keep an easy one from its plan. These are hard too:
+- At 97% booked, a fifth of the searches ran out of steps, and one in 15 had no plan by then.
+- With 8-hour dates on about 100 rooms that are 93% booked, one in ten ran out, and one in 100 had
+  no plan. Hard rooms share the steps, so among ten of them, one that needs a tenth of `MaxSteps`
+  by itself can be missed.
+- The trouble has to settle every room for every date, so one hard pair leaves it unlisted.
 - With six bookings that last all term and nothing pinned, on a campus that's booked every weekday,
   most ran out of steps, though each had plans. Pin a long booking that shouldn't move.
 - The work grows with the square of the number of dates. On empty rooms, 3,000 dates took about 1 s.
@@ -202,8 +219,12 @@ A callback that starts another search is only tested.
   trouble is exactly the dates that a room couldn't have alone. It's compared with a model of its
   own, and on larger campuses with searching date by date.
 - That with a preferred building, `MaxPlans` takes the best in that order, and that a preference
-  loses no plan, keeps the order of ties and leaves the trouble as it was. Also that a name which no
-  suitable room has changes no answer and no read.
+  loses no plan, leaves the trouble as it was, and keeps the order of ties unless the search is a
+  hard one. Also that a name which no suitable room has changes no answer and no read.
+- That the ways in which a hard search saves and shares its steps change no rank and no trouble.
+  Both models are run with small campuses counted as hard.
+- That a search doesn't run out of steps where asking hour by hour, date by date or room by room is
+  easy. That's tried on generated campuses, and isn't so for every one.
 - That a series is read a day at a time, and that no question is asked twice.
 - That a room with errors is just one gap.
 - That plans name the right buildings, and each room's version only once.
@@ -214,4 +235,4 @@ A callback that starts another search is only tested.
 - That a search which runs out of steps keeps the good plans that it found and checked, and for a
   single meeting skips no shorter one.
 - The Go package and the demo. That includes converting times, refusing bad options and text,
-  returning `ErrInconclusive`, failing callbacks and many bookers at once.
+  returning `ErrInconclusive`, failing callbacks, many bookers at once and a vendored build.

@@ -1,4 +1,6 @@
 # Reviews
+Since these were written, bugs 1 to 4 and item 9 have been fixed, and the owner has decided that
+item 1 stays as it is.
 
 ## 7 January 2027, at e0ae828
 No unsafe or wrongly ranked plan was found. There are two bugs of speed. With the default steps each
