@@ -66,6 +66,7 @@ func expectAllDay(t *testing.T, campus makeroom.Campus, options makeroom.Options
 func times(count int, plan string) []string { return slices.Repeat([]string{plan}, count) }
 
 func TestEachHourStartsAChainOfThree(t *testing.T) {
+	t.Parallel()
 	for _, count := range []int{5, 10, 30} {
 		campus, _, _, _ := fourSizes(count)
 		options := makeroom.DefaultOptions()
@@ -76,6 +77,7 @@ func TestEachHourStartsAChainOfThree(t *testing.T) {
 }
 
 func TestHoursShareTheMoveOfOneLongMeeting(t *testing.T) {
+	t.Parallel()
 	campus, _, _, d := fourSizes(10)
 	campus.fillFrom(0, 8*60, "nB10", d)
 	for _, plan := range expectAllDay(t, campus, makeroom.DefaultOptions(), times(5, "nA 9000")...) {
@@ -88,6 +90,7 @@ func TestHoursShareTheMoveOfOneLongMeeting(t *testing.T) {
 }
 
 func TestAllDayMeetingWhateverShapeTheChainsHave(t *testing.T) {
+	t.Parallel()
 	for name, each := range map[string]struct {
 		moves  int
 		change func(campus *fakeCampus, b, c, d string)
@@ -177,7 +180,10 @@ func expectSameAsHourByHour(t *testing.T, buildings string) {
 	}
 }
 
-func TestAllDayMeetingIsAsEasyAsItsHours(t *testing.T) { expectSameAsHourByHour(t, "n") }
+func TestAllDayMeetingIsAsEasyAsItsHours(t *testing.T) {
+	t.Parallel()
+	expectSameAsHourByHour(t, "n")
+}
 
 // farEnd returns a campus on which each hour goes from A to a B, and on to D in another building.
 func farEnd() *fakeCampus {
@@ -191,10 +197,12 @@ func farEnd() *fakeCampus {
 }
 
 func TestEveryChainEndsInAnotherBuilding(t *testing.T) {
+	t.Parallel()
 	expectAllDay(t, farEnd(), makeroom.DefaultOptions(), times(5, "nA 16008")...)
 }
 
 func TestLaterRoomHasThePlanThatChangesNoBuilding(t *testing.T) {
+	t.Parallel()
 	campus := farEnd()
 	campus.fill("sS", "sS sT")
 	campus.fill("sT", "sT sD")
@@ -205,10 +213,14 @@ func TestLaterRoomHasThePlanThatChangesNoBuilding(t *testing.T) {
 	expectAllDay(t, campus, preferring("n", 5), times(5, "nA 16008")...)
 }
 
-func TestAllDayMeetingIsAsEasyToRankAsItsHours(t *testing.T) { expectSameAsHourByHour(t, "ns") }
+func TestAllDayMeetingIsAsEasyToRankAsItsHours(t *testing.T) {
+	t.Parallel()
+	expectSameAsHourByHour(t, "ns")
+}
 
 // Only the last B leads to the last C, and only that leads to a room in the same building.
 func TestOneChainOfThousandsStaysInTheBuilding(t *testing.T) {
+	t.Parallel()
 	campus, b, c, d := fourSizes(30)
 	campus.fill(b, b+numberedRooms("nC", 29))
 	campus.fill(c, c+numberedRooms("sD", 20))
@@ -237,6 +249,7 @@ func (c *fakeCampus) everyWeek(weeks int) (dates []makeroom.Meeting) {
 }
 
 func TestTermOfAllDayMeetings(t *testing.T) {
+	t.Parallel()
 	campus, _, c, _ := fourSizes(10)
 	campus.fill(c, c+numberedRooms("sD", 20))
 	dates := campus.everyWeek(12)

@@ -31,6 +31,7 @@ func (c *largeCampus) closeFor(date makeroom.Meeting) {
 }
 
 func TestTroubleIsListedForLongDatesAndDeepChains(t *testing.T) {
+	t.Parallel()
 	for _, each := range []struct{ seed, hours, depth, want int }{{1, 8, 3, 75}, {1, 2, 5, 39}, {2, 2, 5, 38}, {3, 2, 5, 33}} {
 		campus, dates := newLongTerm(each.seed, 12, 60, 85, each.hours)
 		campus.closeFor(dates[7])
@@ -79,6 +80,7 @@ func troubleDateByDate(campus makeroom.Campus, dates []makeroom.Meeting, depth i
 }
 
 func TestTroubleIsListedWheneverEachRoomAndDateIsEasyAlone(t *testing.T) {
+	t.Parallel()
 	easyCount := 0
 	for seed := range 60 {
 		random := rand.New(rand.NewSource(int64(seed)))
@@ -103,6 +105,7 @@ func TestTroubleIsListedWheneverEachRoomAndDateIsEasyAlone(t *testing.T) {
 }
 
 func TestSeriesFindsTheRoomThatIsEasyToFree(t *testing.T) {
+	t.Parallel()
 	for _, each := range []struct {
 		seed, weeks, rooms, moves int
 		want                      string
@@ -148,6 +151,7 @@ func shuffledRooms(random *rand.Rand, count int) (*fakeCampus, []string) {
 
 // The easy room may be anywhere in the list, and may need more moves than the hard ones seem to.
 func TestHardRoomsHideNoEasyRoomFromASeries(t *testing.T) {
+	t.Parallel()
 	for seed := range 12 {
 		random := rand.New(rand.NewSource(int64(seed)))
 		campus, ids := shuffledRooms(random, 2+random.Intn(8))
@@ -169,6 +173,7 @@ func TestHardRoomsHideNoEasyRoomFromASeries(t *testing.T) {
 
 // The hard rooms have plans at once, but it's slow to rule out one that changes no building.
 func TestHardRoomsCostNoOtherRoomItsBestPlan(t *testing.T) {
+	t.Parallel()
 	for seed := range 6 {
 		random := rand.New(rand.NewSource(int64(seed)))
 		campus, ids := shuffledRooms(random, 2+random.Intn(4))
@@ -198,6 +203,7 @@ func TestHardRoomsCostNoOtherRoomItsBestPlan(t *testing.T) {
 
 // At each limit on moves there are more ways to try, though none can work.
 func TestRoomThatCannotBeFreedIsNotTriedAtEveryLimit(t *testing.T) {
+	t.Parallel()
 	campus, dates := newTerm(6, 12, 48, 85)
 	options := makeroom.Options{MaxDepth: 3, MaxPlans: 1, MaxSteps: 30_000_000}
 	result, err := makeroom.FindPlans(context.Background(), onlyIn{campus, room("l1")}, dates[8], options)
@@ -208,6 +214,7 @@ func TestRoomThatCannotBeFreedIsNotTriedAtEveryLimit(t *testing.T) {
 
 // The hard rooms might have plans of 13 moves, so one of 14 can't be offered before they're settled.
 func TestHardRoomsHideNoPlanWithAsManyMovesAndSkipNoneWithFewer(t *testing.T) {
+	t.Parallel()
 	for seed := range 8 {
 		random := rand.New(rand.NewSource(int64(seed)))
 		campus, ids := shuffledRooms(random, 2+random.Intn(8))
