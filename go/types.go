@@ -9,6 +9,9 @@ import (
 
 // Campus is what the booking service knows. A search calls it one question at a time, on the
 // goroutine that started the search. All strings have to be UTF-8.
+//
+// The methods are called from C, so they mustn't use an iter.Pull iterator that was made outside the
+// search. Go ends the process if they do.
 type Campus interface {
 	// SuitableRooms returns the rooms that suit a meeting, whether or not they're free.
 	SuitableRooms(ctx context.Context, meeting Meeting) ([]Room, error)
