@@ -91,7 +91,7 @@ func TestPreferenceOutweighsChangesOfBuilding(t *testing.T) {
 	expectTalk(t, campus, preferring("South", 2), "D R>E", "C Q>B")
 }
 
-// This is rule 7 of NOTES.md, whose open question says why it outranks the preference.
+// This is rule 7 of NOTES.md, which no preference overrides.
 func TestFewerMovesOutweighThePreference(t *testing.T) {
 	campus := twoBuildings(bookings{"C": {q1}})
 	expectTalk(t, campus, preferring("South", 5), "A", "C Q>B")
