@@ -14,28 +14,6 @@ import (
 
 // In these tests, rooms that start with n are in one building, and those with s in another.
 
-var allDay = meeting("new", 9, 17)
-
-// bookMinutes books a meeting with an ID of its own, at so many minutes after 9:00.
-func (c *fakeCampus) bookMinutes(id string, start, end int, suits string) {
-	at := func(minutes int) time.Time { return allDay.Start.Add(time.Duration(minutes) * time.Minute) }
-	booked := makeroom.Meeting{ID: fmt.Sprint(id, " at ", start), Start: at(start), End: at(end)}
-	c.meetings[id] = append(c.meetings[id], booked)
-	c.suitable[booked.ID] = suits
-}
-
-// fillFrom replaces the bookings of these rooms with meetings of one length, until 17:00.
-func (c *fakeCampus) fillFrom(first, minutes int, rooms, suits string) {
-	for _, id := range strings.Fields(rooms) {
-		c.meetings[id] = nil
-		for start := first; start < 8*60; start += minutes {
-			c.bookMinutes(id, start, start+minutes, suits)
-		}
-	}
-}
-
-func (c *fakeCampus) fill(rooms, suits string) { c.fillFrom(0, 60, rooms, suits) }
-
 // fourSizes returns a campus on which each hour goes from A to a B, on to a C, and on to a D.
 func fourSizes(count int) (campus *fakeCampus, b, c, d string) {
 	campus = &fakeCampus{suitable: map[string]string{"new": "nA"}, meetings: bookings{}}
@@ -45,25 +23,6 @@ func fourSizes(count int) (campus *fakeCampus, b, c, d string) {
 	campus.fill(c, c+d)
 	return campus, b, c, d
 }
-
-// expectAllDay expects different plans with no gap, each given as its room and rank, as in "nA 9000".
-func expectAllDay(t *testing.T, campus makeroom.Campus, options makeroom.Options, want ...string) []makeroom.Plan {
-	t.Helper()
-	result, err := makeroom.FindPlans(context.Background(), campus, allDay, options)
-	var got []string
-	different := map[string]bool{}
-	for _, plan := range result.Plans {
-		got = append(got, fmt.Sprint(plan.Room.ID, " ", rankOf(plan)))
-		moves := slices.SortedFunc(slices.Values(plan.Moves), func(a, b makeroom.Move) int { return strings.Compare(a.Meeting.ID, b.Meeting.ID) })
-		different[fmt.Sprint(plan.Room, moves)] = true
-	}
-	if err != nil || len(result.Gaps) > 0 || !slices.Equal(got, want) || len(different) != len(got) {
-		t.Errorf("got %v, %v, %v, want %v", got, result.Gaps, err, want)
-	}
-	return result.Plans
-}
-
-func times(count int, plan string) []string { return slices.Repeat([]string{plan}, count) }
 
 func TestEachHourStartsAChainOfThree(t *testing.T) {
 	t.Parallel()
@@ -227,25 +186,6 @@ func TestOneChainOfThousandsStaysInTheBuilding(t *testing.T) {
 	campus.fill("nB30", b+c)
 	campus.fill("nC30", d)
 	expectAllDay(t, campus, makeroom.DefaultOptions(), times(5, "nA 24000")...)
-}
-
-// everyWeek repeats a campus's bookings for so many weeks, and returns allDay in each.
-func (c *fakeCampus) everyWeek(weeks int) (dates []makeroom.Meeting) {
-	later := func(m makeroom.Meeting, week int) makeroom.Meeting {
-		m.Start, m.End = m.Start.AddDate(0, 0, 7*week), m.End.AddDate(0, 0, 7*week)
-		return m
-	}
-	for id, first := range c.meetings {
-		for week := 1; week < weeks; week++ {
-			for _, booked := range first {
-				c.meetings[id] = append(c.meetings[id], later(booked, week))
-			}
-		}
-	}
-	for week := range weeks {
-		dates = append(dates, later(allDay, week))
-	}
-	return dates
 }
 
 func TestTermOfAllDayMeetings(t *testing.T) {

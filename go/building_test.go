@@ -3,7 +3,6 @@ package makeroom_test
 import (
 	"context"
 	"errors"
-	"fmt"
 	"reflect"
 	"slices"
 	"strings"
@@ -26,8 +25,6 @@ func (c northAndSouth) SuitableRooms(ctx context.Context, m makeroom.Meeting) ([
 	return rooms, err
 }
 
-type bookings = map[string][]makeroom.Meeting
-
 func twoBuildings(meetings bookings) northAndSouth {
 	suitable := map[string]string{"Talk": "A C", "P": "B", "Q": "B", "R": "E"}
 	return northAndSouth{&fakeCampus{suitable: suitable, meetings: meetings}}
@@ -37,42 +34,6 @@ var (
 	q1, r1 = weekly("Q", 1), weekly("R", 1)
 	talks  = []makeroom.Meeting{talk, weekly("Talk", 2)}
 )
-
-func preferring(building string, maxPlans int) makeroom.Options {
-	options := makeroom.DefaultOptions()
-	options.PreferredBuilding, options.MaxPlans = building, maxPlans
-	return options
-}
-
-// described gives each plan as its room and then its moves, as in "C Q>B".
-func described(plans []makeroom.Plan) (lines []string) {
-	for _, plan := range plans {
-		line := plan.Room.ID
-		for _, move := range plan.Moves {
-			line += fmt.Sprintf(" %s>%s", move.Meeting.ID, move.To.ID)
-		}
-		lines = append(lines, line)
-	}
-	return lines
-}
-
-// expectTalk expects just these plans for Talk, with no gap and no error.
-func expectTalk(t *testing.T, campus makeroom.Campus, options makeroom.Options, want ...string) {
-	t.Helper()
-	got, err := makeroom.FindPlans(context.Background(), campus, talk, options)
-	if err != nil || len(got.Gaps) > 0 || !slices.Equal(described(got.Plans), want) {
-		t.Errorf("got %q, %v, %v, want %q", described(got.Plans), got.Gaps, err, want)
-	}
-}
-
-// expectTalks is like expectTalk, for the series.
-func expectTalks(t *testing.T, campus makeroom.Campus, options makeroom.Options, want ...string) {
-	t.Helper()
-	got, err := makeroom.FindSeriesPlans(context.Background(), campus, talks, options)
-	if err != nil || len(got.Gaps) > 0 || !slices.Equal(described(got.Plans), want) {
-		t.Errorf("got %q, %v, %v, want %q", described(got.Plans), got.Gaps, err, want)
-	}
-}
 
 func TestFreeRoomInThePreferredBuildingComesFirst(t *testing.T) {
 	campus := twoBuildings(nil)

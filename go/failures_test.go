@@ -14,8 +14,6 @@ import (
 	"makeroom"
 )
 
-var errDown = errors.New("the database is down")
-
 func expectUsualPlans(t *testing.T, campus makeroom.Campus) {
 	if got, err := find(campus); err != nil || len(got.Plans) != 2 || len(got.Gaps) != 0 {
 		t.Errorf("got %+v, %v", got, err)
@@ -133,7 +131,7 @@ func TestTimesAreExact(t *testing.T) {
 		start := time.Date(year, 1, 1, 0, 59, 59, 999_999_999, zone)
 		booked := makeroom.Meeting{ID: "long", Start: start, End: start.Add(time.Hour)}
 		campus := smallCampus()
-		campus.meetings = map[string][]makeroom.Meeting{"a1": {booked}}
+		campus.meetings = bookings{"a1": {booked}}
 
 		// The new meeting follows it at once, or overlaps it by a nanosecond.
 		for overlap := range 2 {
@@ -319,7 +317,7 @@ func TestSearchesAtOnceEachSeeTheirOwnCampus(t *testing.T) {
 // Thirteen meetings overlap, and compete for twelve rooms. Nothing short of trying every order
 // shows that they don't fit, and that asks no more questions.
 func TestDeadlineStopsASearchThatIsOnlyComputing(t *testing.T) {
-	campus := &fakeCampus{suitable: map[string]string{"new": "a1"}, meetings: map[string][]makeroom.Meeting{}}
+	campus := &fakeCampus{suitable: map[string]string{"new": "a1"}, meetings: bookings{}}
 	for i := range 13 {
 		id := fmt.Sprint("m", i)
 		campus.meetings["a1"] = append(campus.meetings["a1"], meeting(id, 9, 10))

@@ -13,9 +13,6 @@ import (
 	"makeroom"
 )
 
-// These searches take a few seconds at most. Work that the steps don't count makes them take minutes.
-const patience = 30 * time.Second
-
 func findInTime(t *testing.T, campus makeroom.Campus, request makeroom.Meeting, options makeroom.Options) (makeroom.Result, error) {
 	t.Helper()
 	ctx, cancel := context.WithTimeout(context.Background(), patience)
@@ -27,18 +24,9 @@ func findInTime(t *testing.T, campus makeroom.Campus, request makeroom.Meeting, 
 	return result, err
 }
 
-// numberedRooms returns IDs such as "b1 b2 b3 ".
-func numberedRooms(building string, count int) string {
-	var ids strings.Builder
-	for i := range count {
-		fmt.Fprint(&ids, building, i+1, " ")
-	}
-	return ids.String()
-}
-
 // backToBack fills a0, the only room for the new meeting, with hour-long meetings that suit rooms.
 func backToBack(count int, rooms string) *fakeCampus {
-	campus := &fakeCampus{suitable: map[string]string{"new": "a0"}, meetings: map[string][]makeroom.Meeting{}}
+	campus := &fakeCampus{suitable: map[string]string{"new": "a0"}, meetings: bookings{}}
 	for i := range count {
 		id := fmt.Sprint("m", i)
 		campus.suitable[id] = rooms

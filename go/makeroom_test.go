@@ -3,69 +3,10 @@ package makeroom_test
 import (
 	"context"
 	"reflect"
-	"strings"
 	"testing"
-	"time"
 
 	"makeroom"
 )
-
-var day = time.Date(2027, time.March, 1, 0, 0, 0, 0, time.UTC)
-
-func meeting(id string, startHour, endHour int) makeroom.Meeting {
-	at := func(hour int) time.Time { return day.Add(time.Duration(hour) * time.Hour) }
-	return makeroom.Meeting{ID: id, Start: at(startHour), End: at(endHour)}
-}
-
-// A room's building is the first letter of its ID.
-func room(id string) makeroom.Room { return makeroom.Room{ID: id, Building: id[:1]} }
-
-type fakeCampus struct {
-	suitable map[string]string // Room IDs with spaces between, by meeting ID.
-	meetings map[string][]makeroom.Meeting
-
-	// If these are set, they can change an answer or fail.
-	onRooms    func(meeting makeroom.Meeting) error
-	onCalendar func(room string, calendar *makeroom.Calendar) error
-}
-
-func (c *fakeCampus) SuitableRooms(_ context.Context, m makeroom.Meeting) (rooms []makeroom.Room, err error) {
-	for _, id := range strings.Fields(c.suitable[m.ID]) {
-		rooms = append(rooms, room(id))
-	}
-	if c.onRooms != nil {
-		err = c.onRooms(m)
-	}
-	return rooms, err
-}
-
-func (c *fakeCampus) Calendar(_ context.Context, id string, start, end time.Time) (calendar makeroom.Calendar, err error) {
-	calendar.Version = "v-" + id
-	for _, m := range c.meetings[id] {
-		if m.Start.Before(end) && start.Before(m.End) {
-			calendar.Meetings = append(calendar.Meetings, m)
-		}
-	}
-	if c.onCalendar != nil {
-		err = c.onCalendar(id, &calendar)
-	}
-	return calendar, err
-}
-
-// The new meeting needs a1, where a long meeting can go to b1, or displace a short one from a2.
-func smallCampus() *fakeCampus {
-	return &fakeCampus{
-		suitable: map[string]string{"new": "a1", "long": "a2 b1", "short": "a3"},
-		meetings: map[string][]makeroom.Meeting{
-			"a1": {meeting("long", 9, 12)},
-			"a2": {meeting("short", 11, 12)},
-		},
-	}
-}
-
-func find(campus makeroom.Campus) (makeroom.Result, error) {
-	return makeroom.FindPlans(context.Background(), campus, meeting("new", 9, 10), makeroom.DefaultOptions())
-}
 
 func TestPlansArriveWhole(t *testing.T) {
 	want := makeroom.Result{Plans: []makeroom.Plan{{

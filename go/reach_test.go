@@ -2,33 +2,16 @@ package makeroom_test
 
 import (
 	"context"
-	"fmt"
 	"math/rand"
 	"reflect"
 	"slices"
 	"strings"
 	"testing"
-	"time"
 
 	"makeroom"
 )
 
 // A search mustn't run out of steps if asking it another way gets the answer quickly.
-
-// newLongTerm is newTerm with dates of so many hours.
-func newLongTerm(seed, weeks, roomCount, busyPercent, hours int) (*largeCampus, []makeroom.Meeting) {
-	campus, dates := newTerm(seed, weeks, roomCount, busyPercent)
-	for at := range dates {
-		dates[at].End = dates[at].Start.Add(time.Duration(hours) * time.Hour)
-	}
-	return campus, dates
-}
-
-func (c *largeCampus) closeFor(date makeroom.Meeting) {
-	for id := range c.meetings {
-		c.meetings[id] = append(c.meetings[id], pin(date))
-	}
-}
 
 func TestTroubleIsListedForLongDatesAndDeepChains(t *testing.T) {
 	t.Parallel()
@@ -50,33 +33,6 @@ func TestTroubleIsListedForLongDatesAndDeepChains(t *testing.T) {
 			t.Errorf("%+v: got %d rooms and %d dates, %v", each, len(result.Trouble), count, err)
 		}
 	}
-}
-
-// askAlone returns one date's best plan in one room, if any, and whether that took few steps.
-func askAlone(campus makeroom.Campus, room makeroom.Room, date makeroom.Meeting, depth int) (best []makeroom.Plan, isEasy bool) {
-	options := makeroom.Options{MaxDepth: depth, MaxPlans: 1, MaxSteps: 1_000_000}
-	result, _ := makeroom.FindPlans(context.Background(), onlyIn{campus, room}, date, options)
-	return result.Plans, len(result.Gaps) == 0
-}
-
-// troubleDateByDate returns the trouble, and whether each room and date was easy to settle alone.
-func troubleDateByDate(campus makeroom.Campus, dates []makeroom.Meeting, depth int) (all []makeroom.Trouble, isEasy bool) {
-	rooms, _ := campus.SuitableRooms(context.Background(), dates[0])
-	slices.SortFunc(rooms, func(a, b makeroom.Room) int { return strings.Compare(a.ID, b.ID) })
-	for _, room := range rooms {
-		listed := makeroom.Trouble{Room: room}
-		for _, date := range dates {
-			best, isEasy := askAlone(campus, room, date, depth)
-			if !isEasy {
-				return nil, false
-			}
-			if len(best) == 0 {
-				listed.Dates = append(listed.Dates, date)
-			}
-		}
-		all = append(all, listed)
-	}
-	return all, true
 }
 
 func TestTroubleIsListedWheneverEachRoomAndDateIsEasyAlone(t *testing.T) {
@@ -118,26 +74,6 @@ func TestSeriesFindsTheRoomThatIsEasyToFree(t *testing.T) {
 			}
 			campus.expectSafe(t, result.Plans[0], dates...)
 		}
-	}
-}
-
-// crowd books 13 meetings at once in a room, which compete for 12 others and any in extra. A search
-// can only learn that 12 aren't enough by trying billions of ways to place them.
-func (c *fakeCampus) crowd(id string, at makeroom.Meeting, extra string) {
-	for i := range 13 {
-		at.ID = fmt.Sprint(id, " crowd ", i, at.Start)
-		c.suitable[at.ID] = numberedRooms(id+"-", 12) + extra
-		c.meetings[id] = append(c.meetings[id], at)
-	}
-}
-
-// chain books a meeting in a room, which takes so many moves to clear.
-func (c *fakeCampus) chain(id string, at makeroom.Meeting, moves int) {
-	for range moves {
-		at.ID = fmt.Sprint(id, " chain ", at.Start)
-		c.suitable[at.ID] = id + "+"
-		c.meetings[id] = append(c.meetings[id], at)
-		id += "+"
 	}
 }
 

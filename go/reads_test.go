@@ -10,83 +10,18 @@ import (
 	"makeroom"
 )
 
-var errTooLong = errors.New("that's too long to read")
-
-// refusing is a service that won't read more than `longest` at once.
-type refusing struct {
-	makeroom.Campus
-	longest time.Duration
-}
-
-func (c refusing) Calendar(ctx context.Context, id string, start, end time.Time) (makeroom.Calendar, error) {
-	if end.Sub(start) > c.longest {
-		return makeroom.Calendar{}, errTooLong
-	}
-	return c.Campus.Calendar(ctx, id, start, end)
-}
-
 var (
-	talk    = meeting("Talk", 10, 11)
 	expo    = meeting("Expo", -24, 48)
 	seminar = meeting("Seminar", 10, 11)
 )
-
-func move(moved makeroom.Meeting, from, to string) makeroom.Move {
-	return makeroom.Move{Meeting: moved, From: room(from), To: room(to)}
-}
-
-// planFor returns a plan that frees a room with these moves.
-func planFor(id string, moves ...makeroom.Move) makeroom.Plan {
-	plan := makeroom.Plan{Room: room(id), Moves: moves, Versions: map[string]string{id: "v-" + id}}
-	for _, each := range moves {
-		plan.Versions[each.To.ID] = "v-" + each.To.ID
-	}
-	return plan
-}
-
-func gap(id string, cause error) []error {
-	return []error{&makeroom.CalendarError{Room: id, Err: cause}}
-}
-
-// expectForTalk expects just these gaps and plans, and ErrInconclusive if there are no plans.
-func expectForTalk(t *testing.T, campus makeroom.Campus, gaps []error, plans ...makeroom.Plan) {
-	t.Helper()
-	var wantErr error
-	if len(plans) == 0 {
-		wantErr = makeroom.ErrInconclusive
-	}
-	got, err := makeroom.FindPlans(context.Background(), campus, talk, makeroom.DefaultOptions())
-	if !errors.Is(err, wantErr) || !reflect.DeepEqual(got, makeroom.Result{Plans: plans, Gaps: gaps}) {
-		t.Errorf("got %+v, %v", got, err)
-	}
-}
 
 // freeAndBusy leaves a1 empty, and books a2. Both suit Talk, and the meeting that's booked.
 func freeAndBusy(booked makeroom.Meeting) *fakeCampus {
 	return &fakeCampus{
 		suitable: map[string]string{"Talk": "a1 a2", booked.ID: "a1 a2"},
-		meetings: map[string][]makeroom.Meeting{"a2": {booked}},
+		meetings: bookings{"a2": {booked}},
 	}
 }
-
-// spoilReads has the nth read of a room go through the nth spoiler, and later ones through the last.
-func spoilReads(campus *fakeCampus, id string, spoilers ...func(*makeroom.Calendar) error) *fakeCampus {
-	campus.onCalendar = func(room string, calendar *makeroom.Calendar) error {
-		if room != id {
-			return nil
-		}
-		spoil := spoilers[0]
-		if len(spoilers) > 1 {
-			spoilers = spoilers[1:]
-		}
-		return spoil(calendar)
-	}
-	return campus
-}
-
-func answers(*makeroom.Calendar) error   { return nil }
-func isDown(*makeroom.Calendar) error    { return errDown }
-func changes(c *makeroom.Calendar) error { c.Version = "new"; return nil }
 
 func TestFreeRoomOutlastsARefusedRead(t *testing.T) {
 	campus := refusing{freeAndBusy(expo), 24 * time.Hour}
@@ -114,7 +49,7 @@ func TestFreeRoomIsLostIfItChanges(t *testing.T) {
 func expoAndSeminar(talkRooms string) *fakeCampus {
 	return &fakeCampus{
 		suitable: map[string]string{"Talk": talkRooms, "Expo": "a1 a4", "Seminar": "a2 a3"},
-		meetings: map[string][]makeroom.Meeting{"a1": {expo}, "a2": {seminar}},
+		meetings: bookings{"a1": {expo}, "a2": {seminar}},
 	}
 }
 
@@ -139,7 +74,7 @@ func TestRoomThatRefusedATermIsReadForACourse(t *testing.T) {
 	for _, talkRooms := range []string{"a1 a2", "a2 a1"} {
 		campus := refusing{&fakeCampus{
 			suitable: map[string]string{"Talk": talkRooms, "Term": "a1 a3", "Course": "a2 a3"},
-			meetings: map[string][]makeroom.Meeting{"a1": {term}, "a2": {course}},
+			meetings: bookings{"a1": {term}, "a2": {course}},
 		}, 31 * 24 * time.Hour}
 		expectForTalk(t, campus, gap("a3", errTooLong), planFor("a2", move(course, "a2", "a3")))
 	}
@@ -148,7 +83,7 @@ func TestRoomThatRefusedATermIsReadForACourse(t *testing.T) {
 func TestRoomThatIsDownIsReadOnce(t *testing.T) {
 	campus, reads := &fakeCampus{
 		suitable: map[string]string{"Talk": "a1 a2", "early": "a1 a3", "late": "a2 a3"},
-		meetings: map[string][]makeroom.Meeting{"a1": {meeting("early", 9, 11)}, "a2": {meeting("late", 10, 12)}},
+		meetings: bookings{"a1": {meeting("early", 9, 11)}, "a2": {meeting("late", 10, 12)}},
 	}, 0
 	spoilReads(campus, "a3", func(*makeroom.Calendar) error { reads++; return errDown })
 	expectForTalk(t, campus, gap("a3", errDown))
@@ -165,7 +100,7 @@ func TestRoomWithAnErrorAndABadAnswerIsOneGap(t *testing.T) {
 	} {
 		campus := spoilReads(&fakeCampus{
 			suitable: map[string]string{"Talk": "a1 a2 a3", "Expo": "a1", "Workshop": "a1"},
-			meetings: map[string][]makeroom.Meeting{"a2": {expo}, "a3": {meeting("Workshop", 9, 12)}},
+			meetings: bookings{"a2": {expo}, "a3": {meeting("Workshop", 9, 12)}},
 		}, "a1", answers, isDown, spoil)
 		got, err := makeroom.FindPlans(context.Background(), campus, talk, makeroom.DefaultOptions())
 		if !errors.Is(err, makeroom.ErrInconclusive) || len(got.Gaps) != 1 ||

@@ -3,7 +3,6 @@ package makeroom_test
 import (
 	"context"
 	"fmt"
-	"math/rand"
 	"reflect"
 	"slices"
 	"strings"
@@ -12,61 +11,6 @@ import (
 
 	"makeroom"
 )
-
-// newTerm returns a campus that's booked on one day of each week, and a date of two hours on each.
-func newTerm(seed, weeks, roomCount, busyPercent int) (*largeCampus, []makeroom.Meeting) {
-	var days []int
-	var dates []makeroom.Meeting
-	for week := range weeks {
-		days = append(days, 7*week)
-		dates = append(dates, meeting("new", 7*24*week+10, 7*24*week+12))
-	}
-	campus := newCampusOfDays(rand.New(rand.NewSource(int64(seed))), roomCount, busyPercent, days)
-	campus.needs["new"] = seed % roomSizes
-	return campus, dates
-}
-
-// onlyIn is a service for which the new meeting suits just one room.
-type onlyIn struct {
-	makeroom.Campus
-	room makeroom.Room
-}
-
-func (c onlyIn) SuitableRooms(ctx context.Context, m makeroom.Meeting) ([]makeroom.Room, error) {
-	if m.ID == "new" {
-		return []makeroom.Room{c.room}, nil
-	}
-	return c.Campus.SuitableRooms(ctx, m)
-}
-
-// rankOf returns a number that orders plans by their moves, and then by their changes of building.
-func rankOf(plan makeroom.Plan) (rank int) {
-	for _, move := range plan.Moves {
-		rank += 1000
-		if move.From.Building != move.To.Building {
-			rank++
-		}
-	}
-	return rank
-}
-
-// dateByDate searches for each date alone. It returns the sum of their ranks, and those with no plan.
-func dateByDate(t *testing.T, campus makeroom.Campus, room makeroom.Room, dates []makeroom.Meeting) (rank int, lost []makeroom.Meeting) {
-	options := makeroom.DefaultOptions()
-	options.MaxPlans = 1
-	for _, date := range dates {
-		result, err := makeroom.FindPlans(context.Background(), onlyIn{campus, room}, date, options)
-		switch {
-		case err != nil || len(result.Gaps) > 0:
-			t.Fatalf("got %+v, %v", result, err)
-		case len(result.Plans) == 0:
-			lost = append(lost, date)
-		default:
-			rank += rankOf(result.Plans[0])
-		}
-	}
-	return rank, lost
-}
 
 func TestTwelveWeeksOnABusyCampus(t *testing.T) {
 	for seed := range 12 {

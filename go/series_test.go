@@ -4,7 +4,6 @@ import (
 	"context"
 	"errors"
 	"fmt"
-	"reflect"
 	"slices"
 	"strings"
 	"testing"
@@ -15,28 +14,17 @@ import (
 
 // In these tests, rooms a1, a2 and a3 are in one building, and d1 is in another.
 
-func weekly(id string, week int) makeroom.Meeting {
-	start := (week-1)*7*24 + 10
-	return meeting(id, start, start+1)
-}
-
-func pin(m makeroom.Meeting) makeroom.Meeting {
-	m.Pinned = true
-	return m
-}
-
 var (
 	class1, class2, class3 = weekly("Class", 1), weekly("Class", 2), weekly("Class", 3)
 	classes                = []makeroom.Meeting{class1, class2, class3}
 	exam3                  = weekly("Exam", 3)
-	p1, q2, r3             = weekly("P", 1), weekly("Q", 2), weekly("R", 3)
 	longExpo               = meeting("Expo", 0, 15*24)
 )
 
 func threeClasses() *fakeCampus {
 	return &fakeCampus{
 		suitable: map[string]string{"Class": "a1 a2", "P": "d1 a3", "Q": "d1 a3", "R": "d1 a3"},
-		meetings: map[string][]makeroom.Meeting{"a1": {p1, q2}, "a2": {r3}},
+		meetings: bookings{"a1": {p1, q2}, "a2": {r3}},
 	}
 }
 
@@ -44,39 +32,6 @@ var (
 	planForA1 = planFor("a1", move(p1, "a1", "a3"), move(q2, "a1", "a3"))
 	planForA2 = planFor("a2", move(r3, "a2", "a3"))
 )
-
-func plans(all ...makeroom.Plan) makeroom.SeriesResult {
-	return makeroom.SeriesResult{Result: makeroom.Result{Plans: all}}
-}
-
-func trouble(id string, dates ...makeroom.Meeting) makeroom.Trouble {
-	return makeroom.Trouble{Room: room(id), Dates: dates}
-}
-
-func noPlan(all ...makeroom.Trouble) makeroom.SeriesResult {
-	return makeroom.SeriesResult{Trouble: all}
-}
-
-// expectSeries expects just this result, with each plan's moves put in order of ID.
-func expectSeries(t *testing.T, campus makeroom.Campus, dates []makeroom.Meeting, want makeroom.SeriesResult, changes ...func(*makeroom.Options)) {
-	t.Helper()
-	options := makeroom.DefaultOptions()
-	for _, change := range changes {
-		change(&options)
-	}
-	var wantErr error
-	if len(want.Plans) == 0 && len(want.Gaps) > 0 {
-		wantErr = makeroom.ErrInconclusive
-	}
-
-	got, err := makeroom.FindSeriesPlans(context.Background(), campus, dates, options)
-	for _, plan := range got.Plans {
-		slices.SortFunc(plan.Moves, func(a, b makeroom.Move) int { return strings.Compare(a.Meeting.ID, b.Meeting.ID) })
-	}
-	if !errors.Is(err, wantErr) || !reflect.DeepEqual(got, want) {
-		t.Errorf("got %+v, %v\nwant %+v", got, err, want)
-	}
-}
 
 func TestSeriesHasOnePlanForEachRoom(t *testing.T) {
 	expectSeries(t, threeClasses(), classes, plans(planForA2, planForA1))
@@ -111,7 +66,7 @@ func TestRoomHasToSuitEveryDate(t *testing.T) {
 func TestBookingInTheWayOfSeveralDatesMovesOnce(t *testing.T) {
 	campus := threeClasses()
 	campus.suitable["Expo"] = "d1"
-	campus.meetings = map[string][]makeroom.Meeting{"a1": {longExpo}, "a2": {p1, q2}}
+	campus.meetings = bookings{"a1": {longExpo}, "a2": {p1, q2}}
 	second := planFor("a2", move(p1, "a2", "a3"), move(q2, "a2", "a3"))
 	expectSeries(t, campus, classes, plans(planFor("a1", move(longExpo, "a1", "d1")), second))
 
@@ -121,7 +76,7 @@ func TestBookingInTheWayOfSeveralDatesMovesOnce(t *testing.T) {
 
 func TestTroubleIsListedUnlessThereIsAGap(t *testing.T) {
 	campus := threeClasses()
-	campus.meetings = map[string][]makeroom.Meeting{"a1": {p1, pin(q2)}, "a2": {pin(r3)}}
+	campus.meetings = bookings{"a1": {p1, pin(q2)}, "a2": {pin(r3)}}
 	expectSeries(t, campus, classes, noPlan(trouble("a1", class2), trouble("a2", class3)))
 
 	campus.suitable["Exam"] = "a2"
@@ -135,7 +90,7 @@ func TestTroubleIsListedUnlessThereIsAGap(t *testing.T) {
 func TestDatesThatCompeteForARoomAtDifferentTimes(t *testing.T) {
 	campus := &fakeCampus{
 		suitable: map[string]string{"Class": "a1", "P": "a2", "Q": "a3", "Expo": "a3"},
-		meetings: map[string][]makeroom.Meeting{"a1": {p1, q2}, "a2": {longExpo}},
+		meetings: bookings{"a1": {p1, q2}, "a2": {longExpo}},
 	}
 	expectSeries(t, campus, classes, noPlan(trouble("a1")))
 
@@ -149,7 +104,7 @@ func TestTradeHasToKeepClearOfALaterDate(t *testing.T) {
 	p, q := meeting("P", 9, 11), meeting("Q", 10, 12)
 	campus := &fakeCampus{
 		suitable: map[string]string{"Class": "a1", "P": "a2", "Q": "a1"},
-		meetings: map[string][]makeroom.Meeting{"a1": {p}, "a2": {q}},
+		meetings: bookings{"a1": {p}, "a2": {q}},
 	}
 	expectSeries(t, campus, []makeroom.Meeting{meeting("Class", 9, 10), meeting("Class", 11, 12)}, noPlan(trouble("a1")))
 	expectSeries(t, campus, []makeroom.Meeting{meeting("Class", 9, 10), meeting("Class", 12, 13)},
@@ -200,7 +155,7 @@ func TestSeriesComesBackInTheEarliestDatesLocation(t *testing.T) {
 
 func TestSeriesThatRunsOutOfStepsKeepsItsWholePlans(t *testing.T) {
 	// In a1, thirteen meetings compete for twelve rooms. a2 needs as many moves, but they're easy.
-	campus := &fakeCampus{suitable: map[string]string{"Class": "a2 a1"}, meetings: map[string][]makeroom.Meeting{}}
+	campus := &fakeCampus{suitable: map[string]string{"Class": "a2 a1"}, meetings: bookings{}}
 	var moves []makeroom.Move
 	for _, id := range strings.Fields("a b c d e f g h i j k l m") {
 		campus.suitable["hard "+id], campus.suitable[id] = numberedRooms("b", 12), "c"+id
