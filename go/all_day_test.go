@@ -29,7 +29,7 @@ func TestEachHourStartsAChainOfThree(t *testing.T) {
 	for _, count := range []int{5, 10, 30} {
 		campus, _, _, _ := fourSizes(count)
 		options := makeroom.DefaultOptions()
-		expectAllDay(t, campus, options, times(5, "nA 24000")...)
+		expectAllDay(t, campus, options, times(5, "nA", rank{moves: 24})...)
 		options.MaxDepth = 2
 		expectAllDay(t, campus, options)
 	}
@@ -39,7 +39,7 @@ func TestHoursShareTheMoveOfOneLongMeeting(t *testing.T) {
 	t.Parallel()
 	campus, _, _, d := fourSizes(10)
 	campus.fillFrom(0, 8*60, "nB10", d)
-	for _, plan := range expectAllDay(t, campus, makeroom.DefaultOptions(), times(5, "nA 9000")...) {
+	for _, plan := range expectAllDay(t, campus, makeroom.DefaultOptions(), times(5, "nA", rank{moves: 9})...) {
 		for _, move := range plan.Moves {
 			if route := move.From.ID + ">" + move.To.ID; route != "nA>nB10" && !strings.HasPrefix(route, "nB10>nD") {
 				t.Errorf("got %+v", move)
@@ -71,7 +71,7 @@ func TestAllDayMeetingWhateverShapeTheChainsHave(t *testing.T) {
 			each.change(campus, b, c, d)
 			options := makeroom.DefaultOptions()
 			options.MaxDepth = 4
-			expectAllDay(t, campus, options, times(5, fmt.Sprint("nA ", each.moves*1000))...)
+			expectAllDay(t, campus, options, times(5, "nA", rank{moves: each.moves})...)
 		})
 	}
 }
@@ -120,7 +120,7 @@ func expectSameAsHourByHour(t *testing.T, buildings string) {
 		if len(result.Plans) == 0 {
 			return fmt.Sprint("no plan ", result.Gaps)
 		}
-		return fmt.Sprint(rankOf(result.Plans[0]), " ", result.Gaps)
+		return fmt.Sprintf("%+v %v", rankOf(result.Plans[0]), result.Gaps)
 	}
 
 	planCount := 0
@@ -157,7 +157,7 @@ func farEnd() *fakeCampus {
 
 func TestEveryChainEndsInAnotherBuilding(t *testing.T) {
 	t.Parallel()
-	expectAllDay(t, farEnd(), makeroom.DefaultOptions(), times(5, "nA 16008")...)
+	expectAllDay(t, farEnd(), makeroom.DefaultOptions(), times(5, "nA", rank{moves: 16, buildingChanges: 8})...)
 }
 
 func TestLaterRoomHasThePlanThatChangesNoBuilding(t *testing.T) {
@@ -167,9 +167,9 @@ func TestLaterRoomHasThePlanThatChangesNoBuilding(t *testing.T) {
 	campus.fill("sT", "sT sD")
 	campus.suitable["new"] = "nA sS"
 	for _, building := range []string{"s", ""} {
-		expectAllDay(t, campus, preferring(building, 5), append(times(1, "sS 16000"), times(4, "nA 16008")...)...)
+		expectAllDay(t, campus, preferring(building, 5), append(times(1, "sS", rank{moves: 16}), times(4, "nA", rank{moves: 16, buildingChanges: 8})...)...)
 	}
-	expectAllDay(t, campus, preferring("n", 5), times(5, "nA 16008")...)
+	expectAllDay(t, campus, preferring("n", 5), times(5, "nA", rank{moves: 16, buildingChanges: 8})...)
 }
 
 func TestAllDayMeetingIsAsEasyToRankAsItsHours(t *testing.T) {
@@ -185,7 +185,7 @@ func TestOneChainOfThousandsStaysInTheBuilding(t *testing.T) {
 	campus.fill(c, c+numberedRooms("sD", 20))
 	campus.fill("nB30", b+c)
 	campus.fill("nC30", d)
-	expectAllDay(t, campus, makeroom.DefaultOptions(), times(5, "nA 24000")...)
+	expectAllDay(t, campus, makeroom.DefaultOptions(), times(5, "nA", rank{moves: 24})...)
 }
 
 func TestTermOfAllDayMeetings(t *testing.T) {
@@ -194,7 +194,7 @@ func TestTermOfAllDayMeetings(t *testing.T) {
 	campus.fill(c, c+numberedRooms("sD", 20))
 	dates := campus.everyWeek(12)
 	result, err := makeroom.FindSeriesPlans(context.Background(), campus, dates, makeroom.DefaultOptions())
-	if err != nil || len(result.Gaps) > 0 || rankOf(result.Plans[0]) != 12*24_008 {
+	if err != nil || len(result.Gaps) > 0 || rankOf(result.Plans[0]) != (rank{moves: 12 * 24, buildingChanges: 12 * 8}) {
 		t.Fatalf("got %d plans, %v, %v", len(result.Plans), result.Gaps, err)
 	}
 

@@ -3,6 +3,7 @@
 package makeroom_test
 
 import (
+	"cmp"
 	"context"
 	"errors"
 	"fmt"
@@ -69,18 +70,32 @@ func described(plans []makeroom.Plan) (lines []string) {
 	return lines
 }
 
-// rankOf returns a number that orders plans by their moves, and then by their changes of building.
-func rankOf(plan makeroom.Plan) (rank int) {
+// rank is what orders plans if no building is preferred.
+type rank struct{ moves, buildingChanges int }
+
+func rankOf(plan makeroom.Plan) rank {
+	r := rank{moves: len(plan.Moves)}
 	for _, move := range plan.Moves {
-		rank += 1000
 		if move.From.Building != move.To.Building {
-			rank++
+			r.buildingChanges++
 		}
 	}
-	return rank
+	return r
 }
 
-func times(count int, plan string) []string { return slices.Repeat([]string{plan}, count) }
+func compareRanks(a, b rank) int {
+	return cmp.Or(cmp.Compare(a.moves, b.moves), cmp.Compare(a.buildingChanges, b.buildingChanges))
+}
+
+type roomRank struct {
+	room string
+	rank
+}
+
+// times stands for so many plans that tie, for one room.
+func times(count int, room string, r rank) []roomRank {
+	return slices.Repeat([]roomRank{{room, r}}, count)
+}
 
 // expectForTalk expects just these gaps and plans, and ErrInconclusive if there are no plans.
 func expectForTalk(t *testing.T, campus makeroom.Campus, gaps []error, plans ...makeroom.Plan) {
@@ -134,14 +149,14 @@ func expectSeries(t *testing.T, campus makeroom.Campus, dates []makeroom.Meeting
 	}
 }
 
-// expectAllDay expects different plans with no gap, each given as its room and rank, as in "nA 9000".
-func expectAllDay(t *testing.T, campus makeroom.Campus, options makeroom.Options, want ...string) []makeroom.Plan {
+// expectAllDay expects different plans with no gap.
+func expectAllDay(t *testing.T, campus makeroom.Campus, options makeroom.Options, want ...roomRank) []makeroom.Plan {
 	t.Helper()
 	result, err := makeroom.FindPlans(context.Background(), campus, allDay, options)
-	var got []string
+	var got []roomRank
 	different := map[string]bool{}
 	for _, plan := range result.Plans {
-		got = append(got, fmt.Sprint(plan.Room.ID, " ", rankOf(plan)))
+		got = append(got, roomRank{plan.Room.ID, rankOf(plan)})
 		moves := slices.SortedFunc(slices.Values(plan.Moves), func(a, b makeroom.Move) int { return strings.Compare(a.Meeting.ID, b.Meeting.ID) })
 		different[fmt.Sprint(plan.Room, moves)] = true
 	}
@@ -151,47 +166,38 @@ func expectAllDay(t *testing.T, campus makeroom.Campus, options makeroom.Options
 	return result.Plans
 }
 
-// dateByDate searches for each date alone. It returns the sum of their ranks, and those with no plan.
-func dateByDate(t *testing.T, campus makeroom.Campus, room makeroom.Room, dates []makeroom.Meeting) (rank int, lost []makeroom.Meeting) {
-	options := makeroom.DefaultOptions()
+// dateByDate works out what a series should get, by asking for each date alone in each room. That's
+// right if no booking leaves its day. It returns the ranks of the rooms' best plans in order, or the
+// trouble if there are none. It gives up, and isn't settled, if any of its searches has a gap.
+func dateByDate(campus makeroom.Campus, dates []makeroom.Meeting, options makeroom.Options) (ranks []rank, all []makeroom.Trouble, isSettled bool) {
 	options.MaxPlans = 1
-	for _, date := range dates {
-		result, err := makeroom.FindPlans(context.Background(), onlyIn{campus, room}, date, options)
-		switch {
-		case err != nil || len(result.Gaps) > 0:
-			t.Fatalf("got %+v, %v", result, err)
-		case len(result.Plans) == 0:
-			lost = append(lost, date)
-		default:
-			rank += rankOf(result.Plans[0])
-		}
-	}
-	return rank, lost
-}
-
-// askAlone returns one date's best plan in one room, if any, and whether that took few steps.
-func askAlone(campus makeroom.Campus, room makeroom.Room, date makeroom.Meeting, depth int) (best []makeroom.Plan, isEasy bool) {
-	options := makeroom.Options{MaxDepth: depth, MaxPlans: 1, MaxSteps: 1_000_000}
-	result, _ := makeroom.FindPlans(context.Background(), onlyIn{campus, room}, date, options)
-	return result.Plans, len(result.Gaps) == 0
-}
-
-// troubleDateByDate returns the trouble, and whether each room and date was easy to settle alone.
-func troubleDateByDate(campus makeroom.Campus, dates []makeroom.Meeting, depth int) (all []makeroom.Trouble, isEasy bool) {
 	rooms, _ := campus.SuitableRooms(context.Background(), dates[0])
 	slices.SortFunc(rooms, func(a, b makeroom.Room) int { return strings.Compare(a.ID, b.ID) })
 	for _, room := range rooms {
-		listed := makeroom.Trouble{Room: room}
+		var sum rank
+		var lost []makeroom.Meeting
 		for _, date := range dates {
-			best, isEasy := askAlone(campus, room, date, depth)
-			if !isEasy {
-				return nil, false
-			}
-			if len(best) == 0 {
-				listed.Dates = append(listed.Dates, date)
+			result, err := makeroom.FindPlans(context.Background(), onlyIn{campus, room}, date, options)
+			switch {
+			case err != nil || len(result.Gaps) > 0:
+				return nil, nil, false
+			case len(result.Plans) == 0:
+				lost = append(lost, date)
+			default:
+				best := rankOf(result.Plans[0])
+				sum.moves += best.moves
+				sum.buildingChanges += best.buildingChanges
 			}
 		}
-		all = append(all, listed)
+		all = append(all, makeroom.Trouble{Room: room, Dates: lost})
+		if len(lost) == 0 {
+			ranks = append(ranks, sum)
+		}
 	}
-	return all, true
+
+	if len(ranks) == 0 {
+		return nil, all, true
+	}
+	slices.SortFunc(ranks, compareRanks)
+	return ranks, nil, true
 }

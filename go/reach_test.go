@@ -44,7 +44,7 @@ func TestTroubleIsListedWheneverEachRoomAndDateIsEasyAlone(t *testing.T) {
 		campus.closeFor(dates[random.Intn(len(dates))])
 		options := makeroom.DefaultOptions()
 		options.MaxDepth = 2 + random.Intn(6)
-		want, isEasy := troubleDateByDate(campus, dates, options.MaxDepth)
+		_, want, isEasy := dateByDate(campus, dates, makeroom.Options{MaxDepth: options.MaxDepth, MaxSteps: 1_000_000})
 		if !isEasy {
 			continue
 		}
@@ -130,7 +130,7 @@ func TestHardRoomsCostNoOtherRoomItsBestPlan(t *testing.T) {
 		series, _ := makeroom.FindSeriesPlans(context.Background(), campus, []makeroom.Meeting{date}, options)
 		single, _ := makeroom.FindPlans(context.Background(), campus, date, options)
 		for _, plans := range [][]makeroom.Plan{series.Plans, single.Plans} {
-			if len(plans) == 0 || plans[0].Room.ID != easy || rankOf(plans[0]) != 13_000 {
+			if len(plans) == 0 || plans[0].Room.ID != easy || rankOf(plans[0]) != (rank{moves: 13}) {
 				t.Errorf("seed %d: got %v", seed, described(plans))
 			}
 		}

@@ -5,7 +5,6 @@ import (
 	"fmt"
 	"reflect"
 	"slices"
-	"strings"
 	"testing"
 	"time"
 
@@ -31,24 +30,15 @@ func TestWeeksAgreeWithSearchingDateByDate(t *testing.T) {
 	listCount := 0
 	for seed := range 12 {
 		campus, dates := newTerm(seed, 12, 48, []int{70, 85}[seed/roomSizes])
-		rooms, _ := campus.SuitableRooms(context.Background(), dates[0])
-		slices.SortFunc(rooms, func(a, b makeroom.Room) int { return strings.Compare(a.ID, b.ID) })
-		var wantRanks, ranks []int
-		var wantTrouble []makeroom.Trouble
-		for _, room := range rooms {
-			rank, lost := dateByDate(t, campus, room, dates)
-			wantTrouble = append(wantTrouble, makeroom.Trouble{Room: room, Dates: lost})
-			if len(lost) == 0 {
-				wantRanks = append(wantRanks, rank)
-			}
+		wantRanks, wantTrouble, isSettled := dateByDate(campus, dates, makeroom.DefaultOptions())
+		if !isSettled {
+			t.Fatalf("seed %d: a date that was asked for alone had a gap", seed)
 		}
-		slices.Sort(wantRanks)
-		if len(wantRanks) > 0 {
-			wantTrouble = nil
-		} else {
+		if len(wantRanks) == 0 {
 			listCount++
 		}
 
+		var ranks []rank
 		result, err := makeroom.FindSeriesPlans(context.Background(), campus, dates, makeroom.DefaultOptions())
 		for _, plan := range result.Plans {
 			ranks = append(ranks, rankOf(plan))
