@@ -28,10 +28,8 @@ func TestEachHourStartsAChainOfThree(t *testing.T) {
 	t.Parallel()
 	for _, count := range []int{5, 10, 30} {
 		campus, _, _, _ := fourSizes(count)
-		options := makeroom.DefaultOptions()
-		expectAllDay(t, campus, options, times(5, "nA", rank{moves: 24})...)
-		options.MaxDepth = 2
-		expectAllDay(t, campus, options)
+		expect(t, ask(campus, allDay), ranked(times(5, "nA", rank{moves: 24})))
+		expect(t, ask(campus, allDay, maxDepth(2)), noPlan())
 	}
 }
 
@@ -39,7 +37,9 @@ func TestHoursShareTheMoveOfOneLongMeeting(t *testing.T) {
 	t.Parallel()
 	campus, _, _, d := fourSizes(10)
 	campus.fillFrom(0, 8*60, "nB10", d)
-	for _, plan := range expectAllDay(t, campus, makeroom.DefaultOptions(), times(5, "nA", rank{moves: 9})...) {
+	got := ask(campus, allDay)
+	expect(t, got, ranked(times(5, "nA", rank{moves: 9})))
+	for _, plan := range got.Plans {
 		for _, move := range plan.Moves {
 			if route := move.From.ID + ">" + move.To.ID; route != "nA>nB10" && !strings.HasPrefix(route, "nB10>nD") {
 				t.Errorf("got %+v", move)
@@ -69,9 +69,7 @@ func TestAllDayMeetingWhateverShapeTheChainsHave(t *testing.T) {
 		t.Run(name, func(t *testing.T) {
 			campus, b, c, d := fourSizes(10)
 			each.change(campus, b, c, d)
-			options := makeroom.DefaultOptions()
-			options.MaxDepth = 4
-			expectAllDay(t, campus, options, times(5, "nA", rank{moves: each.moves})...)
+			expect(t, ask(campus, allDay, maxDepth(4)), ranked(times(5, "nA", rank{moves: each.moves})))
 		})
 	}
 }
@@ -157,7 +155,7 @@ func farEnd() *fakeCampus {
 
 func TestEveryChainEndsInAnotherBuilding(t *testing.T) {
 	t.Parallel()
-	expectAllDay(t, farEnd(), makeroom.DefaultOptions(), times(5, "nA", rank{moves: 16, buildingChanges: 8})...)
+	expect(t, ask(farEnd(), allDay), ranked(times(5, "nA", rank{moves: 16, buildingChanges: 8})))
 }
 
 func TestLaterRoomHasThePlanThatChangesNoBuilding(t *testing.T) {
@@ -167,9 +165,10 @@ func TestLaterRoomHasThePlanThatChangesNoBuilding(t *testing.T) {
 	campus.fill("sT", "sT sD")
 	campus.suitable["new"] = "nA sS"
 	for _, building := range []string{"s", ""} {
-		expectAllDay(t, campus, preferring(building, 5), append(times(1, "sS", rank{moves: 16}), times(4, "nA", rank{moves: 16, buildingChanges: 8})...)...)
+		expect(t, ask(campus, allDay, preferring(building)),
+			ranked(times(1, "sS", rank{moves: 16}), times(4, "nA", rank{moves: 16, buildingChanges: 8})))
 	}
-	expectAllDay(t, campus, preferring("n", 5), times(5, "nA", rank{moves: 16, buildingChanges: 8})...)
+	expect(t, ask(campus, allDay, preferring("n")), ranked(times(5, "nA", rank{moves: 16, buildingChanges: 8})))
 }
 
 func TestAllDayMeetingIsAsEasyToRankAsItsHours(t *testing.T) {
@@ -185,7 +184,7 @@ func TestOneChainOfThousandsStaysInTheBuilding(t *testing.T) {
 	campus.fill(c, c+numberedRooms("sD", 20))
 	campus.fill("nB30", b+c)
 	campus.fill("nC30", d)
-	expectAllDay(t, campus, makeroom.DefaultOptions(), times(5, "nA", rank{moves: 24})...)
+	expect(t, ask(campus, allDay), ranked(times(5, "nA", rank{moves: 24})))
 }
 
 func TestTermOfAllDayMeetings(t *testing.T) {
@@ -204,5 +203,5 @@ func TestTermOfAllDayMeetings(t *testing.T) {
 	for _, id := range strings.Fields(numberedRooms("sD", 20)) {
 		campus.meetings[id] = []makeroom.Meeting{lastHour}
 	}
-	expectSeries(t, campus, dates, noPlan(trouble("nA", dates[11])))
+	expect(t, askSeries(campus, dates), noPlan(trouble("nA", dates[11])))
 }

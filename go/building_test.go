@@ -3,8 +3,6 @@ package makeroom_test
 import (
 	"context"
 	"errors"
-	"reflect"
-	"slices"
 	"strings"
 	"testing"
 
@@ -37,61 +35,58 @@ var (
 
 func TestFreeRoomInThePreferredBuildingComesFirst(t *testing.T) {
 	campus := twoBuildings(nil)
-	expectTalk(t, campus, preferring("South", 5), "C", "A")
-	expectTalk(t, campus, preferring("South", 1), "C")
-	expectTalk(t, campus, makeroom.DefaultOptions(), "A", "C")
+	expect(t, ask(campus, talk, preferring("South")), describedAs("C", "A"))
+	expect(t, ask(campus, talk, preferring("South"), maxPlans(1)), describedAs("C"))
+	expect(t, ask(campus, talk), describedAs("A", "C"))
 }
 
 func TestPreferenceOutweighsChangesOfBuilding(t *testing.T) {
 	campus := twoBuildings(bookings{"A": {p1}, "C": {q1}})
-	expectTalk(t, campus, preferring("South", 5), "C Q>B", "A P>B")
-	expectTalk(t, campus, makeroom.DefaultOptions(), "A P>B", "C Q>B")
+	expect(t, ask(campus, talk, preferring("South")), describedAs("C Q>B", "A P>B"))
+	expect(t, ask(campus, talk), describedAs("A P>B", "C Q>B"))
 
 	campus.suitable["Talk"], campus.meetings["D"] = "A C D", []makeroom.Meeting{r1}
-	expectTalk(t, campus, preferring("South", 5), "D R>E", "C Q>B", "A P>B")
-	expectTalk(t, campus, preferring("South", 2), "D R>E", "C Q>B")
+	expect(t, ask(campus, talk, preferring("South")), describedAs("D R>E", "C Q>B", "A P>B"))
+	expect(t, ask(campus, talk, preferring("South"), maxPlans(2)), describedAs("D R>E", "C Q>B"))
 }
 
 // This is rule 7 of NOTES.md, which no preference overrides.
 func TestFewerMovesOutweighThePreference(t *testing.T) {
 	campus := twoBuildings(bookings{"C": {q1}})
-	expectTalk(t, campus, preferring("South", 5), "A", "C Q>B")
-	expectTalk(t, campus, preferring("South", 1), "A")
-	expectTalks(t, campus, preferring("South", 5), "A", "C Q>B")
-	expectTalks(t, campus, preferring("South", 1), "A")
+	expect(t, ask(campus, talk, preferring("South")), describedAs("A", "C Q>B"))
+	expect(t, ask(campus, talk, preferring("South"), maxPlans(1)), describedAs("A"))
+	expect(t, askSeries(campus, talks, preferring("South")), describedAs("A", "C Q>B"))
+	expect(t, askSeries(campus, talks, preferring("South"), maxPlans(1)), describedAs("A"))
 }
 
 func TestMovedMeetingStillPrefersItsOwnBuilding(t *testing.T) {
 	campus := twoBuildings(bookings{"A": {p1}})
 	campus.suitable["Talk"], campus.suitable["P"] = "A", "B C"
-	expectTalk(t, campus, preferring("South", 5), "A P>B", "A P>C")
-	expectTalks(t, campus, preferring("South", 5), "A P>B")
+	expect(t, ask(campus, talk, preferring("South")), describedAs("A P>B", "A P>C"))
+	expect(t, askSeries(campus, talks, preferring("South")), describedAs("A P>B"))
 }
 
 func TestOtherBuildingsAreAFallback(t *testing.T) {
-	expectTalk(t, twoBuildings(bookings{"C": {pin(q1)}}), preferring("South", 5), "A")
+	expect(t, ask(twoBuildings(bookings{"C": {pin(q1)}}), talk, preferring("South")), describedAs("A"))
 
 	campus := twoBuildings(nil)
 	spoilReads(campus.fakeCampus, "C", isDown)
-	got, err := makeroom.FindPlans(context.Background(), campus, talk, preferring("South", 5))
-	if err != nil || !slices.Equal(described(got.Plans), []string{"A"}) || !reflect.DeepEqual(got.Gaps, gap("C", errDown)) {
-		t.Errorf("got %+v, %v", got, err)
-	}
+	expect(t, ask(campus, talk, preferring("South")), describedAs("A").withGaps(gap("C", errDown)))
 }
 
 func TestBuildingHasToMatchExactly(t *testing.T) {
 	for _, building := range []string{"West", "south", "Sout", "South ", "South\x00"} {
-		expectTalk(t, twoBuildings(nil), preferring(building, 5), "A", "C")
-		expectTalks(t, twoBuildings(nil), preferring(building, 5), "A", "C")
+		expect(t, ask(twoBuildings(nil), talk, preferring(building)), describedAs("A", "C"))
+		expect(t, askSeries(twoBuildings(nil), talks, preferring(building)), describedAs("A", "C"))
 	}
 }
 
 // Any callback would panic, since there's no campus.
 func TestBuildingHasToBeUTF8(t *testing.T) {
-	if _, err := makeroom.FindPlans(context.Background(), nil, talk, preferring("\xff", 5)); !errors.Is(err, makeroom.ErrInvalid) {
+	if err := ask(nil, talk, preferring("\xff")).err; !errors.Is(err, makeroom.ErrInvalid) {
 		t.Errorf("got %v", err)
 	}
-	if _, err := makeroom.FindSeriesPlans(context.Background(), nil, talks, preferring("\xff", 5)); !errors.Is(err, makeroom.ErrInvalid) {
+	if err := askSeries(nil, talks, preferring("\xff")).err; !errors.Is(err, makeroom.ErrInvalid) {
 		t.Errorf("a series got %v", err)
 	}
 }
@@ -99,10 +94,11 @@ func TestBuildingHasToBeUTF8(t *testing.T) {
 func TestSeriesPrefersABuilding(t *testing.T) {
 	campus := twoBuildings(nil)
 	campus.suitable["Talk"] = "A B C"
-	expectTalks(t, campus, preferring("South", 5), "C", "A", "B")
-	expectTalks(t, campus, preferring("South", 1), "C")
+	expect(t, askSeries(campus, talks, preferring("South")), describedAs("C", "A", "B"))
+	expect(t, askSeries(campus, talks, preferring("South"), maxPlans(1)), describedAs("C"))
 
-	expectTalks(t, twoBuildings(bookings{"A": {p1}, "C": {q2}}), preferring("South", 5), "C Q>B", "A P>B")
+	expect(t, askSeries(twoBuildings(bookings{"A": {p1}, "C": {q2}}), talks, preferring("South")),
+		describedAs("C Q>B", "A P>B"))
 }
 
 func TestPreferenceLeavesTheTroubleAsItWas(t *testing.T) {
@@ -111,7 +107,7 @@ func TestPreferenceLeavesTheTroubleAsItWas(t *testing.T) {
 		makeroom.Trouble{Room: makeroom.Room{ID: "C", Building: "South"}, Dates: talks[1:]},
 	)
 	campus := twoBuildings(bookings{"A": {pin(p1)}, "C": {pin(q2)}})
-	expectSeries(t, campus, talks, want, func(o *makeroom.Options) { o.PreferredBuilding = "South" })
+	expect(t, askSeries(campus, talks, preferring("South")), want)
 }
 
 // This takes minutes if the name is copied for each date in each room.
@@ -124,7 +120,7 @@ func TestHugeNameDoesNotSlowASeries(t *testing.T) {
 
 	ctx, cancel := context.WithTimeout(context.Background(), patience)
 	defer cancel()
-	got, err := makeroom.FindSeriesPlans(ctx, campus, dates, preferring(strings.Repeat("x", 50<<20), 5))
+	got, err := makeroom.FindSeriesPlans(ctx, campus, dates, defaultsWith(preferring(strings.Repeat("x", 50<<20))))
 	if err != nil || len(got.Plans) != 5 {
 		t.Errorf("got %d plans, %v", len(got.Plans), err)
 	}

@@ -101,19 +101,18 @@ func TestNoPlanWithAGapIsInconclusive(t *testing.T) {
 }
 
 func TestInvalidRequests(t *testing.T) {
-	refuse := func(m makeroom.Meeting, change func(*makeroom.Options)) {
-		options := makeroom.DefaultOptions()
-		change(&options)
+	refuse := func(m makeroom.Meeting, with ...option) {
+		options := defaultsWith(with...)
 		if _, err := makeroom.FindPlans(context.Background(), smallCampus(), m, options); !errors.Is(err, makeroom.ErrInvalid) {
 			t.Errorf("%+v with %+v: got %v", m, options, err)
 		}
 	}
 	for _, m := range []makeroom.Meeting{meeting("new", 9, 9), meeting("new", 9, 8), meeting("\xff", 9, 10)} {
-		refuse(m, func(*makeroom.Options) {})
+		refuse(m)
 	}
-	refuse(meeting("new", 9, 10), func(o *makeroom.Options) { o.MaxDepth = -1 })
-	refuse(meeting("new", 9, 10), func(o *makeroom.Options) { o.MaxPlans = 0 })
-	refuse(meeting("new", 9, 10), func(o *makeroom.Options) { o.MaxSteps = 0 })
+	refuse(meeting("new", 9, 10), maxDepth(-1))
+	refuse(meeting("new", 9, 10), maxPlans(0))
+	refuse(meeting("new", 9, 10), maxSteps(0))
 }
 
 func TestRunningOutOfStepsIsInconclusive(t *testing.T) {

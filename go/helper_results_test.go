@@ -16,17 +16,109 @@ import (
 	"makeroom"
 )
 
-// These searches take a few seconds at most. Work that the steps don't count makes them take minutes.
+// The searches that are given this long take a few seconds at most. Work that the steps don't count
+// makes them take minutes.
 const patience = 30 * time.Second
 
-func preferring(building string, maxPlans int) makeroom.Options {
+// option changes one of the default options.
+type option func(*makeroom.Options)
+
+func maxDepth(depth int) option { return func(o *makeroom.Options) { o.MaxDepth = depth } }
+func maxPlans(count int) option { return func(o *makeroom.Options) { o.MaxPlans = count } }
+func maxSteps(count int) option { return func(o *makeroom.Options) { o.MaxSteps = count } }
+
+func preferring(building string) option {
+	return func(o *makeroom.Options) { o.PreferredBuilding = building }
+}
+
+func defaultsWith(with ...option) makeroom.Options {
 	options := makeroom.DefaultOptions()
-	options.PreferredBuilding, options.MaxPlans = building, maxPlans
+	for _, change := range with {
+		change(&options)
+	}
 	return options
 }
 
+// outcome is all that either kind of search returned.
+type outcome struct {
+	makeroom.SeriesResult
+	err error
+}
+
+func ask(campus makeroom.Campus, request makeroom.Meeting, with ...option) outcome {
+	result, err := makeroom.FindPlans(context.Background(), campus, request, defaultsWith(with...))
+	return outcome{makeroom.SeriesResult{Result: result}, err}
+}
+
+func askSeries(campus makeroom.Campus, dates []makeroom.Meeting, with ...option) outcome {
+	result, err := makeroom.FindSeriesPlans(context.Background(), campus, dates, defaultsWith(with...))
+	return outcome{result, err}
+}
+
+// find asks for the new meeting of smallCampus.
 func find(campus makeroom.Campus) (makeroom.Result, error) {
-	return makeroom.FindPlans(context.Background(), campus, meeting("new", 9, 10), makeroom.DefaultOptions())
+	got := ask(campus, meeting("new", 9, 10))
+	return got.Result, got.err
+}
+
+// wanted is what a search should return. It comes from plans, describedAs, ranked or noPlan, which
+// differ in how much they say of each plan.
+type wanted struct {
+	view    func([]makeroom.Plan) any
+	plans   any // As view gives them.
+	gaps    []error
+	trouble []makeroom.Trouble
+}
+
+func plans(all ...makeroom.Plan) wanted {
+	return wanted{view: func(got []makeroom.Plan) any { return got }, plans: all}
+}
+
+func describedAs(lines ...string) wanted {
+	return wanted{view: func(got []makeroom.Plan) any { return described(got) }, plans: lines}
+}
+
+func ranked(ties ...[]roomRank) wanted {
+	return wanted{view: func(got []makeroom.Plan) any { return roomRanks(got) }, plans: slices.Concat(ties...)}
+}
+
+func noPlan(all ...makeroom.Trouble) wanted {
+	want := plans()
+	want.trouble = all
+	return want
+}
+
+func (w wanted) withGaps(gaps ...error) wanted {
+	w.gaps = gaps
+	return w
+}
+
+// expect expects just these plans, gaps and trouble, and no plan twice. It expects ErrInconclusive
+// if there's a gap and no plan, and otherwise no error. It first puts each plan's moves in order of ID.
+func expect(t *testing.T, got outcome, want wanted) {
+	t.Helper()
+	different := map[string]bool{}
+	for _, plan := range got.Plans {
+		slices.SortFunc(plan.Moves, func(a, b makeroom.Move) int { return strings.Compare(a.Meeting.ID, b.Meeting.ID) })
+		different[fmt.Sprint(plan.Room, plan.Moves)] = true
+	}
+	if seen := want.view(got.Plans); !reflect.DeepEqual(seen, want.plans) || len(different) != len(got.Plans) {
+		t.Errorf("got the plans %+v, of which %d differ\nwant %+v", seen, len(different), want.plans)
+	}
+	if !reflect.DeepEqual(got.Gaps, want.gaps) {
+		t.Errorf("got the gaps %v, want %v", got.Gaps, want.gaps)
+	}
+	if !reflect.DeepEqual(got.Trouble, want.trouble) {
+		t.Errorf("got the trouble %+v\nwant %+v", got.Trouble, want.trouble)
+	}
+
+	var wantErr error
+	if len(got.Plans) == 0 && len(want.gaps) > 0 {
+		wantErr = makeroom.ErrInconclusive
+	}
+	if !errors.Is(got.err, wantErr) {
+		t.Errorf("got the error %v, want %v", got.err, wantErr)
+	}
 }
 
 func move(moved makeroom.Meeting, from, to string) makeroom.Move {
@@ -42,20 +134,10 @@ func planFor(id string, moves ...makeroom.Move) makeroom.Plan {
 	return plan
 }
 
-func gap(id string, cause error) []error {
-	return []error{&makeroom.CalendarError{Room: id, Err: cause}}
-}
-
-func plans(all ...makeroom.Plan) makeroom.SeriesResult {
-	return makeroom.SeriesResult{Result: makeroom.Result{Plans: all}}
-}
+func gap(id string, cause error) error { return &makeroom.CalendarError{Room: id, Err: cause} }
 
 func trouble(id string, dates ...makeroom.Meeting) makeroom.Trouble {
 	return makeroom.Trouble{Room: room(id), Dates: dates}
-}
-
-func noPlan(all ...makeroom.Trouble) makeroom.SeriesResult {
-	return makeroom.SeriesResult{Trouble: all}
 }
 
 // described gives each plan as its room and then its moves, as in "C Q>B".
@@ -92,78 +174,16 @@ type roomRank struct {
 	rank
 }
 
+func roomRanks(all []makeroom.Plan) (ranks []roomRank) {
+	for _, plan := range all {
+		ranks = append(ranks, roomRank{plan.Room.ID, rankOf(plan)})
+	}
+	return ranks
+}
+
 // times stands for so many plans that tie, for one room.
 func times(count int, room string, r rank) []roomRank {
 	return slices.Repeat([]roomRank{{room, r}}, count)
-}
-
-// expectForTalk expects just these gaps and plans, and ErrInconclusive if there are no plans.
-func expectForTalk(t *testing.T, campus makeroom.Campus, gaps []error, plans ...makeroom.Plan) {
-	t.Helper()
-	var wantErr error
-	if len(plans) == 0 {
-		wantErr = makeroom.ErrInconclusive
-	}
-	got, err := makeroom.FindPlans(context.Background(), campus, talk, makeroom.DefaultOptions())
-	if !errors.Is(err, wantErr) || !reflect.DeepEqual(got, makeroom.Result{Plans: plans, Gaps: gaps}) {
-		t.Errorf("got %+v, %v", got, err)
-	}
-}
-
-// expectTalk expects just these plans for Talk, with no gap and no error.
-func expectTalk(t *testing.T, campus makeroom.Campus, options makeroom.Options, want ...string) {
-	t.Helper()
-	got, err := makeroom.FindPlans(context.Background(), campus, talk, options)
-	if err != nil || len(got.Gaps) > 0 || !slices.Equal(described(got.Plans), want) {
-		t.Errorf("got %q, %v, %v, want %q", described(got.Plans), got.Gaps, err, want)
-	}
-}
-
-// expectTalks is like expectTalk, for the series.
-func expectTalks(t *testing.T, campus makeroom.Campus, options makeroom.Options, want ...string) {
-	t.Helper()
-	got, err := makeroom.FindSeriesPlans(context.Background(), campus, talks, options)
-	if err != nil || len(got.Gaps) > 0 || !slices.Equal(described(got.Plans), want) {
-		t.Errorf("got %q, %v, %v, want %q", described(got.Plans), got.Gaps, err, want)
-	}
-}
-
-// expectSeries expects just this result, with each plan's moves put in order of ID.
-func expectSeries(t *testing.T, campus makeroom.Campus, dates []makeroom.Meeting, want makeroom.SeriesResult, changes ...func(*makeroom.Options)) {
-	t.Helper()
-	options := makeroom.DefaultOptions()
-	for _, change := range changes {
-		change(&options)
-	}
-	var wantErr error
-	if len(want.Plans) == 0 && len(want.Gaps) > 0 {
-		wantErr = makeroom.ErrInconclusive
-	}
-
-	got, err := makeroom.FindSeriesPlans(context.Background(), campus, dates, options)
-	for _, plan := range got.Plans {
-		slices.SortFunc(plan.Moves, func(a, b makeroom.Move) int { return strings.Compare(a.Meeting.ID, b.Meeting.ID) })
-	}
-	if !errors.Is(err, wantErr) || !reflect.DeepEqual(got, want) {
-		t.Errorf("got %+v, %v\nwant %+v", got, err, want)
-	}
-}
-
-// expectAllDay expects different plans with no gap.
-func expectAllDay(t *testing.T, campus makeroom.Campus, options makeroom.Options, want ...roomRank) []makeroom.Plan {
-	t.Helper()
-	result, err := makeroom.FindPlans(context.Background(), campus, allDay, options)
-	var got []roomRank
-	different := map[string]bool{}
-	for _, plan := range result.Plans {
-		got = append(got, roomRank{plan.Room.ID, rankOf(plan)})
-		moves := slices.SortedFunc(slices.Values(plan.Moves), func(a, b makeroom.Move) int { return strings.Compare(a.Meeting.ID, b.Meeting.ID) })
-		different[fmt.Sprint(plan.Room, moves)] = true
-	}
-	if err != nil || len(result.Gaps) > 0 || !slices.Equal(got, want) || len(different) != len(got) {
-		t.Errorf("got %v, %v, %v, want %v", got, result.Gaps, err, want)
-	}
-	return result.Plans
 }
 
 // dateByDate works out what a series should get, by asking for each date alone in each room. That's

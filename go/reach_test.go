@@ -66,9 +66,9 @@ func TestSeriesFindsTheRoomThatIsEasyToFree(t *testing.T) {
 		seed, weeks, rooms, moves int
 		want                      string
 	}{{19, 1, 90, 10, "c80"}, {173, 2, 120, 15, "g119"}} {
-		for _, maxPlans := range []int{1, 5} {
+		for _, count := range []int{1, 5} {
 			campus, dates := newLongTerm(each.seed, each.weeks, each.rooms, 93, 8)
-			result, err := makeroom.FindSeriesPlans(context.Background(), campus, dates, preferring("", maxPlans))
+			result, err := makeroom.FindSeriesPlans(context.Background(), campus, dates, defaultsWith(maxPlans(count)))
 			if err != nil || result.Plans[0].Room.ID != each.want || len(result.Plans[0].Moves) != each.moves {
 				t.Fatalf("%+v: got %v, %v", each, described(result.Plans), err)
 			}

@@ -25,7 +25,7 @@ func freeAndBusy(booked makeroom.Meeting) *fakeCampus {
 
 func TestFreeRoomOutlastsARefusedRead(t *testing.T) {
 	campus := refusing{freeAndBusy(expo), 24 * time.Hour}
-	expectForTalk(t, campus, gap("a1", errTooLong), planFor("a1"))
+	expect(t, ask(campus, talk), plans(planFor("a1")).withGaps(gap("a1", errTooLong)))
 
 	options := makeroom.DefaultOptions()
 	options.MaxPlans = 1
@@ -37,12 +37,12 @@ func TestFreeRoomOutlastsARefusedRead(t *testing.T) {
 
 func TestFreeRoomOutlastsGoingDown(t *testing.T) {
 	campus := spoilReads(freeAndBusy(meeting("Workshop", 9, 12)), "a1", answers, isDown)
-	expectForTalk(t, campus, gap("a1", errDown), planFor("a1"))
+	expect(t, ask(campus, talk), plans(planFor("a1")).withGaps(gap("a1", errDown)))
 }
 
 func TestFreeRoomIsLostIfItChanges(t *testing.T) {
 	campus := spoilReads(freeAndBusy(meeting("Workshop", 9, 12)), "a1", answers, changes)
-	expectForTalk(t, campus, gap("a1", makeroom.ErrChanged))
+	expect(t, ask(campus, talk), noPlan().withGaps(gap("a1", makeroom.ErrChanged)))
 }
 
 // expoAndSeminar has Expo in a1, which also suits a4, and Seminar in a2, which also suits a3.
@@ -56,17 +56,17 @@ func expoAndSeminar(talkRooms string) *fakeCampus {
 func TestShortMeetingMovesThoughALongOneCannot(t *testing.T) {
 	for _, talkRooms := range []string{"a1 a2", "a2 a1"} {
 		campus := refusing{expoAndSeminar(talkRooms), 24 * time.Hour}
-		expectForTalk(t, campus, gap("a4", errTooLong), planFor("a2", move(seminar, "a2", "a3")))
+		expect(t, ask(campus, talk), plans(planFor("a2", move(seminar, "a2", "a3"))).withGaps(gap("a4", errTooLong)))
 	}
 }
 
 func TestLongMeetingMovesIfItsTimeCanBeRead(t *testing.T) {
-	expectForTalk(t, expoAndSeminar("a1 a2"), nil,
-		planFor("a1", move(expo, "a1", "a4")), planFor("a2", move(seminar, "a2", "a3")))
+	expect(t, ask(expoAndSeminar("a1 a2"), talk),
+		plans(planFor("a1", move(expo, "a1", "a4")), planFor("a2", move(seminar, "a2", "a3"))))
 }
 
 func TestOnlyALongMeetingInTheWayIsInconclusive(t *testing.T) {
-	expectForTalk(t, refusing{expoAndSeminar("a1"), 24 * time.Hour}, gap("a4", errTooLong))
+	expect(t, ask(refusing{expoAndSeminar("a1"), 24 * time.Hour}, talk), noPlan().withGaps(gap("a4", errTooLong)))
 }
 
 func TestRoomThatRefusedATermIsReadForACourse(t *testing.T) {
@@ -76,7 +76,7 @@ func TestRoomThatRefusedATermIsReadForACourse(t *testing.T) {
 			suitable: map[string]string{"Talk": talkRooms, "Term": "a1 a3", "Course": "a2 a3"},
 			meetings: bookings{"a1": {term}, "a2": {course}},
 		}, 31 * 24 * time.Hour}
-		expectForTalk(t, campus, gap("a3", errTooLong), planFor("a2", move(course, "a2", "a3")))
+		expect(t, ask(campus, talk), plans(planFor("a2", move(course, "a2", "a3"))).withGaps(gap("a3", errTooLong)))
 	}
 }
 
@@ -86,7 +86,7 @@ func TestRoomThatIsDownIsReadOnce(t *testing.T) {
 		meetings: bookings{"a1": {meeting("early", 9, 11)}, "a2": {meeting("late", 10, 12)}},
 	}, 0
 	spoilReads(campus, "a3", func(*makeroom.Calendar) error { reads++; return errDown })
-	expectForTalk(t, campus, gap("a3", errDown))
+	expect(t, ask(campus, talk), noPlan().withGaps(gap("a3", errDown)))
 	if reads != 1 {
 		t.Errorf("it was read %d times", reads)
 	}

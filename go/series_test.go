@@ -34,13 +34,13 @@ var (
 )
 
 func TestSeriesHasOnePlanForEachRoom(t *testing.T) {
-	expectSeries(t, threeClasses(), classes, plans(planForA2, planForA1))
-	expectSeries(t, threeClasses(), []makeroom.Meeting{class3, class2, class1}, plans(planForA2, planForA1))
-	expectSeries(t, threeClasses(), classes, plans(planForA2), func(o *makeroom.Options) { o.MaxPlans = 1 })
+	expect(t, askSeries(threeClasses(), classes), plans(planForA2, planForA1))
+	expect(t, askSeries(threeClasses(), []makeroom.Meeting{class3, class2, class1}), plans(planForA2, planForA1))
+	expect(t, askSeries(threeClasses(), classes, maxPlans(1)), plans(planForA2))
 }
 
 func TestSeriesIsReadADayAtATime(t *testing.T) {
-	expectSeries(t, refusing{threeClasses(), 24 * time.Hour}, classes, plans(planForA2, planForA1))
+	expect(t, askSeries(refusing{threeClasses(), 24 * time.Hour}, classes), plans(planForA2, planForA1))
 
 	reads := 0
 	campus := spoilReads(threeClasses(), "a2", func(c *makeroom.Calendar) error {
@@ -48,19 +48,18 @@ func TestSeriesIsReadADayAtATime(t *testing.T) {
 		c.Version = fmt.Sprint(reads)
 		return nil
 	})
-	want := plans(planForA1)
-	want.Gaps = gap("a2", makeroom.ErrChanged)
-	expectSeries(t, refusing{campus, 24 * time.Hour}, classes, want)
+	want := plans(planForA1).withGaps(gap("a2", makeroom.ErrChanged))
+	expect(t, askSeries(refusing{campus, 24 * time.Hour}, classes), want)
 }
 
 func TestSeriesOfOneDate(t *testing.T) {
-	expectSeries(t, threeClasses(), classes[:1], plans(planFor("a2"), planFor("a1", move(p1, "a1", "a3"))))
+	expect(t, askSeries(threeClasses(), classes[:1]), plans(planFor("a2"), planFor("a1", move(p1, "a1", "a3"))))
 }
 
 func TestRoomHasToSuitEveryDate(t *testing.T) {
 	campus := threeClasses()
 	campus.suitable["Exam"] = "a1"
-	expectSeries(t, campus, []makeroom.Meeting{class1, class2, exam3}, plans(planForA1))
+	expect(t, askSeries(campus, []makeroom.Meeting{class1, class2, exam3}), plans(planForA1))
 }
 
 func TestBookingInTheWayOfSeveralDatesMovesOnce(t *testing.T) {
@@ -68,23 +67,22 @@ func TestBookingInTheWayOfSeveralDatesMovesOnce(t *testing.T) {
 	campus.suitable["Expo"] = "d1"
 	campus.meetings = bookings{"a1": {longExpo}, "a2": {p1, q2}}
 	second := planFor("a2", move(p1, "a2", "a3"), move(q2, "a2", "a3"))
-	expectSeries(t, campus, classes, plans(planFor("a1", move(longExpo, "a1", "d1")), second))
+	expect(t, askSeries(campus, classes), plans(planFor("a1", move(longExpo, "a1", "d1")), second))
 
 	campus.meetings["d1"] = []makeroom.Meeting{pin(meeting("Board", 9*24+10, 9*24+11))}
-	expectSeries(t, campus, classes, plans(second))
+	expect(t, askSeries(campus, classes), plans(second))
 }
 
 func TestTroubleIsListedUnlessThereIsAGap(t *testing.T) {
 	campus := threeClasses()
 	campus.meetings = bookings{"a1": {p1, pin(q2)}, "a2": {pin(r3)}}
-	expectSeries(t, campus, classes, noPlan(trouble("a1", class2), trouble("a2", class3)))
+	expect(t, askSeries(campus, classes), noPlan(trouble("a1", class2), trouble("a2", class3)))
 
 	campus.suitable["Exam"] = "a2"
-	expectSeries(t, campus, []makeroom.Meeting{class1, class2, exam3},
+	expect(t, askSeries(campus, []makeroom.Meeting{class1, class2, exam3}),
 		noPlan(trouble("a1", class2, exam3), trouble("a2", exam3)))
 
-	inconclusive := makeroom.SeriesResult{Result: makeroom.Result{Gaps: gap("a2", errDown)}}
-	expectSeries(t, spoilReads(campus, "a2", isDown), classes, inconclusive)
+	expect(t, askSeries(spoilReads(campus, "a2", isDown), classes), noPlan().withGaps(gap("a2", errDown)))
 }
 
 func TestDatesThatCompeteForARoomAtDifferentTimes(t *testing.T) {
@@ -92,12 +90,12 @@ func TestDatesThatCompeteForARoomAtDifferentTimes(t *testing.T) {
 		suitable: map[string]string{"Class": "a1", "P": "a2", "Q": "a3", "Expo": "a3"},
 		meetings: bookings{"a1": {p1, q2}, "a2": {longExpo}},
 	}
-	expectSeries(t, campus, classes, noPlan(trouble("a1")))
+	expect(t, askSeries(campus, classes), noPlan(trouble("a1")))
 
 	campus.suitable["Expo"] = "a3 d1"
-	expectSeries(t, campus, classes,
+	expect(t, askSeries(campus, classes),
 		plans(planFor("a1", move(longExpo, "a2", "d1"), move(p1, "a1", "a2"), move(q2, "a1", "a3"))))
-	expectSeries(t, campus, classes, noPlan(trouble("a1", class1)), func(o *makeroom.Options) { o.MaxDepth = 1 })
+	expect(t, askSeries(campus, classes, maxDepth(1)), noPlan(trouble("a1", class1)))
 }
 
 func TestTradeHasToKeepClearOfALaterDate(t *testing.T) {
@@ -106,8 +104,9 @@ func TestTradeHasToKeepClearOfALaterDate(t *testing.T) {
 		suitable: map[string]string{"Class": "a1", "P": "a2", "Q": "a1"},
 		meetings: bookings{"a1": {p}, "a2": {q}},
 	}
-	expectSeries(t, campus, []makeroom.Meeting{meeting("Class", 9, 10), meeting("Class", 11, 12)}, noPlan(trouble("a1")))
-	expectSeries(t, campus, []makeroom.Meeting{meeting("Class", 9, 10), meeting("Class", 12, 13)},
+	expect(t, askSeries(campus, []makeroom.Meeting{meeting("Class", 9, 10), meeting("Class", 11, 12)}),
+		noPlan(trouble("a1")))
+	expect(t, askSeries(campus, []makeroom.Meeting{meeting("Class", 9, 10), meeting("Class", 12, 13)}),
 		plans(planFor("a1", move(p, "a1", "a2"), move(q, "a2", "a1"))))
 }
 
@@ -131,7 +130,8 @@ func TestInvalidSeries(t *testing.T) {
 	}
 
 	campus := &fakeCampus{suitable: map[string]string{"Class": "a1 a2"}}
-	expectSeries(t, campus, []makeroom.Meeting{class1, meeting("Class", 11, 12)}, plans(planFor("a1"), planFor("a2")))
+	expect(t, askSeries(campus, []makeroom.Meeting{class1, meeting("Class", 11, 12)}),
+		plans(planFor("a1"), planFor("a2")))
 }
 
 func TestSeriesComesBackInTheEarliestDatesLocation(t *testing.T) {
@@ -145,9 +145,9 @@ func TestSeriesComesBackInTheEarliestDatesLocation(t *testing.T) {
 
 	campus := threeClasses()
 	campus.suitable["Class"] = "a2"
-	expectSeries(t, campus, dates, plans(planFor("a2", move(in(r3, east), "a2", "a3"))))
+	expect(t, askSeries(campus, dates), plans(planFor("a2", move(in(r3, east), "a2", "a3"))))
 	campus.suitable["R"] = ""
-	expectSeries(t, campus, dates, noPlan(trouble("a2", in(class3, east))))
+	expect(t, askSeries(campus, dates), noPlan(trouble("a2", in(class3, east))))
 	if !slices.Equal(dates, given) {
 		t.Errorf("the caller's list became %+v", dates)
 	}
@@ -164,7 +164,6 @@ func TestSeriesThatRunsOutOfStepsKeepsItsWholePlans(t *testing.T) {
 		moves = append(moves, move(weekly(id, 3), "a2", "c"+id))
 	}
 
-	want := plans(planFor("a2", moves...))
-	want.Gaps = []error{makeroom.ErrOutOfSteps}
-	expectSeries(t, campus, classes, want, func(o *makeroom.Options) { o.MaxSteps = 100_000 })
+	want := plans(planFor("a2", moves...)).withGaps(makeroom.ErrOutOfSteps)
+	expect(t, askSeries(campus, classes, maxSteps(100_000)), want)
 }
