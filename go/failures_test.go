@@ -313,15 +313,10 @@ func TestSearchesAtOnceEachSeeTheirOwnCampus(t *testing.T) {
 	group.Wait()
 }
 
-// Thirteen meetings overlap, and compete for twelve rooms. Nothing short of trying every order
-// shows that they don't fit, and that asks no more questions.
+// Trying every way to place a crowd asks no more questions.
 func TestDeadlineStopsASearchThatIsOnlyComputing(t *testing.T) {
 	campus := &fakeCampus{suitable: map[string]string{"new": "a1"}, meetings: bookings{}}
-	for i := range 13 {
-		id := fmt.Sprint("m", i)
-		campus.meetings["a1"] = append(campus.meetings["a1"], meeting(id, 9, 10))
-		campus.suitable[id] = "b1 b2 b3 b4 b5 b6 b7 b8 b9 b10 b11 b12"
-	}
+	campus.crowd("a1", meeting("new", 9, 10), "")
 
 	ctx, cancel := context.WithTimeout(context.Background(), 50*time.Millisecond)
 	defer cancel()

@@ -56,7 +56,8 @@ func TestFullCampusIsADefiniteNo(t *testing.T) {
 	}
 }
 
-// The search recurses once for each move, on the stack of whichever thread Go calls it from.
+// Measuring a chain's depth recurses once for each link, on the stack of whichever thread Go calls
+// the library from.
 func TestPlansWithThousandsOfMoves(t *testing.T) {
 	const moves = 2000
 	wide := &fakeCampus{suitable: map[string]string{"new": "a0"}, meetings: bookings{}}

@@ -154,12 +154,12 @@ func TestSeriesComesBackInTheEarliestDatesLocation(t *testing.T) {
 }
 
 func TestSeriesThatRunsOutOfStepsKeepsItsWholePlans(t *testing.T) {
-	// In a1, thirteen meetings compete for twelve rooms. a2 needs as many moves, but they're easy.
+	// a2 needs as many moves as the crowd in a1, but they're easy.
 	campus := &fakeCampus{suitable: map[string]string{"Class": "a2 a1"}, meetings: bookings{}}
+	campus.crowd("a1", class2, "")
 	var moves []makeroom.Move
 	for _, id := range strings.Fields("a b c d e f g h i j k l m") {
-		campus.suitable["hard "+id], campus.suitable[id] = numberedRooms("b", 12), "c"+id
-		campus.meetings["a1"] = append(campus.meetings["a1"], weekly("hard "+id, 2))
+		campus.suitable[id] = "c" + id
 		campus.meetings["a2"] = append(campus.meetings["a2"], weekly(id, 3))
 		moves = append(moves, move(weekly(id, 3), "a2", "c"+id))
 	}
