@@ -14,6 +14,14 @@ import (
 
 // In these tests, rooms that start with n are in one building, and those with s in another.
 
+// eightHours returns allDay as a series of one-hour dates.
+func eightHours() (dates []makeroom.Meeting) {
+	for hour := 9; hour < 17; hour++ {
+		dates = append(dates, meeting("new", hour, hour+1))
+	}
+	return dates
+}
+
 // fourSizes returns a campus on which each hour goes from A to a B, on to a C, and on to a D.
 func fourSizes(count int) (campus *fakeCampus, b, c, d string) {
 	campus = &fakeCampus{suitable: map[string]string{"new": "nA"}, meetings: bookings{}}
@@ -31,6 +39,30 @@ func TestEachHourStartsAChainOfThree(t *testing.T) {
 		expect(t, ask(campus, allDay), ranked(times(5, "nA", rank{moves: 24})))
 		expect(t, ask(campus, allDay, maxDepth(2)), noPlan())
 	}
+}
+
+func TestChainsAvoidARoomThatIsDown(t *testing.T) {
+	t.Parallel()
+	campus, _, _, _ := fourSizes(10)
+	got := ask(spoilReads(campus, "nB1", isDown), allDay)
+	expect(t, got, ranked(times(5, "nA", rank{moves: 24})).withGaps(gap("nB1", errDown)))
+	for _, plan := range got.Plans {
+		for _, move := range plan.Moves {
+			if move.From.ID == "nB1" || move.To.ID == "nB1" {
+				t.Errorf("got %+v", move)
+			}
+		}
+	}
+}
+
+func TestOnePinnedHourIsTheTrouble(t *testing.T) {
+	t.Parallel()
+	campus, _, c, _ := fourSizes(10)
+	for _, id := range strings.Fields(c) {
+		campus.meetings[id][13-9].Pinned = true
+	}
+	expect(t, ask(campus, allDay), noPlan())
+	expect(t, askSeries(campus, eightHours()), noPlan(trouble("nA", meeting("new", 13, 14))))
 }
 
 func TestHoursShareTheMoveOfOneLongMeeting(t *testing.T) {
@@ -110,10 +142,6 @@ func newTimetable(random *rand.Rand, buildings string) *fakeCampus {
 // expectSameAsHourByHour expects the same best rank from the day as one meeting, as a series of one
 // date, and as a series of eight.
 func expectSameAsHourByHour(t *testing.T, buildings string) {
-	var hours []makeroom.Meeting
-	for hour := 9; hour < 17; hour++ {
-		hours = append(hours, meeting("new", hour, hour+1))
-	}
 	bestRank := func(result makeroom.Result) string {
 		if len(result.Plans) == 0 {
 			return fmt.Sprint("no plan ", result.Gaps)
@@ -124,7 +152,7 @@ func expectSameAsHourByHour(t *testing.T, buildings string) {
 	planCount := 0
 	for seed := range 40 {
 		campus := newTimetable(rand.New(rand.NewSource(int64(seed))), buildings)
-		want, _ := makeroom.FindSeriesPlans(context.Background(), campus, hours, makeroom.DefaultOptions())
+		want, _ := makeroom.FindSeriesPlans(context.Background(), campus, eightHours(), makeroom.DefaultOptions())
 		single, _ := makeroom.FindPlans(context.Background(), campus, allDay, makeroom.DefaultOptions())
 		series, _ := makeroom.FindSeriesPlans(context.Background(), campus, []makeroom.Meeting{allDay}, makeroom.DefaultOptions())
 		if len(want.Gaps) > 0 || bestRank(single) != bestRank(want.Result) || bestRank(series.Result) != bestRank(want.Result) {
@@ -158,17 +186,32 @@ func TestEveryChainEndsInAnotherBuilding(t *testing.T) {
 	expect(t, ask(farEnd(), allDay), ranked(times(5, "nA", rank{moves: 16, buildingChanges: 8})))
 }
 
-func TestLaterRoomHasThePlanThatChangesNoBuilding(t *testing.T) {
-	t.Parallel()
+// nearAndFarEnd adds S to farEnd, from which each hour goes to T and on to D, all in one building.
+func nearAndFarEnd() *fakeCampus {
 	campus := farEnd()
 	campus.fill("sS", "sS sT")
 	campus.fill("sT", "sT sD")
 	campus.suitable["new"] = "nA sS"
+	return campus
+}
+
+func TestLaterRoomHasThePlanThatChangesNoBuilding(t *testing.T) {
+	t.Parallel()
+	campus := nearAndFarEnd()
 	for _, building := range []string{"s", ""} {
 		expect(t, ask(campus, allDay, preferring(building)),
 			ranked(times(1, "sS", rank{moves: 16}), times(4, "nA", rank{moves: 16, buildingChanges: 8})))
 	}
 	expect(t, ask(campus, allDay, preferring("n")), ranked(times(5, "nA", rank{moves: 16, buildingChanges: 8})))
+}
+
+func TestOnePinnedHourRulesOutThePreferredBuilding(t *testing.T) {
+	t.Parallel()
+	campus := nearAndFarEnd()
+	campus.meetings["sT"][12-9].Pinned = true
+	best := rank{moves: 16, buildingChanges: 8}
+	expect(t, ask(campus, allDay, preferring("s")), ranked(times(5, "nA", best)))
+	expect(t, askSeries(campus, eightHours(), preferring("s")), ranked(times(1, "nA", best)))
 }
 
 func TestAllDayMeetingIsAsEasyToRankAsItsHours(t *testing.T) {

@@ -256,6 +256,34 @@ func TestCancelStopsTheQuestions(t *testing.T) {
 	}
 }
 
+func TestCancelReturnsNoPlanThoughARoomWasFree(t *testing.T) {
+	request := meeting("new", 9, 10)
+	for _, isSeries := range []bool{false, true} {
+		ctx, cancel := context.WithCancel(context.Background())
+		campus := &fakeCampus{
+			suitable: map[string]string{"new": "a1 a2", "P": "a3"},
+			meetings: bookings{"a2": {meeting("P", 9, 10)}},
+		}
+		campus.onRooms = func(m makeroom.Meeting) error {
+			if m.ID == "P" {
+				cancel()
+			}
+			return nil
+		}
+
+		var got outcome
+		if isSeries {
+			got.SeriesResult, got.err = makeroom.FindSeriesPlans(ctx, campus, []makeroom.Meeting{request}, makeroom.DefaultOptions())
+		} else {
+			got.Result, got.err = makeroom.FindPlans(ctx, campus, request, makeroom.DefaultOptions())
+		}
+		cancel()
+		if !reflect.DeepEqual(got, outcome{err: context.Canceled}) {
+			t.Errorf("series %v: got %+v", isSeries, got)
+		}
+	}
+}
+
 func TestCallbackPanicReachesTheCaller(t *testing.T) {
 	defer func() {
 		if value := recover(); value != errDown {

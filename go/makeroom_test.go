@@ -56,3 +56,31 @@ func TestServiceIsAskedAboutTheNewMeetingAsItWasGiven(t *testing.T) {
 		t.Fatalf("got %+v, %v after being asked about %+v", got, err, asked)
 	}
 }
+
+func TestThreeMeetingsGoRoundInACircle(t *testing.T) {
+	p, q, r := meeting("P", 9, 12), meeting("Q", 11, 13), meeting("R", 11, 14)
+	campus := &fakeCampus{
+		suitable: map[string]string{"new": "a1", "P": "a2", "Q": "a3", "R": "a1"},
+		meetings: bookings{"a1": {p}, "a2": {q}, "a3": {r}},
+	}
+	request := meeting("new", 9, 10)
+	dates := []makeroom.Meeting{request}
+
+	want := plans(planFor("a1", move(p, "a1", "a2"), move(q, "a2", "a3"), move(r, "a3", "a1")))
+	expect(t, ask(campus, request), want)
+	expect(t, askSeries(campus, dates), want)
+	expect(t, ask(campus, request, maxDepth(2)), noPlan())
+	expect(t, askSeries(campus, dates, maxDepth(2)), noPlan(trouble("a1", request)))
+}
+
+func TestEntriesThatLookAlikeAreOneBooking(t *testing.T) {
+	request, p := meeting("new", 9, 10), meeting("P", 9, 10)
+	campus := &fakeCampus{
+		suitable: map[string]string{"new": "a1", "P": "a2", "Q": "a2"},
+		meetings: bookings{"a1": {p, p}},
+	}
+	expect(t, ask(campus, request), plans(planFor("a1", move(p, "a1", "a2"))))
+
+	campus.meetings["a1"][1].ID = "Q"
+	expect(t, ask(campus, request), noPlan())
+}

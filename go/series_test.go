@@ -8,6 +8,7 @@ import (
 	"strings"
 	"testing"
 	"time"
+	_ "time/tzdata"
 
 	"makeroom"
 )
@@ -151,6 +152,25 @@ func TestSeriesComesBackInTheEarliestDatesLocation(t *testing.T) {
 	if !slices.Equal(dates, given) {
 		t.Errorf("the caller's list became %+v", dates)
 	}
+}
+
+// The clocks go forward between the dates, so only the second is from 9:00 to 10:00 UTC.
+func TestSeriesAcrossAChangeOfTheClocks(t *testing.T) {
+	london, err := time.LoadLocation("Europe/London")
+	if err != nil {
+		t.Fatal(err)
+	}
+	inMarch := func(id string, date, hour int, location *time.Location) makeroom.Meeting {
+		start := time.Date(2027, time.March, date, hour, 0, 0, 0, location)
+		return makeroom.Meeting{ID: id, Start: start, End: start.Add(time.Hour)}
+	}
+
+	campus := &fakeCampus{
+		suitable: map[string]string{"Class": "a1", "P": "a2", "Q": "a2"},
+		meetings: bookings{"a1": {inMarch("P", 22, 9, time.UTC), inMarch("Q", 29, 9, time.UTC)}},
+	}
+	dates := []makeroom.Meeting{inMarch("Class", 22, 10, london), inMarch("Class", 29, 10, london)}
+	expect(t, askSeries(campus, dates), plans(planFor("a1", move(inMarch("Q", 29, 10, london), "a1", "a2"))))
 }
 
 func TestSeriesThatRunsOutOfStepsKeepsItsWholePlans(t *testing.T) {
