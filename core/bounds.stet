@@ -36,7 +36,7 @@ fn Search.need(
 
   span = @graph.bookings[id].meeting.span
   destinations = @destinations(round, id, edit survey)
-  is_counted = round.zone?.counted.covers(span) else true
+  is_counted = round.goal.zone?.counted.covers(span) else true
   var choices = List<Choice>()
   choices.reserve(destinations.size)
   for at, destination in destinations {

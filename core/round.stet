@@ -4,30 +4,30 @@
 part of search
 
 type Round {
+  goal: Goal,
   draft: Draft,
+  // The choices that led to the draft, the earliest first.
+  forks: List<Fork> = [],
+  // Whether it has looked at its first draft, which no fork leads to.
+  has_begun: Bool = false,
+  // The fewest moves that a draft needed, of those that were over the limit.
+  next_move_limit: Int? = none,
+  // If this is set, it counts how often each meeting has run out of choices, and the round places
+  // the worst of them first. A dead end then isn't met again for each way to place the others.
+  dead_ends: Map<BookingId, Int>? = none,
+  // The steps that it has spent on its own drafts, at every limit. The next two go by this clock.
+  steps_spent: Int = 0,
+  split_timer: SplitTimer = SplitTimer {},
+  probe: Probe = Probe {},
+}
+
+// Which finished drafts a round wants.
+data Goal {
   move_limit: Int,
   // If this is set, the round is for just some of the time.
   zone: Zone? = none,
   // If this is set, the round only wants plans that cost less.
   cost_to_beat: Cost? = none,
-  // The fewest moves that a draft needed, of those that were over the limit.
-  next_move_limit: Int? = none,
-  // The choices that led to the draft, the earliest first.
-  forks: List<Fork> = [],
-  has_begun: Bool = false,
-  // If this is set, it counts how often each meeting has run out of choices, and the round places
-  // the worst of them first. A dead end then isn't met again for each way to place the others.
-  dead_ends: Map<BookingId, Int>? = none,
-  // The steps that it has spent on drafts, and how many that was when it last tried splitting, and
-  // when `doubt` last had a turn.
-  steps_spent: Int = 0,
-  split_at: Int = 0,
-  doubted_at: Int = 0,
-  // A paused round that's finding out whether any number of moves would do, until that's known.
-  doubt: Box<Round>? = none,
-  has_doubts: Bool = true,
-  // Whether any fork has run out of choices. Until then, there's nothing to save by splitting.
-  has_turned_back: Bool = false,
 }
 
 // A meeting whose choices are being tried.
@@ -45,9 +45,9 @@ type Fork {
 data Visit { date: BookingId, destination: Destination }
 
 // Returns a round with these dates already in their room.
-fn Search.round_for(edit self, visits: [Visit], move_limit: Int, zone: Zone? = none) -> Round {
+fn Search.round_for(edit self, visits: [Visit], goal: Goal) -> Round {
   @steps.spend(visits.sum(visit => 1 + visit.destination.occupants.size))
-  var round = Round { draft: Draft.new(visits.map(visit => visit.date)), move_limit, zone }
+  var round = Round { goal, draft: Draft.new(visits.map(visit => visit.date)) }
   for visit in visits {
     span = @graph.bookings[visit.date].meeting.span
     extra_moves = round.extra_moves(visit.destination, @graph)
@@ -60,7 +60,7 @@ fn Search.round_for(edit self, visits: [Visit], move_limit: Int, zone: Zone? = n
 type Stop = draft_finished | round_over | paused
 
 // Carries a round on to its next finished draft, but pauses once it has had `turn` steps.
-// allow(may-not-terminate): a round that runs inside another has less time to cover, or no doubts.
+// allow(may-not-terminate): a round that runs inside another has less time to cover, or no limit.
 fn Search.resume(edit self, edit round: Round, turn: Int, edit survey: Survey) -> Stop {
   claim follows_answers(old survey, survey)
 
@@ -96,36 +96,6 @@ fn Search.resume(edit self, edit round: Round, turn: Int, edit survey: Survey) -
   :paused
 }
 
-// A draft that can't be finished at all would be tried again at every limit. So after each long
-// turn, a round gives a short one to a round with no limit, which is far quicker to find that out.
-fn Search.is_impossible(edit self, edit round: Round, edit survey: Survey) -> Bool {
-  claim follows_answers(old survey, survey)
-
-  is_due = round.steps_spent - round.doubted_at >= @pace.long_turn
-  if not is_due or not round.has_doubts or round.next_move_limit is none or round.forks.is_empty() {
-    return false
-  }
-
-  round.doubted_at = round.steps_spent
-  var unlimited = if round.doubt.take() is some(paused) {
-    paused.value
-  } else {
-    round.without_limit()
-  }
-
-  stop = @resume(edit unlimited, @pace.short_turn, edit survey)
-  round.has_doubts = stop is not :draft_finished
-  if stop is :paused { round.doubt = Box.of(unlimited) }
-  stop is :round_over
-}
-
-// Returns a round for the same first draft, which wants any way to finish it.
-fn Round.without_limit(self) -> Round {
-  var draft = copy @draft
-  if @forks.first() is some(fork) { draft.undo_to(fork.placed_count) }
-  Round { draft, move_limit: Int.max_value(), zone: @zone, dead_ends: Map(), has_doubts: false }
-}
-
 // Returns the meeting with the fewest free rooms, so that a dead end shows early. The others are
 // dropped, or each fork would hold its own list of them.
 fn Round.hardest(self, take needs: List<Need>) -> Need? {
@@ -149,7 +119,7 @@ fn Round.next_draft(edit self, graph: Graph) -> Bool {
     choice = @forks[at].need.choices.get(@forks[at].tried_count) else {
       if edit @dead_ends is some(counts) { counts.increment(id) }
       @forks.pop()
-      @has_turned_back = true
+      @split_timer.has_turned_back = true
       continue
     }
 
@@ -167,15 +137,15 @@ fn Round.next_draft(edit self, graph: Graph) -> Bool {
 
 // A fork that survived being split may not if plans have to cost less.
 fn Round.aim_below(edit self, cost_to_beat: Cost?) {
-  if cost_to_beat == @cost_to_beat { return }
+  if cost_to_beat == @goal.cost_to_beat { return }
 
-  @cost_to_beat = cost_to_beat
+  @goal.cost_to_beat = cost_to_beat
   for edit fork in @forks { fork.was_split = false }
 }
 
 // Starts a round that's over again, with the next limit. Returns false if that would find no more.
 fn Round.deepen(edit self) -> Bool {
-  @move_limit = @next_move_limit.take() else return false
+  @goal.move_limit = @next_move_limit.take() else return false
   @has_begun = false
   true
 }
@@ -192,7 +162,7 @@ fn Search.is_hard(self, round: Round) -> Bool { round.steps_spent >= @pace.short
 fn Round.moves_for(self, id: BookingId, graph: Graph) -> Int {
   if @draft.has_displaced(id) { return 0 }
 
-  zone = @zone else return 1
+  zone = @goal.zone else return 1
   zone.moves_for(graph.bookings[id].meeting.span)
 }
 
@@ -203,16 +173,16 @@ fn Round.extra_moves(self, destination: Destination, graph: Graph) -> Int {
 // Returns whether this round allows so many more moves. If not, a later round will.
 fn Round.can_afford(edit self, extra_moves: Int) -> Bool {
   moves = @draft.cost().moves + extra_moves
-  if moves > @move_limit { @next_move_limit = min(@next_move_limit else moves, moves) }
-  moves <= @move_limit
+  if moves > @goal.move_limit { @next_move_limit = min(@next_move_limit else moves, moves) }
+  moves <= @goal.move_limit
 }
 
-fn Round.spare_moves(self) -> Int { @move_limit - @draft.cost().moves }
+fn Round.spare_moves(self) -> Int { @goal.move_limit - @draft.cost().moves }
 
 // Returns whether this round would want a plan with so many more changes of building.
 fn Round.could_rank(self, extra_changes: Int) -> Bool {
-  to_beat = @cost_to_beat else return true
+  to_beat = @goal.cost_to_beat else return true
   so_far = @draft.cost()
   building_changes = so_far.building_changes + extra_changes
-  Cost { ..so_far, moves: @move_limit, building_changes }.is_below(to_beat)
+  Cost { ..so_far, moves: @goal.move_limit, building_changes }.is_below(to_beat)
 }

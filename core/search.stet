@@ -2,7 +2,7 @@
 // with one, and so on, so it only reads the calendars that short plans could use. Each of those
 // tries is a round (round.stet), which bounds.stet and splits.stet keep from trying every shuffle.
 
-part bounds, round, series, splits, trouble, zones
+part bounds, probe, round, series, splits, trouble, zones
 
 import ./answers { follows_answers }
 import ./campus { Caller, Canceled, Meeting, Room, Span, Time, all_time }
@@ -163,13 +163,13 @@ fn Search.run(edit self, request: BookingId, edit shortlist: Shortlist, edit sur
       var round = if prospect.round.take() is some(kept) {
         kept.value
       } else {
-        @round_for([prospect.visit], move_limit)
+        @round_for([prospect.visit], Goal { move_limit })
       }
 
       if not @offer_plans(edit round, turn, edit shortlist, edit survey) {
         turn = @pace.short_turn
       } else {
-        prospect.moves = if round.deepen() { round.move_limit } else { none }
+        prospect.moves = if round.deepen() { round.goal.move_limit } else { none }
       }
 
       prospect.round = @kept(round)
@@ -184,12 +184,12 @@ fn Search.run(edit self, request: BookingId, edit shortlist: Shortlist, edit sur
 fn Search.prospects(edit self, request: BookingId, edit survey: Survey) -> List<Prospect> {
   claim follows_answers(old survey, survey)
 
-  var round = Round { draft: Draft.new([request]), move_limit: 0 }
+  var round = Round { goal: Goal { move_limit: 0 }, draft: Draft.new([request]) }
   loop {
     if @promising_needs(edit round, edit survey) is some([need]) {
       return need.choices.map(choice => Prospect {
         visit: Visit { date: request, destination: need.destinations[choice.at] },
-        moves: max(choice.extra_moves, round.move_limit),
+        moves: max(choice.extra_moves, round.goal.move_limit),
       })
     }
 
@@ -282,7 +282,7 @@ fn Search.destinations(
   claim follows_answers(old survey, survey)
 
   span = @graph.bookings[id].meeting.span
-  destinations = if round.zone is some(zone) and not zone.span.covers(span) {
+  destinations = if round.goal.zone is some(zone) and not zone.span.covers(span) {
     @graph.destinations_during(id, zone.span, edit survey, edit @steps)
   } else {
     @graph.destinations(id, edit survey, edit @steps)

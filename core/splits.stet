@@ -42,19 +42,28 @@ type Verdict =
   // A part needs more than its turn.
   | undecided
 
+// What a round keeps, to tell when it should try splitting.
+type SplitTimer {
+  // Whether any fork has run out of choices. Until then, there's nothing to save by splitting.
+  has_turned_back: Bool = false,
+  // The round's `steps_spent` when it last tried.
+  last_try_at: Int = 0,
+}
+
 // Splitting is slow and reads more calendars, so a round only tries it once it's proving hard. The
 // less that splitting has helped, the longer it waits.
 fn Search.should_split(self, round: Round) -> Bool {
   size = round.draft.size()
-  round.has_turned_back
-    and round.steps_spent - round.split_at >= @pace.patience * (@wasted_on_splits + 2 * size * size)
+  round.split_timer.has_turned_back
+    and round.steps_spent - round.split_timer.last_try_at
+      >= @pace.patience * (@wasted_on_splits + 2 * size * size)
 }
 
 // Splits the drafts that led to this one, the earliest first, and abandons any that's hopeless.
 fn Search.back_out(edit self, edit round: Round, edit survey: Survey) {
   claim follows_answers(old survey, survey)
 
-  round.split_at = round.steps_spent
+  round.split_timer.last_try_at = round.steps_spent
   start = @steps.left
   for at in 0..round.forks.size {
     if round.forks[at].was_split { continue }
@@ -88,13 +97,7 @@ fn Search.back_out(edit self, edit round: Round, edit survey: Survey) {
 fn Round.before_fork(self, at: Int) -> Round {
   var draft = copy @draft
   draft.undo_to(@forks[at].placed_count)
-  Round {
-    draft,
-    move_limit: @move_limit,
-    zone: @zone,
-    cost_to_beat: @cost_to_beat,
-    next_move_limit: @forks[at].next_move_limit,
-  }
+  Round { goal: @goal, draft, next_move_limit: @forks[at].next_move_limit }
 }
 
 // Splits a draft as finely as it can, and then more coarsely where the parts reach into each other.
@@ -104,7 +107,7 @@ fn Search.split(edit self, edit round: Round, edit survey: Survey) -> Verdict {
   var cuts = cuts_between(round.draft.waiting().map(id => @graph.bookings[id].meeting.span))
   if cuts.is_empty() { return :one_part }
 
-  whole = round.zone else Zone.around(all_time)
+  whole = round.goal.zone else Zone.around(all_time)
   while not cuts.is_empty() {
     invariant follows_answers(old survey, survey)
 
@@ -134,7 +137,7 @@ fn Search.split(edit self, edit round: Round, edit survey: Survey) -> Verdict {
       }
     }
 
-    if round.cost_to_beat is not none
+    if round.goal.cost_to_beat is not none
         and parts.sum(part => @floors.value_at(part).moves) == round.spare_moves()
         and @raise_changes(round, parts, edit survey) is some(verdict) {
       return verdict
@@ -220,7 +223,7 @@ fn Search.raise_changes(edit self, round: Round, parts: [PartId], edit survey: S
 
       var inner = @round_in(part)
       building_changes = @floors.value_at(part).building_changes + 1
-      inner.aim_below(Cost { ..inner.draft.cost(), moves: inner.move_limit, building_changes })
+      inner.aim_below(Cost { ..inner.draft.cost(), moves: inner.goal.move_limit, building_changes })
       stop = @resume(edit inner, @pace.part_turn, edit survey)
       match stop {
         :draft_finished => @note_example(part, inner)
@@ -248,7 +251,7 @@ fn Search.round_in(edit self, id: PartId) -> Round {
     draft.place(booking, @graph.bookings[booking].meeting.span, destination, 0, 0)
   }
 
-  Round { draft, move_limit: @floors.value_at(id).moves, zone: part.zone }
+  Round { goal: Goal { move_limit: @floors.value_at(id).moves, zone: part.zone }, draft }
 }
 
 // Keeps the way that a part's round has just found.

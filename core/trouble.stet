@@ -41,26 +41,24 @@ fn Search.list_trouble(edit self, dates: [BookingId], edit survey: Survey) -> Li
   trouble
 }
 
-// Returns whether there's any plan that gives one date this room. A round with no limit on moves
-// usually settles that at once, but can get lost in long plans when there's a short one. So it
-// takes turns with the rounds that a search for that date alone would run.
+// Returns whether there's any plan that gives one date this room. A probe usually settles that at
+// once, but can get lost in long plans when there's a short one. So it takes equal turns with the
+// rounds that a search for that date alone would run.
 fn Search.can_free(edit self, room: RoomId, date: BookingId, edit survey: Survey) -> Bool {
   claim follows_answers(old survey, survey)
 
   visits = @visits([date], room, edit survey) else return false
-  var limited = @round_for(visits, 0), unlimited = limited.without_limit()
-
-  // `unlimited` is already looking into them.
-  limited.has_doubts = false
+  var round = @round_for(visits, Goal { move_limit: 0 }), probe = round.without_limit()
+  round.probe.state = :left_to_caller
   loop {
     invariant follows_answers(old survey, survey)
 
-    stop = @resume(edit unlimited, @pace.short_turn, edit survey)
+    stop = @resume(edit probe, @pace.short_turn, edit survey)
     if stop is not :paused { return stop is :draft_finished }
 
-    match @resume(edit limited, @pace.short_turn, edit survey) {
+    match @resume(edit round, @pace.short_turn, edit survey) {
       :draft_finished => return true
-      :round_over => if not limited.deepen() { return false }
+      :round_over => if not round.deepen() { return false }
       :paused => {}
     }
   }

@@ -121,7 +121,7 @@ fn Search.advance_stage(
         stage.reach = reach
       } else {
         if not round.deepen() { return false }
-        stage.fewest_moves = round.move_limit
+        stage.fewest_moves = round.goal.move_limit
         stage.round = @kept(round)
       }
       :draft_finished => {
@@ -169,7 +169,7 @@ fn Search.round_of(edit self, edit stage: Stage, all: [Visit], allows_crossers: 
     fence: if allows_crossers { all_time } else { stage.zone },
   }
 
-  @round_for(all[stage.start..stage.end], stage.fewest_moves, zone)
+  @round_for(all[stage.start..stage.end], Goal { move_limit: stage.fewest_moves, zone })
 }
 
 // Returns the stages' plans as one, or none if any has no plan yet.
