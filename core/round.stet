@@ -150,14 +150,6 @@ fn Round.deepen(edit self) -> Bool {
   true
 }
 
-// Returns a round to keep for its next turn, if it's paused or has proved hard. Others are made
-// again, since there may be one for each date in each room.
-fn Search.kept(self, take round: Round) -> Box<Round>? {
-  if round.has_begun or @is_hard(round) { Box.of(round) } else { none }
-}
-
-fn Search.is_hard(self, round: Round) -> Bool { round.steps_spent >= @pace.short_turn }
-
 // Returns how many more moves it would count for if this booking lost its room.
 fn Round.moves_for(self, id: BookingId, graph: Graph) -> Int {
   if @draft.has_displaced(id) { return 0 }

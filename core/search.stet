@@ -2,7 +2,7 @@
 // with one, and so on, so it only reads the calendars that short plans could use. Each of those
 // tries is a round (round.stet), which bounds.stet and splits.stet keep from trying every shuffle.
 
-part bounds, probe, round, series, splits, trouble, zones
+part bounds, probe, round, series, splits, trouble, turns, zones
 
 import ./answers { follows_answers }
 import ./campus { Caller, Canceled, Meeting, Room, Span, Time, all_time }
@@ -38,19 +38,6 @@ export const default_max_steps = 50_000_000
 // What it costs to put one meeting in a plan and hand it to the service. This is what limits the
 // memory of a search that's asked for any number of plans.
 const steps_per_placement = 100
-
-// How a search shares out its steps. That changes what it finds before they run out, and the order
-// of ties, but no rank. Tests use small numbers, to make small campuses count as hard.
-pub data Pace {
-  // Rooms take turns, the most promising first. Once one has needed more than a long turn, the rest
-  // get short ones. So the first hard room gets the most steps, but can't take them all.
-  long_turn: StepCount = 1_000_000,
-  short_turn: StepCount = 100_000,
-  // The turn of each part of a draft that's being split.
-  part_turn: StepCount = 250_000,
-  // How many steps a round takes, for each that was wasted on splitting, before it splits again.
-  patience: Int = 4,
-}
 
 type Search {
   max_depth: Depth,
@@ -140,7 +127,7 @@ type Prospect {
   visit: Visit,
   // Its plans with fewer moves have all been offered. It's none once every plan has.
   moves: Int?,
-  round: Box<Round>? = none,
+  round: KeptRound = :nothing,
 }
 
 // The rooms that might need the fewest moves take turns, and no other has one until they're done.
@@ -154,25 +141,23 @@ fn Search.run(edit self, request: BookingId, edit shortlist: Shortlist, edit sur
     invariant follows_answers(old survey, survey)
 
     @steps.spend(prospects.size)
-    var turn = @pace.long_turn
+    var lap = Lap {}
     for edit prospect in prospects {
       invariant follows_answers(old survey, survey)
 
       if prospect.moves != move_limit or not prospect.could_rank(shortlist) { continue }
 
-      var round = if prospect.round.take() is some(kept) {
-        kept.value
+      var round = prospect.round.take_round() else @round_for([prospect.visit], Goal { move_limit })
+      if not @offer_plans(edit round, lap.turn(@pace), edit shortlist, edit survey) {
+        prospect.round = :paused(Box.of(round))
+      } else if round.deepen() {
+        prospect.moves = round.goal.move_limit
+        prospect.round = @kept_if_hard(round)
       } else {
-        @round_for([prospect.visit], Goal { move_limit })
+        prospect.moves = none
       }
 
-      if not @offer_plans(edit round, turn, edit shortlist, edit survey) {
-        turn = @pace.short_turn
-      } else {
-        prospect.moves = if round.deepen() { round.goal.move_limit } else { none }
-      }
-
-      prospect.round = @kept(round)
+      lap.note_turn(was_paused: prospect.round is :paused(_))
     }
 
     prospects.retain(prospect => prospect.could_rank(shortlist))

@@ -102,29 +102,29 @@ fn Search.free_rooms(
     Candidate { room, is_elsewhere: is_elsewhere(@graph.rooms[room], options.preferred_building) }
   })
 
-  var freed = List<Candidate>(), leaders = options.shortlist(), is_hard = false
+  var freed = List<Candidate>(), leaders = options.shortlist(), are_turns_dear = false
   while not waiting.is_empty() {
     invariant follows_answers(old survey, survey)
 
     waiting.sort_by(candidate => candidate.turn_order())
-    is_hard = is_hard or waiting.any(candidate => candidate.is_hard())
+    are_turns_dear = are_turns_dear or waiting.any(candidate => candidate.has_kept_round())
     fewest_moves = waiting[0].fewest_moves()
-    var next = List<Candidate>(), turn = @pace.long_turn
+    var next = List<Candidate>(), lap = Lap {}
     for candidate in take waiting {
       invariant follows_answers(old survey, survey)
 
       if not leaders.has_room_for(candidate.lowest_cost()) { break }
 
-      // Once turns are dear, a room waits for those ahead of it, unless one of them is stuck.
-      if is_hard and turn == @pace.long_turn and candidate.fewest_moves() > fewest_moves {
+      // Once turns are dear, a room waits for those ahead of it, unless one of them is paused.
+      if are_turns_dear and not lap.has_had_pause and candidate.fewest_moves() > fewest_moves {
         @steps.spend(candidate.stages.size)
         next.push(candidate)
         continue
       }
 
       var advanced = candidate
-      if not @advance(edit advanced, dates, turn, edit survey) { continue }
-      if advanced.is_paused() { turn = @pace.short_turn }
+      if not @advance(edit advanced, dates, lap.turn(@pace), edit survey) { continue }
+      lap.note_turn(was_paused: advanced.is_paused())
 
       if whole_plan(advanced.stages) is some(found) {
         plans[found.room.id] = found
@@ -157,7 +157,7 @@ fn Search.improve_rooms(
   while not waiting.is_empty() {
     invariant follows_answers(old survey, survey)
 
-    var turn = @pace.long_turn
+    var lap = Lap {}
     for edit candidate in waiting {
       invariant follows_answers(old survey, survey)
 
@@ -167,13 +167,14 @@ fn Search.improve_rooms(
         invariant follows_answers(old survey, survey)
 
         if not stage.has_best_plan {
-          @improve_stage(edit stage, candidate.visits, turn, edit survey)
+          @improve_stage(edit stage, candidate.visits, lap.turn(@pace), edit survey)
         }
       }
 
       best = whole_plan(candidate.stages) else panic("it was freed")
       plans[best.room.id] = best
-      if candidate.is_paused() { turn = @pace.short_turn } else { leaders.offer(best) }
+      lap.note_turn(was_paused: candidate.is_paused())
+      if not candidate.is_paused() { leaders.offer(best) }
     }
 
     waiting.retain(
@@ -182,11 +183,9 @@ fn Search.improve_rooms(
   }
 }
 
-fn Candidate.is_hard(self) -> Bool { @stages.any(stage => stage.round is not none) }
+fn Candidate.has_kept_round(self) -> Bool { @stages.any(stage => stage.round is not :nothing) }
 
-fn Candidate.is_paused(self) -> Bool {
-  @stages.any(stage => stage.round is some(kept) and kept.has_begun)
-}
+fn Candidate.is_paused(self) -> Bool { @stages.any(stage => stage.round is :paused(_)) }
 
 fn Candidate.fewest_moves(self) -> Int { @stages.sum(stage => stage.fewest_moves) }
 

@@ -60,7 +60,7 @@ type Stage {
   has_best_plan: Bool = false,
   // Covers the crossers of a way to have just that many, while it looks for a way with none.
   loose_reach: Span? = none,
-  round: Box<Round>? = none,
+  round: KeptRound = :nothing,
 }
 
 // Returns a stage for each date, apart from those that a booking in their way joins together.
@@ -116,13 +116,13 @@ fn Search.advance_stage(
   loop {
     var round = @round_of(edit stage, all, allows_crossers: stage.loose_reach is none)
     match @resume(edit round, turn, edit survey) {
-      :paused => stage.round = @kept(round)
+      :paused => stage.round = :paused(Box.of(round))
       :round_over => if stage.loose_reach.take() is some(reach) {
         stage.reach = reach
       } else {
         if not round.deepen() { return false }
         stage.fewest_moves = round.goal.move_limit
-        stage.round = @kept(round)
+        stage.round = @kept_if_hard(round)
       }
       :draft_finished => {
         found = round.draft.plan(@graph, survey)
@@ -157,12 +157,12 @@ fn Search.improve_stage(
   best.offer(stage.plan.take() else panic("its room was freed"))
   stage.has_best_plan = @offer_plans(edit round, turn, edit best, edit survey)
   stage.plan = best.best_first()[0]
-  if not stage.has_best_plan { stage.round = @kept(round) }
+  if not stage.has_best_plan { stage.round = :paused(Box.of(round)) }
 }
 
 // Returns a stage's kept round, or else a new one.
 fn Search.round_of(edit self, edit stage: Stage, all: [Visit], allows_crossers: Bool) -> Round {
-  if stage.round.take() is some(kept) { return kept.value }
+  if stage.round.take_round() is some(kept) { return kept }
 
   zone = Zone {
     ..Zone.around(stage.zone),
