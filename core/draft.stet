@@ -4,7 +4,6 @@
 import ./campus { Span }
 import ./graph { BookingId, Destination, Graph, RoomId }
 import ./plan { CalendarVersion, Move, Plan }
-import ./ranking { Cost }
 import ./steps { Steps }
 import ./survey { Survey }
 
@@ -18,10 +17,9 @@ pub type Draft {
   arrivals: Map<RoomId, List<Span>> = Map(),
   // Most bookings and rooms are in neither of those, which these show without a lookup.
   marks: Marks = Marks {},
-  moves: Int = 0,
-  // How many new meetings it has put outside the preferred building.
-  elsewhere_count: Int = 0,
-  building_changes: Int = 0,
+  // What it costs so far. A meeting that's waiting already counts as a move.
+  pub readonly moves: Int = 0,
+  pub readonly building_changes: Int = 0,
 }
 
 // Each has the `bit` of every booking that has lost its room, or of every room with an arrival.
@@ -41,11 +39,6 @@ type Placement {
 
 pub fn Draft.new(requests: [BookingId]) -> Draft {
   Draft { request_count: requests.size, displaced: Set.of(requests) }
-}
-
-// Returns the cost so far. A meeting that's waiting already counts as a move.
-pub fn Draft.cost(self) -> Cost {
-  Cost { moves: @moves, is_elsewhere: @elsewhere_count > 0, building_changes: @building_changes }
 }
 
 pub fn Draft.waiting(self) -> List<BookingId> {
@@ -98,7 +91,6 @@ pub fn Draft.place(
   for other in destination.occupants { @marks.bookings |= bit(Int(other)) }
   @marks.rooms |= bit(Int(destination.room))
   @moves += extra_moves
-  if destination.is_elsewhere { @elsewhere_count += 1 }
   @building_changes += extra_changes
 }
 
@@ -143,7 +135,6 @@ fn Draft.undo(edit self) {
   _ = @arrivals[placement.destination.room].remove(placement.arrival_at)
   @marks = placement.marks_before
   @moves -= placement.extra_moves
-  if placement.destination.is_elsewhere { @elsewhere_count -= 1 }
   @building_changes -= placement.extra_changes
 }
 

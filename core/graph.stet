@@ -3,7 +3,6 @@
 
 import ./answers { follows_answers }
 import ./campus { Meeting, Room, Span }
-import ./ranking
 import ./steps { Steps }
 import ./survey { Survey }
 
@@ -17,20 +16,13 @@ pub type BookingId = index of Graph.bookings
 pub data Booking { meeting: Meeting, home: RoomId? }
 
 // Another room that suits a booking, whose calendar was read and has nothing pinned in the way.
-pub data Destination {
-  room: RoomId,
-  // It would put a new meeting outside the preferred building. That's never so for a move.
-  is_elsewhere: Bool,
-  changes_building: Bool,
-  occupants: List<BookingId>,
-}
+pub data Destination { room: RoomId, changes_building: Bool, occupants: List<BookingId> }
 
 // A calendar that the graph was built on has changed, is malformed, or has been read for a time
 // that had failed.
 pub data Outdated {}
 
 pub type Graph {
-  preferred_building: Text,
   pub readonly rooms: List<Room> = [],
   pub readonly bookings: List<Booking> = [],
   room_ids: Map<Text, RoomId> = Map(),
@@ -40,7 +32,7 @@ pub type Graph {
   clipped: Map<(BookingId, Span), Frozen<List<Destination>>> = Map(),
 }
 
-pub fn Graph.new(take preferred_building: Text) -> Graph { Graph { preferred_building } }
+pub fn Graph.new() -> Graph { Graph {} }
 
 // Drops all that came from calendars, once they're outdated. Rooms keep their first buildings.
 pub fn Graph.forget_destinations(edit self) {
@@ -151,9 +143,8 @@ pub fn Graph.destination(
   claim follows_answers(old survey, survey)
 
   occupants = try @occupants(room, booking.meeting.span, edit survey, edit steps)
-  is_elsewhere = booking.home is none and ranking.is_elsewhere(@rooms[room], @preferred_building)
   changes_building = booking.home is some(home) and @rooms[home].building != @rooms[room].building
-  Destination { room, is_elsewhere, changes_building, occupants }
+  Destination { room, changes_building, occupants }
 }
 
 // A series knows many days of each room, so it only looks through them once for each span.

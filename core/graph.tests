@@ -24,7 +24,7 @@ test "a meeting can't go to its own room, an unreadable one or one with a pinned
   Campus.book("b1", pinned("later", 11, 12))
   Campus.unreadable.push("a4")
 
-  var graph = Graph.new(""), survey = Survey.new(0, span(9, 12))
+  var graph = Graph.new(), survey = Survey.new(0, span(9, 12))
   expect destinations_from_a1(edit graph, edit survey, meeting("long", 9, 11))
     == ["a2: x y", "b1 (far): "]
 }
@@ -33,7 +33,7 @@ test "a room or a booking that's listed twice counts once" {
   Campus.suit("long", "a2 a2")
   for _ in 0..2 { Campus.book("a2", meeting("x", 9, 10)) }
 
-  var graph = Graph.new(""), survey = Survey.new(0, span(9, 11))
+  var graph = Graph.new(), survey = Survey.new(0, span(9, 11))
   expect destinations_from_a1(edit graph, edit survey, meeting("long", 9, 11)) == ["a2: x"]
 }
 
@@ -41,7 +41,7 @@ test "the graph is outdated once a calendar in it changes" {
   for id in ["early", "late"] { Campus.suit(id, "a2") }
   Campus.changing.push("a2")
 
-  var graph = Graph.new(""), survey = Survey.new(0, span(9, 10))
+  var graph = Graph.new(), survey = Survey.new(0, span(9, 10))
   expect destinations_from_a1(edit graph, edit survey, meeting("early", 9, 10)) == ["a2: "]
   expect destinations_from_a1(edit graph, edit survey, meeting("late", 10, 11)) fails Outdated {}
 }
@@ -52,7 +52,7 @@ test "a room's building is kept, even if the graph is outdated before the room i
   Campus.suit("other", "a3@b")
   Campus.changing.push("a2")
 
-  var graph = Graph.new(""), survey = Survey.new(0, span(9, 10))
+  var graph = Graph.new(), survey = Survey.new(0, span(9, 10))
   _ = destinations_from_a1(edit graph, edit survey, meeting("early", 9, 10))
   expect destinations_from_a1(edit graph, edit survey, meeting("late", 10, 11)) fails Outdated {}
 

@@ -28,6 +28,13 @@ data Goal {
   zone: Zone? = none,
   // If this is set, the round only wants plans that cost less.
   cost_to_beat: Cost? = none,
+  // The same as its candidate's. It's only needed if `cost_to_beat` may be another room's.
+  is_elsewhere: Bool = false,
+}
+
+// Returns the cost of a plan that has all the moves that are allowed.
+fn Goal.cost_with(self, building_changes: Int) -> Cost {
+  Cost { moves: @move_limit, is_elsewhere: @is_elsewhere, building_changes }
 }
 
 // A meeting whose choices are being tried.
@@ -164,17 +171,15 @@ fn Round.extra_moves(self, destination: Destination, graph: Graph) -> Int {
 
 // Returns whether this round allows so many more moves. If not, a later round will.
 fn Round.can_afford(edit self, extra_moves: Int) -> Bool {
-  moves = @draft.cost().moves + extra_moves
+  moves = @draft.moves + extra_moves
   if moves > @goal.move_limit { @next_move_limit = min(@next_move_limit else moves, moves) }
   moves <= @goal.move_limit
 }
 
-fn Round.spare_moves(self) -> Int { @goal.move_limit - @draft.cost().moves }
+fn Round.spare_moves(self) -> Int { @goal.move_limit - @draft.moves }
 
 // Returns whether this round would want a plan with so many more changes of building.
 fn Round.could_rank(self, extra_changes: Int) -> Bool {
   to_beat = @goal.cost_to_beat else return true
-  so_far = @draft.cost()
-  building_changes = so_far.building_changes + extra_changes
-  Cost { ..so_far, moves: @goal.move_limit, building_changes }.is_below(to_beat)
+  @goal.cost_with(@draft.building_changes + extra_changes).is_below(to_beat)
 }

@@ -63,7 +63,7 @@ pub fn best_plans(
   claim follows_answers(old survey, survey)
   claim if succeeds { is_ranked(result.plans, options.preferred_building) }
 
-  var search = Search.new(options, pace, Graph.new(options.preferred_building), survey.caller)
+  var search = Search.new(options, pace, survey.caller)
   request_id = search.graph.request_id(request)
 
   // The plans of earlier tries, in case the steps run out before they're found again.
@@ -113,8 +113,9 @@ fn best_of_tries(take plans: List<Plan>, options: Options, survey: Survey) -> Li
   shortlist.best_first()
 }
 
-fn Search.new(options: Options, pace: Pace, take graph: Graph, caller: Caller) -> Search {
-  Search { max_depth: options.max_depth, pace, graph, steps: Steps.new(caller, options.max_steps) }
+fn Search.new(options: Options, pace: Pace, caller: Caller) -> Search {
+  steps = Steps.new(caller, options.max_steps)
+  Search { max_depth: options.max_depth, pace, graph: Graph.new(), steps }
 }
 
 fn Search.forget_calendars(edit self) {
@@ -122,73 +123,99 @@ fn Search.forget_calendars(edit self) {
   @floors.clear()
 }
 
-// A room for a single meeting, and what's known so far of freeing it.
-type Prospect {
-  visit: Visit,
-  // Its plans with fewer moves have all been offered. It's none once every plan has.
-  moves: Int?,
+// A room that's being tried. `Progress` is what one kind of search knows so far of freeing it.
+type Candidate<Progress: Owned> {
+  room: RoomId,
+  // Whether it's outside the preferred building. That's all that a search knows of the preference.
+  is_elsewhere: Bool,
+  // No plan that's still to be found for it has fewer.
+  fewest_moves: Int = 0,
+  progress: Progress,
+}
+
+fn Search.candidate<Progress: Owned>(
+  self,
+  room: RoomId,
+  shortlist: Shortlist,
+  take progress: Progress,
+) -> Candidate<Progress> {
+  building = shortlist.preferred_building
+  Candidate { room, is_elsewhere: is_elsewhere(@graph.rooms[room], building), progress }
+}
+
+fn Candidate.could_rank(self, shortlist: Shortlist) -> Bool {
+  lowest_cost = Cost { moves: @fewest_moves, is_elsewhere: @is_elsewhere, building_changes: 0 }
+  shortlist.has_room_for(lowest_cost)
+}
+
+type MeetingProgress {
+  visits: [Visit; 1],
   round: KeptRound = :nothing,
+  has_offered_every_plan: Bool = false,
 }
 
 // The rooms that might need the fewest moves take turns, and no other has one until they're done.
-// So a hard room doesn't hide a plan with as many moves, and none with fewer is ever skipped.
+// So a slow room doesn't hide a plan with as many moves, and none with fewer is ever skipped.
 fn Search.run(edit self, request: BookingId, edit shortlist: Shortlist, edit survey: Survey) {
   claim follows_answers(old survey, survey)
   claim shortlist.preferred_building == (old shortlist).preferred_building
 
-  var prospects = @prospects(request, edit survey)
-  while prospects.filter_map(prospect => prospect.moves).min() is some(move_limit) {
+  var waiting = @meeting_candidates(request, shortlist, edit survey)
+  while waiting.map(candidate => candidate.fewest_moves).min() is some(move_limit) {
     invariant follows_answers(old survey, survey)
 
-    @steps.spend(prospects.size)
+    @steps.spend(waiting.size)
     var lap = Lap {}
-    for edit prospect in prospects {
+    for edit candidate in waiting {
       invariant follows_answers(old survey, survey)
 
-      if prospect.moves != move_limit or not prospect.could_rank(shortlist) { continue }
+      if candidate.fewest_moves > move_limit or not candidate.could_rank(shortlist) { continue }
 
-      var round = prospect.round.take_round() else @round_for([prospect.visit], Goal { move_limit })
+      edit progress = candidate.progress
+      goal = Goal { move_limit, is_elsewhere: candidate.is_elsewhere }
+      var round = progress.round.take_round() else @round_for(progress.visits, goal)
       if not @offer_plans(edit round, lap.turn(@pace), edit shortlist, edit survey) {
-        prospect.round = :paused(Box.of(round))
+        progress.round = :paused(Box.of(round))
       } else if round.deepen() {
-        prospect.moves = round.goal.move_limit
-        prospect.round = @kept_if_hard(round)
+        candidate.fewest_moves = round.goal.move_limit
+        progress.round = @kept_if_hard(round)
       } else {
-        prospect.moves = none
+        progress.has_offered_every_plan = true
       }
 
-      lap.note_turn(was_paused: prospect.round is :paused(_))
+      lap.note_turn(was_paused: progress.round is :paused(_))
     }
 
-    prospects.retain(prospect => prospect.could_rank(shortlist))
+    waiting.retain(
+      candidate => not candidate.progress.has_offered_every_plan and candidate.could_rank(shortlist)
+    )
   }
 }
 
 // Returns the rooms that the new meeting might have, the easiest first. There are none if the
 // bounds show that the campus is too full for it.
-fn Search.prospects(edit self, request: BookingId, edit survey: Survey) -> List<Prospect> {
+fn Search.meeting_candidates(
+  edit self,
+  request: BookingId,
+  shortlist: Shortlist,
+  edit survey: Survey,
+) -> List<Candidate<MeetingProgress>> {
   claim follows_answers(old survey, survey)
 
   var round = Round { goal: Goal { move_limit: 0 }, draft: Draft.new([request]) }
   loop {
     if @promising_needs(edit round, edit survey) is some([need]) {
-      return need.choices.map(choice => Prospect {
-        visit: Visit { date: request, destination: need.destinations[choice.at] },
-        moves: max(choice.extra_moves, round.goal.move_limit),
+      return need.choices.map(choice => {
+        destination = need.destinations[choice.at]
+        progress = MeetingProgress { visits: [Visit { date: request, destination }] }
+        var candidate = @candidate(destination.room, shortlist, progress)
+        candidate.fewest_moves = max(choice.extra_moves, round.goal.move_limit)
+        candidate
       })
     }
 
     if not round.deepen() { return [] }
   }
-}
-
-fn Prospect.could_rank(self, shortlist: Shortlist) -> Bool {
-  moves = @moves else return false
-  shortlist.has_room_for(Cost {
-    moves,
-    is_elsewhere: @visit.destination.is_elsewhere,
-    building_changes: 0,
-  })
 }
 
 // Gives a round a turn, and offers each plan that could get on the shortlist. Returns whether the

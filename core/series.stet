@@ -1,17 +1,11 @@
-// Finds the best plan for each of the best rooms for a series. The rooms take turns, and each turn
-// allows a room more moves or carries on where it was paused. So the easy rooms have plans before
-// the hard ones can use up the steps.
+// Finds the best plan for each of the best rooms that suit every date of a series. The rooms take
+// turns, and each turn allows a room more moves or carries on where it was paused. So the easy
+// rooms have plans before the others can use up the steps.
 
 part of search
 
-// A room that suits every date, and what's known so far of freeing it. That's nothing until its
-// first turn, since enough of the rooms before it may be free.
-type Candidate {
-  room: RoomId,
-  is_elsewhere: Bool,
-  visits: List<Visit> = [],
-  stages: List<Stage> = [],
-}
+// Both lists are empty until a room's first turn, since enough of the rooms before it may be free.
+type SeriesProgress { visits: List<Visit> = [], stages: List<Stage> = [] }
 
 // The dates have to be in order of time, and not overlap.
 pub fn best_series_plans(
@@ -26,8 +20,7 @@ pub fn best_series_plans(
     result.plans.is_empty() and not result.ran_out_of_steps and survey.gaps.is_empty()
   }
 
-  // Each round is for one room, so the rounds have no preference. It only ranks the rooms.
-  var search = Search.new(options, pace, Graph.new(""), survey.caller)
+  var search = Search.new(options, pace, survey.caller)
   date_ids = dates.map(date => search.graph.request_id(date))
 
   // The plans of earlier tries, in case the steps run out before they're found again.
@@ -98,35 +91,36 @@ fn Search.free_rooms(
   claim follows_answers(old survey, survey)
 
   suited = @suitable_rooms(dates, edit survey)
-  var waiting = suited[0].filter(room => suited.all(rooms => rooms.has(room))).map(room => {
-    Candidate { room, is_elsewhere: is_elsewhere(@graph.rooms[room], options.preferred_building) }
-  })
+  var leaders = options.shortlist()
+  var waiting = suited[0]
+    .filter(room => suited.all(rooms => rooms.has(room)))
+    .map(room => @candidate(room, leaders, SeriesProgress {}))
 
-  var freed = List<Candidate>(), leaders = options.shortlist(), are_turns_dear = false
+  var freed = List<Candidate<SeriesProgress>>(), are_turns_dear = false
   while not waiting.is_empty() {
     invariant follows_answers(old survey, survey)
 
     waiting.sort_by(candidate => candidate.turn_order())
-    are_turns_dear = are_turns_dear or waiting.any(candidate => candidate.has_kept_round())
-    fewest_moves = waiting[0].fewest_moves()
-    var next = List<Candidate>(), lap = Lap {}
+    are_turns_dear = are_turns_dear or waiting.any(candidate => candidate.progress.has_kept_round())
+    fewest_moves = waiting[0].fewest_moves
+    var next = List<Candidate<SeriesProgress>>(), lap = Lap {}
     for candidate in take waiting {
       invariant follows_answers(old survey, survey)
 
-      if not leaders.has_room_for(candidate.lowest_cost()) { break }
+      if not candidate.could_rank(leaders) { break }
 
       // Once turns are dear, a room waits for those ahead of it, unless one of them is paused.
-      if are_turns_dear and not lap.has_had_pause and candidate.fewest_moves() > fewest_moves {
-        @steps.spend(candidate.stages.size)
+      if are_turns_dear and not lap.has_had_pause and candidate.fewest_moves > fewest_moves {
+        @steps.spend(candidate.progress.stages.size)
         next.push(candidate)
         continue
       }
 
       var advanced = candidate
       if not @advance(edit advanced, dates, lap.turn(@pace), edit survey) { continue }
-      lap.note_turn(was_paused: advanced.is_paused())
+      lap.note_turn(was_paused: advanced.progress.is_paused())
 
-      if whole_plan(advanced.stages) is some(found) {
+      if whole_plan(advanced.progress.stages) is some(found) {
         plans[found.room.id] = found
         leaders.offer(found)
         freed.push(advanced)
@@ -145,7 +139,7 @@ fn Search.free_rooms(
 // Gives each freed room that could make the shortlist its plan with the fewest changes of building.
 fn Search.improve_rooms(
   edit self,
-  take freed: List<Candidate>,
+  take freed: List<Candidate<SeriesProgress>>,
   options: Options,
   edit plans: Map<Text, Plan>,
   edit survey: Survey,
@@ -161,40 +155,33 @@ fn Search.improve_rooms(
     for edit candidate in waiting {
       invariant follows_answers(old survey, survey)
 
-      if not leaders.has_room_for(candidate.lowest_cost()) { break }
+      if not candidate.could_rank(leaders) { break }
 
-      for edit stage in candidate.stages {
+      edit progress = candidate.progress
+      for edit stage in progress.stages {
         invariant follows_answers(old survey, survey)
 
         if not stage.has_best_plan {
-          @improve_stage(edit stage, candidate.visits, lap.turn(@pace), edit survey)
+          @improve_stage(edit stage, progress.visits, lap.turn(@pace), edit survey)
         }
       }
 
-      best = whole_plan(candidate.stages) else panic("it was freed")
+      best = whole_plan(progress.stages) else panic("it was freed")
       plans[best.room.id] = best
-      lap.note_turn(was_paused: candidate.is_paused())
-      if not candidate.is_paused() { leaders.offer(best) }
+      lap.note_turn(was_paused: progress.is_paused())
+      if not progress.is_paused() { leaders.offer(best) }
     }
 
-    waiting.retain(
-      candidate => candidate.is_paused() and leaders.has_room_for(candidate.lowest_cost())
-    )
+    waiting.retain(candidate => candidate.progress.is_paused() and candidate.could_rank(leaders))
   }
 }
 
-fn Candidate.has_kept_round(self) -> Bool { @stages.any(stage => stage.round is not :nothing) }
+fn SeriesProgress.has_kept_round(self) -> Bool { @stages.any(stage => stage.round is not :nothing) }
 
-fn Candidate.is_paused(self) -> Bool { @stages.any(stage => stage.round is :paused(_)) }
-
-fn Candidate.fewest_moves(self) -> Int { @stages.sum(stage => stage.fewest_moves) }
-
-fn Candidate.lowest_cost(self) -> Cost {
-  Cost { moves: @fewest_moves(), is_elsewhere: @is_elsewhere, building_changes: 0 }
-}
+fn SeriesProgress.is_paused(self) -> Bool { @stages.any(stage => stage.round is :paused(_)) }
 
 // Rooms go in order of lowest cost, so once one couldn't make the shortlist, nor could the rest.
-fn Candidate.turn_order(self) -> (Int, Bool) { (@fewest_moves(), @is_elsewhere) }
+fn Candidate.turn_order(self) -> (Int, Bool) { (@fewest_moves, @is_elsewhere) }
 
 // Returns the rooms that suit each date.
 fn Search.suitable_rooms(edit self, dates: [BookingId], edit survey: Survey) -> List<Set<RoomId>> {
@@ -224,25 +211,27 @@ fn Search.visits(edit self, dates: [BookingId], room: RoomId, edit survey: Surve
 // Gives a room its turn, and returns false if it can't be freed.
 fn Search.advance(
   edit self,
-  edit candidate: Candidate,
+  edit candidate: Candidate<SeriesProgress>,
   dates: [BookingId],
   turn: Int,
   edit survey: Survey,
 ) -> Bool {
   claim follows_answers(old survey, survey)
 
-  if candidate.visits.is_empty() {
-    candidate.visits = @visits(dates, candidate.room, edit survey) else return false
-    candidate.stages = @first_stages(candidate.visits)
+  edit progress = candidate.progress
+  if progress.visits.is_empty() {
+    progress.visits = @visits(dates, candidate.room, edit survey) else return false
+    progress.stages = @first_stages(progress.visits)
   }
 
-  @steps.spend(candidate.stages.size)
-  for edit stage in candidate.stages {
-    if stage.plan is none and not @advance_stage(edit stage, candidate.visits, turn, edit survey) {
+  @steps.spend(progress.stages.size)
+  for edit stage in progress.stages {
+    if stage.plan is none and not @advance_stage(edit stage, progress.visits, turn, edit survey) {
       return false
     }
   }
 
-  candidate.stages = merged(replace(edit candidate.stages, []))
+  progress.stages = merged(replace(edit progress.stages, []))
+  candidate.fewest_moves = progress.stages.sum(stage => stage.fewest_moves)
   true
 }

@@ -223,7 +223,7 @@ fn Search.raise_changes(edit self, round: Round, parts: [PartId], edit survey: S
 
       var inner = @round_in(part)
       building_changes = @floors.value_at(part).building_changes + 1
-      inner.aim_below(Cost { ..inner.draft.cost(), moves: inner.goal.move_limit, building_changes })
+      inner.aim_below(inner.goal.cost_with(building_changes))
       stop = @resume(edit inner, @pace.part_turn, edit survey)
       match stop {
         :draft_finished => @note_example(part, inner)
@@ -262,7 +262,7 @@ fn Search.note_example(edit self, id: PartId, round: Round) {
     reach = reach.joined(@graph.bookings[booking].meeting.span)
   }
 
-  building_changes = round.draft.cost().building_changes
+  building_changes = round.draft.building_changes
   @floors.value_at(id).example = Example { reach, building_changes }
   for fork in round.forks {
     choice = fork.need.choices[fork.tried_count - 1]
