@@ -25,6 +25,11 @@ fn cost_of(plan: Plan, preferred_building: Str) -> Cost {
   }
 }
 
+// Plans that tie keep their order.
+pub fn sort_by_cost(edit plans: List<Plan>, preferred_building: Str) {
+  plans.sort_with((a, b) => cost_of(a, preferred_building).is_below(cost_of(b, preferred_building)))
+}
+
 pub spec fn building_changes(plan: Plan) -> Int {
   plan.moves.count(move => move.from.building != move.to.building)
 }

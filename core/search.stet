@@ -2,7 +2,7 @@
 // with one, and so on, so it only reads the calendars that short plans could use. Each of those
 // tries is a round (round.stet), which bounds.stet and splits.stet keep from trying every shuffle.
 
-part bounds, probe, round, series, splits, trouble, turns, zones
+part bounds, probe, round, series, single, splits, tries, trouble, turns, zones
 
 import ./answers { follows_answers }
 import ./campus { Caller, Canceled, Meeting, Room, Span, Time, all_time }
@@ -54,65 +54,6 @@ type Search {
 
 pub data Found { plans: List<Plan>, ran_out_of_steps: Bool, trouble: List<Trouble> = [] }
 
-pub fn best_plans(
-  request: Meeting,
-  options: Options,
-  edit survey: Survey,
-  pace: Pace = Pace {},
-) -> Found {
-  claim follows_answers(old survey, survey)
-  claim if succeeds { is_ranked(result.plans, options.preferred_building) }
-
-  var search = Search.new(options, pace, survey.caller)
-  request_id = search.graph.request_id(request)
-
-  // The plans of earlier tries, in case the steps run out before they're found again.
-  var earlier = List<Plan>()
-
-  // Each retry follows a room being set aside, or a failed read being made good, which happen once.
-  loop {
-    invariant follows_answers(old survey, survey)
-
-    var shortlist = options.shortlist()
-    search.run(request_id, edit shortlist, edit survey) catch problem {
-      match problem {
-        Outdated(_) => {
-          earlier.append(shortlist.best_first())
-          search.forget_calendars()
-          continue
-        }
-        OutOfSteps(_) => {
-          latest = shortlist.best_first()
-          if earlier.is_empty() { return Found { plans: latest, ran_out_of_steps: true } }
-
-          earlier.append(latest)
-          plans = best_of_tries(earlier, options, survey)
-          return Found { plans, ran_out_of_steps: true }
-        }
-        Canceled(canceled) => fail canceled
-      }
-    }
-
-    return Found { plans: shortlist.best_first(), ran_out_of_steps: false }
-  }
-}
-
-// Returns the best of several tries' plans, once each, leaving out those that are outdated.
-fn best_of_tries(take plans: List<Plan>, options: Options, survey: Survey) -> List<Plan> {
-  var shortlist = options.shortlist(), seen = Set<(Text, List<Move>)>()
-  for found in take plans {
-    if found.versions.any(named => survey.set_aside.has(named.room)) { continue }
-
-    // Two tries may list the same moves in different orders.
-    moves = found.moves.sorted_by(
-      move => (move.from.id, move.meeting.id, move.meeting.span.start, move.meeting.span.end)
-    )
-    if seen.add((found.room.id, moves)) { shortlist.offer(found) }
-  }
-
-  shortlist.best_first()
-}
-
 fn Search.new(options: Options, pace: Pace, caller: Caller) -> Search {
   steps = Steps.new(caller, options.max_steps)
   Search { max_depth: options.max_depth, pace, graph: Graph.new(), steps }
@@ -146,76 +87,6 @@ fn Search.candidate<Progress: Owned>(
 fn Candidate.could_rank(self, shortlist: Shortlist) -> Bool {
   lowest_cost = Cost { moves: @fewest_moves, is_elsewhere: @is_elsewhere, building_changes: 0 }
   shortlist.has_room_for(lowest_cost)
-}
-
-type MeetingProgress {
-  visits: [Visit; 1],
-  round: KeptRound = :nothing,
-  has_offered_every_plan: Bool = false,
-}
-
-// The rooms that might need the fewest moves take turns, and no other has one until they're done.
-// So a slow room doesn't hide a plan with as many moves, and none with fewer is ever skipped.
-fn Search.run(edit self, request: BookingId, edit shortlist: Shortlist, edit survey: Survey) {
-  claim follows_answers(old survey, survey)
-  claim shortlist.preferred_building == (old shortlist).preferred_building
-
-  var waiting = @meeting_candidates(request, shortlist, edit survey)
-  while waiting.map(candidate => candidate.fewest_moves).min() is some(move_limit) {
-    invariant follows_answers(old survey, survey)
-
-    @steps.spend(waiting.size)
-    var lap = Lap {}
-    for edit candidate in waiting {
-      invariant follows_answers(old survey, survey)
-
-      if candidate.fewest_moves > move_limit or not candidate.could_rank(shortlist) { continue }
-
-      edit progress = candidate.progress
-      goal = Goal { move_limit, is_elsewhere: candidate.is_elsewhere }
-      var round = progress.round.take_round() else @round_for(progress.visits, goal)
-      if not @offer_plans(edit round, lap.turn(@pace), edit shortlist, edit survey) {
-        progress.round = :paused(Box.of(round))
-      } else if round.deepen() {
-        candidate.fewest_moves = round.goal.move_limit
-        progress.round = @kept_if_hard(round)
-      } else {
-        progress.has_offered_every_plan = true
-      }
-
-      lap.note_turn(was_paused: progress.round is :paused(_))
-    }
-
-    waiting.retain(
-      candidate => not candidate.progress.has_offered_every_plan and candidate.could_rank(shortlist)
-    )
-  }
-}
-
-// Returns the rooms that the new meeting might have, the easiest first. There are none if the
-// bounds show that the campus is too full for it.
-fn Search.meeting_candidates(
-  edit self,
-  request: BookingId,
-  shortlist: Shortlist,
-  edit survey: Survey,
-) -> List<Candidate<MeetingProgress>> {
-  claim follows_answers(old survey, survey)
-
-  var round = Round { goal: Goal { move_limit: 0 }, draft: Draft.new([request]) }
-  loop {
-    if @promising_needs(edit round, edit survey) is some([need]) {
-      return need.choices.map(choice => {
-        destination = need.destinations[choice.at]
-        progress = MeetingProgress { visits: [Visit { date: request, destination }] }
-        var candidate = @candidate(destination.room, shortlist, progress)
-        candidate.fewest_moves = max(choice.extra_moves, round.goal.move_limit)
-        candidate
-      })
-    }
-
-    if not round.deepen() { return [] }
-  }
 }
 
 // Gives a round a turn, and offers each plan that could get on the shortlist. Returns whether the

@@ -16,5 +16,14 @@ test "a plan that two tries found is kept once, in whichever order they list its
 
   earlier = Plan { room: room("a1"), moves: [first, second], versions: [] }
   later = Plan { ..earlier, moves: [second, first] }
-  expect best_of_tries([earlier, later], Options {}, Survey.new(0, span(9, 11))) == [earlier]
+  expect best_once_each([earlier, later], Options {}) == [earlier]
+}
+
+test "a room that two tries freed keeps its better plan, or the earlier if they tie" {
+  near = Move { meeting: meeting("m", 9, 11), from: room("a1"), to: room("a2") }
+  worse = Plan { room: room("a1"), moves: [Move { ..near, to: room("b1") }], versions: [] }
+  better = Plan { ..worse, moves: [near] }
+  as_good = Plan { ..worse, moves: [Move { ..near, to: room("a3") }] }
+  other = Plan { ..worse, room: room("c1") }
+  expect best_for_each_room([worse, other, better, as_good], Options {}) == [better, other]
 }

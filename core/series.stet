@@ -20,35 +20,7 @@ pub fn best_series_plans(
     result.plans.is_empty() and not result.ran_out_of_steps and survey.gaps.is_empty()
   }
 
-  var search = Search.new(options, pace, survey.caller)
-  date_ids = dates.map(date => search.graph.request_id(date))
-
-  // The plans of earlier tries, in case the steps run out before they're found again.
-  var earlier = List<Plan>()
-  loop {
-    invariant follows_answers(old survey, survey)
-
-    var plans = Map<Text, Plan>()
-    trouble = search.try_series(date_ids, options, edit plans, edit survey) catch problem {
-      match problem {
-        Outdated(_) => {
-          earlier.append(plans.values())
-          search.forget_calendars()
-          continue
-        }
-        OutOfSteps(_) => {
-          best = best_of_rooms(earlier + plans.values(), options, survey)
-          return Found { plans: best, ran_out_of_steps: true }
-        }
-        Canceled(canceled) => fail canceled
-      }
-    }
-
-    if plans.is_empty() { return Found { plans: [], ran_out_of_steps: false, trouble } }
-
-    best = best_of_rooms(plans.values(), options, survey)
-    return Found { plans: best, ran_out_of_steps: false }
-  }
+  try_until_current(:series, dates, options, pace, edit survey)
 }
 
 // Fills in `plans`, and returns the trouble if there are none.
@@ -64,20 +36,6 @@ fn Search.try_series(
 
   @free_rooms(dates, options, edit plans, edit survey)
   if plans.is_empty() { @list_trouble(dates, edit survey) } else { [] }
-}
-
-// Returns the best plans that aren't outdated, with at most one for each room.
-fn best_of_rooms(take plans: List<Plan>, options: Options, survey: Survey) -> List<Plan> {
-  var shortlist = options.shortlist(), seen = Set<Text>()
-  for found in take best_of_tries(
-    plans,
-    Options { ..options, max_plans: Int.max_value() },
-    survey,
-  ) {
-    if seen.add(found.room.id) { shortlist.offer(found) }
-  }
-
-  shortlist.best_first()
 }
 
 // Keeps each room's best plan so far in `plans`, so that they outlast a search that's cut short.
