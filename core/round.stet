@@ -51,8 +51,8 @@ type Fork {
 // A new meeting, and the bookings that are in its way in one room.
 data Visit { date: BookingId, destination: Destination }
 
-// Returns a round with these dates already in their room.
-fn Search.round_for(edit self, visits: [Visit], goal: Goal) -> Round {
+// Returns a new round with these dates already in their room.
+fn Search.new_round(edit self, visits: [Visit], goal: Goal) -> Round {
   @steps.spend(visits.sum(visit => 1 + visit.destination.occupants.size))
   var round = Round { goal, draft: Draft.new(visits.map(visit => visit.date)) }
   for visit in visits {

@@ -2,7 +2,7 @@
 // with one, and so on, so it only reads the calendars that short plans could use. Each of those
 // tries is a round (round.stet), which bounds.stet and splits.stet keep from trying every shuffle.
 
-part bounds, probe, round, series, single, splits, tries, trouble, turns, zones
+part bounds, probe, round, series, single, splits, stages, tries, trouble, turns, zones
 
 import ./answers { follows_answers }
 import ./campus { Caller, Canceled, Meeting, Room, Span, Time, all_time }

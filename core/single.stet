@@ -44,7 +44,7 @@ fn Search.try_meeting(
 
       edit progress = candidate.progress
       goal = Goal { move_limit, is_elsewhere: candidate.is_elsewhere }
-      var round = progress.round.take_round() else @round_for(progress.visits, goal)
+      var round = progress.round.take_round() else @new_round(progress.visits, goal)
       if not @offer_plans(edit round, lap.turn(@pace), edit shortlist, edit survey) {
         progress.round = :paused(Box.of(round))
       } else if round.deepen() {

@@ -189,7 +189,7 @@ fn Search.raise_moves(
     for part in open {
       invariant follows_answers(old survey, survey)
 
-      var inner = @round_in(part)
+      var inner = @part_round(part)
       stop = @resume(edit inner, @pace.part_turn, edit survey)
       match stop {
         :draft_finished => @note_example(part, inner)
@@ -221,7 +221,7 @@ fn Search.raise_changes(edit self, round: Round, parts: [PartId], edit survey: S
     for part in open {
       invariant follows_answers(old survey, survey)
 
-      var inner = @round_in(part)
+      var inner = @part_round(part)
       building_changes = @floors.value_at(part).building_changes + 1
       inner.aim_below(inner.goal.cost_with(building_changes))
       stop = @resume(edit inner, @pace.part_turn, edit survey)
@@ -241,7 +241,7 @@ fn Floor.could_change_fewer(self) -> Bool {
 }
 
 // Returns a part's paused round, or else a new one, in which only further moves count.
-fn Search.round_in(edit self, id: PartId) -> Round {
+fn Search.part_round(edit self, id: PartId) -> Round {
   if @floors.value_at(id).paused.take() is some(paused) { return paused.value }
 
   part = @floors.key_at(id)

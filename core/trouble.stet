@@ -48,7 +48,7 @@ fn Search.can_free(edit self, room: RoomId, date: BookingId, edit survey: Survey
   claim follows_answers(old survey, survey)
 
   visits = @visits([date], room, edit survey) else return false
-  var round = @round_for(visits, Goal { move_limit: 0 }), probe = round.without_limit()
+  var round = @new_round(visits, Goal { move_limit: 0 }), probe = round.without_limit()
   round.probe.state = :left_to_caller
   loop {
     invariant follows_answers(old survey, survey)
