@@ -1,8 +1,14 @@
 // Finds the best plans by iterative deepening. It looks for plans with no moves, then for those
-// with one, and so on, so it only reads the calendars that short plans could use. Each of those
-// tries is a round (round.stet), which bounds.stet and splits.stet keep from trying every shuffle.
+// with one, and so on, so it only reads the calendars that short plans could use. The look at one
+// limit on moves is a *round*. The module's files are these, from the top down:
+// - single.stet and series.stet choose which room to try next, and trouble.stet says why a series
+//   has no plan. tries.stet starts either search over, and turns.stet shares out its steps.
+// - round.stet runs a round. bounds.stet, probe.stet and splits.stet keep it from trying every
+//   shuffle.
+// - zones.stet cuts up time, into stages for a series (stages.stet) and into parts for a split
+//   (floors.stet).
 
-part bounds, probe, round, series, single, splits, stages, tries, trouble, turns, zones
+part bounds, floors, probe, round, series, single, splits, stages, tries, trouble, turns, zones
 
 import ./answers { follows_answers }
 import ./campus { Caller, Canceled, Meeting, Room, Span, Time, all_time }
@@ -137,7 +143,8 @@ fn Search.promising_needs(edit self, edit round: Round, edit survey: Survey) -> 
   shares = round.shares(needs, @graph)
   if not round.can_afford(shares.moves.sum()) { return none }
 
-  // An easy round does better to try them, since a dead end saves it a round with a higher limit.
+  // A round that isn't hard does better to try the dear choices, since a dead end saves it a round
+  // with a higher limit.
   if @is_hard(round) and not round.drop_dear_choices(edit needs, shares, @graph) { return none }
   if not round.could_rank(fewest_building_changes(needs, round.spare_moves())) { return none }
 

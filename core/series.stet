@@ -67,7 +67,8 @@ fn Search.free_rooms(
 
       if not candidate.could_rank(leaders) { break }
 
-      // Once turns are dear, a room waits for those ahead of it, unless one of them is paused.
+      // Turns are dear for good once any room has had to keep a round. A room then waits for those
+      // ahead of it, unless one of them is paused.
       if are_turns_dear and not lap.has_had_pause and candidate.fewest_moves > fewest_moves {
         @steps.spend(candidate.progress.stages.size)
         next.push(candidate)

@@ -1,34 +1,26 @@
 // Bounds a draft by searching its stretches of time apart. If one long meeting displaces eight
 // short ones, a round would meet each dead end of one hour again for every way to free the others.
 //
-// A *part* is what a draft leaves to do in one zone. Any way to finish the draft also finishes each
-// part, and no booking counts in two parts. So it takes at least the sum of their fewest moves. If
-// a round can afford no more than that, each part has just its fewest, so their fewest changes of
-// building add up too. Splitting only rules drafts out, and it's still the round that finds plans.
+// Any way to finish the draft also finishes each of its parts (zones.stet), and no booking counts
+// in two parts. So it takes at least the sum of their fewest moves. If a round can afford no more
+// than that, each part has just its fewest, so their fewest changes of building add up too.
+// Splitting only rules drafts out, and it's still the round that finds plans.
 
 part of search
 
-// What it costs to copy a placement, and to start on a part and keep what's learned of it.
+// What it costs to copy a placement.
 const steps_per_copy = 10
-const steps_per_part = 500
 
-data Part { zone: Zone, placements: List<(BookingId, Destination)> }
+// `back_out` may copy the draft once for each of its meetings, so its work grows with the square of
+// the draft's size. That square, times this, counts as waste even if splitting has always helped.
+// At the default patience, a round then waits for about as many steps as the copies could cost, so
+// they can't swamp the search of a large draft.
+const waste_per_size_squared = 2
 
-// The least that it can take to finish a part, as far as is known.
-type Floor {
-  moves: Int = 0,
-  // Of the ways with just that many moves.
-  building_changes: Int = 0,
-  // The best of those ways that has been found.
-  example: Example? = none,
-  paused: Box<Round>? = none,
-}
-
-// `reach` covers the zone, and all that the way displaces.
-data Example { reach: Span, building_changes: Int }
-
-// A position in `Search.floors`.
-type PartId = Int
+// If a draft's parts were separate, splitting will find out any later draft with a bad choice in
+// one of them. So only one in this many of its steps counts as wasted, and it's soon tried again.
+// At the default patience, the round then waits for as many steps as the split took.
+const separate_split_discount = 4
 
 type Verdict =
   // The draft can't lead to a plan that the round wants.
@@ -50,13 +42,13 @@ type SplitTimer {
   last_try_at: Int = 0,
 }
 
-// Splitting is slow and reads more calendars, so a round only tries it once it's proving hard. The
-// less that splitting has helped, the longer it waits.
+// Splitting is slow and reads more calendars, so a round waits until its drafts have cost several
+// times as much as a split might waste. The less that splitting has helped, the longer it waits.
 fn Search.should_split(self, round: Round) -> Bool {
   size = round.draft.size()
+  likely_waste = @wasted_on_splits + waste_per_size_squared * size * size
   round.split_timer.has_turned_back
-    and round.steps_spent - round.split_timer.last_try_at
-      >= @pace.patience * (@wasted_on_splits + 2 * size * size)
+    and round.steps_spent - round.split_timer.last_try_at >= @pace.patience * likely_waste
 }
 
 // Splits the drafts that led to this one, the earliest first, and abandons any that's hopeless.
@@ -82,9 +74,7 @@ fn Search.back_out(edit self, edit round: Round, edit survey: Survey) {
         return
       }
       :one_part => {}
-
-      // A later draft with a bad choice in one part would be found out, so it's soon tried again.
-      :separate => @wasted_on_splits = (start - @steps.left) / 4
+      :separate => @wasted_on_splits = (start - @steps.left) / separate_split_discount
       :tangled | :undecided => {
         @wasted_on_splits = start - @steps.left
         return
@@ -100,172 +90,103 @@ fn Round.before_fork(self, at: Int) -> Round {
   Round { goal: @goal, draft, next_move_limit: @forks[at].next_move_limit }
 }
 
-// Splits a draft as finely as it can, and then more coarsely where the parts reach into each other.
+// A draft that's been cut into parts.
+type Split {
+  // They're in order of time.
+  parts: List<PartId>,
+  // The reach of each part whose example moves a crosser.
+  reaches: List<Span> = [],
+}
+
+fn Split.is_crossed_at(self, cut: Time) -> Bool {
+  @reaches.any(reach => reach.start < cut < reach.end)
+}
+
+// Splits a draft as finely as it can, and then merges the parts that reach into each other, and
+// tries again.
 fn Search.split(edit self, edit round: Round, edit survey: Survey) -> Verdict {
   claim follows_answers(old survey, survey)
 
   var cuts = cuts_between(round.draft.waiting().map(id => @graph.bookings[id].meeting.span))
   if cuts.is_empty() { return :one_part }
 
-  whole = round.goal.zone else Zone.around(all_time)
   while not cuts.is_empty() {
     invariant follows_answers(old survey, survey)
 
-    var parts = List<PartId>()
-    for span in whole.span.cut_at(cuts) {
-      parts.push(@part_id(round.draft, Zone { ..whole, span, counted: span }))
-    }
-
-    if @raise_moves(edit round, parts, edit survey) is some(verdict) { return verdict }
-
-    // A part that leans on crossers tries counting those that no earlier part does.
-    var uncounted = whole.counted, reaches = List<Span>()
-    for at in 0..parts.size {
-      invariant follows_answers(old survey, survey)
-
-      (narrow, zone) = (parts[at], @floors.key_at(parts[at]).zone)
-      if @reach(narrow) == zone.span { continue }
-
-      parts[at] = @part_id(round.draft, Zone { ..zone, counted: uncounted })
-      if @raise_moves(edit round, parts, edit survey) is some(verdict) { return verdict }
-
-      reaches.push(@reach(parts[at]))
-      if @floors.value_at(parts[at]).moves > @floors.value_at(narrow).moves {
-        uncounted.start = zone.span.end
-      } else {
-        parts[at] = narrow
-      }
-    }
-
-    if round.goal.cost_to_beat is not none
-        and parts.sum(part => @floors.value_at(part).moves) == round.spare_moves()
-        and @raise_changes(round, parts, edit survey) is some(verdict) {
-      return verdict
-    }
-
-    cut_count = cuts.size
-    cuts.retain(cut => not reaches.any(reach => reach.start < cut < reach.end))
-    if cuts.size == cut_count { return :separate }
+    var split = @cut_draft(round, cuts)
+    if @add_up_floors(edit round, edit split, edit survey) is some(verdict) { return verdict }
+    if not cuts.any(cut => split.is_crossed_at(cut)) { return :separate }
+    cuts.retain(cut => not split.is_crossed_at(cut))
   }
 
   :tangled
 }
 
-// A placement leaves most parts as they were, so what's known of each is kept for later drafts.
-fn Search.part_id(edit self, draft: Draft, zone: Zone) -> PartId {
-  @steps.spend(steps_per_copy * draft.size())
-  part = Part { zone, placements: draft.placements_during(zone.span, @graph) }
-  if @floors.position(part) is some(known) { return known }
+// Returns parts in which crossers count for nothing.
+fn Search.cut_draft(edit self, round: Round, cuts: [Time]) -> Split {
+  whole = round.goal.whole_zone()
+  var parts = List<PartId>()
+  for span in whole.span.cut_at(cuts) {
+    parts.push(@part_id(round.draft, Zone { ..whole, span, counted: span }))
+  }
 
-  @steps.spend(steps_per_part)
-  @floors.position_or_insert(part, Floor {})
+  Split { parts }
 }
 
-fn Search.reach(self, part: PartId) -> Span {
-  @floors.value_at(part).example?.reach else panic("its floor was reached")
-}
-
-// Gives the parts turns until each has an example, or there's a verdict before then.
-fn Search.raise_moves(
+// Returns none if the parts' floors are settled, and don't rule the draft out.
+fn Search.add_up_floors(
   edit self,
   edit round: Round,
-  parts: [PartId],
+  edit split: Split,
   edit survey: Survey,
 ) -> Verdict? {
   claim follows_answers(old survey, survey)
 
-  var is_paused = false
-  loop {
-    invariant follows_answers(old survey, survey)
+  verdict = @raise_floors(edit round, split.parts, :moves, edit survey)
+    else @count_crossers(edit round, edit split, edit survey)
+  if verdict is not none { return verdict }
 
-    @steps.spend(parts.size)
-    if parts.any(part => @floors.value_at(part).moves >= too_many_moves) { return :hopeless }
-    if not round.can_afford(parts.sum(part => @floors.value_at(part).moves)) { return :hopeless }
-    if is_paused { return :undecided }
-
-    open = parts.filter(part => @floors.value_at(part).example is none)
-    if open.is_empty() { return none }
-
-    for part in open {
-      invariant follows_answers(old survey, survey)
-
-      var inner = @part_round(part)
-      stop = @resume(edit inner, @pace.part_turn, edit survey)
-      match stop {
-        :draft_finished => @note_example(part, inner)
-        :round_over => @floors.value_at(part).moves = inner.next_move_limit else too_many_moves
-        :paused => @floors.value_at(part).paused = Box.of(inner)
-      }
-
-      is_paused = is_paused or stop is :paused
-    }
+  // With a move to spare, a part could use it to change fewer buildings than its floor.
+  if round.goal.cost_to_beat is none or @floor_of_moves(split.parts) != round.spare_moves() {
+    return none
   }
+
+  @raise_floors(edit round, split.parts, :building_changes, edit survey)
 }
 
-// Does the same, until each example has the fewest changes of building that it could.
-fn Search.raise_changes(edit self, round: Round, parts: [PartId], edit survey: Survey) -> Verdict? {
+// Has each part that leans on crossers try counting those that no earlier part does, and keeps that
+// wider count if it raises the part's floor. It also fills in the reaches.
+fn Search.count_crossers(
+  edit self,
+  edit round: Round,
+  edit split: Split,
+  edit survey: Survey,
+) -> Verdict? {
   claim follows_answers(old survey, survey)
 
-  var is_paused = false
-  loop {
+  var uncounted = round.goal.whole_zone().counted
+  for at in 0..split.parts.size {
     invariant follows_answers(old survey, survey)
 
-    @steps.spend(parts.size)
-    changes = parts.sum(part => @floors.value_at(part).building_changes)
-    if not round.could_rank(changes) { return :hopeless }
-    if is_paused { return :undecided }
+    narrow = split.parts[at]
+    zone = @floors.key_at(narrow).zone
+    if @reach(narrow) == zone.span { continue }
 
-    open = parts.filter(part => @floors.value_at(part).could_change_fewer())
-    if open.is_empty() { return none }
+    wide = @part_id(round.draft, Zone { ..zone, counted: uncounted })
+    split.parts[at] = wide
+    if @raise_floors(edit round, split.parts, :moves, edit survey) is some(verdict) {
+      return verdict
+    }
 
-    for part in open {
-      invariant follows_answers(old survey, survey)
-
-      var inner = @part_round(part)
-      building_changes = @floors.value_at(part).building_changes + 1
-      inner.aim_below(inner.goal.cost_with(building_changes))
-      stop = @resume(edit inner, @pace.part_turn, edit survey)
-      match stop {
-        :draft_finished => @note_example(part, inner)
-        :round_over => @floors.value_at(part).building_changes = building_changes
-        :paused => @floors.value_at(part).paused = Box.of(inner)
-      }
-
-      is_paused = is_paused or stop is :paused
+    split.reaches.push(@reach(wide))
+    if @floors.value_at(wide).moves > @floors.value_at(narrow).moves {
+      uncounted.start = zone.span.end
+    } else {
+      split.parts[at] = narrow
     }
   }
+
+  none
 }
 
-fn Floor.could_change_fewer(self) -> Bool {
-  @example is some(example) and example.building_changes > @building_changes
-}
-
-// Returns a part's paused round, or else a new one, in which only further moves count.
-fn Search.part_round(edit self, id: PartId) -> Round {
-  if @floors.value_at(id).paused.take() is some(paused) { return paused.value }
-
-  part = @floors.key_at(id)
-  placed = part.placements.map(((booking, _)) => booking)
-  var draft = Draft.new(placed.filter(booking => @graph.bookings[booking].home is none))
-  for (booking, destination) in part.placements {
-    draft.place(booking, @graph.bookings[booking].meeting.span, destination, 0, 0)
-  }
-
-  Round { goal: Goal { move_limit: @floors.value_at(id).moves, zone: part.zone }, draft }
-}
-
-// Keeps the way that a part's round has just found.
-fn Search.note_example(edit self, id: PartId, round: Round) {
-  part = @floors.key_at(id)
-  var reach = part.zone.span
-  for booking in round.draft.displaced_after(part.placements.size) {
-    reach = reach.joined(@graph.bookings[booking].meeting.span)
-  }
-
-  building_changes = round.draft.building_changes
-  @floors.value_at(id).example = Example { reach, building_changes }
-  for fork in round.forks {
-    choice = fork.need.choices[fork.tried_count - 1]
-    @hints[fork.need.id] = fork.need.destinations[choice.at].room
-  }
-}
+fn Goal.whole_zone(self) -> Zone { @zone else Zone.around(all_time) }
