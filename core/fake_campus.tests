@@ -10,6 +10,11 @@ pub data Booking { room: Text, meeting: Meeting }
 // A question about a calendar.
 pub data Read { room: Text, window: Span, is_good: Bool }
 
+// Returns whether it's a good read of this room, for all of this time.
+pub fn Read.covers(self, room: Str, time: Span) -> Bool {
+  @is_good and @room == room and @window.start <= time.start and time.end <= @window.end
+}
+
 pub data FakeCampus {
   bookings: List<Booking> = [],
   // The rooms that suit each meeting, by its ID. The service fails for one that isn't here.

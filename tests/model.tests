@@ -5,10 +5,10 @@ import random
 import ../core/campus { Campus, Meeting, Span }
 import ../core/fake_campus { Booking, FakeCampus, Read, lasts_over, meeting, nanos_per_hour }
 import ../core/plan { Plan }
-import ../core/search { Options }
-import ../core/survey { Gap, Survey }
+import ../core/search { Options, Pace }
+import ../core/survey { Gap }
 import ../makeroom { Outcome, find_plans }
-import ./paces { hasty_pace }
+import ./searches { hasty_pace, run_search }
 
 const room_ids: List<Text> = ["a1", "a2", "a3", "b1", "b2"]
 const hours = 5
@@ -22,6 +22,7 @@ data World {
   // No meeting with just this time may be put in this room.
   off_limits: Set<(Text, Span)> = Set(),
   preferred_building: Text = "",
+  pace: Pace? = none,
 }
 
 fn random_meeting(id: Str, start: Int, edit rng: random.Rng) -> Meeting {
@@ -161,35 +162,41 @@ fn World.layout_after(self, found: Plan) -> Layout {
   layout
 }
 
-fn World.search(self, options: Options) -> Outcome { @search_and_list_reads(options).0 }
-
-// Expects the search to give the model's best plans, and returns the most moves that one has.
-fn compare(world: World) -> Int {
-  layouts = world.layouts()
-  var most_moves = 0
-  for max_depth in [0, 1, 2, 3, 20] {
-    expected = layouts.filter(layout => world.is_plan(layout, max_depth))
-    ranks = expected.map(layout => world.rank(layout)).sorted()
-    for max_plans in [1, 3, Int.max_value()] {
-      plans = world.search(Options { max_depth, max_plans }).plans
-      found = plans.map(each_plan => world.layout_after(each_plan))
-      expect Set.of(found).size == found.size and Set.of(expected).has_all(Set.of(found))
-      expect found.map(layout => world.rank(layout)) == ranks.first_items(max_plans)
-    }
-
-    most_moves = max(most_moves, ranks.last()?.0 else 0)
-  }
-
-  most_moves
+fn World.search_and_list_reads(self, options: Options) -> (Outcome, List<Read>) {
+  preferring = Options { ..options, preferred_building: @preferred_building }
+  run_search(@campus, :meeting(@request), preferring, @pace)
 }
 
-// Expects these to be the model's best plans, at the default depth.
-fn World.expect_best(self, plans: [Plan], max_plans: Int) {
-  expected = @layouts().filter(layout => @is_plan(layout, 3))
+fn World.search(self, options: Options) -> Outcome { @search_and_list_reads(options).0 }
+
+// Expects these to be the best of the model's plans.
+fn World.expect_best_of(self, expected: [Layout], plans: [Plan], max_plans: Int) {
   found = plans.map(each_plan => @layout_after(each_plan))
   expect Set.of(found).size == found.size and Set.of(expected).has_all(Set.of(found))
   expect found.map(layout => @rank(layout))
     == expected.map(layout => @rank(layout)).sorted().first_items(max_plans)
+}
+
+// Does the same, for a search at the default depth.
+fn World.expect_best(self, plans: [Plan], max_plans: Int) {
+  @expect_best_of(@layouts().filter(layout => @is_plan(layout, 3)), plans, max_plans)
+}
+
+// Expects the search to give the model's best plans, and returns the most moves that one has.
+fn compare(world: World, depths: [Int] = [0, 1, 2, 3, 20]) -> Int {
+  layouts = world.layouts()
+  var most_moves = 0
+  for max_depth in depths {
+    expected = layouts.filter(layout => world.is_plan(layout, max_depth))
+    for max_plans in [1, 3, Int.max_value()] {
+      plans = world.search(Options { max_depth, max_plans }).plans
+      world.expect_best_of(expected, plans, max_plans)
+    }
+
+    for layout in expected { most_moves = max(most_moves, world.rank(layout).0) }
+  }
+
+  most_moves
 }
 
 test "the plans are the model's best, on any campus" (seed: u64) { _ = compare(random_world(seed)) }
@@ -204,25 +211,12 @@ test "the plans are the model's best, on campuses that include long plans" {
   expect long_count >= 50
 }
 
-// Runs a search at a pace of its own, and returns its plans and its reads.
-fn World.search_hastily(self, options: Options, seed: Int) -> (List<Plan>, List<Read>) {
-  var campus = copy @campus, survey = Survey.new(0, @request.span)
-  preferring = Options { ..options, preferred_building: @preferred_building }
-  found = with Campus = edit campus {
-    search.best_plans(@request, preferring, edit survey, hasty_pace(seed))
-  }
-
-  expect not found.ran_out_of_steps
-  (found.plans, campus.reads)
-}
-
 test "the plans are the model's best, however the search shares out its steps" {
   set_time_limit(120s)
   for seed in 0..1000 {
-    world = World { ..random_world(u64(seed)), preferred_building: ["", "b"][seed % 2] }
-    for max_plans in [1, 3, Int.max_value()] {
-      world.expect_best(world.search_hastily(Options { max_plans }, seed).0, max_plans)
-    }
+    var world = World { ..random_world(u64(seed)), preferred_building: ["", "b"][seed % 2] }
+    world.pace = hasty_pace(seed)
+    _ = compare(world, depths: [3])
   }
 }
 
@@ -325,19 +319,6 @@ test "more steps only lose a plan whose calendar has changed, and never repeat o
   }
 }
 
-fn Read.covers(self, room: Str, time: Span) -> Bool {
-  @is_good and @room == room and @window.start <= time.start and time.end <= @window.end
-}
-
-fn World.search_and_list_reads(self, options: Options) -> (Outcome, List<Read>) {
-  var campus = copy @campus
-  outcome = with Campus = edit campus {
-    find_plans(0, @request, Options { ..options, preferred_building: @preferred_building })
-  }
-
-  (outcome, campus.reads)
-}
-
 // Keeps each meeting out of the rooms that `is_off_limits` names for its time.
 fn World.rule_out(edit self, is_off_limits: fn(Text, Span) -> Bool) {
   for at in 0..=@campus.bookings.size {
@@ -396,10 +377,10 @@ test "whichever reads fail, the plans are the best of those that need only the g
 test "whichever reads fail, that holds however the search shares out its steps" {
   set_time_limit(120s)
   for seed in 0..1000 {
-    var world = flaky_world(u64(seed))
-    (plans, reads) = world.search_hastily(Options {}, seed)
+    var world = World { ..flaky_world(u64(seed)), pace: hasty_pace(seed) }
+    (outcome, reads) = world.search_and_list_reads(Options {})
     world.rule_out((room, time) => not reads.any(each_read => each_read.covers(room, time)))
-    world.expect_best(plans, 5)
+    world.expect_best(outcome.plans, 5)
   }
 }
 

@@ -5,10 +5,9 @@ import random
 import ../core/campus { Campus, Meeting, Span }
 import ../core/fake_campus { Booking, FakeCampus, Read, lasts_over, meeting }
 import ../core/plan { Plan }
-import ../core/search { Options }
-import ../core/survey { Survey }
+import ../core/search { Options, Pace }
 import ../makeroom { Outcome, find_series_plans }
-import ./paces { hasty_pace }
+import ./searches { hasty_pace, run_search }
 
 const room_ids: List<Text> = ["a1", "a2", "a3", "b1", "b2"]
 const hours_in_use = 4
@@ -26,6 +25,7 @@ data World {
   // If this is set, a meeting only goes where one of these reads covered its time.
   reads: List<Read>? = none,
   preferred_building: Text = "",
+  pace: Pace? = none,
 }
 
 fn random_rooms(fewest: Int, edit rng: random.Rng) -> List<Text> {
@@ -101,10 +101,6 @@ fn World.meeting_at(self, at: Int) -> read Meeting {
 fn World.are_at_once(self, a: Int, b: Int) -> Bool {
   max(@meeting_at(a).span.start, @meeting_at(b).span.start)
     < min(@meeting_at(a).span.end, @meeting_at(b).span.end)
-}
-
-fn Read.covers(self, room: Str, time: Span) -> Bool {
-  @is_good and @room == room and @window.start <= time.start and time.end <= @window.end
 }
 
 // Returns whether a meeting may be put in a room, beside those that have been so far.
@@ -230,23 +226,21 @@ fn World.can_have_alone(self, room: Text, date: Meeting, max_depth: Int) -> Bool
 }
 
 fn World.search(self, options: Options) -> (Outcome, List<Read>) {
-  var campus = copy @campus
-  outcome = with Campus = edit campus {
-    find_series_plans(0, @dates, Options { ..options, preferred_building: @preferred_building })
-  }
+  preferring = Options { ..options, preferred_building: @preferred_building }
+  run_search(@campus, :series(@dates), preferring, @pace)
+}
 
-  (outcome, campus.reads)
+// Expects a search to give the model's plans and trouble, with no gap.
+fn World.expect_model_outcome(self, options: Options) {
+  (outcome, _) = @search(options)
+  expect outcome.gaps.is_empty()
+  @expect_best(outcome.plans, options)
+  expect outcome.trouble.map(listed => (listed.room.id, listed.dates))
+    == if outcome.plans.is_empty() { @trouble(options.max_depth) } else { [] }
 }
 
 fn compare(world: World) {
-  for max_depth in [0, 1, 2, 3, 20] {
-    options = Options { max_depth }
-    (outcome, _) = world.search(options)
-    expect outcome.gaps.is_empty()
-    world.expect_best(outcome.plans, options)
-    expect outcome.trouble.map(listed => (listed.room.id, listed.dates))
-      == if outcome.plans.is_empty() { world.trouble(max_depth) } else { [] }
-  }
+  for max_depth in [0, 1, 2, 3, 20] { world.expect_model_outcome(Options { max_depth }) }
 }
 
 test "the plans and the trouble are the model's, on any campus" (seed: u64) {
@@ -275,23 +269,10 @@ test "they're the model's on campuses that include long plans and shared moves" 
 test "they're the model's however the search shares out its steps" {
   set_time_limit(120s)
   for seed in 0..400 {
-    world = World { ..any_world(u64(seed)), preferred_building: ["", "b"][seed % 2] }
-    options = Options {
-      max_depth: [2, 3, 20][seed / 9 % 3],
-      max_plans: [1, 5][seed / 2 % 2],
-      preferred_building: world.preferred_building,
-    }
-
-    pace = hasty_pace(seed)
-    var survey = Survey.for_series(0, world.dates)
-    found = with Campus = copy world.campus {
-      search.best_series_plans(world.dates, options, edit survey, pace)
-    }
-
-    expect not found.ran_out_of_steps
-    world.expect_best(found.plans, options)
-    expect found.trouble.map(listed => (listed.room.id, listed.dates))
-      == if found.plans.is_empty() { world.trouble(options.max_depth) } else { [] }
+    var world = World { ..any_world(u64(seed)), preferred_building: ["", "b"][seed % 2] }
+    world.pace = hasty_pace(seed)
+    options = Options { max_depth: [2, 3, 20][seed / 9 % 3], max_plans: [1, 5][seed / 2 % 2] }
+    world.expect_model_outcome(options)
   }
 }
 

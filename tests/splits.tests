@@ -2,11 +2,9 @@
 // too large for the model, so a search that splits is compared with one that never does.
 
 import random
-import ../core/campus { Campus }
-import ../core/fake_campus { FakeCampus, meeting, span }
+import ../core/fake_campus { FakeCampus, meeting }
 import ../core/search { Options, Pace }
-import ../core/survey { Survey }
-import ./paces { hasty_pace }
+import ./searches { hasty_pace, run_search }
 
 const hours = 5
 
@@ -36,13 +34,8 @@ fn random_campus(seed: Int) -> FakeCampus {
 
 // Returns each plan's moves and changes of building.
 fn ranks(campus: FakeCampus, options: Options, pace: Pace) -> List<(Int, Int)> {
-  var survey = Survey.new(0, span(0, hours))
-  found = with Campus = copy campus {
-    search.best_plans(meeting("new", 0, hours), options, edit survey, pace)
-  }
-
-  expect not found.ran_out_of_steps
-  found.plans.map(
+  (outcome, _) = run_search(campus, :meeting(meeting("new", 0, hours)), options, pace)
+  outcome.plans.map(
     plan => (plan.moves.size, plan.moves.count(move => move.from.building != move.to.building))
   )
 }
