@@ -8,7 +8,7 @@ import ../core/plan { Plan }
 import ../core/search { Options, Pace }
 import ../core/survey { Gap }
 import ../makeroom { Outcome, find_plans }
-import ./searches { hasty_pace, run_search }
+import ./searches { Batch, hasty_pace, run_search }
 
 const room_ids: List<Text> = ["a1", "a2", "a3", "b1", "b2"]
 const hours = 5
@@ -283,16 +283,14 @@ test "a calendar that changes is either set aside or read just once" (seed: u64,
 }
 
 test "a search that runs out of steps says so, and skips no plan with fewer moves" (seed: u64) {
-  world = random_world(seed)
+  world = World { ..random_world(seed), preferred_building: each("", "a", "b") }
   best = world.search(Options {}).plans
   for max_steps in [1, 10, 30, 100, 300, 1000, 3000, 10_000] {
     outcome = world.search(Options { max_steps })
-    if outcome.gaps.has(:out_of_steps) {
-      expect outcome.plans.map(found => found.moves.size)
-        == best.first_items(outcome.plans.size).map(found => found.moves.size)
-    } else {
-      expect outcome.plans == best
-    }
+    ranks = outcome.plans.map(found => world.rank(world.layout_after(found)))
+    expect outcome.gaps.has(:out_of_steps) or outcome.plans == best
+    expect ranks.is_sorted()
+    expect ranks.map(rank => rank.0) == best.first_items(ranks.size).map(found => found.moves.size)
   }
 }
 
@@ -362,25 +360,27 @@ fn flaky_world(seed: u64) -> World {
   world
 }
 
-test "whichever reads fail, the plans are the best of those that need only the good ones" {
-  set_time_limit(120s)
-  for seed in 0..2000 {
-    for max_plans in [1, 5, Int.max_value()] {
-      var world = flaky_world(u64(seed))
-      (outcome, reads) = world.search_and_list_reads(Options { max_plans })
-      world.rule_out((room, time) => not reads.any(each_read => each_read.covers(room, time)))
-      world.expect_best(outcome.plans, max_plans)
-    }
-  }
+fn World.rule_out_unread_times(edit self, reads: [Read]) {
+  @rule_out((room, time) => not reads.any(each_read => each_read.covers(room, time)))
 }
 
-test "whichever reads fail, that holds however the search shares out its steps" {
+test "whichever reads fail, the plans are the best of those that need only the good ones" {
   set_time_limit(120s)
-  for seed in 0..1000 {
-    var world = World { ..flaky_world(u64(seed)), pace: hasty_pace(seed) }
-    (outcome, reads) = world.search_and_list_reads(Options {})
-    world.rule_out((room, time) => not reads.any(each_read => each_read.covers(room, time)))
-    world.expect_best(outcome.plans, 5)
+  batch = each(
+    Batch { seed_count: 2000, plan_counts: [1, 5, Int.max_value()] },
+    Batch { seed_count: 1000, plan_counts: [1, 5], buildings: ["a", "b"] },
+    Batch { seed_count: 1000, plan_counts: [5], is_hasty: true },
+  )
+
+  for seed in 0..batch.seed_count {
+    for max_plans in batch.plan_counts {
+      var world = flaky_world(u64(seed))
+      world.preferred_building = batch.building(seed)
+      world.pace = batch.pace(seed)
+      (outcome, reads) = world.search_and_list_reads(Options { max_plans })
+      world.rule_out_unread_times(reads)
+      world.expect_best(outcome.plans, max_plans)
+    }
   }
 }
 
@@ -443,7 +443,7 @@ test "a room whose good reads disagree is in no plan, whichever reads fail betwe
     has_changed = reads.count(each_read => each_read.room == changing and each_read.is_good) > 1
     expect outcome.gaps.has(:changed_calendar(changing)) == has_changed
     if has_changed { world.campus.unreadable.push(changing) }
-    world.rule_out((room, time) => not reads.any(each_read => each_read.covers(room, time)))
+    world.rule_out_unread_times(reads)
     world.expect_best(outcome.plans, 5)
   }
 }
@@ -479,29 +479,5 @@ test "preferring a building with no suitable room changes no answer, read or ste
       options = Options { max_plans, max_steps }
       expect world.search_and_list_reads(options) == plain.search_and_list_reads(options)
     }
-  }
-}
-
-test "with a preferred building, the plans are the best that need only the good reads" {
-  set_time_limit(120s)
-  for seed in 0..1000 {
-    for max_plans in [1, 5] {
-      var world = World { ..flaky_world(u64(seed)), preferred_building: ["a", "b"][seed % 2] }
-      (outcome, reads) = world.search_and_list_reads(Options { max_plans })
-      world.rule_out((room, time) => not reads.any(each_read => each_read.covers(room, time)))
-      world.expect_best(outcome.plans, max_plans)
-    }
-  }
-}
-
-test "a preference that runs out of steps says so, and skips no plan with fewer moves" (seed: u64) {
-  world = World { ..random_world(seed), preferred_building: each("a", "b") }
-  best = world.search(Options {}).plans
-  for max_steps in [1, 10, 30, 100, 300, 1000, 3000, 10_000] {
-    outcome = world.search(Options { max_steps })
-    ranks = outcome.plans.map(found => world.rank(world.layout_after(found)))
-    expect outcome.gaps.has(:out_of_steps) or outcome.plans == best
-    expect ranks.is_sorted()
-    expect ranks.map(rank => rank.0) == best.first_items(ranks.size).map(found => found.moves.size)
   }
 }

@@ -56,3 +56,19 @@ pub fn hasty_pace(seed: Int) -> Pace {
     patience: 0,
   }
 }
+
+// Some campuses, and how to search them. A test lists a batch for each combination that it tries.
+pub data Batch {
+  seed_count: Int,
+  // Each campus is searched with each of these as `max_plans`.
+  plan_counts: List<Int>,
+  // The campuses prefer these in turn.
+  buildings: List<Text> = [""],
+  is_hasty: Bool = false,
+}
+
+pub fn Batch.building(self, seed: Int) -> Text { @buildings[seed % @buildings.size] }
+
+pub fn Batch.pace(self, seed: Int) -> Pace? {
+  if @is_hasty { hasty_pace(seed) } else { none }
+}

@@ -7,7 +7,7 @@ import ../core/fake_campus { Booking, FakeCampus, Read, lasts_over, meeting }
 import ../core/plan { Plan }
 import ../core/search { Options, Pace }
 import ../makeroom { Outcome, find_series_plans }
-import ./searches { hasty_pace, run_search }
+import ./searches { Batch, hasty_pace, run_search }
 
 const room_ids: List<Text> = ["a1", "a2", "a3", "b1", "b2"]
 const hours_in_use = 4
@@ -326,9 +326,14 @@ fn World.go_by(edit self, reads: List<Read>) {
 
 test "whichever reads fail or change, the plans are the best that need only the good ones" {
   set_time_limit(120s)
-  for seed in 0..2000 {
-    for max_plans in [1, 5] {
-      var world = flaky_world(u64(seed))
+  batch = each(
+    Batch { seed_count: 2000, plan_counts: [1, 5] },
+    Batch { seed_count: 1000, plan_counts: [1, 2], buildings: ["a", "b"] },
+  )
+
+  for seed in 0..batch.seed_count {
+    for max_plans in batch.plan_counts {
+      var world = World { ..flaky_world(u64(seed)), preferred_building: batch.building(seed) }
       (outcome, reads) = world.search(Options { max_plans })
       expect outcome.gaps.is_empty() or outcome.trouble.is_empty()
       world.go_by(reads)
@@ -430,18 +435,6 @@ test "preferring a building with no suitable room changes no answer, read or ste
     for max_plans in [1, 3] {
       expect world.search(Options { max_plans, max_steps })
         == plain.search(Options { max_plans, max_steps })
-    }
-  }
-}
-
-test "with a preferred building, the plans are the best that need only the good reads" {
-  set_time_limit(120s)
-  for seed in 0..1000 {
-    for max_plans in [1, 2] {
-      var world = World { ..flaky_world(u64(seed)), preferred_building: ["a", "b"][seed % 2] }
-      (outcome, reads) = world.search(Options { max_plans })
-      world.go_by(reads)
-      world.expect_best(outcome.plans, Options { max_plans })
     }
   }
 }
