@@ -88,7 +88,7 @@ fn Search.resume(edit self, edit round: Round, turn: Int, edit survey: Survey) -
     round.steps_spent += start - @steps.left
     needs = take promising else continue
     longest_way_out = needs.map(need => need.way_out).max() else 0
-    var need = round.hardest(take needs) else return :draft_finished
+    var need = round.most_constrained(take needs) else return :draft_finished
     if @hints.get(need.id) is some(room) { need.try_first(room) }
 
     placed_count = round.draft.placed_count()
@@ -105,7 +105,7 @@ fn Search.resume(edit self, edit round: Round, turn: Int, edit survey: Survey) -
 
 // Returns the meeting with the fewest free rooms, so that a dead end shows early. The others are
 // dropped, or each fork would hold its own list of them.
-fn Round.hardest(self, take needs: List<Need>) -> Need? {
+fn Round.most_constrained(self, take needs: List<Need>) -> Need? {
   at = try needs.find_min_by(need => {
     dead_end_count = @dead_ends?.get(need.id) else 0
     (-dead_end_count, need.free_room_count(), need.choice_count)
